@@ -25,6 +25,8 @@ pub type Beliefs {
   counted: Map<Value, Int> = Map(),
 }
 
+pub fn Beliefs.new() -> Beliefs { Beliefs {} }
+
 pub fn Beliefs.about(self, fact: Fact) -> read Belief? { @by_topic.get(fact.topic()) }
 
 pub fn Beliefs.holds(self, fact: Fact) -> Bool {

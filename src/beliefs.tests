@@ -3,21 +3,21 @@ fn heard(fact: Fact, as_of: Int) -> Belief { Belief { fact, as_of, source: :word
 fn bolts(count: Int) -> Fact { facts.stock("north", "bolts", count) }
 
 test "a new count replaces the old one" {
-  var beliefs = Beliefs {}
+  var beliefs = Beliefs()
   expect beliefs.revise(heard(bolts(3), 1)) == :changed(none)
   expect beliefs.revise(seen(bolts(0), 2)) == :changed(bolts(3))
   expect beliefs.holds(bolts(0)) and not beliefs.holds(bolts(3))
 }
 
 test "seeing what was heard changes only the source" {
-  var beliefs = Beliefs {}
+  var beliefs = Beliefs()
   _ = beliefs.revise(heard(bolts(3), 1))
   expect beliefs.revise(seen(bolts(3), 4)) == :already_known
   expect beliefs.about(bolts(3)) == seen(bolts(3), 4)
 }
 
 test "news has to be newer than a sighting, and as new as other news" {
-  var beliefs = Beliefs {}
+  var beliefs = Beliefs()
   _ = beliefs.revise(seen(bolts(0), 5))
   expect beliefs.revise(heard(bolts(3), each(4, 5))) == :outdated
   expect beliefs.revise(heard(bolts(3), 7)) == :changed(bolts(0))
@@ -26,7 +26,7 @@ test "news has to be newer than a sighting, and as new as other news" {
 }
 
 test "having seen a clear way refutes older news that it's blocked" {
-  var beliefs = Beliefs {}
+  var beliefs = Beliefs()
   ramp = facts.blocked("ramp")
   expect beliefs.revise(Belief { ..seen(ramp, 5), is_true: false }) == :already_known
   expect beliefs.revise(heard(ramp, 4)) == :outdated
@@ -35,14 +35,14 @@ test "having seen a clear way refutes older news that it's blocked" {
 }
 
 test "having seen a bare shelf refutes older news of any item on it" {
-  var beliefs = Beliefs {}
+  var beliefs = Beliefs()
   beliefs.record_count("north", 5)
   expect beliefs.revise(heard(bolts(3), 5)) == :outdated
   expect beliefs.revise(heard(bolts(3), 6)) == :changed(none)
 }
 
 test "forgetting one fact leaves the others" {
-  var beliefs = Beliefs {}
+  var beliefs = Beliefs()
   for fact in [bolts(1), facts.at("dock")] { _ = beliefs.revise(seen(fact, 1)) }
   beliefs.forget(bolts(1))
   expect beliefs.by_topic.values() == [seen(facts.at("dock"), 1)]
