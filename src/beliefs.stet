@@ -4,6 +4,14 @@ import ./facts { Fact, Value }
 // `message` is the trace entry in which the speaker sent the news.
 pub type Source = sight | word(speaker: Text, message: Int)
 
+// What `from` matches in a plan.
+pub fn Source.supplier(self) -> Value {
+  match self {
+    :sight => :name("sight")
+    :word(speaker, _) => :name(speaker)
+  }
+}
+
 // `as_of` is the tick at which the fact was first-hand knowledge, however long it then took to
 // arrive. A denial, whose `is_true` is false, is kept so that older news can't undo it.
 pub data Belief { fact: Fact, is_true: Bool = true, as_of: Int, source: Source }
