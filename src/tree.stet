@@ -1,0 +1,96 @@
+// A robot's goals, each below the goal that it serves. A goal's id is its position, so a subgoal's
+// is always larger than its parent's, and no id is used twice.
+
+pub data Link { parent: Int?, is_open: Bool }
+
+pub type Tree<T> { pub readonly links: List<Link> = [], goals: List<T> = [] }
+  claim has_earlier_parents(@links)
+
+  // No subgoal outlives the goal that it serves.
+  claim every link in @links {
+    if link.is_open and link.parent is some(parent) { @links[parent].is_open }
+  }
+
+spec fn has_earlier_parents(links: [Link]) -> Bool {
+  every id, link in links {
+    if link.parent is some(parent) { 0 <= parent < id }
+  }
+}
+
+// Whether `id` is a subgoal of `top`, at any depth.
+spec fn is_below(links: [Link], id: Int, top: Int) -> Bool {
+  decreases max(id, 0)
+  claim if result { top < id }
+
+  parent = links.get(id)?.parent else return false
+  0 <= parent < id and (parent == top or is_below(links, parent, top))
+}
+
+pub fn Tree.new<T>() -> Tree<T> { Tree {} }
+
+pub fn Tree.is_open(self, id: Int) -> Bool { @links[id].is_open }
+pub fn Tree.parent(self, id: Int) -> Int? { @links[id].parent }
+pub fn Tree.goal(self, id: Int) -> edit T { @goals[id] }
+
+pub fn Tree.add(edit self, parent: Int?, take goal: T) -> Int {
+  require if parent is some(id) { 0 <= id < @links.size and @links[id].is_open }
+  claim result == (old @links).size and @links == old @links + [Link { parent, is_open: true }]
+
+  @links.push(Link { parent, is_open: true })
+  @goals.push(goal)
+  @links.size - 1
+}
+
+pub fn Tree.has_open_subgoal(self, id: Int) -> Bool {
+  @links[id + 1..].any(link => link.is_open and link.parent == id)
+}
+
+// Whether `id` is `top` or one of its subgoals.
+pub fn Tree.is_within(self, id: Int, top: Int) -> Bool {
+  var at = id
+  while at > top { at = @parent(at) else return false }
+  at == top
+}
+
+// Ends every subgoal of `top`, and returns the ones that were open.
+pub fn Tree.close_below(edit self, top: Int) -> List<Int> {
+  require 0 <= top < @links.size
+  claim @links.size == (old @links).size
+  claim every id, link in old @links {
+    @links[id] == Link { ..link, is_open: link.is_open and not is_below(old @links, id, top) }
+  }
+
+  claim every id, link in old @links { result.has(id) == (link.is_open and not @links[id].is_open) }
+
+  // A parent comes before its subgoals, so one pass reaches every depth.
+  var closed = List<Int>()
+  for id in top + 1..@links.size {
+    invariant @links.size == (old @links).size
+    invariant every other, link in old @links {
+      is_closed = other < id and link.is_open and is_below(old @links, other, top)
+      @links[other] == Link { ..link, is_open: link.is_open and not is_closed }
+        and closed.has(other) == is_closed
+    }
+
+    Link { parent: some(parent), is_open: true } = @links[id] else continue
+    if parent == top or not @links[parent].is_open {
+      @links[id].is_open = false
+      closed.push(id)
+    }
+  }
+
+  closed
+}
+
+// Ends a goal and its subgoals, and returns the subgoals that were open.
+pub fn Tree.close(edit self, top: Int) -> List<Int> {
+  require 0 <= top < @links.size
+  claim @links.size == (old @links).size
+  claim every id, link in old @links {
+    @links[id].is_open == (link.is_open and id != top and not is_below(old @links, id, top))
+  }
+
+  closed = @close_below(top)
+  @links[top].is_open = false
+  closed
+}
