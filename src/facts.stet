@@ -24,11 +24,11 @@ pub fn call_text(name: Str, arguments: [Text]) -> Text {
 
 // The facts that a robot can see for itself. The first `topic_size` values say what a fact is
 // about, and the rest are the answer. The robot's own place and load would mislead anyone else.
-pub table Percept | size: Size | topic_size: Size | can_be_told: Bool {
-  at              | 1          | 0                | false
-  holding         | 1          | 1                | false
-  stock           | 3          | 2                | true
-  blocked         | 1          | 1                | true
+pub table Percept | size: Size | topic_size: Size | can_be_told: Bool | usage: Str {
+  at              | 1          | 0                | false             | "at(Place)"
+  holding         | 1          | 1                | false             | "holding(Item)"
+  stock           | 3          | 2                | true              | "stock(Place, Item, Count)"
+  blocked         | 1          | 1                | true              | "blocked(Place)"
 }
 
 // Two facts with the same topic can't both be true, like two counts of the same item on one shelf.
