@@ -5,7 +5,7 @@ import ./patterns { Argument, Expression, Operand, Pattern, Selector, Sign, Temp
 import ./tokens { Tokens }
 
 // A name that has to be declared somewhere in the file, perhaps further down.
-pub type Mention = place(Text) | goal(name: Text, size: Size)
+pub type Mention = place(Text) | robot(Text) | goal(name: Text, size: Size)
 
 // `variables` has the ones with a value at this point of a plan, in the order that they got it.
 pub data Reader { tokens: Tokens, variables: List<Text> = [], mentions: List<(Mention, Int)> = [] }

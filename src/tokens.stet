@@ -77,13 +77,16 @@ pub fn Tokens.eat(edit self, text: Str) -> Bool {
   true
 }
 
-// Like `eat`, for a word that may also begin a later line.
-pub fn Tokens.eat_across_lines(edit self, text: Str) -> Bool {
+pub fn Tokens.is_next_across_lines(self, text: Str) -> Bool {
   var ahead = 0
   while @peek(ahead).kind is :line_end { ahead += 1 }
-  if @peek(ahead).text != text { return false }
-  @position += ahead + 1
-  true
+  @peek(ahead).text == text
+}
+
+// Like `eat`, for a word that may also begin a later line.
+pub fn Tokens.eat_across_lines(edit self, text: Str) -> Bool {
+  if @is_next_across_lines(text) { @skip_lines() }
+  @eat(text)
 }
 
 pub fn Tokens.skip_lines(edit self) {

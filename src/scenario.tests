@@ -1,0 +1,67 @@
+import ./facts { Fact }
+
+test "a robot has its own plans first, and the script is in the order of its ticks" {
+  scenario = parse(`
+    at 3 block dock
+    ask ada fetch(2 + 1)
+    role idler { plan rest on goal fetch(_) {} }
+    robot ada at dock is idler {
+      plan walk on goal fetch(N)
+        if N > 0
+      {
+        go shelf; pick bolts
+      }
+    }
+    at 1 stock shelf bolts 2
+    path dock - shelf
+    `)
+
+  expect scenario.robots[0].plans.map(plan => (plan.name, plan.line, plan.steps.size))
+    == [("walk", 5, 2), ("rest", 3, 0)]
+
+  fetch = Fact { name: "fetch", values: [:number(3)] }
+  expect scenario.script == [
+    Cue { tick: 1, happening: :message(Message { to: "ada", content: :ask(fetch) }) },
+    Cue { tick: 1, happening: :change(:stock("shelf", "bolts", 2)) },
+    Cue { tick: 3, happening: :change(:block("dock")) },
+  ]
+}
+
+// Returns what's wrong with `rest`, which begins on line 3 of a program.
+fn mistake_in(rest: Str) -> Text {
+  _ = parse("path dock\nrole r \{ plan p on goal g \{} }\n{rest}") catch Mistake(mistake) {
+    return "{mistake.line}: {mistake.message}"
+  }
+
+  "nothing"
+}
+
+fn mistake_in_steps(steps: Str) -> Text {
+  mistake_in("robot ada at dock \{ plan q on goal h(X) \{ {steps} } }")
+}
+
+test "a name has to be declared, and only once" {
+  expect mistake_in("robot ada at deck") == "3: no path has a place called deck"
+  expect mistake_in("robot ada at dock is s") == "3: no role above is called s"
+  expect mistake_in("robot ada at dock is r, r") == "3: ada has two plans called p"
+  expect mistake_in("robot ada at dock\nrobot ada at dock") == "4: the name ada is taken"
+  expect mistake_in("robot sight at dock") == "3: the name sight is taken"
+  expect mistake_in("role r \{}") == "3: there's already a role called r"
+  expect mistake_in("ask bob g") == "3: there's no robot called bob"
+  expect mistake_in_steps("achieve g(X)") == "3: no plan is for a goal g with 1 value"
+  expect mistake_in_steps("go deck") == "3: no path has a place called deck"
+  expect mistake_in_steps("check at(deck)") == "3: no path has a place called deck"
+  expect mistake_in_steps("check at(Y); go Y; achieve h(Me)") == "nothing"
+}
+
+test "a statement has to be whole" {
+  expect mistake_in("at 0 block dock") == "3: the first tick is 1"
+  expect mistake_in("path dock - dock") == "3: dock can't be next to itself"
+  expect mistake_in("stock dock bolts -1") == "3: expected a count, but found '-'"
+  expect mistake_in("block dock dock") == "3: expected the end of the line, but found 'dock'"
+  expect mistake_in("}")
+    == "3: expected a path, a role, a robot or a line of the script, but found '}'"
+  expect mistake_in_steps("jump") == "3: expected a step or '}', but found 'jump'"
+  expect mistake_in_steps("pick\ngo dock")
+    == "3: expected a name, a number or a variable, but found the end of the line"
+}
