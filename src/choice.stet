@@ -1,0 +1,51 @@
+// Chooses a plan for one goal instance. All that it has to go on is the robot's beliefs.
+import ./beliefs { Beliefs }
+import ./conditions { Solution, rests_on, solve }
+import ./facts { Fact, Value }
+import ./plans { Plan, Trigger }
+
+// Something that plans can be triggered by, and who it came from.
+pub data Occasion { trigger: Trigger, fact: Fact, supplier: Value }
+
+// A plan whose trigger fits, by its position among the robot's plans.
+pub data Candidate { plan: Int, bindings: List<Value> }
+
+pub data Choice { plan: Int, solution: Solution }
+
+pub fn candidates(plans: [Plan], robot: Str, occasion: Occasion) -> List<Candidate> {
+  var found = List<Candidate>()
+  for position, plan in plans {
+    if plan.trigger != occasion.trigger { continue }
+    bindings = plan.pattern.bind(occasion.fact, [:name(robot)]) else continue
+    found.push(Candidate { plan: position, bindings })
+  }
+
+  found
+}
+
+// A goal instance only chooses again after a failure, so every plan that it has tried has failed.
+pub type Options { pub readonly candidates: List<Candidate>, pub readonly tried: List<Int> = [] }
+  // No plan is tried twice.
+  claim every plan in @tried { @tried.count(other => other == plan) == 1 }
+
+pub fn Options.new(take candidates: List<Candidate>) -> Options { Options { candidates } }
+
+// Takes the first untried plan whose condition holds.
+pub fn Options.choose(edit self, plans: [Plan], beliefs: Beliefs) -> Choice? {
+  claim if succeeds and result is some(choice) {
+    not (old @tried).has(choice.plan)
+      and @tried == old @tried + [choice.plan]
+      and rests_on(choice.solution.grounds, beliefs)
+  }
+
+  claim if succeeds and result is none { @tried == old @tried }
+
+  for candidate in @candidates {
+    if @tried.has(candidate.plan) { continue }
+    solution = solve(plans[candidate.plan].condition, beliefs, candidate.bindings) else continue
+    @tried.push(candidate.plan)
+    return Choice { plan: candidate.plan, solution }
+  }
+
+  none
+}
