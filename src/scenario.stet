@@ -16,8 +16,8 @@ pub data Scenario { floor: Floor, robots: List<Design> = [], script: List<Cue> =
 
 type Parser { reader: Reader, scenario: Scenario, roles: Map<Text, List<Plan>> = Map() }
 
-// These stand where a robot's name can, and mean something else.
-const reserved_names: List<Text> = ["all", "operator", "sight"]
+// In a plan or the trace, these stand where a robot's name can, and mean something else.
+const reserved_names: List<Text> = ["all", "operator", "sight", "warehouse"]
 
 pub fn parse(text: Str) -> Scenario {
   var parser = Parser {

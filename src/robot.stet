@@ -1,0 +1,150 @@
+// One robot's mind and its reasoning cycle. It's never given the warehouse: it learns through
+// `perceive`, and acts through a function that only says whether an action worked.
+part steps, outcomes
+
+import ./beliefs { Belief, Beliefs }
+import ./choice { Occasion, Options }
+import ./conditions { Ground, Test, solve }
+import ./facts { Fact, Percept, Value }
+import ./floor { Floor }
+import ./journal { Entry, Event, Journal, Subject }
+import ./messages { Content }
+import ./navigation { Way }
+import ./plans { Plan, Statement }
+import ./rota { Rota }
+import ./scenario { Design }
+import ./senses { Action, Refusal, View }
+import ./tree { Tree }
+
+// A message as it arrives. `sent` is its entry in the journal.
+pub data Letter { from: Text, content: Content, sent: Int }
+
+// A plan in progress. `reason` is the entry that its next step follows from.
+data Run { plan: Int, bindings: List<Value>, reason: Int, next_step: Int = 0 }
+
+// `taken_on` and `setbacks` are entries in the journal. A goal with no `run` needs a plan.
+data Goal {
+  occasion: Occasion,
+  intention: Int,
+  options: Options,
+  taken_on: Int,
+  setbacks: List<Int> = [],
+  run: Run? = none,
+}
+
+pub type Robot {
+  pub readonly name: Text,
+  pub readonly beliefs: Beliefs = Beliefs(),
+  plans: List<Plan>,
+  floor: Floor,
+  place: Text,
+  goals: Tree<Goal> = Tree.new(),
+  rota: Rota = Rota(),
+  intention_count: Int = 0,
+
+  // An intention is a chain of goals, each waiting for the next. This has the last of each chain.
+  active_goals: Map<Int, Int> = Map(),
+}
+
+pub fn Robot.new(design: Design, floor: Floor) -> Robot {
+  Robot { name: design.name, plans: design.plans, floor, place: design.start }
+}
+
+// The first half of a tick: the robot looks around, and then reads its mail.
+pub fn Robot.perceive(edit self, view: View, mail: [Letter], edit journal: Journal) {
+  @place = view.place
+  for sighting in senses.sightings(view, @beliefs, journal.tick) { @learn(sighting, edit journal) }
+  @beliefs.record_count(view.place, journal.tick)
+
+  for letter in mail {
+    match letter.content {
+      :tell(_, _) => {}
+      :ask(fact) => {
+        occasion = Occasion { trigger: :goal, fact, supplier: :name(letter.from) }
+        @take_on(occasion, none, @new_intention(), letter.sent, edit journal)
+      }
+    }
+  }
+}
+
+fn Robot.learn(edit self, news: Belief, edit journal: Journal) {
+  if @beliefs.revise(news) is not :changed(_) { return }
+
+  // The trace already shows where a robot goes and what it picks up.
+  if Percept.from_name(news.fact.name) is some(:at | :holding) { return }
+  journal.record(Entry { actor: @name, event: :learned(news) })
+}
+
+fn Robot.new_intention(edit self) -> Int {
+  @intention_count += 1
+  @rota.join(@intention_count)
+  @intention_count
+}
+
+fn Robot.take_on(
+  edit self,
+  occasion: Occasion,
+  parent: Int?,
+  intention: Int,
+  cause: Int,
+  edit journal: Journal,
+) {
+  options = Options(choice.candidates(@plans, @name, occasion))
+  id = @goals.add(parent, Goal {
+    occasion,
+    intention,
+    options,
+    taken_on: journal.last_number() + 1,
+  })
+
+  @active_goals[intention] = id
+  journal.record(@entry(id, :took_on(parent), cause))
+}
+
+// The second half of a tick: one intention chooses a plan or takes a step. Returns false if none
+// could.
+pub fn Robot.take_turn(edit self, edit journal: Journal, act: fn(Action) -> Refusal?) -> Bool {
+  intention = @rota.next(@rota.line.map(_ => true)) else return false
+  id = @active_goals[intention]
+  if not @goals.is_open(id) { panic("a goal that has ended never gets a turn") }
+
+  if @goals.goal(id).run is none {
+    @choose_plan(id, edit journal)
+  } else {
+    @take_step(id, edit journal, act)
+  }
+
+  true
+}
+
+fn Robot.choose_plan(edit self, id: Int, edit journal: Journal) {
+  chosen = @goals.goal(id).options.choose(@plans, @beliefs) else return @give_up(id, edit journal)
+  plan = @plans[chosen.plan]
+  goal = @goals.goal(id)
+  reason = journal.record(Entry {
+    ..@entry(id, :chose(plan.name, plan.line), goal.taken_on),
+    grounds: chosen.solution.grounds,
+    setbacks: goal.setbacks,
+  })
+
+  @goals.goal(id).run = Run { plan: chosen.plan, bindings: chosen.solution.bindings, reason }
+  @settle(id, edit journal)
+}
+
+fn Robot.run(self, id: Int) -> edit Run { @goals.goal(id).run else panic("the goal has a plan") }
+
+// Returns none once the plan has taken its last step.
+fn Robot.next_statement(self, run: Run) -> read Statement? {
+  @plans[run.plan].steps.get(run.next_step)
+}
+
+fn Robot.entry(self, id: Int, take event: Event, cause: Int) -> Entry {
+  goal = @goals.goal(id)
+  subject = Subject { id, intention: goal.intention, occasion: goal.occasion }
+  Entry { actor: @name, event, subject, cause }
+}
+
+// An entry for something that the goal's plan did.
+fn Robot.step_entry(self, id: Int, take event: Event) -> Entry {
+  @entry(id, event, @run(id).reason)
+}

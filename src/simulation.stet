@@ -1,0 +1,64 @@
+// Runs a scenario one tick at a time. This is the only place where minds meet the warehouse.
+import ./journal { Entry, Journal }
+import ./messages { operator }
+import ./robot { Letter, Robot }
+import ./scenario { Cue, Scenario }
+import ./warehouse { Warehouse }
+
+pub type Simulation {
+  pub readonly warehouse: Warehouse,
+  pub readonly robots: List<Robot>,
+  pub readonly journal: Journal = Journal(),
+
+  // Nothing is left to happen.
+  pub readonly is_at_rest: Bool = false,
+  script: List<Cue>,
+  next_cue: Int = 0,
+
+  // Undelivered letters, by the name of the robot that they're for.
+  mail: Map<Text, List<Letter>> = Map(),
+}
+
+pub fn Simulation.new(scenario: Scenario) -> Simulation {
+  Simulation {
+    warehouse: Warehouse(scenario.floor, scenario.robots.map(design => design.start)),
+    robots: scenario.robots.map(design => Robot(design, scenario.floor)),
+    script: scenario.script,
+  }
+}
+
+// Every robot looks before any acts, so two can reach for the same item in one tick.
+pub fn Simulation.tick(edit self) {
+  @journal.start_tick()
+  @play_script()
+  for number, edit robot in @robots {
+    letters = @mail.swap_remove(robot.name) else []
+    robot.perceive(@warehouse.view(number), letters, edit @journal)
+  }
+
+  var is_busy = @next_cue < @script.size
+  for number, edit robot in @robots {
+    if robot.take_turn(edit @journal, action => @warehouse.perform(number, action)) {
+      is_busy = true
+    }
+  }
+
+  @is_at_rest = not is_busy
+}
+
+fn Simulation.play_script(edit self) {
+  while @script.get(@next_cue) is some(cue) and cue.tick == @journal.tick {
+    @next_cue += 1
+    match cue.happening {
+      :change(change) => {
+        @warehouse.apply(change)
+        @journal.record(Entry { actor: "warehouse", event: :changed(change) })
+      }
+      :message(message) => {
+        sent = @journal.record(Entry { actor: operator, event: :sent(message) })
+        letter = Letter { from: operator, content: message.content, sent }
+        @mail.get_or_insert(message.to, []).push(letter)
+      }
+    }
+  }
+}

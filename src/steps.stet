@@ -1,0 +1,75 @@
+// What each step of a plan does.
+part of robot
+
+fn Robot.take_step(edit self, id: Int, edit journal: Journal, act: fn(Action) -> Refusal?) {
+  Run { bindings, reason, .. } = copy @run(id)
+  Statement { step, line } = copy (@next_statement(@run(id)) else panic("the plan has a step left"))
+  match step {
+    :achieve(goal) => {
+      occasion = Occasion { trigger: :goal, fact: goal.fact(bindings), supplier: :name(@name) }
+      @take_on(occasion, id, @goals.goal(id).intention, reason, edit journal)
+    }
+    :go(place) => @go(id, "{place.value(bindings)}", edit journal, act)
+    :pick(item) => @handle(id, :pick("{item.value(bindings)}"), edit journal, act)
+    :put(item) => @handle(id, :put("{item.value(bindings)}"), edit journal, act)
+    :check(condition) => {
+      if not @confirm(id, condition, line, edit journal) {
+        @fail_plan(id, "the check on line {line} failed", edit journal)
+      }
+    }
+  }
+}
+
+// Goes on to the next step if the condition holds. The steps after it rest on its grounds too.
+fn Robot.confirm(edit self, id: Int, condition: [Test], line: Int, edit journal: Journal) -> Bool {
+  solution = solve(condition, @beliefs, @run(id).bindings) else return false
+  entry = Entry { ..@step_entry(id, :checked(line)), grounds: solution.grounds }
+  @run(id).reason = journal.record(entry)
+  @run(id).bindings = solution.bindings
+  @advance(id, edit journal)
+  true
+}
+
+fn Robot.handle(
+  edit self,
+  id: Int,
+  action: Action,
+  edit journal: Journal,
+  act: fn(Action) -> Refusal?,
+) {
+  if @attempt(id, action, [], edit journal, act) { @advance(id, edit journal) }
+}
+
+// Returns whether the action worked. If it didn't, the plan has failed.
+fn Robot.attempt(
+  edit self,
+  id: Int,
+  action: Action,
+  grounds: [Ground],
+  edit journal: Journal,
+  act: fn(Action) -> Refusal?,
+) -> Bool {
+  if act(action) is some(refusal) {
+    setback = journal.record(Entry { ..@step_entry(id, :was_refused(action, refusal)), grounds })
+    @fail_plan(id, "its action failed", edit journal, setbacks: [setback])
+    return false
+  }
+
+  journal.record(Entry { ..@step_entry(id, :acted(action)), grounds })
+  true
+}
+
+// Moves one place nearer. The route is worked out again each turn, from the latest beliefs.
+fn Robot.go(edit self, id: Int, to: Str, edit journal: Journal, act: fn(Action) -> Refusal?) {
+  if not @floor.has(to) { return @fail_plan(id, "{to} isn't a place", edit journal) }
+  if to == @place {
+    journal.record(@step_entry(id, :was_there(to)))
+    return @advance(id, edit journal)
+  }
+
+  Way { stop, grounds } = navigation.way(@floor, @beliefs, @place, to)
+  next = stop else return @fail_plan(id, "it knows of no way to {to}", edit journal, grounds)
+  if @attempt(id, :move(next), grounds, edit journal, act) and next == to {
+    @advance(id, edit journal)
+  }
+}

@@ -1,0 +1,23 @@
+// Helpers for tests that run a whole program.
+import ./scenario
+import ./simulation { Simulation }
+import ./trace
+
+pub fn simulated(program: Str, max_ticks: Int = 200) -> Simulation {
+  var run = Simulation(scenario.parse(program))
+  while not run.is_at_rest and run.journal.tick < max_ticks { run.tick() }
+  run
+}
+
+// What the robots did, with the tick at the start of each line.
+pub fn story(program: Str, max_ticks: Int = 200) -> Text {
+  journal = simulated(program, max_ticks).journal
+  var lines = List<Text>()
+  for number in 1..=journal.last_number() {
+    entry = journal.entry(number)
+    if entry.actor is "warehouse" | "operator" { continue }
+    lines.push("{journal.tick_of(number)} {trace.actor(entry)} {trace.deed(entry)}")
+  }
+
+  lines.join("\n")
+}

@@ -1,0 +1,74 @@
+// Puts the journal's entries into words.
+import ./beliefs { Belief }
+import ./choice { Occasion }
+import ./journal { Entry, Journal }
+import ./messages { Message }
+import ./warehouse { Change }
+
+// The line that the trace has for one entry.
+pub fn line(journal: Journal, number: Int) -> Text {
+  entry = journal.entry(number)
+  tick = "t{journal.tick_of(number)}"
+  "{"#{number}".pad_end(4)} {tick.pad_end(4)} {actor(entry).pad_end(9)} {deed(entry)}"
+}
+
+// A robot's name is followed by the intention that it's pursuing.
+pub fn actor(entry: Entry) -> Text {
+  if entry.subject is some(goal) { "{entry.actor}/{goal.intention}" } else { entry.actor }
+}
+
+pub fn goal_name(occasion: Occasion) -> Text {
+  match occasion.trigger {
+    :goal => "{occasion.fact}"
+  }
+}
+
+fn goal_of(entry: Entry) -> Text {
+  goal_name(entry.subject?.occasion else panic("this kind of entry is always about a goal"))
+}
+
+pub fn deed(entry: Entry) -> Text {
+  match entry.event {
+    :changed(change) => change_text(change)
+    :sent(message) => message_text(message)
+    :learned(belief) => learning_text(belief)
+    :took_on(none) => "takes on {goal_of(entry)}"
+    :took_on(some(_)) => "takes on the subgoal {goal_of(entry)}"
+    :chose(plan, line) => "chooses plan {plan} (line {line}) for {goal_of(entry)}"
+    :acted(:move(place)) => "moves to {place}"
+    :acted(:pick(item)) => "picks up {item}"
+    :acted(:put(item)) => "puts down {item}"
+    :was_refused(:move(place), refusal) => "can't move to {place}: {refusal.reason}"
+    :was_refused(:pick(item), refusal) => "can't pick up {item}: {refusal.reason}"
+    :was_refused(:put(item), refusal) => "can't put down {item}: {refusal.reason}"
+    :was_there(place) => "is already at {place}"
+    :checked(line) => "finds that the condition on line {line} holds"
+    :plan_failed(plan, reason) => "abandons plan {plan} for {goal_of(entry)}: {reason}"
+    :achieved => "achieves {goal_of(entry)}"
+    :gave_up if entry.setbacks.is_empty() => "gives up {goal_of(entry)}: no plan applies"
+    :gave_up => "gives up {goal_of(entry)}: no other plan applies"
+  }
+}
+
+fn change_text(change: Change) -> Text {
+  match change {
+    :stock(place, item, count) => "has {count} {item} at {place}"
+    :block(place) => "blocks {place}"
+    :unblock(place) => "unblocks {place}"
+  }
+}
+
+fn message_text(message: Message) -> Text {
+  match message.content {
+    :tell(fact, true) => "tells {message.to} {fact}"
+    :tell(fact, false) => "tells {message.to} not {fact}"
+    :ask(goal) => "asks {message.to} for {goal}"
+  }
+}
+
+fn learning_text(belief: Belief) -> Text {
+  match belief.source {
+    :sight => "sees {belief}"
+    :word(speaker, _) => "hears {belief} from {speaker}"
+  }
+}
