@@ -138,10 +138,21 @@ fn Robot.next_statement(self, run: Run) -> read Statement? {
   @plans[run.plan].steps.get(run.next_step)
 }
 
+// Returns the goal that each intention is working on, and the line that its plan has reached.
+pub fn Robot.unfinished(self) -> List<(Subject, Int?)> {
+  @active_goals.keys().sorted().map(intention => {
+    id = @active_goals[intention]
+    line = @goals.goal(id).run.map(run => @next_statement(run)?.line else @plans[run.plan].line)
+    (@subject(id), line)
+  })
+}
+
+fn Robot.subject(self, id: Int) -> Subject {
+  Subject { id, intention: @goals.goal(id).intention, occasion: @goals.goal(id).occasion }
+}
+
 fn Robot.entry(self, id: Int, take event: Event, cause: Int) -> Entry {
-  goal = @goals.goal(id)
-  subject = Subject { id, intention: goal.intention, occasion: goal.occasion }
-  Entry { actor: @name, event, subject, cause }
+  Entry { actor: @name, event, subject: @subject(id), cause }
 }
 
 // An entry for something that the goal's plan did.

@@ -1,4 +1,4 @@
-// The warehouse as it really is. No robot's reasoning imports this module.
+// The warehouse as it really is. A robot's mind only ever gets a view of it.
 import ./floor { Floor }
 import ./senses { Action, Refusal, View }
 
@@ -14,7 +14,7 @@ pub type Warehouse {
 
   // The key is a place and an item.
   pub readonly stock: Map<(Text, Text), Count> = Map(),
-  blocked: Set<Text> = Set(),
+  pub readonly blocked: Set<Text> = Set(),
 }
 
 pub fn Warehouse.new(floor: Floor, starts: [Text]) -> Warehouse {
