@@ -16,7 +16,9 @@ pub type Event =
   | was_refused(Action, Refusal)
   | was_there(place: Text)
   | checked(line: Int)
+  | waited(ticks: Int)
   | plan_failed(plan: Text, reason: Text)
+  | handler_failed(plan: Text, reason: Text)
   | achieved
   | gave_up
 

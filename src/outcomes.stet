@@ -2,18 +2,26 @@
 part of robot
 
 fn Robot.advance(edit self, id: Int, edit journal: Journal) {
-  @run(id).next_step += 1
+  @run(id).step_on(journal.tick)
   @settle(id, edit journal)
+}
+
+fn Run.step_on(edit self, tick: Int) {
+  @next_step += 1
+  @since = tick
 }
 
 // Achieves the goal if its plan is complete. That may complete its parent's plan too, and so on.
 fn Robot.settle(edit self, first: Int, edit journal: Journal) {
   var id = first
   while @next_statement(@run(id)) is none {
+    // A handler only tidies up. The goal still needs another plan.
+    if @run(id).is_handler { return @end_plan(id) }
+
     journal.record(@step_entry(id, :achieved))
     @end(id)
     id = @goals.parent(id) else return
-    @run(id).next_step += 1
+    @run(id).step_on(journal.tick)
   }
 }
 
@@ -25,11 +33,28 @@ fn Robot.fail_plan(
   grounds: [Ground] = [],
   setbacks: [Int] = [],
 ) {
-  event = Event.plan_failed(@plans[@run(id).plan].name, reason)
+  run = copy @run(id)
+  plan = @plans[run.plan]
+  event: Event = if run.is_handler {
+    :handler_failed(plan.name, reason)
+  } else {
+    :plan_failed(plan.name, reason)
+  }
+
   failure = journal.record(Entry { ..@step_entry(id, event), grounds, setbacks })
   @goals.goal(id).setbacks.push(failure)
-  @goals.goal(id).run = none
+  if run.is_handler or plan.handler.is_empty() { return @end_plan(id) }
+
+  @goals.goal(id).run = Run {
+    plan: run.plan,
+    bindings: run.bindings[..plan.known],
+    reason: failure,
+    since: journal.tick,
+    is_handler: true,
+  }
 }
+
+fn Robot.end_plan(edit self, id: Int) { @goals.goal(id).run = none }
 
 // A goal with no plan left fails, and so does the plan that it was a part of.
 fn Robot.give_up(edit self, id: Int, edit journal: Journal) {

@@ -11,10 +11,19 @@ pub type Step =
   | pick(item: Expression)
   | put(item: Expression)
   | check(List<Test>)
+  | wait(ticks: Int)
+  | wait_until(List<Test>, within: Int?)
+  | abandon
+
+// How many ticks the step waits at most, if it's one that waits for a limited time.
+pub fn Step.time_limit(self) -> Int? {
+  if self is :wait(ticks) | :wait_until(_, some(ticks)) { ticks } else { none }
+}
 
 pub data Statement { step: Step, line: Int }
 
 // A plan's variables are numbered from `Me`, through the pattern and the condition, to the steps.
+// The failure handler has only the first `known` of them, since any step might not have run.
 pub data Plan {
   name: Text,
   line: Int,
@@ -22,6 +31,8 @@ pub data Plan {
   pattern: Pattern,
   condition: List<Test>,
   steps: List<Statement>,
+  handler: List<Statement>,
+  known: Size,
 }
 
 pub fn Plan.serves(self, goal: Str, size: Size) -> Bool {
@@ -40,7 +51,19 @@ fn read_step(edit reader: Reader) -> Step {
   if reader.tokens.eat("pick") { return :pick(reader.expression()) }
   if reader.tokens.eat("put") { return :put(reader.expression()) }
   if reader.tokens.eat("check") { return :check(reader.condition()) }
+  if reader.tokens.eat("wait") { return read_wait(edit reader) }
+  if reader.tokens.eat("fail") { return :abandon }
   fail reader.tokens.expected("a step or '}'")
+}
+
+fn read_wait(edit reader: Reader) -> Step {
+  if not reader.tokens.eat("until") {
+    return :wait(reader.tokens.number("a number of ticks or 'until'"))
+  }
+
+  condition = reader.condition()
+  if not reader.tokens.eat("within") { return :wait_until(condition, none) }
+  :wait_until(condition, reader.tokens.number("a number of ticks"))
 }
 
 // A variable that gets its value in a block has none outside it.
@@ -71,7 +94,14 @@ pub fn read_plan(edit reader: Reader) -> Plan {
   trigger = read_trigger(edit reader)
   pattern = reader.pattern()
   condition = if reader.tokens.eat_across_lines("if") { reader.condition() } else { [] }
+  known = reader.variables.size
   steps = read_block(edit reader)
+  var handler = List<Statement>()
+  if reader.tokens.eat_across_lines("on") {
+    reader.tokens.demand("failure")
+    handler = read_block(edit reader)
+  }
+
   reader.variables.clear()
-  Plan { name, line, trigger, pattern, condition, steps }
+  Plan { name, line, trigger, pattern, condition, steps, handler, known }
 }

@@ -19,8 +19,15 @@ import ./tree { Tree }
 // A message as it arrives. `sent` is its entry in the journal.
 pub data Letter { from: Text, content: Content, sent: Int }
 
-// A plan in progress. `reason` is the entry that its next step follows from.
-data Run { plan: Int, bindings: List<Value>, reason: Int, next_step: Int = 0 }
+// A plan in progress, or its failure handler.
+data Run {
+  plan: Int,
+  bindings: List<Value>,
+  reason: Int,  // the entry that the next step follows from
+  since: Int,   // the tick at which it reached that step
+  next_step: Int = 0,
+  is_handler: Bool = false,
+}
 
 // `taken_on` and `setbacks` are entries in the journal. A goal with no `run` needs a plan.
 data Goal {
@@ -104,7 +111,8 @@ fn Robot.take_on(
 // The second half of a tick: one intention chooses a plan or takes a step. Returns false if none
 // could.
 pub fn Robot.take_turn(edit self, edit journal: Journal, act: fn(Action) -> Refusal?) -> Bool {
-  intention = @rota.next(@rota.line.map(_ => true)) else return false
+  can_run = @rota.line.map(place => @can_run(@active_goals[place.intention], journal.tick))
+  intention = @rota.next(can_run) else return false
   id = @active_goals[intention]
   if not @goals.is_open(id) { panic("a goal that has ended never gets a turn") }
 
@@ -117,6 +125,24 @@ pub fn Robot.take_turn(edit self, edit journal: Journal, act: fn(Action) -> Refu
   true
 }
 
+fn Robot.can_run(self, id: Int, tick: Int) -> Bool {
+  run = @goals.goal(id).run else return true
+  statement = @next_statement(run) else return false
+  if statement.step.time_limit() is some(limit) and tick - run.since >= limit { return true }
+  match statement.step {
+    :wait(_) => false
+    :wait_until(condition, _) => solve(condition, @beliefs, run.bindings) is not none
+    else => true
+  }
+}
+
+// Whether an intention will be able to run later, even if nothing else happens.
+pub fn Robot.is_counting_down(self) -> Bool {
+  @active_goals.any((_, id) => {
+    @goals.goal(id).run is some(run) and @next_statement(run)?.step.time_limit() is not none
+  })
+}
+
 fn Robot.choose_plan(edit self, id: Int, edit journal: Journal) {
   chosen = @goals.goal(id).options.choose(@plans, @beliefs) else return @give_up(id, edit journal)
   plan = @plans[chosen.plan]
@@ -127,7 +153,8 @@ fn Robot.choose_plan(edit self, id: Int, edit journal: Journal) {
     setbacks: goal.setbacks,
   })
 
-  @goals.goal(id).run = Run { plan: chosen.plan, bindings: chosen.solution.bindings, reason }
+  bindings = chosen.solution.bindings
+  @goals.goal(id).run = Run { plan: chosen.plan, bindings, reason, since: journal.tick }
   @settle(id, edit journal)
 }
 
@@ -135,7 +162,8 @@ fn Robot.run(self, id: Int) -> edit Run { @goals.goal(id).run else panic("the go
 
 // Returns none once the plan has taken its last step.
 fn Robot.next_statement(self, run: Run) -> read Statement? {
-  @plans[run.plan].steps.get(run.next_step)
+  plan = @plans[run.plan]
+  if run.is_handler { plan.handler.get(run.next_step) } else { plan.steps.get(run.next_step) }
 }
 
 // Returns the goal that each intention is working on, and the line that its plan has reached.

@@ -1,4 +1,4 @@
-import ./stories { story }
+import ./stories { simulated, story }
 
 test "a robot pursues a goal through its subgoals" {
   expect story(`
@@ -83,4 +83,63 @@ test "an intention that never ends leaves turns for the others" {
     5 ada/2 finds that the condition on line 4 holds
     5 ada/2 achieves glance
     `
+}
+
+test "a failure handler runs before the next plan, with the variables that the plan began with" {
+  expect story(`
+    path dock - shelf
+    robot ada at dock {
+      plan first on goal fetch(Item) { check at(Start); go shelf; pick Item } on failure {
+        check at(Now)
+        put Now
+        go dock
+      }
+      plan second on goal fetch(_) { fail }
+      on failure { go dock }
+    }
+    ask ada fetch(bolts)
+    `)
+    == `
+      1 ada/1 takes on fetch(bolts)
+      1 ada/1 chooses plan first (line 3) for fetch(bolts)
+      2 ada/1 finds that the condition on line 3 holds
+      3 ada/1 moves to shelf
+      4 ada/1 can't pick up bolts: there are none here
+      4 ada/1 abandons plan first for fetch(bolts): its action failed
+      5 ada/1 finds that the condition on line 4 holds
+      6 ada/1 can't put down shelf: it isn't holding any
+      6 ada/1 abandons the failure handler of plan first: its action failed
+      7 ada/1 chooses plan second (line 8) for fetch(bolts)
+      8 ada/1 abandons plan second for fetch(bolts): line 8 says to fail
+      9 ada/1 moves to dock
+      10 ada/1 gives up fetch(bolts): no other plan applies
+      `
+}
+
+test "a wait takes no turns, and ends with its condition or its time" {
+  expect story(`
+    path dock
+    robot ada at dock {
+      plan watch on goal watch(Item) { wait until stock(dock, Item, _) within 9; wait 20 }
+    }
+    ask ada watch(bolts); ask ada watch(nuts)
+    at 6 stock dock bolts 1
+    `)
+    == `
+      1 ada/1 takes on watch(bolts)
+      1 ada/2 takes on watch(nuts)
+      1 ada/1 chooses plan watch (line 3) for watch(bolts)
+      2 ada/2 chooses plan watch (line 3) for watch(nuts)
+      6 ada sees stock(dock, bolts, 1)
+      6 ada/1 finds that the condition on line 3 holds
+      11 ada/2 abandons plan watch for watch(nuts): the wait on line 3 ran out
+      12 ada/2 gives up watch(nuts): no other plan applies
+      26 ada/1 has waited 20 ticks
+      26 ada/1 achieves watch(bolts)
+      `
+}
+
+test "a run comes to rest when all that's left is a wait that nothing will end" {
+  run = simulated(`path dock; robot ada at dock { plan p on goal g { wait until x } }; ask ada g`)
+  expect run.is_at_rest and run.journal.tick == 2 and run.robots[0].unfinished().size == 1
 }

@@ -51,6 +51,7 @@ test "a name has to be declared, and only once" {
   expect mistake_in_steps("achieve g(X)") == "3: no plan is for a goal g with 1 value"
   expect mistake_in_steps("go deck") == "3: no path has a place called deck"
   expect mistake_in_steps("check at(deck)") == "3: no path has a place called deck"
+  expect mistake_in_steps("check at(Y) } on failure \{ go Y") == "3: Y has no value here"
   expect mistake_in_steps("check at(Y); go Y; achieve h(Me)") == "nothing"
 }
 

@@ -38,9 +38,8 @@ pub fn Simulation.tick(edit self) {
 
   var is_busy = @next_cue < @script.size
   for number, edit robot in @robots {
-    if robot.take_turn(edit @journal, action => @warehouse.perform(number, action)) {
-      is_busy = true
-    }
+    took_turn = robot.take_turn(edit @journal, action => @warehouse.perform(number, action))
+    if took_turn or robot.is_counting_down() { is_busy = true }
   }
 
   @is_at_rest = not is_busy

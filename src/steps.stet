@@ -17,6 +17,16 @@ fn Robot.take_step(edit self, id: Int, edit journal: Journal, act: fn(Action) ->
         @fail_plan(id, "the check on line {line} failed", edit journal)
       }
     }
+    :wait(ticks) => {
+      journal.record(@step_entry(id, :waited(ticks)))
+      @advance(id, edit journal)
+    }
+    :wait_until(condition, _) => {
+      if not @confirm(id, condition, line, edit journal) {
+        @fail_plan(id, "the wait on line {line} ran out", edit journal)
+      }
+    }
+    :abandon => @fail_plan(id, "line {line} says to fail", edit journal)
   }
 }
 

@@ -43,7 +43,9 @@ pub fn deed(entry: Entry) -> Text {
     :was_refused(:put(item), refusal) => "can't put down {item}: {refusal.reason}"
     :was_there(place) => "is already at {place}"
     :checked(line) => "finds that the condition on line {line} holds"
+    :waited(ticks) => "has waited {ticks.with_noun("tick", "ticks")}"
     :plan_failed(plan, reason) => "abandons plan {plan} for {goal_of(entry)}: {reason}"
+    :handler_failed(plan, reason) => "abandons the failure handler of plan {plan}: {reason}"
     :achieved => "achieves {goal_of(entry)}"
     :gave_up if entry.setbacks.is_empty() => "gives up {goal_of(entry)}: no plan applies"
     :gave_up => "gives up {goal_of(entry)}: no other plan applies"
