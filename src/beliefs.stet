@@ -1,14 +1,19 @@
 // What one robot believes, and who supplied each belief.
 import ./facts { Fact, Value }
 
-// `message` is the trace entry in which the speaker sent the news.
-pub type Source = sight | word(speaker: Text, message: Int)
+// `message` is the trace entry in which the speaker sent the news. `was_seen` is true if the news
+// began as some robot's sighting.
+pub type Source = sight | word(speaker: Text, message: Int, was_seen: Bool)
+
+pub fn Source.began_as_sighting(self) -> Bool { self is :sight | :word(_, _, true) }
+
+pub const own_eyes = "sight"
 
 // What `from` matches in a plan.
 pub fn Source.supplier(self) -> Value {
   match self {
-    :sight => :name("sight")
-    :word(speaker, _) => :name(speaker)
+    :sight => :name(own_eyes)
+    :word(speaker, _, _) => :name(speaker)
   }
 }
 
@@ -41,7 +46,7 @@ pub fn Beliefs.holds(self, fact: Fact) -> Bool {
   @about(fact) is some(held) and held.is_true and held.fact == fact
 }
 
-// The newer of two reports wins, and a robot trusts its own eyes in a tie.
+// The newer of two reports wins, and in a tie, a sighting does. So gossip can't go around forever.
 fn Beliefs.is_outdated(self, news: Belief) -> Bool {
   if news.source is :sight { return false }
   if news.fact.name == "stock" and news.fact.values.first() is some(place) {
@@ -49,7 +54,7 @@ fn Beliefs.is_outdated(self, news: Belief) -> Bool {
   }
 
   held = @about(news.fact) else return false
-  news.as_of < held.as_of or (news.as_of == held.as_of and held.source is :sight)
+  news.as_of < held.as_of or (news.as_of == held.as_of and held.source.began_as_sighting())
 }
 
 pub fn Beliefs.revise(edit self, news: Belief) -> Revision {
@@ -59,9 +64,11 @@ pub fn Beliefs.revise(edit self, news: Belief) -> Revision {
   // A robot believes its eyes.
   claim if news.source is :sight { @by_topic.get(news.fact.topic()) == news }
 
-  // Hearsay never replaces a sighting that's as recent.
+  // Hearsay never replaces a sighting that's as recent, whoever made it.
   claim every topic, seen in old @by_topic {
-    if seen.source is :sight and news.source is not :sight and news.as_of <= seen.as_of {
+    if seen.source is :sight | :word(_, _, true)
+        and news.source is not :sight
+        and news.as_of <= seen.as_of {
       @by_topic.get(topic) == seen
     }
   }

@@ -1,5 +1,9 @@
 fn seen(fact: Fact, tick: Int) -> Belief { Belief { fact, as_of: tick, source: :sight } }
-fn heard(fact: Fact, as_of: Int) -> Belief { Belief { fact, as_of, source: :word("bob", 1) } }
+
+fn heard(fact: Fact, as_of: Int) -> Belief {
+  Belief { fact, as_of, source: :word("bob", 1, false) }
+}
+
 fn bolts(count: Int) -> Fact { facts.stock("north", "bolts", count) }
 
 test "a new count replaces the old one" {

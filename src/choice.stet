@@ -16,7 +16,8 @@ pub fn candidates(plans: [Plan], robot: Str, occasion: Occasion) -> List<Candida
   var found = List<Candidate>()
   for position, plan in plans {
     if plan.trigger != occasion.trigger { continue }
-    bindings = plan.pattern.bind(occasion.fact, [:name(robot)]) else continue
+    var bindings = plan.pattern.bind(occasion.fact, [:name(robot)]) else continue
+    if not plan.supplier.accepts(occasion.supplier, edit bindings) { continue }
     found.push(Candidate { plan: position, bindings })
   }
 

@@ -4,7 +4,13 @@ fn constant(value: Value) -> Expression { Expression { first: :constant(value), 
 fn variable(position: Int) -> Expression { Expression { first: :variable(position), line: 1 } }
 
 const bare = Belief { fact: facts.stock("north", "bolts", 0), as_of: 1, source: :sight }
-const full = Belief { fact: facts.stock("south", "bolts", 2), as_of: 1, source: :word("bob", 9) }
+
+const full = Belief {
+  fact: facts.stock("south", "bolts", 2),
+  as_of: 1,
+  source: :word("bob", 9, true),
+}
+
 const clear = Belief { fact: facts.blocked("south"), is_true: false, as_of: 1, source: :sight }
 
 fn believing(all: [Belief]) -> Beliefs {

@@ -3,6 +3,7 @@ import ./beliefs { Belief }
 import ./choice { Occasion }
 import ./conditions { Ground }
 import ./messages { Message }
+import ./patterns { Filter }
 import ./senses { Action, Refusal }
 import ./warehouse { Change }
 
@@ -10,6 +11,8 @@ pub type Event =
   | changed(Change)
   | sent(Message)
   | learned(Belief)
+  | ignored(Belief)
+  | forgot(Filter)
   | took_on(parent: Int?)
   | chose(plan: Text, line: Int)
   | acted(Action)

@@ -1,9 +1,27 @@
 // What the operator and the robots say to each other.
+import ./beliefs { Belief }
 import ./facts { Fact }
 
 // The person who wrote the script.
 pub const operator = "operator"
 
+// In place of a robot's name, this stands for every robot but the sender.
+pub const everyone = "all"
+
 pub type Content = tell(Fact, is_true: Bool) | ask(goal: Fact)
 
 pub data Message { to: Text, content: Content }
+
+// A message on its way. `sent` is its entry in the journal, and `tick` is when that was. If it
+// passes on a count or a blockage, `basis` is the sender's own belief about that.
+pub data Letter { from: Text, message: Message, sent: Int, tick: Int, basis: Belief? = none }
+
+pub fn Letter.is_for(self, robot: Str) -> Bool {
+  if @message.to == everyone { robot != @from } else { robot == @message.to }
+}
+
+// Passing news on doesn't make it any newer.
+pub fn Letter.news(self, fact: Fact, is_true: Bool) -> Belief {
+  was_seen = @basis is some(belief) and belief.source.began_as_sighting()
+  Belief { fact, is_true, as_of: @basis?.as_of else @tick, source: :word(@from, @sent, was_seen) }
+}

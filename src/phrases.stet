@@ -5,7 +5,7 @@ import ./patterns { Argument, Expression, Operand, Pattern, Selector, Sign, Temp
 import ./tokens { Tokens }
 
 // A name that has to be declared somewhere in the file, perhaps further down.
-pub type Mention = place(Text) | robot(Text) | goal(name: Text, size: Size)
+pub type Mention = place(Text) | recipient(Text) | supplier(Text) | goal(name: Text, size: Size)
 
 // `variables` has the ones with a value at this point of a plan, in the order that they got it.
 pub data Reader { tokens: Tokens, variables: List<Text> = [], mentions: List<(Mention, Int)> = [] }
@@ -41,6 +41,24 @@ pub fn Reader.place(edit self) -> Expression {
   place = @expression()
   if place.first is :constant(value) { @mention(:place("{value}")) }
   place
+}
+
+// Reads an expression that stands for whoever a message is sent to.
+pub fn Reader.recipient(edit self) -> Expression {
+  recipient = @expression()
+  if recipient.first is :constant(value) { @mention(:recipient("{value}")) }
+  recipient
+}
+
+// Reads the optional `from` that follows a pattern.
+pub fn Reader.supplier(edit self) -> Argument {
+  if not @tokens.eat("from") { return :anything }
+  supplier = @argument()
+  if supplier is :equal(Expression { first: :constant(value), .. }) {
+    @mention(:supplier("{value}"))
+  }
+
+  supplier
 }
 
 fn Reader.argument(edit self) -> Argument {
@@ -114,7 +132,7 @@ fn Reader.single_test(edit self) -> Test {
 
   if @tokens.peek().kind is :word and @comparison_at(1) is none {
     @check_percept()
-    return :believed(@pattern(), :anything)
+    return :believed(@pattern(), @supplier())
   }
 
   left = @expression()

@@ -1,9 +1,24 @@
 // A robot's plans, and how they're written.
 import ./conditions { Test }
-import ./patterns { Expression, Pattern, Template }
+import ./facts { Percept, Value }
+import ./messages { Content, Message }
+import ./patterns { Argument, Expression, Pattern, Selector, Template }
 import ./phrases { Reader }
 
 pub type Trigger = goal
+
+// A message whose values are still to be worked out.
+pub type Wording = tell(Template, is_true: Bool) | ask(Template)
+pub data Draft { to: Expression, wording: Wording }
+
+pub fn Draft.message(self, bindings: [Value]) -> Message {
+  content: Content = match @wording {
+    :tell(news, is_true) => :tell(news.fact(bindings), is_true)
+    :ask(goal) => :ask(goal.fact(bindings))
+  }
+
+  Message { to: "{@to.value(bindings)}", content }
+}
 
 pub type Step =
   | achieve(Template)
@@ -14,6 +29,8 @@ pub type Step =
   | wait(ticks: Int)
   | wait_until(List<Test>, within: Int?)
   | abandon
+  | send(Draft)
+  | forget(Selector)
 
 // How many ticks the step waits at most, if it's one that waits for a limited time.
 pub fn Step.time_limit(self) -> Int? {
@@ -29,6 +46,7 @@ pub data Plan {
   line: Int,
   trigger: Trigger,
   pattern: Pattern,
+  supplier: Argument,
   condition: List<Test>,
   steps: List<Statement>,
   handler: List<Statement>,
@@ -39,10 +57,40 @@ pub fn Plan.serves(self, goal: Str, size: Size) -> Bool {
   @trigger is :goal and @pattern.name == goal and @pattern.arguments.size == size
 }
 
-pub fn read_goal(edit reader: Reader) -> Template {
+fn read_goal(edit reader: Reader) -> Template {
   goal = reader.template()
   reader.mention(:goal(goal.name, goal.arguments.size))
   goal
+}
+
+// Returns none if what comes next isn't a message.
+pub fn read_draft(edit reader: Reader) -> Draft? {
+  if reader.tokens.eat("tell") {
+    return Draft { to: reader.recipient(), wording: read_news(edit reader) }
+  }
+
+  if reader.tokens.eat("ask") {
+    return Draft { to: reader.recipient(), wording: :ask(read_goal(edit reader)) }
+  }
+
+  none
+}
+
+fn read_news(edit reader: Reader) -> Wording {
+  is_true = not reader.tokens.eat("not")
+  reader.check_percept()
+  news = reader.template()
+  if Percept.from_name(news.name) is some(percept) {
+    if not percept.can_be_told {
+      fail reader.tokens.mistake("{percept.usage} is about the robot itself, so it can't be told")
+    }
+
+    if percept is :stock and not is_true {
+      fail reader.tokens.mistake("a count can't be denied, so tell the right one")
+    }
+  }
+
+  :tell(news, is_true)
 }
 
 fn read_step(edit reader: Reader) -> Step {
@@ -53,7 +101,12 @@ fn read_step(edit reader: Reader) -> Step {
   if reader.tokens.eat("check") { return :check(reader.condition()) }
   if reader.tokens.eat("wait") { return read_wait(edit reader) }
   if reader.tokens.eat("fail") { return :abandon }
-  fail reader.tokens.expected("a step or '}'")
+  if reader.tokens.eat("forget") {
+    reader.check_percept()
+    return :forget(reader.selector())
+  }
+
+  :send(read_draft(edit reader) else fail reader.tokens.expected("a step or '}'"))
 }
 
 fn read_wait(edit reader: Reader) -> Step {
@@ -93,6 +146,7 @@ pub fn read_plan(edit reader: Reader) -> Plan {
   reader.variables = ["Me"]
   trigger = read_trigger(edit reader)
   pattern = reader.pattern()
+  supplier = reader.supplier()
   condition = if reader.tokens.eat_across_lines("if") { reader.condition() } else { [] }
   known = reader.variables.size
   steps = read_block(edit reader)
@@ -103,5 +157,5 @@ pub fn read_plan(edit reader: Reader) -> Plan {
   }
 
   reader.variables.clear()
-  Plan { name, line, trigger, pattern, condition, steps, handler, known }
+  Plan { name, line, trigger, pattern, supplier, condition, steps, handler, known }
 }

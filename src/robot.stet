@@ -8,16 +8,14 @@ import ./conditions { Ground, Test, solve }
 import ./facts { Fact, Percept, Value }
 import ./floor { Floor }
 import ./journal { Entry, Event, Journal, Subject }
-import ./messages { Content }
+import ./messages { Letter, Message, everyone, operator }
 import ./navigation { Way }
+import ./patterns { Filter }
 import ./plans { Plan, Statement }
 import ./rota { Rota }
 import ./scenario { Design }
 import ./senses { Action, Refusal, View }
 import ./tree { Tree }
-
-// A message as it arrives. `sent` is its entry in the journal.
-pub data Letter { from: Text, content: Content, sent: Int }
 
 // A plan in progress, or its failure handler.
 data Run {
@@ -44,6 +42,8 @@ pub type Robot {
   pub readonly beliefs: Beliefs = Beliefs(),
   plans: List<Plan>,
   floor: Floor,
+  fleet: List<Text>,
+  outbox: List<Letter> = [],
   place: Text,
   goals: Tree<Goal> = Tree.new(),
   rota: Rota = Rota(),
@@ -53,8 +53,8 @@ pub type Robot {
   active_goals: Map<Int, Int> = Map(),
 }
 
-pub fn Robot.new(design: Design, floor: Floor) -> Robot {
-  Robot { name: design.name, plans: design.plans, floor, place: design.start }
+pub fn Robot.new(design: Design, floor: Floor, fleet: [Text]) -> Robot {
+  Robot { name: design.name, plans: design.plans, floor, fleet, place: design.start }
 }
 
 // The first half of a tick: the robot looks around, and then reads its mail.
@@ -64,8 +64,9 @@ pub fn Robot.perceive(edit self, view: View, mail: [Letter], edit journal: Journ
   @beliefs.record_count(view.place, journal.tick)
 
   for letter in mail {
-    match letter.content {
-      :tell(_, _) => {}
+    if not letter.is_for(@name) { continue }
+    match letter.message.content {
+      :tell(fact, is_true) => @learn(letter.news(fact, is_true), edit journal)
       :ask(fact) => {
         occasion = Occasion { trigger: :goal, fact, supplier: :name(letter.from) }
         @take_on(occasion, none, @new_intention(), letter.sent, edit journal)
@@ -75,12 +76,22 @@ pub fn Robot.perceive(edit self, view: View, mail: [Letter], edit journal: Journ
 }
 
 fn Robot.learn(edit self, news: Belief, edit journal: Journal) {
-  if @beliefs.revise(news) is not :changed(_) { return }
-
-  // The trace already shows where a robot goes and what it picks up.
-  if Percept.from_name(news.fact.name) is some(:at | :holding) { return }
-  journal.record(Entry { actor: @name, event: :learned(news) })
+  cause: Int? = if news.source is :word(_, message, _) { message } else { none }
+  match @beliefs.revise(news) {
+    :already_known => {}
+    :outdated => {
+      journal.record(Entry { actor: @name, event: :ignored(news), cause })
+    }
+    :changed(_) => {
+      // The trace already shows where a robot goes and what it picks up.
+      if Percept.from_name(news.fact.name) is not some(:at | :holding) {
+        journal.record(Entry { actor: @name, event: :learned(news), cause })
+      }
+    }
+  }
 }
+
+pub fn Robot.take_outbox(edit self) -> List<Letter> { replace(edit @outbox, []) }
 
 fn Robot.new_intention(edit self) -> Int {
   @intention_count += 1

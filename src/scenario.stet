@@ -1,6 +1,7 @@
 // A whole program: the floor, the robots with their plans, and a script of what happens to them.
+import ./beliefs { own_eyes }
 import ./floor { Floor }
-import ./messages { Message }
+import ./messages { Message, everyone, operator }
 import ./patterns { Mistake }
 import ./phrases { Mention, Reader }
 import ./plans { Plan }
@@ -17,7 +18,7 @@ pub data Scenario { floor: Floor, robots: List<Design> = [], script: List<Cue> =
 type Parser { reader: Reader, scenario: Scenario, roles: Map<Text, List<Plan>> = Map() }
 
 // In a plan or the trace, these stand where a robot's name can, and mean something else.
-const reserved_names: List<Text> = ["all", "operator", "sight", "warehouse"]
+const reserved_names: List<Text> = [everyone, operator, own_eyes, "warehouse"]
 
 pub fn parse(text: Str) -> Scenario {
   var parser = Parser {
@@ -135,13 +136,9 @@ fn Parser.happening(edit self) -> Happening {
     return :change(:stock(place, item, @reader.tokens.number("a count")))
   }
 
-  if @reader.tokens.eat("ask") {
-    to = @reader.tokens.read(:word, "a robot")
-    @reader.mention(:robot(to))
-    return :message(Message { to, content: :ask(plans.read_goal(edit @reader).fact([])) })
-  }
-
-  fail @reader.tokens.expected("a path, a role, a robot or a line of the script")
+  draft = plans.read_draft(edit @reader)
+    else fail @reader.tokens.expected("a path, a role, a robot or a line of the script")
+  :message(draft.message([]))
 }
 
 fn Parser.has_robot(self, name: Str) -> Bool { @scenario.robots.any(robot => robot.name == name) }
@@ -154,10 +151,12 @@ fn Parser.has_plan_for(self, goal: Str, size: Size) -> Bool {
 fn Parser.why_unknown(self, mention: Mention) -> Text? {
   match mention {
     :place(name) if not @scenario.floor.has(name) => "no path has a place called {name}"
-    :robot(name) if not @has_robot(name) => "there's no robot called {name}"
+    :recipient(name) if name == everyone or name == operator => none
+    :supplier(name) if name == own_eyes or name == operator => none
+    :recipient(name) | :supplier(name) if not @has_robot(name) => "there's no robot called {name}"
     :goal(name, size) if not @has_plan_for(name, size) => {
       "no plan is for a goal {name} with {size.with_noun("value", "values")}"
     }
-    :place(_) | :robot(_) | :goal(_, _) => none
+    :place(_) | :recipient(_) | :supplier(_) | :goal(_, _) => none
   }
 }

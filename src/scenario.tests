@@ -55,6 +55,16 @@ test "a name has to be declared, and only once" {
   expect mistake_in_steps("check at(Y); go Y; achieve h(Me)") == "nothing"
 }
 
+test "only what another robot could use can be told" {
+  expect mistake_in("tell all at(dock)")
+    == "3: at(Place) is about the robot itself, so it can't be told"
+  expect mistake_in("tell all not stock(dock, bolts, 1)")
+    == "3: a count can't be denied, so tell the right one"
+  expect mistake_in("tell all stock(dock, 1)") == "3: it's written stock(Place, Item, Count)"
+  expect mistake_in_steps("check busy from bob") == "3: there's no robot called bob"
+  expect mistake_in_steps("check busy from sight; tell operator busy") == "nothing"
+}
+
 test "a statement has to be whole" {
   expect mistake_in("at 0 block dock") == "3: the first tick is 1"
   expect mistake_in("path dock - dock") == "3: dock can't be next to itself"

@@ -1,7 +1,7 @@
 // Runs a scenario one tick at a time. This is the only place where minds meet the warehouse.
 import ./journal { Entry, Journal }
-import ./messages { operator }
-import ./robot { Letter, Robot }
+import ./messages { Letter, operator }
+import ./robot { Robot }
 import ./scenario { Cue, Scenario }
 import ./warehouse { Warehouse }
 
@@ -15,14 +15,15 @@ pub type Simulation {
   script: List<Cue>,
   next_cue: Int = 0,
 
-  // Undelivered letters, by the name of the robot that they're for.
-  mail: Map<Text, List<Letter>> = Map(),
+  // What robots send in one tick arrives in the next, ahead of what the operator sends in that one.
+  mail: List<Letter> = [],
 }
 
 pub fn Simulation.new(scenario: Scenario) -> Simulation {
+  fleet = scenario.robots.map(design => design.name)
   Simulation {
     warehouse: Warehouse(scenario.floor, scenario.robots.map(design => design.start)),
-    robots: scenario.robots.map(design => Robot(design, scenario.floor)),
+    robots: scenario.robots.map(design => Robot(design, scenario.floor, fleet)),
     script: scenario.script,
   }
 }
@@ -31,14 +32,15 @@ pub fn Simulation.new(scenario: Scenario) -> Simulation {
 pub fn Simulation.tick(edit self) {
   @journal.start_tick()
   @play_script()
+  letters = replace(edit @mail, [])
   for number, edit robot in @robots {
-    letters = @mail.swap_remove(robot.name) else []
     robot.perceive(@warehouse.view(number), letters, edit @journal)
   }
 
   var is_busy = @next_cue < @script.size
   for number, edit robot in @robots {
     took_turn = robot.take_turn(edit @journal, action => @warehouse.perform(number, action))
+    @mail.append(robot.take_outbox())
     if took_turn or robot.is_counting_down() { is_busy = true }
   }
 
@@ -55,8 +57,7 @@ fn Simulation.play_script(edit self) {
       }
       :message(message) => {
         sent = @journal.record(Entry { actor: operator, event: :sent(message) })
-        letter = Letter { from: operator, content: message.content, sent }
-        @mail.get_or_insert(message.to, []).push(letter)
+        @mail.push(Letter { from: operator, message, sent, tick: @journal.tick })
       }
     }
   }

@@ -27,7 +27,42 @@ fn Robot.take_step(edit self, id: Int, edit journal: Journal, act: fn(Action) ->
       }
     }
     :abandon => @fail_plan(id, "line {line} says to fail", edit journal)
+    :send(draft) => @send(id, draft.message(bindings), edit journal)
+    :forget(selector) => @forget(id, selector.filter(bindings), edit journal)
   }
+}
+
+// A robot can only report a count or a blockage that it believes, so that each goes back to a
+// sighting or to the operator. Other facts are the plan's to state.
+fn Robot.send(edit self, id: Int, message: Message, edit journal: Journal) {
+  if message.to != everyone and message.to != operator and not @fleet.has(message.to) {
+    return @fail_plan(id, "{message.to} isn't a robot", edit journal)
+  }
+
+  var entry = @step_entry(id, :sent(message)), basis: Belief? = none
+  if message.content is :tell(fact, is_true) {
+    is_percept = Percept.from_name(fact.name) is not none
+    if @beliefs.about(fact) is some(held) and held.fact == fact and held.is_true == is_true {
+      entry.grounds.push(:belief(held))
+      if is_percept { basis = held }
+    } else if is_percept {
+      denial = if is_true { "" } else { "not " }
+      return @fail_plan(id, "it doesn't believe {denial}{fact}", edit journal)
+    }
+  }
+
+  sent = journal.record(entry)
+  @outbox.push(Letter { from: @name, message, sent, tick: journal.tick, basis })
+  @advance(id, edit journal)
+}
+
+fn Robot.forget(edit self, id: Int, filter: Filter, edit journal: Journal) {
+  journal.record(@step_entry(id, :forgot(filter)))
+  for belief in @beliefs.by_topic.values() {
+    if belief.is_true and filter.matches(belief.fact) { @beliefs.forget(belief.fact) }
+  }
+
+  @advance(id, edit journal)
 }
 
 // Goes on to the next step if the condition holds. The steps after it rest on its grounds too.

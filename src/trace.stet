@@ -32,6 +32,8 @@ pub fn deed(entry: Entry) -> Text {
     :changed(change) => change_text(change)
     :sent(message) => message_text(message)
     :learned(belief) => learning_text(belief)
+    :ignored(news) => "ignores old news from {news.source.supplier()}: {news}"
+    :forgot(filter) => "forgets {filter}"
     :took_on(none) => "takes on {goal_of(entry)}"
     :took_on(some(_)) => "takes on the subgoal {goal_of(entry)}"
     :chose(plan, line) => "chooses plan {plan} (line {line}) for {goal_of(entry)}"
@@ -71,6 +73,6 @@ fn message_text(message: Message) -> Text {
 fn learning_text(belief: Belief) -> Text {
   match belief.source {
     :sight => "sees {belief}"
-    :word(speaker, _) => "hears {belief} from {speaker}"
+    :word(speaker, _, _) => "hears {belief} from {speaker}"
   }
 }

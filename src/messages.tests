@@ -1,0 +1,76 @@
+import ./stories { story }
+
+test "robots ask and answer, and a plan can depend on who said what" {
+  expect story(`
+    path dock - shelf
+    stock shelf bolts 2
+    robot ada at dock {
+      plan inquire on goal inquire {
+        ask all count(bolts)
+        wait until stock(_, bolts, N) from bob
+        tell operator total(N + 1)
+        forget stock(_, bolts, _)
+        check stock(_, _, _)
+      }
+    }
+    robot bob at shelf {
+      plan boss on goal count(_) from operator {}
+      plan answer on goal count(Item) from Who if stock(Shelf, Item, N) from sight {
+        tell Who stock(Shelf, Item, N)
+      }
+    }
+    ask ada inquire
+    `)
+    == `
+      1 ada/1 takes on inquire
+      1 bob sees stock(shelf, bolts, 2)
+      1 ada/1 chooses plan inquire (line 4) for inquire
+      2 ada/1 asks all for count(bolts)
+      3 bob/1 takes on count(bolts)
+      3 bob/1 chooses plan answer (line 14) for count(bolts)
+      4 bob/1 tells ada stock(shelf, bolts, 2)
+      4 bob/1 achieves count(bolts)
+      5 ada hears stock(shelf, bolts, 2) from bob
+      5 ada/1 finds that the condition on line 6 holds
+      6 ada/1 tells operator total(3)
+      7 ada/1 forgets stock(_, bolts, _)
+      8 ada/1 abandons plan inquire for inquire: the check on line 9 failed
+      9 ada/1 gives up inquire: no other plan applies
+      `
+}
+
+test "passing news on doesn't make it newer than a sighting" {
+  expect story(`
+    path dock - shelf
+    robot ada at shelf { plan leave on goal leave { go dock } }
+    robot bob at dock { plan late on goal gossip { wait 4; tell ada stock(shelf, bolts, 3) } }
+    tell bob stock(shelf, bolts, 3)
+    ask bob gossip; ask ada leave
+    `)
+    .contains("7 ada ignores old news from bob: stock(shelf, bolts, 3)")
+}
+
+test "a robot can't report what it doesn't believe, or write to nobody" {
+  (step, reason) = each(
+    ("tell all stock(dock, bolts, 1)", "it doesn't believe stock(dock, bolts, 1)"),
+    ("tell all blocked(dock)", "it doesn't believe blocked(dock)"),
+    ("tell all not blocked(loft)", "it doesn't believe not blocked(loft)"),
+    ("tell Who hello", "cy isn't a robot"),
+  )
+
+  expect story("""
+    path dock; path loft
+    robot ada at dock \{ plan p on goal g(Who) \{ {step} } }
+    ask ada g(cy)
+    """)
+    .contains("2 ada/1 abandons plan p for g(cy): {reason}\n")
+}
+
+test "a robot can leave itself a note, and take it back" {
+  expect story(`
+    path dock
+    robot ada at dock { plan p on goal g { tell Me busy; check busy from Me; tell Me not busy } }
+    ask ada g
+    `)
+    .ends_with("4 ada/1 achieves g\n5 ada hears not busy from ada")
+}
