@@ -1,4 +1,5 @@
-import ./stories { story }
+import ./facts
+import ./stories { simulated, story }
 
 test "robots ask and answer, and a plan can depend on who said what" {
   expect story(`
@@ -73,4 +74,62 @@ test "a robot can leave itself a note, and take it back" {
     ask ada g
     `)
     .ends_with("4 ada/1 achieves g\n5 ada hears not busy from ada")
+}
+
+test "every plan that applies reacts to a change, once" {
+  expect story(`
+    path dock
+    robot ada at dock {
+      plan spread on belief stock(Shelf, Item, N) from sight { tell all stock(Shelf, Item, N) }
+      plan worry on belief stock(_, _, N) if N = 0 {}
+    }
+    robot bob at dock { plan echo on belief stock(_, _, _) from ada {} }
+    at 1 stock dock bolts 0
+    `)
+    == `
+      1 ada sees stock(dock, bolts, 0)
+      1 ada/1 starts its reaction to stock(dock, bolts, 0)
+      1 ada/2 starts its reaction to stock(dock, bolts, 0)
+      1 bob sees stock(dock, bolts, 0)
+      1 ada/1 chooses plan spread (line 3) for its reaction to stock(dock, bolts, 0)
+      2 ada/2 chooses plan worry (line 4) for its reaction to stock(dock, bolts, 0)
+      2 ada/2 finishes its reaction to stock(dock, bolts, 0)
+      3 ada/1 tells all stock(dock, bolts, 0)
+      3 ada/1 finishes its reaction to stock(dock, bolts, 0)
+      `
+}
+
+test "a belief is lost by being replaced, denied or forgotten" {
+  told = story(`
+    path dock - shelf
+    robot ada at dock {
+      plan left on lost at(_) from sight {}
+      plan calm on lost alarm(_) from operator { forget alarm(_) }
+      plan blank on lost alarm(_) from Me {}
+      plan walk on goal walk { go shelf }
+    }
+    tell ada alarm(1); tell ada alarm(2); ask ada walk
+    at 9 tell ada not alarm(1)
+    `)
+
+  expect told.lines().filter(line => line.contains("starts")) == [
+    "3 ada/2 starts its reaction to losing at(dock)",
+    "9 ada/3 starts its reaction to losing alarm(1)",
+    "10 ada/4 starts its reaction to losing alarm(2)",
+  ]
+}
+
+test "robots that repeat all that they hear settle on the sighting" {
+  run = simulated(`
+    path dock; path shelf
+    role gossip { plan repeat on belief stock(Shelf, Item, N) { tell all stock(Shelf, Item, N) } }
+    robot ada at dock is gossip
+    robot bob at dock is gossip
+    robot cy at shelf is gossip
+    stock shelf bolts 1
+    tell ada stock(shelf, bolts, 9)
+    `)
+
+  expect run.is_at_rest
+  expect run.robots.all(robot => robot.beliefs.holds(facts.stock("shelf", "bolts", 1)))
 }

@@ -5,7 +5,8 @@ import ./messages { Content, Message }
 import ./patterns { Argument, Expression, Pattern, Selector, Template }
 import ./phrases { Reader }
 
-pub type Trigger = goal
+// A new goal, a new belief, or a belief that was lost. These are also the words that follow `on`.
+pub type Trigger = goal | belief | lost
 
 // A message whose values are still to be worked out.
 pub type Wording = tell(Template, is_true: Bool) | ask(Template)
@@ -135,8 +136,11 @@ fn read_block(edit reader: Reader) -> List<Statement> {
 
 fn read_trigger(edit reader: Reader) -> Trigger {
   if not reader.tokens.eat_across_lines("on") { fail reader.tokens.expected("'on'") }
-  reader.tokens.demand("goal")
-  :goal
+  trigger = Trigger.from_name(reader.tokens.peek().text)
+    else fail reader.tokens.expected("'goal', 'belief' or 'lost'")
+  reader.tokens.demand(trigger.name)
+  if trigger is not :goal { reader.check_percept() }
+  trigger
 }
 
 pub fn read_plan(edit reader: Reader) -> Plan {

@@ -1,9 +1,9 @@
 // One robot's mind and its reasoning cycle. It's never given the warehouse: it learns through
 // `perceive`, and acts through a function that only says whether an action worked.
-part steps, outcomes
+part news, steps, outcomes
 
 import ./beliefs { Belief, Beliefs }
-import ./choice { Occasion, Options }
+import ./choice { Candidate, Occasion, Options }
 import ./conditions { Ground, Test, solve }
 import ./facts { Fact, Percept, Value }
 import ./floor { Floor }
@@ -17,6 +17,9 @@ import ./scenario { Design }
 import ./senses { Action, Refusal, View }
 import ./tree { Tree }
 
+// What gives rise to a goal, and how the journal should account for it.
+data Prompt { occasion: Occasion, cause: Int? = none, grounds: List<Ground> = [] }
+
 // A plan in progress, or its failure handler.
 data Run {
   plan: Int,
@@ -27,6 +30,7 @@ data Run {
   is_handler: Bool = false,
 }
 
+// A goal instance, or a reaction to a belief, which is treated like a goal with only one plan.
 // `taken_on` and `setbacks` are entries in the journal. A goal with no `run` needs a plan.
 data Goal {
   occasion: Occasion,
@@ -57,40 +61,6 @@ pub fn Robot.new(design: Design, floor: Floor, fleet: [Text]) -> Robot {
   Robot { name: design.name, plans: design.plans, floor, fleet, place: design.start }
 }
 
-// The first half of a tick: the robot looks around, and then reads its mail.
-pub fn Robot.perceive(edit self, view: View, mail: [Letter], edit journal: Journal) {
-  @place = view.place
-  for sighting in senses.sightings(view, @beliefs, journal.tick) { @learn(sighting, edit journal) }
-  @beliefs.record_count(view.place, journal.tick)
-
-  for letter in mail {
-    if not letter.is_for(@name) { continue }
-    match letter.message.content {
-      :tell(fact, is_true) => @learn(letter.news(fact, is_true), edit journal)
-      :ask(fact) => {
-        occasion = Occasion { trigger: :goal, fact, supplier: :name(letter.from) }
-        @take_on(occasion, none, @new_intention(), letter.sent, edit journal)
-      }
-    }
-  }
-}
-
-fn Robot.learn(edit self, news: Belief, edit journal: Journal) {
-  cause: Int? = if news.source is :word(_, message, _) { message } else { none }
-  match @beliefs.revise(news) {
-    :already_known => {}
-    :outdated => {
-      journal.record(Entry { actor: @name, event: :ignored(news), cause })
-    }
-    :changed(_) => {
-      // The trace already shows where a robot goes and what it picks up.
-      if Percept.from_name(news.fact.name) is not some(:at | :holding) {
-        journal.record(Entry { actor: @name, event: :learned(news), cause })
-      }
-    }
-  }
-}
-
 pub fn Robot.take_outbox(edit self) -> List<Letter> { replace(edit @outbox, []) }
 
 fn Robot.new_intention(edit self) -> Int {
@@ -99,24 +69,33 @@ fn Robot.new_intention(edit self) -> Int {
   @intention_count
 }
 
-fn Robot.take_on(
+fn Robot.pursue(
   edit self,
-  occasion: Occasion,
+  goal: Fact,
+  asker: Str,
   parent: Int?,
   intention: Int,
   cause: Int,
   edit journal: Journal,
 ) {
-  options = Options(choice.candidates(@plans, @name, occasion))
-  id = @goals.add(parent, Goal {
-    occasion,
-    intention,
-    options,
-    taken_on: journal.last_number() + 1,
-  })
+  occasion = Occasion { trigger: :goal, fact: goal, supplier: :name(asker) }
+  candidates = choice.candidates(@plans, @name, occasion)
+  @take_on(Prompt { occasion, cause }, candidates, parent, intention, edit journal)
+}
 
+fn Robot.take_on(
+  edit self,
+  prompt: Prompt,
+  take candidates: List<Candidate>,
+  parent: Int?,
+  intention: Int,
+  edit journal: Journal,
+) {
+  Prompt { occasion, cause, grounds } = prompt
+  taken_on = journal.last_number() + 1
+  id = @goals.add(parent, Goal { occasion, intention, options: Options(candidates), taken_on })
   @active_goals[intention] = id
-  journal.record(@entry(id, :took_on(parent), cause))
+  journal.record(Entry { ..@entry(id, :took_on(parent), cause), grounds })
 }
 
 // The second half of a tick: one intention chooses a plan or takes a step. Returns false if none
@@ -190,7 +169,7 @@ fn Robot.subject(self, id: Int) -> Subject {
   Subject { id, intention: @goals.goal(id).intention, occasion: @goals.goal(id).occasion }
 }
 
-fn Robot.entry(self, id: Int, take event: Event, cause: Int) -> Entry {
+fn Robot.entry(self, id: Int, take event: Event, cause: Int?) -> Entry {
   Entry { actor: @name, event, subject: @subject(id), cause }
 }
 

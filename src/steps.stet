@@ -6,8 +6,7 @@ fn Robot.take_step(edit self, id: Int, edit journal: Journal, act: fn(Action) ->
   Statement { step, line } = copy (@next_statement(@run(id)) else panic("the plan has a step left"))
   match step {
     :achieve(goal) => {
-      occasion = Occasion { trigger: :goal, fact: goal.fact(bindings), supplier: :name(@name) }
-      @take_on(occasion, id, @goals.goal(id).intention, reason, edit journal)
+      @pursue(goal.fact(bindings), @name, id, @goals.goal(id).intention, reason, edit journal)
     }
     :go(place) => @go(id, "{place.value(bindings)}", edit journal, act)
     :pick(item) => @handle(id, :pick("{item.value(bindings)}"), edit journal, act)
@@ -57,9 +56,12 @@ fn Robot.send(edit self, id: Int, message: Message, edit journal: Journal) {
 }
 
 fn Robot.forget(edit self, id: Int, filter: Filter, edit journal: Journal) {
-  journal.record(@step_entry(id, :forgot(filter)))
-  for belief in @beliefs.by_topic.values() {
-    if belief.is_true and filter.matches(belief.fact) { @beliefs.forget(belief.fact) }
+  cause = journal.record(@step_entry(id, :forgot(filter)))
+  lost = @beliefs.by_topic.values().filter(belief => belief.is_true and filter.matches(belief.fact))
+  for belief in lost { @beliefs.forget(belief.fact) }
+  for belief in lost {
+    occasion = Occasion { trigger: :lost, fact: belief.fact, supplier: :name(@name) }
+    @react(Prompt { occasion, cause }, edit journal)
   }
 
   @advance(id, edit journal)

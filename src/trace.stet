@@ -20,12 +20,16 @@ pub fn actor(entry: Entry) -> Text {
 pub fn goal_name(occasion: Occasion) -> Text {
   match occasion.trigger {
     :goal => "{occasion.fact}"
+    :belief => "its reaction to {occasion.fact}"
+    :lost => "its reaction to losing {occasion.fact}"
   }
 }
 
 fn goal_of(entry: Entry) -> Text {
   goal_name(entry.subject?.occasion else panic("this kind of entry is always about a goal"))
 }
+
+fn is_reaction(entry: Entry) -> Bool { entry.subject?.occasion.trigger is some(:belief | :lost) }
 
 pub fn deed(entry: Entry) -> Text {
   match entry.event {
@@ -34,6 +38,7 @@ pub fn deed(entry: Entry) -> Text {
     :learned(belief) => learning_text(belief)
     :ignored(news) => "ignores old news from {news.source.supplier()}: {news}"
     :forgot(filter) => "forgets {filter}"
+    :took_on(none) if is_reaction(entry) => "starts {goal_of(entry)}"
     :took_on(none) => "takes on {goal_of(entry)}"
     :took_on(some(_)) => "takes on the subgoal {goal_of(entry)}"
     :chose(plan, line) => "chooses plan {plan} (line {line}) for {goal_of(entry)}"
@@ -48,6 +53,7 @@ pub fn deed(entry: Entry) -> Text {
     :waited(ticks) => "has waited {ticks.with_noun("tick", "ticks")}"
     :plan_failed(plan, reason) => "abandons plan {plan} for {goal_of(entry)}: {reason}"
     :handler_failed(plan, reason) => "abandons the failure handler of plan {plan}: {reason}"
+    :achieved if is_reaction(entry) => "finishes {goal_of(entry)}"
     :achieved => "achieves {goal_of(entry)}"
     :gave_up if entry.setbacks.is_empty() => "gives up {goal_of(entry)}: no plan applies"
     :gave_up => "gives up {goal_of(entry)}: no other plan applies"

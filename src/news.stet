@@ -1,0 +1,66 @@
+// How a robot takes in what it sees and hears, and starts reacting to it.
+part of robot
+
+// The first half of a tick: the robot looks around, and then reads its mail. Reactions come last,
+// so that their conditions aren't tested on half of the news.
+pub fn Robot.perceive(edit self, view: View, mail: [Letter], edit journal: Journal) {
+  var prompts = List<Prompt>()
+  @place = view.place
+  for sighting in senses.sightings(view, @beliefs, journal.tick) {
+    prompts.append(@learn(sighting, edit journal))
+  }
+
+  @beliefs.record_count(view.place, journal.tick)
+
+  for letter in mail {
+    if not letter.is_for(@name) { continue }
+    match letter.message.content {
+      :tell(fact, is_true) => prompts.append(@learn(letter.news(fact, is_true), edit journal))
+      :ask(fact) => @pursue(fact, letter.from, none, @new_intention(), letter.sent, edit journal)
+    }
+  }
+
+  for prompt in prompts { @react(prompt, edit journal) }
+}
+
+// Returns the changes that plans may react to.
+fn Robot.learn(edit self, news: Belief, edit journal: Journal) -> List<Prompt> {
+  message: Int? = if news.source is :word(_, sent, _) { sent } else { none }
+  revision = @beliefs.revise(news)
+  if revision is :outdated {
+    journal.record(Entry { actor: @name, event: :ignored(news), cause: message })
+  }
+
+  :changed(lost) = revision else return []
+  var prompt = Prompt {
+    occasion: Occasion { trigger: :belief, fact: news.fact, supplier: news.source.supplier() },
+  }
+
+  // The trace already shows where a robot goes and what it picks up.
+  if Percept.from_name(news.fact.name) is some(:at | :holding) {
+    prompt.grounds.push(:belief(news))
+  } else {
+    prompt.cause = journal.record(Entry { actor: @name, event: :learned(news), cause: message })
+  }
+
+  var prompts = List<Prompt>()
+  if lost is some(fact) {
+    prompts.push(Prompt {
+      ..prompt,
+      occasion: Occasion { ..prompt.occasion, trigger: :lost, fact },
+    })
+  }
+
+  if news.is_true { prompts.push(prompt) }
+  prompts
+}
+
+// Every plan that applies gets an intention of its own, so one role's reaction can't hide
+// another's.
+fn Robot.react(edit self, prompt: Prompt, edit journal: Journal) {
+  for candidate in choice.candidates(@plans, @name, prompt.occasion) {
+    if solve(@plans[candidate.plan].condition, @beliefs, candidate.bindings) is not none {
+      @take_on(prompt, [candidate], none, @new_intention(), edit journal)
+    }
+  }
+}
