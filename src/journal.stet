@@ -24,6 +24,9 @@ pub type Event =
   | handler_failed(plan: Text, reason: Text)
   | achieved
   | gave_up
+  | chose_to_drop(Filter)
+  | dropped
+  | dropped_with_parent
 
 // The goal instance that an entry is about. `id` and `intention` are unique within one robot.
 pub data Subject { id: Int, intention: Int, occasion: Occasion }

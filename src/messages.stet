@@ -1,6 +1,7 @@
 // What the operator and the robots say to each other.
 import ./beliefs { Belief }
 import ./facts { Fact }
+import ./patterns { Filter }
 
 // The person who wrote the script.
 pub const operator = "operator"
@@ -8,7 +9,7 @@ pub const operator = "operator"
 // In place of a robot's name, this stands for every robot but the sender.
 pub const everyone = "all"
 
-pub type Content = tell(Fact, is_true: Bool) | ask(goal: Fact)
+pub type Content = tell(Fact, is_true: Bool) | ask(goal: Fact) | cancel(goals: Filter)
 
 pub data Message { to: Text, content: Content }
 

@@ -11,17 +11,17 @@ fn Run.step_on(edit self, tick: Int) {
   @since = tick
 }
 
-// Achieves the goal if its plan is complete. That may complete its parent's plan too, and so on.
+// Achieves the goal if its plan is complete, which takes every subgoal that it started. That may
+// complete its parent's plan too, and so on.
 fn Robot.settle(edit self, first: Int, edit journal: Journal) {
   var id = first
-  while @next_statement(@run(id)) is none {
+  while @next_statement(@run(id)) is none and not @goals.has_open_subgoal(id) {
     // A handler only tidies up. The goal still needs another plan.
     if @run(id).is_handler { return @end_plan(id) }
 
-    journal.record(@step_entry(id, :achieved))
-    @end(id)
+    @end(id, journal.record(@step_entry(id, :achieved)), edit journal)
+    if @waiting_parent(id) is some(parent) { @run(parent).step_on(journal.tick) }
     id = @goals.parent(id) else return
-    @run(id).step_on(journal.tick)
   }
 }
 
@@ -43,6 +43,7 @@ fn Robot.fail_plan(
 
   failure = journal.record(Entry { ..@step_entry(id, event), grounds, setbacks })
   @goals.goal(id).setbacks.push(failure)
+  @retire_subgoals(@goals.close_below(id), failure, edit journal)
   if run.is_handler or plan.handler.is_empty() { return @end_plan(id) }
 
   @goals.goal(id).run = Run {
@@ -60,17 +61,68 @@ fn Robot.end_plan(edit self, id: Int) { @goals.goal(id).run = none }
 fn Robot.give_up(edit self, id: Int, edit journal: Journal) {
   Goal { taken_on, setbacks, .. } = @goals.goal(id)
   failure = journal.record(Entry { ..@entry(id, :gave_up, taken_on), setbacks })
-  @end(id)
+  @end(id, failure, edit journal)
   if @goals.parent(id) is some(parent) {
     @fail_plan(parent, "a subgoal failed", edit journal, setbacks: [failure])
   }
 }
 
-// Closes a goal, and hands its intention back to the goal that was waiting for it, if any.
-fn Robot.end(edit self, id: Int) {
-  _ = @goals.close(id)
+// Older goals go first, so one that matches below another just goes with it.
+fn Robot.drop_matching(edit self, goals: Filter, cause: Int, edit journal: Journal) {
+  for id in @open_goals() {
+    occasion = @goals.goal(id).occasion
+    if @goals.is_open(id) and occasion.trigger is :goal and goals.matches(occasion.fact) {
+      @drop_goal(id, cause, edit journal)
+    }
+  }
+}
+
+fn Robot.open_goals(self) -> List<Int> {
+  var open = @active_goals.values()
+  for _, active in @active_goals {
+    var id = active
+    while @waiting_parent(id) is some(parent) {
+      open.push(parent)
+      id = parent
+    }
+  }
+
+  open.sorted()
+}
+
+// A plan can't go on without a subgoal that it was waiting for, but it can without one that it only
+// started.
+fn Robot.drop_goal(edit self, id: Int, cause: Int, edit journal: Journal) {
+  dropped = journal.record(@entry(id, :dropped, cause))
+  @end(id, dropped, edit journal)
+  if @waiting_parent(id) is some(parent) {
+    @fail_plan(parent, "a subgoal was dropped", edit journal, setbacks: [dropped])
+  } else if @goals.parent(id) is some(parent) {
+    @settle(parent, edit journal)
+  }
+}
+
+// The goal whose `achieve` step this one came from. It's the one before it in the same intention.
+fn Robot.waiting_parent(self, id: Int) -> Int? {
+  parent = try @goals.parent(id)
+  if @goals.goal(parent).intention == @goals.goal(id).intention { parent } else { none }
+}
+
+// Closes a goal with all of its subgoals. `cause` is the entry that says why.
+fn Robot.end(edit self, id: Int, cause: Int, edit journal: Journal) {
+  @retire_subgoals(@goals.close(id), cause, edit journal)
+  @retire(id)
+}
+
+fn Robot.retire_subgoals(edit self, closed: [Int], cause: Int, edit journal: Journal) {
+  for id in closed { journal.record(@entry(id, :dropped_with_parent, cause)) }
+  for _, id in reverse closed { @retire(id) }
+}
+
+// Hands a closed goal's intention back to the goal that was waiting for it, or else ends it.
+fn Robot.retire(edit self, id: Int) {
   intention = @goals.goal(id).intention
-  if @goals.parent(id) is some(parent) {
+  if @waiting_parent(id) is some(parent) {
     @active_goals[intention] = parent
   } else {
     @active_goals.swap_remove(intention)

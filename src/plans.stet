@@ -9,13 +9,14 @@ import ./phrases { Reader }
 pub type Trigger = goal | belief | lost
 
 // A message whose values are still to be worked out.
-pub type Wording = tell(Template, is_true: Bool) | ask(Template)
+pub type Wording = tell(Template, is_true: Bool) | ask(Template) | cancel(Selector)
 pub data Draft { to: Expression, wording: Wording }
 
 pub fn Draft.message(self, bindings: [Value]) -> Message {
   content: Content = match @wording {
     :tell(news, is_true) => :tell(news.fact(bindings), is_true)
     :ask(goal) => :ask(goal.fact(bindings))
+    :cancel(goals) => :cancel(goals.filter(bindings))
   }
 
   Message { to: "{@to.value(bindings)}", content }
@@ -23,6 +24,8 @@ pub fn Draft.message(self, bindings: [Value]) -> Message {
 
 pub type Step =
   | achieve(Template)
+  | start(Template)
+  | drop(Selector)
   | go(place: Expression)
   | pick(item: Expression)
   | put(item: Expression)
@@ -64,6 +67,12 @@ fn read_goal(edit reader: Reader) -> Template {
   goal
 }
 
+fn read_goals(edit reader: Reader) -> Selector {
+  goals = reader.selector()
+  reader.mention(:goal(goals.name, goals.arguments.size))
+  goals
+}
+
 // Returns none if what comes next isn't a message.
 pub fn read_draft(edit reader: Reader) -> Draft? {
   if reader.tokens.eat("tell") {
@@ -72,6 +81,10 @@ pub fn read_draft(edit reader: Reader) -> Draft? {
 
   if reader.tokens.eat("ask") {
     return Draft { to: reader.recipient(), wording: :ask(read_goal(edit reader)) }
+  }
+
+  if reader.tokens.eat("cancel") {
+    return Draft { to: reader.recipient(), wording: :cancel(read_goals(edit reader)) }
   }
 
   none
@@ -96,6 +109,8 @@ fn read_news(edit reader: Reader) -> Wording {
 
 fn read_step(edit reader: Reader) -> Step {
   if reader.tokens.eat("achieve") { return :achieve(read_goal(edit reader)) }
+  if reader.tokens.eat("start") { return :start(read_goal(edit reader)) }
+  if reader.tokens.eat("drop") { return :drop(read_goals(edit reader)) }
   if reader.tokens.eat("go") { return :go(reader.place()) }
   if reader.tokens.eat("pick") { return :pick(reader.expression()) }
   if reader.tokens.eat("put") { return :put(reader.expression()) }

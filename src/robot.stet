@@ -156,13 +156,19 @@ fn Robot.next_statement(self, run: Run) -> read Statement? {
   if run.is_handler { plan.handler.get(run.next_step) } else { plan.steps.get(run.next_step) }
 }
 
-// Returns the goal that each intention is working on, and the line that its plan has reached.
-pub fn Robot.unfinished(self) -> List<(Subject, Int?)> {
+pub type Progress = needs_plan | at_line(Int) | awaits_subgoals
+
+// Returns the goal that each intention is working on, and how far it has got.
+pub fn Robot.unfinished(self) -> List<(Subject, Progress)> {
   @active_goals.keys().sorted().map(intention => {
     id = @active_goals[intention]
-    line = @goals.goal(id).run.map(run => @next_statement(run)?.line else @plans[run.plan].line)
-    (@subject(id), line)
+    (@subject(id), @progress(id))
   })
+}
+
+fn Robot.progress(self, id: Int) -> Progress {
+  run = @goals.goal(id).run else return :needs_plan
+  :at_line(@next_statement(run)?.line else return :awaits_subgoals)
 }
 
 fn Robot.subject(self, id: Int) -> Subject {

@@ -8,6 +8,18 @@ fn Robot.take_step(edit self, id: Int, edit journal: Journal, act: fn(Action) ->
     :achieve(goal) => {
       @pursue(goal.fact(bindings), @name, id, @goals.goal(id).intention, reason, edit journal)
     }
+    :start(goal) => {
+      intention = @new_intention()
+      @pursue(goal.fact(bindings), @name, id, intention, reason, edit journal)
+      @advance(id, edit journal)
+    }
+    :drop(selector) => {
+      goals = selector.filter(bindings)
+      @drop_matching(goals, journal.record(@step_entry(id, :chose_to_drop(goals))), edit journal)
+
+      // A plan may drop its own goal, or one above it.
+      if @goals.is_open(id) { @advance(id, edit journal) }
+    }
     :go(place) => @go(id, "{place.value(bindings)}", edit journal, act)
     :pick(item) => @handle(id, :pick("{item.value(bindings)}"), edit journal, act)
     :put(item) => @handle(id, :put("{item.value(bindings)}"), edit journal, act)

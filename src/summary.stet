@@ -26,9 +26,14 @@ pub fn of(run: Simulation) -> Text {
 fn describe(robot: Robot, body: Body, warehouse: Warehouse) -> Text {
   load = if body.load is some(item) { ", holding {item}" } else { "" }
   var text = "{robot.name} is at {body.place}{load}.\n"
-  for (goal, line) in robot.unfinished() {
-    progress = if line is some(number) { "is at line {number}" } else { "has no plan yet" }
-    text.add("  {robot.name}/{goal.intention} {progress} for {trace.goal_name(goal.occasion)}.\n")
+  for (goal, progress) in robot.unfinished() {
+    state = match progress {
+      :needs_plan => "has no plan yet"
+      :at_line(line) => "is at line {line}"
+      :awaits_subgoals => "awaits the subgoals that it started"
+    }
+
+    text.add("  {robot.name}/{goal.intention} {state} for {trace.goal_name(goal.occasion)}.\n")
   }
 
   for _, belief in robot.beliefs.by_topic {

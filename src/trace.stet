@@ -57,6 +57,9 @@ pub fn deed(entry: Entry) -> Text {
     :achieved => "achieves {goal_of(entry)}"
     :gave_up if entry.setbacks.is_empty() => "gives up {goal_of(entry)}: no plan applies"
     :gave_up => "gives up {goal_of(entry)}: no other plan applies"
+    :chose_to_drop(goals) => "decides to drop {goals}"
+    :dropped => "drops {goal_of(entry)}"
+    :dropped_with_parent => "drops the subgoal {goal_of(entry)} too"
   }
 }
 
@@ -73,6 +76,7 @@ fn message_text(message: Message) -> Text {
     :tell(fact, true) => "tells {message.to} {fact}"
     :tell(fact, false) => "tells {message.to} not {fact}"
     :ask(goal) => "asks {message.to} for {goal}"
+    :cancel(goals) => "asks {message.to} to drop {goals}"
   }
 }
 

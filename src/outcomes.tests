@@ -1,0 +1,94 @@
+import ./stories { simulated, story }
+
+// By tick 10, `job` is waiting for `middle`, which is waiting for `deep`, and both have started a
+// `side`. `other` has nothing to do with them.
+const family = `
+  path dock
+  robot ada at dock {
+    plan job on goal job { start side(1); achieve middle } on failure { tell operator sorry }
+    plan middle on goal middle { start side(2); achieve deep }
+    plan deep on goal deep { wait until go_on(deep) }
+    plan side on goal side(N) { wait until go_on(N); check not broken }
+    plan other on goal other { wait until go_on(other) }
+  }
+  ask ada job; ask ada other
+  `
+
+// What the robot does from tick 20 on, given these lines of script.
+fn ending(script: Str) -> Text {
+  story("{family}\n{script}")
+    .lines()
+    .filter(line => line.find(' ') == 2 and line >= "20")
+    .join("\n")
+}
+
+test "dropping a goal drops its subgoals in every intention, and runs no handler" {
+  expect ending("at 20 cancel ada job\nat 21 tell all go_on(1)\nat 21 tell all go_on(other)") == `
+    20 ada/1 drops job
+    20 ada/3 drops the subgoal side(1) too
+    20 ada/1 drops the subgoal middle too
+    20 ada/4 drops the subgoal side(2) too
+    20 ada/1 drops the subgoal deep too
+    21 ada hears go_on(1) from operator
+    21 ada hears go_on(other) from operator
+    21 ada/2 finds that the condition on line 7 holds
+    21 ada/2 achieves other
+    `
+}
+
+test "dropping a subgoal fails the plan that was waiting for it" {
+  expect ending("at 20 cancel ada middle") == `
+    20 ada/1 drops middle
+    20 ada/4 drops the subgoal side(2) too
+    20 ada/1 drops the subgoal deep too
+    20 ada/1 abandons plan job for job: a subgoal was dropped
+    20 ada/3 drops the subgoal side(1) too
+    20 ada/1 tells operator sorry
+    21 ada/1 gives up job: no other plan applies
+    `
+}
+
+test "a plan isn't complete until what it started is achieved or dropped" {
+  expect ending("at 20 tell ada go_on(deep)\nat 22 tell ada go_on(2)\nat 25 cancel ada side(_)")
+    == `
+      20 ada hears go_on(deep) from operator
+      20 ada/1 finds that the condition on line 5 holds
+      20 ada/1 achieves deep
+      22 ada hears go_on(2) from operator
+      22 ada/4 finds that the condition on line 6 holds
+      23 ada/4 finds that the condition on line 6 holds
+      23 ada/4 achieves side(2)
+      23 ada/1 achieves middle
+      25 ada/3 drops side(1)
+      25 ada/1 achieves job
+      `
+}
+
+test "a started subgoal that fails takes the whole plan with it" {
+  expect ending("tell ada broken\nat 20 tell ada go_on(1)") == `
+    20 ada hears go_on(1) from operator
+    20 ada/3 finds that the condition on line 6 holds
+    21 ada/3 abandons plan side for side(1): the check on line 6 failed
+    22 ada/3 gives up side(1): no other plan applies
+    22 ada/1 abandons plan job for job: a subgoal failed
+    22 ada/1 drops the subgoal middle too
+    22 ada/4 drops the subgoal side(2) too
+    22 ada/1 drops the subgoal deep too
+    23 ada/1 tells operator sorry
+    24 ada/1 gives up job: no other plan applies
+    `
+}
+
+test "a plan can drop a goal above its own, and then takes no more steps" {
+  program = `
+    path dock
+    robot ada at dock {
+      plan outer on goal outer { achieve inner; tell operator late }
+      plan inner on goal inner { drop outer; tell operator late }
+    }
+    ask ada outer
+    `
+
+  expect story(program).ends_with("4 ada/1 drops outer\n4 ada/1 drops the subgoal inner too")
+  expect simulated(program).robots[0].unfinished().is_empty()
+}
