@@ -31,6 +31,12 @@ pub type Options { pub readonly candidates: List<Candidate>, pub readonly tried:
 
 pub fn Options.new(take candidates: List<Candidate>) -> Options { Options { candidates } }
 
+pub fn Options.has_exclusive_left(self, plans: [Plan]) -> Bool {
+  @candidates.any(
+    candidate => plans[candidate.plan].is_exclusive and not @tried.has(candidate.plan)
+  )
+}
+
 // Takes the first untried plan whose condition holds.
 pub fn Options.choose(edit self, plans: [Plan], beliefs: Beliefs) -> Choice? {
   claim if succeeds and result is some(choice) {

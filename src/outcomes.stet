@@ -55,7 +55,10 @@ fn Robot.fail_plan(
   }
 }
 
-fn Robot.end_plan(edit self, id: Int) { @goals.goal(id).run = none }
+fn Robot.end_plan(edit self, id: Int) {
+  @goals.goal(id).run = none
+  @release_body(id)
+}
 
 // A goal with no plan left fails, and so does the plan that it was a part of.
 fn Robot.give_up(edit self, id: Int, edit journal: Journal) {
@@ -121,6 +124,7 @@ fn Robot.retire_subgoals(edit self, closed: [Int], cause: Int, edit journal: Jou
 
 // Hands a closed goal's intention back to the goal that was waiting for it, or else ends it.
 fn Robot.retire(edit self, id: Int) {
+  @release_body(id)
   intention = @goals.goal(id).intention
   if @waiting_parent(id) is some(parent) {
     @active_goals[intention] = parent

@@ -36,6 +36,8 @@ pub type Step =
   | send(Draft)
   | forget(Selector)
 
+pub fn Step.is_physical(self) -> Bool { self is :go(_) | :pick(_) | :put(_) }
+
 // How many ticks the step waits at most, if it's one that waits for a limited time.
 pub fn Step.time_limit(self) -> Int? {
   if self is :wait(ticks) | :wait_until(_, some(ticks)) { ticks } else { none }
@@ -48,6 +50,7 @@ pub data Statement { step: Step, line: Int }
 pub data Plan {
   name: Text,
   line: Int,
+  is_exclusive: Bool,
   trigger: Trigger,
   pattern: Pattern,
   supplier: Argument,
@@ -160,6 +163,7 @@ fn read_trigger(edit reader: Reader) -> Trigger {
 
 pub fn read_plan(edit reader: Reader) -> Plan {
   line = reader.tokens.line()
+  is_exclusive = reader.tokens.eat("exclusive")
   if not reader.tokens.eat("plan") { fail reader.tokens.expected("a plan or '}'") }
   name = reader.tokens.read(:word, "the plan's name")
   reader.variables = ["Me"]
@@ -176,5 +180,5 @@ pub fn read_plan(edit reader: Reader) -> Plan {
   }
 
   reader.variables.clear()
-  Plan { name, line, trigger, pattern, supplier, condition, steps, handler, known }
+  Plan { name, line, is_exclusive, trigger, pattern, supplier, condition, steps, handler, known }
 }

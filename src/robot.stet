@@ -1,6 +1,6 @@
 // One robot's mind and its reasoning cycle. It's never given the warehouse: it learns through
 // `perceive`, and acts through a function that only says whether an action worked.
-part news, steps, outcomes
+part news, steps, outcomes, body
 
 import ./beliefs { Belief, Beliefs }
 import ./choice { Candidate, Occasion, Options }
@@ -55,6 +55,10 @@ pub type Robot {
 
   // An intention is a chain of goals, each waiting for the next. This has the last of each chain.
   active_goals: Map<Int, Int> = Map(),
+
+  // The goal whose plan has the body, and then each subgoal that has borrowed it from the one
+  // before.
+  body_holders: List<Int> = [],
 }
 
 pub fn Robot.new(design: Design, floor: Floor, fleet: [Text]) -> Robot {
@@ -116,6 +120,7 @@ pub fn Robot.take_turn(edit self, edit journal: Journal, act: fn(Action) -> Refu
 }
 
 fn Robot.can_run(self, id: Int, tick: Int) -> Bool {
+  if @awaits_body(id) { return false }
   run = @goals.goal(id).run else return true
   statement = @next_statement(run) else return false
   if statement.step.time_limit() is some(limit) and tick - run.since >= limit { return true }
@@ -143,6 +148,7 @@ fn Robot.choose_plan(edit self, id: Int, edit journal: Journal) {
     setbacks: goal.setbacks,
   })
 
+  if plan.is_exclusive { @take_body(id) }
   bindings = chosen.solution.bindings
   @goals.goal(id).run = Run { plan: chosen.plan, bindings, reason, since: journal.tick }
   @settle(id, edit journal)
@@ -156,7 +162,7 @@ fn Robot.next_statement(self, run: Run) -> read Statement? {
   if run.is_handler { plan.handler.get(run.next_step) } else { plan.steps.get(run.next_step) }
 }
 
-pub type Progress = needs_plan | at_line(Int) | awaits_subgoals
+pub type Progress = needs_plan | at_line(Int) | awaits_subgoals | awaits_body
 
 // Returns the goal that each intention is working on, and how far it has got.
 pub fn Robot.unfinished(self) -> List<(Subject, Progress)> {
@@ -167,6 +173,7 @@ pub fn Robot.unfinished(self) -> List<(Subject, Progress)> {
 }
 
 fn Robot.progress(self, id: Int) -> Progress {
+  if @awaits_body(id) { return :awaits_body }
   run = @goals.goal(id).run else return :needs_plan
   :at_line(@next_statement(run)?.line else return :awaits_subgoals)
 }

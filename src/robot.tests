@@ -143,3 +143,66 @@ test "a run comes to rest when all that's left is a wait that nothing will end" 
   run = simulated(`path dock; robot ada at dock { plan p on goal g { wait until x } }; ask ada g`)
   expect run.is_at_rest and run.journal.tick == 2 and run.robots[0].unfinished().size == 1
 }
+
+fn moves(program: Str) -> Text {
+  story(program).lines().filter(line => line.contains("moves")).join("\n")
+}
+
+test "two errands take turns with the body, in the order that they waited" {
+  expect moves(`
+    path west - lane - dock - road - east
+    robot ada at dock { plan visit on goal visit(Place) { go Place; go dock } }
+    ask ada visit(west); ask ada visit(road); ask ada visit(lane)
+    `)
+    == `
+      4 ada/1 moves to lane
+      5 ada/1 moves to west
+      6 ada/1 moves to lane
+      7 ada/1 moves to dock
+      8 ada/2 moves to road
+      9 ada/2 moves to dock
+      10 ada/3 moves to lane
+      11 ada/3 moves to dock
+      `
+}
+
+test "an exclusive plan keeps the body between its subgoals, and lets other intentions think" {
+  told = story(`
+    path west - dock - east
+    robot ada at dock {
+      exclusive plan tour on goal tour(Place) if at(dock) { achieve reach(Place); achieve reach(dock) }
+      plan walk on goal reach(Place) { go Place }
+      plan chat on goal chat { tell operator hello }
+    }
+    ask ada tour(west); ask ada tour(east)
+    at 3 ask ada chat
+    `)
+
+  expect told.lines().filter(line => not line.contains("reach") and not line.contains("takes on"))
+    == [
+      "1 ada/1 chooses plan tour (line 3) for tour(west)",
+      "4 ada/3 chooses plan chat (line 5) for chat",
+      "5 ada/1 moves to west",
+      "6 ada/3 tells operator hello",
+      "6 ada/3 achieves chat",
+      "9 ada/1 moves to dock",
+      "9 ada/1 achieves tour(west)",
+      "10 ada/2 chooses plan tour (line 3) for tour(east)",
+      "13 ada/2 moves to east",
+      "16 ada/2 moves to dock",
+      "16 ada/2 achieves tour(east)",
+    ]
+}
+
+test "a failure handler keeps the body, and dropping a goal frees it" {
+  expect moves(`
+    path west - dock - east
+    robot ada at dock {
+      plan stubborn on goal first { go west; fail } on failure { wait 3; go dock; wait 50 }
+      plan patient on goal second { go east }
+    }
+    ask ada first; ask ada second
+    at 20 cancel ada first
+    `)
+    == "3 ada/1 moves to west\n8 ada/1 moves to dock\n20 ada/2 moves to east"
+}

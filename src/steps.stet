@@ -4,6 +4,7 @@ part of robot
 fn Robot.take_step(edit self, id: Int, edit journal: Journal, act: fn(Action) -> Refusal?) {
   Run { bindings, reason, .. } = copy @run(id)
   Statement { step, line } = copy (@next_statement(@run(id)) else panic("the plan has a step left"))
+  if step.is_physical() { @take_body(id) }
   match step {
     :achieve(goal) => {
       @pursue(goal.fact(bindings), @name, id, @goals.goal(id).intention, reason, edit journal)

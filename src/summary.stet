@@ -31,6 +31,7 @@ fn describe(robot: Robot, body: Body, warehouse: Warehouse) -> Text {
       :needs_plan => "has no plan yet"
       :at_line(line) => "is at line {line}"
       :awaits_subgoals => "awaits the subgoals that it started"
+      :awaits_body => "awaits the body"
     }
 
     text.add("  {robot.name}/{goal.intention} {state} for {trace.goal_name(goal.occasion)}.\n")
