@@ -39,6 +39,23 @@ test "run prints the trace and the ending" with scenarios {
   })
 }
 
+test "why explains one entry, and --why explains every deed" with scenarios {
+  with_tool(() => {
+    expect run_command("why errand.bots 8") == CommandResult {
+      stdout: "        #8   t3   ada/1     moves to dock\n"
+        + "because #5   t1   ada/1     chooses plan carry (line 3) for fetch(bolts)\n"
+        + "because #4   t1   ada/1     takes on fetch(bolts)\n"
+        + "because #2   t1   operator  asks ada for fetch(bolts)\n",
+    }
+
+    expect run_command("run errand.bots --why").stdout.count("because #2 ") == 2
+    expect run_command("why errand.bots 11") == CommandResult {
+      exit_code: 2,
+      stderr: "robots: there's no entry #11: the trace ends at #10, after tick 4\n",
+    }
+  })
+}
+
 test "a run that's cut short says what's unfinished" with scenarios {
   with_tool(() => {
     expect run_command("run errand.bots --ticks 1").stdout.ends_with(`
@@ -65,6 +82,9 @@ test "a mistake that shows at run time is reported after what led to it" with sc
         + "#2   t1   ada/1     takes on count(sheep)\n",
       stderr: "robots: -:2: sheep isn't a number\n",
     }
+
+    expect run_command("why - 2", input: program).exit_code == 0
+    expect run_command("why - 3", input: program).exit_code == 1
   })
 }
 

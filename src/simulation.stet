@@ -28,6 +28,10 @@ pub fn Simulation.new(scenario: Scenario) -> Simulation {
   }
 }
 
+pub fn Simulation.goes_on(self, max_ticks: Int) -> Bool {
+  not @is_at_rest and @journal.tick < max_ticks
+}
+
 // Every robot looks before any acts, so two can reach for the same item in one tick.
 pub fn Simulation.tick(edit self) {
   @journal.start_tick()

@@ -5,7 +5,7 @@ import ./trace
 
 pub fn simulated(program: Str, max_ticks: Int = 200) -> Simulation {
   var run = Simulation(scenario.parse(program))
-  while not run.is_at_rest and run.journal.tick < max_ticks { run.tick() }
+  while run.goes_on(max_ticks) { run.tick() }
   run
 }
 

@@ -1,0 +1,70 @@
+import ./stories { simulated }
+
+// Explains the first entry whose line has these words.
+fn why(program: Str, words: Str) -> Text {
+  journal = simulated(program).journal
+  for number in 1..=journal.last_number() {
+    if trace.line(journal, number).contains(words) { return answer(journal, number) }
+  }
+
+  panic("no line has those words")
+}
+
+const relay = `
+  path dock - hall - shelf; path dock - ramp - shelf
+  stock shelf bolts 1
+  robot cy at shelf { plan report on belief stock(P, I, 1) { tell bob stock(P, I, 1) } }
+  robot bob at dock {
+    plan order on belief stock(P, I, 1) from cy { tell ada stock(P, I, 1); ask ada fetch(I) }
+  }
+  robot ada at dock {
+    plan here on goal fetch(Item) { pick Item }
+    plan there on goal fetch(I) if stock(Shelf, I, _) and not holding(_) { achieve reach(Shelf) }
+    plan walk on goal reach(Place) { go Place }
+  }
+  block hall
+  `
+
+test "an explanation follows goals across robots, and beliefs back to the eyes that saw them" {
+  expect why(relay, "moves to ramp") == `
+            #25  t11  ada/1     moves to ramp
+              believing blocked(hall), seen at t11
+    because #24  t10  ada/1     chooses plan walk (line 10) for reach(shelf)
+    because #23  t9   ada/1     takes on the subgoal reach(shelf)
+    because #22  t8   ada/1     chooses plan there (line 9) for fetch(bolts)
+              believing stock(shelf, bolts, 1), told by bob at t4 (#14), who was told by cy at t2 (#9), who saw it at t2
+              knowing of no holding(_)
+              after #21, where it abandons plan here for fetch(bolts): its action failed
+                after #20, where it can't pick up bolts: there are none here
+    because #18  t6   ada/1     takes on fetch(bolts)
+    because #16  t5   bob/1     asks ada for fetch(bolts)
+    because #13  t3   bob/1     chooses plan order (line 5) for its reaction to stock(shelf, bolts, 1)
+    because #12  t3   bob/1     starts its reaction to stock(shelf, bolts, 1)
+    because #11  t3   bob       hears stock(shelf, bolts, 1) from cy
+    because #9   t2   cy/1      tells bob stock(shelf, bolts, 1)
+              believing stock(shelf, bolts, 1), seen at t2
+    because #8   t1   cy/1      chooses plan report (line 3) for its reaction to stock(shelf, bolts, 1)
+    because #5   t1   cy/1      starts its reaction to stock(shelf, bolts, 1)
+    because #3   t1   cy        sees stock(shelf, bolts, 1)
+
+    `
+}
+
+test "a step after a check rests on what the check found, even in a failure handler" {
+  program = `
+    path dock - shelf
+    robot ada at dock { plan p on goal g { check urgent; fail } on failure { go shelf } }
+    tell ada urgent; ask ada g
+    `
+
+  expect why(program, "moves to shelf") == `
+            #8   t4   ada/1     moves to shelf
+    because #7   t3   ada/1     abandons plan p for g: line 2 says to fail
+    because #6   t2   ada/1     finds that the condition on line 2 holds
+              believing urgent, told by operator at t1 (#1)
+    because #5   t1   ada/1     chooses plan p (line 2) for g
+    because #4   t1   ada/1     takes on g
+    because #2   t1   operator  asks ada for g
+
+    `
+}
