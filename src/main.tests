@@ -15,8 +15,8 @@ fn with_tool(scene: fn()) {
 
 test "run prints the trace and the ending" with scenarios {
   expected = `
-    #1   t1   warehouse has 2 bolts at shelf
-    #2   t1   operator  asks ada for fetch(bolts)
+    #1   t1   warehouse has stock(shelf, bolts, 2)
+    #2   t1   operator  asks ada to fetch(bolts)
     #3   t1   ada       sees stock(shelf, bolts, 2)
     #4   t1   ada/1     takes on fetch(bolts)
     #5   t1   ada/1     chooses plan carry (line 3) for fetch(bolts)
@@ -24,10 +24,10 @@ test "run prints the trace and the ending" with scenarios {
     #7   t3   ada       sees stock(shelf, bolts, 1)
     #8   t3   ada/1     moves to dock
     #9   t3   ada/1     achieves fetch(bolts)
-    #10  t4   warehouse has 5 bolts at shelf
+    #10  t4   warehouse has stock(shelf, bolts, 5)
 
     At rest at tick 4.
-    shelf has 5 bolts.
+    The warehouse has stock(shelf, bolts, 5).
     ada is at dock, holding bolts.
       It wrongly believes stock(shelf, bolts, 1).
 
@@ -45,7 +45,7 @@ test "why explains one entry, and --why explains every deed" with scenarios {
       stdout: "        #8   t3   ada/1     moves to dock\n"
         + "because #5   t1   ada/1     chooses plan carry (line 3) for fetch(bolts)\n"
         + "because #4   t1   ada/1     takes on fetch(bolts)\n"
-        + "because #2   t1   operator  asks ada for fetch(bolts)\n",
+        + "because #2   t1   operator  asks ada to fetch(bolts)\n",
     }
 
     expect run_command("run errand.bots --why").stdout.count("because #2 ") == 2
@@ -60,7 +60,7 @@ test "a run that's cut short says what's unfinished" with scenarios {
   with_tool(() => {
     expect run_command("run errand.bots --ticks 1").stdout.ends_with(`
       Stopped after tick 1, before coming to rest. --ticks runs it for longer.
-      shelf has 2 bolts.
+      The warehouse has stock(shelf, bolts, 2).
       ada is at shelf.
         ada/1 is at line 3 for fetch(bolts).
 
@@ -78,7 +78,7 @@ test "a mistake that shows at run time is reported after what led to it" with sc
   with_tool(() => {
     expect run_command("run -", input: program) == CommandResult {
       exit_code: 1,
-      stdout: "#1   t1   operator  asks ada for count(sheep)\n"
+      stdout: "#1   t1   operator  asks ada to count(sheep)\n"
         + "#2   t1   ada/1     takes on count(sheep)\n",
       stderr: "robots: -:2: sheep isn't a number\n",
     }

@@ -26,7 +26,7 @@ test "robots ask and answer, and a plan can depend on who said what" {
       1 ada/1 takes on inquire
       1 bob sees stock(shelf, bolts, 2)
       1 ada/1 chooses plan inquire (line 4) for inquire
-      2 ada/1 asks all for count(bolts)
+      2 ada/1 asks all to count(bolts)
       3 bob/1 takes on count(bolts)
       3 bob/1 chooses plan answer (line 14) for count(bolts)
       4 bob/1 tells ada stock(shelf, bolts, 2)

@@ -1,5 +1,6 @@
 // Describes how a run ended: where everything is, what's unfinished, and who is still mistaken.
 import ./beliefs { Belief }
+import ./facts
 import ./robot { Robot }
 import ./simulation { Simulation }
 import ./trace
@@ -13,7 +14,9 @@ pub fn of(run: Simulation) -> Text {
   }
 
   for (place, item), count in run.warehouse.stock {
-    if count > 0 { text.add("{place} has {count} {item}.\n") }
+    if count > 0 {
+      text.add("The warehouse has {facts.stock(place, item, count)}.\n")
+    }
   }
 
   for number, robot in run.robots {

@@ -1,6 +1,7 @@
 // Puts the journal's entries into words.
 import ./beliefs { Belief }
 import ./choice { Occasion }
+import ./facts
 import ./journal { Entry, Journal }
 import ./messages { Message }
 import ./warehouse { Change }
@@ -65,7 +66,7 @@ pub fn deed(entry: Entry) -> Text {
 
 fn change_text(change: Change) -> Text {
   match change {
-    :stock(place, item, count) => "has {count} {item} at {place}"
+    :stock(place, item, count) => "has {facts.stock(place, item, count)}"
     :block(place) => "blocks {place}"
     :unblock(place) => "unblocks {place}"
   }
@@ -75,7 +76,7 @@ fn message_text(message: Message) -> Text {
   match message.content {
     :tell(fact, true) => "tells {message.to} {fact}"
     :tell(fact, false) => "tells {message.to} not {fact}"
-    :ask(goal) => "asks {message.to} for {goal}"
+    :ask(goal) => "asks {message.to} to {goal}"
     :cancel(goals) => "asks {message.to} to drop {goals}"
   }
 }

@@ -37,7 +37,7 @@ test "an explanation follows goals across robots, and beliefs back to the eyes t
               after #21, where it abandons plan here for fetch(bolts): its action failed
                 after #20, where it can't pick up bolts: there are none here
     because #18  t6   ada/1     takes on fetch(bolts)
-    because #16  t5   bob/1     asks ada for fetch(bolts)
+    because #16  t5   bob/1     asks ada to fetch(bolts)
     because #13  t3   bob/1     chooses plan order (line 5) for its reaction to stock(shelf, bolts, 1)
     because #12  t3   bob/1     starts its reaction to stock(shelf, bolts, 1)
     because #11  t3   bob       hears stock(shelf, bolts, 1) from cy
@@ -64,7 +64,7 @@ test "a step after a check rests on what the check found, even in a failure hand
               believing urgent, told by operator at t1 (#1)
     because #5   t1   ada/1     chooses plan p (line 2) for g
     because #4   t1   ada/1     takes on g
-    because #2   t1   operator  asks ada for g
+    because #2   t1   operator  asks ada to g
 
     `
 }

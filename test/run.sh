@@ -25,7 +25,7 @@ robot ada at dock { plan carry on goal fetch(Item) { go shelf; pick Item; go doc
 ask ada fetch(bolts)
 END
 expect_exit 0 "$PROGRAM" run errand.bots
-expect_text out 'dock has 1 bolts.'
+expect_text out 'The warehouse has stock(dock, bolts, 1).'
 
 expect_exit 2 "$PROGRAM" run missing
 expect_text err 'no such file or folder'

@@ -1,0 +1,43 @@
+import ./patterns { Mistake }
+import ./stories { simulated, story }
+
+const empty_shelf: [u8] = embed "../examples/empty-shelf.bots"
+const spill: [u8] = embed "../examples/spill.bots"
+
+test "in the empty shelf, Ada finds that she was wrong and still delivers" {
+  told = story(empty_shelf.utf8_lossy())
+  expect told.contains("6 ada/1 can't pick up bolts: there are none here")
+  expect told.contains("8 cy hears stock(north, bolts, 0) from ada")
+  expect simulated(empty_shelf.utf8_lossy()).warehouse.stock[("dock", "bolts")] == 2
+}
+
+test "in the spill, Ada takes the ramp and fills the orders that weren't canceled" {
+  told = story(spill.utf8_lossy())
+  expect told.contains("6 ada/1 moves to ramp") and told.contains("31 ada/2 drops order(2, bolts)")
+  run = simulated(spill.utf8_lossy())
+  expect run.is_at_rest and ["bolts", "nuts"].all(item => run.warehouse.stock[("dock", item)] == 1)
+}
+
+test "two robots reach for the last item at once, and the first that was declared gets it" {
+  told = story(`
+    path shelf
+    stock shelf bolts 1
+    role grabber { plan grab on goal grab if stock(shelf, bolts, 1) { pick bolts } }
+    robot ada at shelf is grabber
+    robot bob at shelf is grabber
+    ask all grab
+    `)
+
+  expect told.contains("2 ada/1 picks up bolts") and told.contains("2 bob/1 can't pick up bolts")
+}
+
+// Changes one byte of an example, or cuts it off there.
+test "a damaged program runs or is refused, and never panics" (position: u16, new_byte: u8?) {
+  var program = copy each(empty_shelf, spill)
+  index = Int(position) % program.size
+  if new_byte is some(byte) { program[index] = byte } else { program.truncate(index) }
+  _ = story(program.utf8_lossy(), max_ticks: 50) catch Mistake(mistake) {
+    expect 1 <= mistake.line <= program.count(byte => byte == '\n') + 1
+    return
+  }
+}
