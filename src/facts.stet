@@ -37,6 +37,15 @@ pub fn Fact.topic(self) -> Fact {
   Fact { name: @name, values: @values.first_items(percept.topic_size) }
 }
 
+// A percept with the wrong kinds of values is one that no sighting would ever correct.
+pub fn Fact.is_well_formed(self) -> Bool {
+  match Percept.from_name(@name) {
+    none => true
+    some(:at | :holding | :blocked) => @values is [:name(_)]
+    some(:stock) => @values is [:name(_), :name(_), :number(count)] and count >= 0
+  }
+}
+
 pub fn at(place: Str) -> Fact { Fact { name: "at", values: [:name(place)] } }
 pub fn holding(item: Str) -> Fact { Fact { name: "holding", values: [:name(item)] } }
 pub fn blocked(place: Str) -> Fact { Fact { name: "blocked", values: [:name(place)] } }

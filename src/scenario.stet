@@ -138,7 +138,12 @@ fn Parser.happening(edit self) -> Happening {
 
   draft = plans.read_draft(edit @reader)
     else fail @reader.tokens.expected("a path, a role, a robot or a line of the script")
-  :message(draft.message([]))
+  message = draft.message([])
+  if message.content is :tell(fact, _) and not fact.is_well_formed() {
+    fail @reader.tokens.mistake("no robot could ever see {fact}")
+  }
+
+  :message(message)
 }
 
 fn Parser.has_robot(self, name: Str) -> Bool { @scenario.robots.any(robot => robot.name == name) }

@@ -61,6 +61,10 @@ test "only what another robot could use can be told" {
   expect mistake_in("tell all not stock(dock, bolts, 1)")
     == "3: a count can't be denied, so tell the right one"
   expect mistake_in("tell all stock(dock, 1)") == "3: it's written stock(Place, Item, Count)"
+  for fact in ["blocked(3)", "stock(dock, 1, 1)", "stock(dock, a, many)", "stock(dock, a, -1)"] {
+    expect mistake_in("tell all {fact}") == "3: no robot could ever see {fact}"
+  }
+
   expect mistake_in_steps("check busy from bob") == "3: there's no robot called bob"
   expect mistake_in_steps("check busy from sight; tell operator busy") == "nothing"
 }
