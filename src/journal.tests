@@ -1,0 +1,246 @@
+// Audits the journals of random programs against the rules in NOTES.md. Each audit rebuilds what it
+// needs from the journal alone, and calls none of the code that it judges.
+import ./facts { Fact }
+import ./programs { fleet, generate, paths, pulse_turns }
+import ./simulation { Simulation }
+import ./stories { simulated, story }
+
+const audited_ticks = 80
+
+// The warehouse as the robots saw it in one tick.
+data Scene {
+  places: Map<Text, Text> = Map.of_pairs(fleet),
+  loads: Map<Text, Text> = Map(),
+  stock: Map<(Text, Text), Int> = Map(),
+  blocked: Set<Text> = Set(),
+}
+
+fn are_neighbors(one: Text, other: Text) -> Bool {
+  paths.has((one, other)) or paths.has((other, one))
+}
+
+fn Scene.act(edit self, robot: Text, action: Action) {
+  here = copy @places[robot]
+  match action {
+    :move(place) => {
+      expect are_neighbors(here, place) and not @blocked.has(place)
+      @places[robot] = place
+    }
+    :pick(item) => {
+      expect not @loads.has(robot) and @stock[(here, item)] > 0
+      @stock[(here, item)] -= 1
+      @loads[robot] = item
+    }
+    :put(item) => {
+      expect @loads.swap_remove(robot) == item
+      @stock.get_or_insert((here, item), 0) += 1
+    }
+  }
+}
+
+// Has a scene for each tick, after its script and before its actions.
+fn replay(journal: Journal) -> Map<Int, Scene> {
+  var scene = Scene {}, scenes = Map<Int, Scene>()
+  for tick in 1..=journal.tick {
+    entries = journal.entries.filter_map(((at, entry)) => if at == tick { entry } else { none })
+    for entry in entries {
+      match entry.event {
+        :changed(:stock(place, item, count)) => scene.stock[(place, item)] = count
+        :changed(:block(place)) => { scene.blocked.add(place) }
+        :changed(:unblock(place)) => { scene.blocked.swap_remove(place) }
+        else => {}
+      }
+    }
+
+    scenes[tick] = scene
+    for entry in entries {
+      if entry.event is :acted(action) { scene.act(entry.actor, action) }
+    }
+  }
+
+  scenes
+}
+
+fn Scene.shows(self, robot: Text, fact: Fact, is_true: Bool) -> Bool {
+  here = @places[robot]
+  match (fact.name[..], fact.values[..]) {
+    ("at", [:name(place)]) => is_true and place == here
+    ("holding", [:name(item)]) => is_true == (@loads.get(robot) == item)
+    ("blocked", [:name(place)]) => {
+      (place == here or are_neighbors(here, place)) and is_true == @blocked.has(place)
+    }
+    ("stock", [:name(place), :name(item), :number(count)]) => {
+      is_true and place == here and count == (@stock.get((place, item)) else 0)
+    }
+    else => false
+  }
+}
+
+fn audit_source(journal: Journal, scenes: Map<Int, Scene>, robot: Text, belief: Belief, by: Int) {
+  match belief.source {
+    :sight => {
+      expect belief.as_of <= by and scenes[belief.as_of].shows(robot, belief.fact, belief.is_true)
+    }
+    :word(speaker, number, _) => {
+      (tick, sent) = journal.entries[number - 1]
+      :sent(message) = sent.event else panic("a belief's source isn't a message")
+      expect sent.actor == speaker and message.content == :tell(belief.fact, belief.is_true)
+      expect message.to == robot or (message.to == "all" and speaker != robot)
+      expect if speaker == "operator" { tick <= by } else { tick < by }
+      if speaker != "operator" and belief.fact.name != "flag" {
+        expect sent.grounds is [:belief(held)]
+          and held.fact == belief.fact
+          and held.as_of == belief.as_of
+      }
+    }
+  }
+}
+
+fn audit_beliefs(run: Simulation) {
+  scenes = replay(run.journal)
+  for (tick, entry) in run.journal.entries {
+    for ground in entry.grounds {
+      if ground is :belief(belief) { audit_source(run.journal, scenes, entry.actor, belief, tick) }
+    }
+
+    // Hearsay is only believed if the robot hasn't been in a position to see better since.
+    if entry.event is :learned(news) and news.source is not :sight and news.fact.name == "stock" {
+      expect every since in news.as_of..=tick {
+        news.fact.values[0] != :name(scenes[since].places[entry.actor])
+      }
+    }
+  }
+
+  for robot in run.robots {
+    for _, belief in robot.beliefs.by_topic {
+      audit_source(run.journal, scenes, robot.name, belief, run.journal.tick)
+    }
+  }
+}
+
+// A goal that the journal has shown to be taken on.
+data Record {
+  intention: Int,
+  parent: Int?,
+  is_open: Bool = true,
+  is_doomed: Bool = false,  // the plan that it serves is over
+  tried: List<Text> = [],
+  has_plan: Bool = false,
+}
+
+fn doom_subgoals(edit records: List<Record>, id: Int) {
+  for edit record in records {
+    if record.parent == id and record.is_open { record.is_doomed = true }
+  }
+}
+
+// The goals that following an entry's causes passes through, before it leaves for another robot.
+fn goals_behind(journal: Journal, entry: Entry) -> List<Int> {
+  var ids = List<Int>(), at = entry
+  loop {
+    if at.event is :took_on(parent) {
+      ids.push(at.subject?.id else panic("taking on is about a goal"))
+      if parent is none { return ids }
+    }
+
+    at = journal.entry(at.cause else panic("a step has a cause"))
+  }
+}
+
+fn lineage(records: [Record], id: Int) -> List<Int> {
+  [id] + if records[id].parent is some(parent) { lineage(records, parent) } else { [] }
+}
+
+// Returns the intentions that are left.
+fn audit_goals(journal: Journal, robot: Text) -> Set<Int> {
+  var records = List<Record>(), last_pulse = 0, rivals = 0, pulses = 0
+  for (tick, entry) in journal.entries {
+    subject = entry.subject else continue
+    if entry.actor != robot { continue }
+    id = subject.id
+
+    // Nothing else happens until every subgoal of what has ended is gone too.
+    if entry.event is not :dropped_with_parent {
+      expect not records.any(record => record.is_open and record.is_doomed)
+    }
+
+    if entry.event is :took_on(parent) {
+      expect id == records.size
+        and (parent is none or parent is some(above) and records[above].is_open)
+      records.push(Record { intention: subject.intention, parent })
+    }
+
+    expect records[id].is_open
+    match entry.event {
+      :chose(plan, _) => {
+        expect not records[id].has_plan and not records[id].tried.has(plan)
+        records[id].tried.push(plan)
+        records[id].has_plan = true
+      }
+      :plan_failed(_, _) | :handler_failed(_, _) => {
+        records[id].has_plan = false
+        doom_subgoals(edit records, id)
+      }
+      :achieved | :gave_up => {
+        expect records[id].has_plan == (entry.event is :achieved)
+        expect not records.any(record => record.is_open and record.parent == id)
+        records[id].is_open = false
+      }
+      :dropped | :dropped_with_parent => {
+        expect records[id].is_doomed == (entry.event is :dropped_with_parent)
+        records[id].is_open = false
+        doom_subgoals(edit records, id)
+      }
+      :acted(_) | :sent(_) => { expect goals_behind(journal, entry) == lineage(records, id) }
+      else => {}
+    }
+
+    // Between two of the pulse's turns, each other intention has had one at most.
+    if subject.intention == 1 and entry.event is :chose(_, _) | :checked(_) {
+      expect tick - last_pulse <= rivals + 1
+      last_pulse = tick
+      rivals = open_intentions(records).size - 1
+      pulses += 1
+    }
+  }
+
+  expect pulses == pulse_turns or journal.tick - last_pulse <= rivals
+  open_intentions(records)
+}
+
+fn open_intentions(records: [Record]) -> Set<Int> {
+  Set.of(records.filter(record => record.is_open).map(record => record.intention))
+}
+
+fn audit(run: Simulation) {
+  audit_beliefs(run)
+  for robot in run.robots {
+    left = audit_goals(run.journal, robot.name)
+    expect left == Set.of(robot.unfinished().map(((goal, _)) => goal.intention))
+
+    // No wait is endless, so anything left at rest would be a deadlock over the body.
+    expect left.is_empty() or not run.is_at_rest
+  }
+}
+
+test "a random program keeps the rules" (seed: u32) {
+  audit(simulated(generate(seed), audited_ticks))
+}
+
+test "the random programs reach the events that the audits are about" {
+  var traces = ""
+  for seed in 0..40 {
+    audit(simulated(generate(seed), audited_ticks))
+    traces.add(story(generate(seed), audited_ticks))
+  }
+
+  phrase =
+    "picks up|puts down|can't pick|no way|ignores old|failure handler| too|was dropped|forgets"
+  for words in phrase.split('|') { expect traces.contains(words) }
+}
+
+test "what no robot sees or is told makes no difference" (seed: u32) {
+  program = generate(seed)
+  secrets = "at 2 stock vault bolts 2; at 5 block vault; at 9 stock vault nuts 1"
+  expect story("{program}\n{secrets}", audited_ticks) == story(program, audited_ticks)
+}
