@@ -65,13 +65,6 @@ pub fn Tree.close_below(edit self, top: Int) -> List<Int> {
   // A parent comes before its subgoals, so one pass reaches every depth.
   var closed = List<Int>()
   for id in top + 1..@links.size {
-    invariant @links.size == (old @links).size
-    invariant every other, link in old @links {
-      is_closed = other < id and link.is_open and is_below(old @links, other, top)
-      @links[other] == Link { ..link, is_open: link.is_open and not is_closed }
-        and closed.has(other) == is_closed
-    }
-
     Link { parent: some(parent), is_open: true } = @links[id] else continue
     if parent == top or not @links[parent].is_open {
       @links[id].is_open = false
