@@ -5,9 +5,9 @@
   goal, so it outlives the goal that asked for it, and a plan withdraws it with `cancel`.
 - **Is a plan with other values the same plan?** Here it is. A plan that failed at one shelf isn't
   tried at another for the same goal instance. To try again, a plan posts a new instance.
-- **Is an intention that waits for the body runnable?** Here it isn't. So a plan that moves and never
-  ends, such as a patrol that achieves itself, keeps the others from moving. One that ends with
-  `ask Me patrol` lets them in.
+- **Is an intention that waits for the body runnable?** Here it isn't. So a plan that moves and
+  never ends, such as a patrol that achieves itself, keeps the others from moving. One that ends
+  with `ask Me patrol` lets them in.
 
 ## Rules that must always hold
 1. A robot chooses plans only from what it has seen or been told.
@@ -24,8 +24,8 @@ Goals and plans
 - A condition that can hold in several ways takes the first, in the order that the robot learned of
   them. That isn't always the nearest shelf.
 - Asking for the same goal twice makes two instances.
-- Every plan that applies to a changed belief gets its own intention. Its condition is tested again at
-  its first turn. A new count triggers both `on lost` for the old one and `on belief`.
+- Every plan that applies to a changed belief gets its own intention. Its condition is tested again
+  at its first turn. A new count triggers both `on lost` for the old one and `on belief`.
 - When a plan fails, its subgoals are dropped before its handler runs. The handler has only the
   variables of the trigger and the condition. If it fails too, the goal goes on to its next plan.
 - A started subgoal that fails also fails the plan that started it. One that's dropped doesn't.
@@ -36,18 +36,18 @@ Goals and plans
 - `wait until` goes on only if its condition holds at that intention's turn.
 
 Beliefs and messages
-- A robot's message arrives in the next tick, and the operator's in the same one. `all` leaves out the
-  sender. A robot keeps a note by `tell Me`.
-- A count or a blockage is as old as the sighting or the operator's word that it began with. Newer news
-  wins, and a sighting wins a tie. For any other fact, the last message wins.
-- Seeing or hearing again what's already believed changes its supplier, unless that's older news, and
-  triggers nothing.
-- Telling a count or a blockage fails unless the robot believes it at that moment. The operator may be
-  wrong. Nobody can tell `at` or `holding`, or deny a count.
+- A robot's message arrives in the next tick, and the operator's in the same one. `all` leaves out
+  the sender. A robot keeps a note by `tell Me`.
+- A count or a blockage is as old as the sighting or the operator's word that it began with. Newer
+  news wins, and a sighting wins a tie. For any other fact, the last message wins.
+- Seeing or hearing again what's already believed changes its supplier, unless that's older news,
+  and triggers nothing.
+- Telling a count or a blockage fails unless the robot believes it at that moment. The operator may
+  be wrong. Nobody can tell `at` or `holding`, or deny a count.
 
 The warehouse and the run
-- Robots don't collide, and one can leave a blocked place. Of two that reach for the last item in one
-  tick, the first that was declared gets it.
-- A place, a robot or a goal that's named and never declared is refused before the run. Arithmetic on
-  a name, ordering one, or a result outside 64 bits stops the run as a mistake in the program.
+- Robots don't collide, and one can leave a blocked place. Of two that reach for the last item in
+  one tick, the first that was declared gets it.
+- A place, a robot or a goal that's named and never declared is refused before the run. Arithmetic
+  on a name, ordering one, or a result outside 64 bits stops the run as a mistake in the program.
 - A run that's stopped by `--ticks` says so, and exits with 0.

@@ -31,8 +31,8 @@ The second asks why she then went south:
     because #11  t3   operator  asks ada to deliver(bolts)
 
 A run ends when nothing is left to happen, or after `--ticks N`, which is 1000 by default. The file
-`-` is standard input. The exit code is 1 for a mistake in the program, 2 for a wrong command line or
-a file that can't be read, and 3 if output was lost.
+`-` is standard input. The exit code is 1 for a mistake in the program, 2 for a wrong command line
+or a file that can't be read, and 3 if output was lost.
 
 ## The language
 A program has a floor, robots and a script. A statement ends at a new line or a `;`.
@@ -55,7 +55,8 @@ A program has a floor, robots and a script. A statement ends at a new line or a 
     tell ada stock(north, bolts, 1)
     at 2 ask ada deliver(bolts)
 
-The script can `stock` a place, `block` or `unblock` it, and `tell`, `ask` or `cancel` as `operator`.
+The script can `stock` a place, `block` or `unblock` it, and `tell`, `ask` or `cancel` as
+`operator`.
 
 **Values** are lower-case names and whole numbers, with `+` and `-`. A variable is capitalized, `_`
 matches anything, and `Me` is the robot's own name.
@@ -65,8 +66,9 @@ matches anything, and `Me` is the robot's own name.
 to be told. It goes on believing what's out of sight until newer news arrives.
 
 **Plans** are triggered `on goal`, `on belief` or `on lost` (a belief that no longer holds). A goal
-gets the first plan whose condition holds. If that fails, its failure handler runs, and the goal gets
-the first plan that applies and that it hasn't tried. With none left, it fails its parent's plan.
+gets the first plan whose condition holds. If that fails, its failure handler runs, and the goal
+gets the first plan that applies and that it hasn't tried. With none left, it fails its parent's
+plan.
 
 **Conditions** join beliefs, `not` beliefs and comparisons (`= != < <= > >=`) with `and`. After a
 trigger or a belief that isn't negated, `from` matches its supplier: `sight`, `operator`, a robot or
@@ -100,8 +102,8 @@ Proved, for every input on which the call returns:
 - Each belief that a condition cites is one that the robot holds, and each that it cites as missing
   is missing. Taking in news adds no belief but that news.
 - Hearsay never replaces a belief that came from a sighting at least as recent.
-- Closing a goal in the goal tree closes its subgoals at every depth, and no other goal. No subgoal is
-  ever open under a closed goal.
+- Closing a goal in the goal tree closes its subgoals at every depth, and no other goal. No subgoal
+  is ever open under a closed goal.
 - Choosing a plan for a goal instance never gives one that the instance has already tried.
 - An intention that's marked runnable is passed over at most once for each that was ahead of it.
 - No action makes or loses an item, or moves the robot except along a path to an unblocked place.
@@ -109,6 +111,6 @@ Proved, for every input on which the call returns:
 Checked on every turn: a goal that has ended never gets one.
 
 Only tested: how the reasoning cycle uses those parts, which includes deciding which intentions are
-runnable, and that a robot learns nothing but what it sees or is told. So are parsing, routes, sharing
-the body, and explanations. Besides worked examples, the tests audit the journals of random programs
-against the rules in NOTES.md.
+runnable, how old a piece of news is, and that a robot learns nothing but what it sees or is told.
+So are parsing, routes, sharing the body, and explanations. Besides worked examples, the tests audit
+the journals of random programs against the rules in NOTES.md.
