@@ -3,7 +3,7 @@
 import ./facts { Fact }
 import ./programs { fleet, generate, paths, pulse_turns }
 import ./simulation { Simulation }
-import ./stories { simulated, story }
+import ./stories { simulated, story, told }
 
 const audited_ticks = 80
 
@@ -87,7 +87,7 @@ fn audit_source(journal: Journal, scenes: Map<Int, Scene>, robot: Text, belief: 
       expect sent.actor == speaker and message.content == :tell(belief.fact, belief.is_true)
       expect message.to == robot or (message.to == "all" and speaker != robot)
       expect if speaker == "operator" { tick <= by } else { tick < by }
-      if speaker != "operator" and belief.fact.name != "flag" {
+      if speaker != "operator" and belief.fact.name is "stock" | "blocked" {
         expect sent.grounds is [:belief(held)]
           and held.fact == belief.fact
           and held.as_of == belief.as_of
@@ -228,11 +228,15 @@ test "a random program keeps the rules" (seed: u32) {
 }
 
 test "the random programs reach the events that the audits are about" {
-  var traces = ""
+  var traces = "", most_grounds = 0
   for seed in 0..40 {
-    audit(simulated(generate(seed), audited_ticks))
-    traces.add(story(generate(seed), audited_ticks))
+    run = simulated(generate(seed), audited_ticks)
+    audit(run)
+    traces.add(told(run.journal))
+    for (_, entry) in run.journal.entries { most_grounds = max(most_grounds, entry.grounds.size) }
   }
+
+  expect most_grounds >= 4 and traces.contains("achieves g3(")
 
   phrase =
     "picks up|puts down|can't pick|no way|ignores old|failure handler| too|was dropped|forgets"

@@ -7,97 +7,186 @@ pub const floor_plan = "path a - b - c - d - a; path vault"
 pub const paths: List<(Text, Text)> = [("a", "b"), ("b", "c"), ("c", "d"), ("d", "a")]
 
 // Each robot's name, and where it starts.
-pub const fleet: List<(Text, Text)> = [("ada", "a"), ("bob", "a"), ("cy", "c")]
+pub const fleet: List<(Text, Text)> = [("ada", "a"), ("bob", "a"), ("cy", "c"), ("di", "d")]
 
 // A robot's first intention is `pulse`, which can always run until it has taken this many turns.
 pub const pulse_turns = 13
 
-fn one_of(edit rng: Rng, words: Str) -> Text {
-  rng.choice(words.split('|').list()) else panic("a split is never empty")
+// Each value has a sort, so that no program does arithmetic on a name.
+table Sort | constants: Str {
+  place    | "a|b|c|d"
+  item     | "bolts|bolts|nuts"
+  number   | "0|1|2"
+  robot    | "ada|bob|cy|di"
 }
 
-fn goal(edit rng: Rng) -> Text { one_of(edit rng, "g0|g1|g2|g3") }
-fn place(edit rng: Rng) -> Text { one_of(edit rng, "a|b|c|d") }
-fn item(edit rng: Rng) -> Text { one_of(edit rng, "bolts|nuts") }
+// The name of a goal or a belief, and the sorts of its values.
+data Form { name: Text, sorts: List<Sort> = [] }
 
-fn condition(edit rng: Rng) -> Text {
-  one_of(
-    edit rng,
-    "flag|not flag|flag from bob|holding(_)|not holding(_)|at({place(edit rng)})"
-      + "|blocked(_)|not blocked({place(edit rng)})|stock({place(edit rng)}, bolts, _)"
-      + "|stock(_, _, 0) from sight|not stock(_, nuts, 1)",
-  )
+const goals: List<Form> = [
+  Form { name: "g0" },
+  Form { name: "g1", sorts: [:place] },
+  Form { name: "g2", sorts: [:item] },
+  Form { name: "g3", sorts: [:number, :place] },
+]
+
+const flag = Form { name: "flag" }
+const mark = Form { name: "mark", sorts: [:place, :number] }
+const blocked = Form { name: "blocked", sorts: [:place] }
+const stock = Form { name: "stock", sorts: [:place, :item, :number] }
+const holding = Form { name: "holding", sorts: [:item] }
+const location = Form { name: "at", sorts: [:place] }
+
+// `variables` has the ones with a value at this point of a plan.
+type Writer { rng: Rng, variables: List<(Text, Sort)> = [] }
+
+fn Writer.one_of(edit self, words: Str) -> Text {
+  @rng.choice(words.split('|').list()) else panic("a split is never empty")
 }
 
-fn message(edit rng: Rng) -> Text {
-  to = one_of(edit rng, "ada|bob|cy|all")
-  denial = one_of(edit rng, "|not ")
-  match rng.below(6) {
-    0 => "tell {to} {denial}flag"
-    1 => "tell {to} {denial}blocked({place(edit rng)})"
-    2 => "tell {to} stock({place(edit rng)}, {item(edit rng)}, {rng.below(3)})"
-    3 => "cancel {to} {goal(edit rng)}"
-    else => "ask {to} {goal(edit rng)}"
+fn Writer.form(edit self, forms: [Form]) -> Form { copy forms[@rng.below(forms.size)] }
+fn Writer.goal(edit self) -> Form { @form(goals) }
+
+fn Writer.belief(edit self) -> Form {
+  @form([flag, mark, blocked, stock, stock, holding, location])
+}
+
+fn Writer.value(edit self, sort: Sort) -> Text {
+  names = @variables.filter(variable => variable.1 == sort).map(variable => variable.0)
+  if names.is_empty() or @rng.chance(0.3) { return @one_of(sort.constants) }
+  offset = if sort is :number { @one_of("|||| + 1| - 1") } else { "" }
+  "{names[@rng.below(names.size)]}{offset}"
+}
+
+fn Writer.new_variable(edit self, sort: Sort) -> Text {
+  name = "V{@variables.size}"
+  @variables.push((name, sort))
+  name
+}
+
+fn Form.spelled(self, value: fn(Sort) -> Text) -> Text {
+  if @sorts.is_empty() { @name } else { "{@name}({@sorts.map(value).join(", ")})" }
+}
+
+fn Writer.fact(edit self, form: Form) -> Text { form.spelled(sort => @value(sort)) }
+
+fn Writer.selector(edit self, form: Form) -> Text {
+  form.spelled(sort => if @rng.chance(0.5) { "_" } else { @value(sort) })
+}
+
+fn Writer.pattern(edit self, form: Form) -> Text {
+  text = form.spelled(sort => match @rng.below(6) {
+    0 => "_"
+    1 => @value(sort)
+    else => @new_variable(sort)
+  })
+
+  match @rng.below(12) {
+    0 => "{text} from {@one_of("sight|sight|operator|bob")}"
+    1 | 2 => "{text} from {@new_variable(:robot)}"
+    else => text
+  }
+}
+
+fn Writer.single_test(edit self) -> Text {
+  match @rng.below(12) {
+    0..=2 => "not {@selector(@belief())}"
+    3 => "{@value(:number)} {@one_of("=|!=|<|<=|>|>=")} {@value(:number)}"
+    4 => "{@value(:place)} {@one_of("=|!=|!=")} {@value(:place)}"
+    5..=7 => @pattern(@form([location, stock]))
+    else => @pattern(@belief())
+  }
+}
+
+fn Writer.condition(edit self) -> Text {
+  size = if @rng.chance(0.5) { 1 } else { 2 + @rng.below(3) }
+  List.filled_by(size, _ => @single_test()).join(" and ")
+}
+
+fn Writer.message(edit self) -> Text {
+  to = if @rng.chance(0.3) { "all" } else { @value(:robot) }
+  match @rng.below(7) {
+    0 | 1 => "tell {to} {@one_of("||not ")}{@fact(@form([flag, mark, blocked]))}"
+    2 => "tell {to} {@fact(stock)}"
+    3 => "cancel {to} {@selector(@goal())}"
+    else => "ask {to} {@fact(@goal())}"
   }
 }
 
 // Every wait has a time limit.
-fn step(edit rng: Rng) -> Text {
-  match rng.below(16) {
-    0 | 1 => "achieve {goal(edit rng)}"
-    2 | 3 => "start {goal(edit rng)}"
-    4 => "drop {goal(edit rng)}"
-    5 | 6 => "go {place(edit rng)}"
-    7 => "pick bolts; go {place(edit rng)}; put bolts"
-    8 => "pick {item(edit rng)}"
-    9 => "put {item(edit rng)}"
-    10 => "check {condition(edit rng)}"
-    11 => "wait {rng.below(4)}"
-    12 => "wait until {condition(edit rng)} within {rng.below(6)}"
-    13 => one_of(edit rng, "fail|forget flag|forget blocked(_)|forget stock(_, _, _)")
-    else => message(edit rng)
+fn Writer.step(edit self) -> Text {
+  match @rng.below(17) {
+    0 | 1 => "achieve {@fact(@goal())}"
+    2 | 3 => "start {@fact(@goal())}"
+    4 => "drop {@selector(@goal())}"
+    5 | 6 => "go {@value(:place)}"
+    7 => "pick bolts; go {@value(:place)}; put bolts"
+    8 => "pick {@value(:item)}"
+    9 => "put {@value(:item)}"
+    10 => "check {@condition()}"
+    11 => "wait {@rng.below(4)}"
+    12 => "wait until {@condition()} within {@rng.below(6)}"
+    13 => if @rng.chance(0.3) { "fail" } else { "forget {@selector(@belief())}" }
+    else => @message()
   }
 }
 
-fn block(edit rng: Rng) -> Text {
-  "\{ {List.filled_by(rng.below(4), _ => step(edit rng)).join("; ")} }"
+fn Writer.block(edit self) -> Text {
+  known = @variables.size
+  steps = List.filled_by(@rng.below(4), _ => @step())
+  @variables.truncate(known)
+  "\{ {steps.join("; ")} }"
 }
 
-fn plan(edit rng: Rng, name: Str, trigger: Str) -> Text {
-  var text = "{one_of(edit rng, "||exclusive ")}plan {name} on {trigger}"
-  if rng.chance(0.4) { text.add(" if {condition(edit rng)}") }
-  text.add(" {block(edit rng)}")
-  if rng.chance(0.4) { text.add(" on failure {block(edit rng)}") }
+fn Writer.plan(edit self, name: Str, trigger: Str, form: Form) -> Text {
+  @variables = [("Me", :robot)]
+  var text = "{@one_of("||exclusive ")}plan {name} on {trigger} {@pattern(form)}"
+  if @rng.chance(0.4) { text.add(" if {@condition()}") }
+  text.add(" {@block()}")
+  if @rng.chance(0.4) { text.add(" on failure {@block()}") }
+  @variables.clear()
   text
 }
 
-fn happening(edit rng: Rng) -> Text {
-  match rng.below(6) {
-    0 => "{one_of(edit rng, "block|unblock")} {place(edit rng)}"
-    1 | 2 => "stock {place(edit rng)} {item(edit rng)} {rng.below(3)}"
-    else => message(edit rng)
+fn Writer.happening(edit self) -> Text {
+  match @rng.below(7) {
+    0 => "{@one_of("block|unblock")} {@value(:place)}"
+    1 | 2 => "stock {@value(:place)} {@value(:item)} {@value(:number)}"
+    else => @message()
   }
 }
 
+fn gossip(to: Str) -> Text {
+  """
+    plan count on belief stock(P, I, N) \{ tell {to} stock(P, I, N) }
+    plan warn on belief blocked(P) \{ tell {to} blocked(P) }
+    """
+}
+
 pub fn generate(seed: Int) -> Text {
-  var rng = random.new(seed), lines: List<Text> = [floor_plan, "role worker \{"]
+  var writer = Writer { rng: random.new(seed) }, lines: List<Text> = [floor_plan, "role worker \{"]
   lines.push("plan pulse on goal pulse \{ {"check 1 = 1; ".repeat(pulse_turns - 1)} }")
-  for number in 0..8 {
-    lines.push(plan(edit rng, "p{number}", "goal g{number % 4}"))
+  for number in 0..10 {
+    lines.push(writer.plan("p{number}", "goal", goals[number % goals.size]))
   }
 
-  for number in 0..rng.below(3) {
-    trigger = one_of(edit rng, "belief flag|lost flag|belief blocked(_)|belief holding(_)")
-    lines.push(plan(edit rng, "r{number}", trigger))
-  }
-
-  if rng.chance(0.5) {
-    lines.push("plan gossip on belief stock(P, I, N) \{ tell all stock(P, I, N) }")
+  for number in 0..writer.rng.below(3) {
+    lines.push(writer.plan("r{number}", writer.one_of("belief|belief|lost"), writer.belief()))
   }
 
   lines.push("}")
-  for (name, start) in fleet { lines.push("robot {name} at {start} is worker") }
+
+  // Robots keep their news to themselves, tell everyone, or pass it around a ring.
+  manner = writer.rng.below(3)
+  for number, (name, start) in fleet {
+    to: Text = if manner == 1 { "all" } else { fleet[(number + 1) % fleet.size].0 }
+    lines.push("robot {name} at {start} is worker \{ {if manner == 0 { "" } else { gossip(to) }} }")
+  }
+
   lines.push("stock a bolts 2; stock c bolts 1; ask all pulse")
-  for _ in 0..16 { lines.push("at {rng.between(1, 30)} {happening(edit rng)}") }
+  for _ in 0..22 {
+    lines.push("at {writer.rng.between(1, 40)} {writer.happening()}")
+  }
+
   lines.join("\n")
 }

@@ -1,4 +1,5 @@
 // Helpers for tests that run a whole program.
+import ./journal { Journal }
 import ./scenario
 import ./simulation { Simulation }
 import ./trace
@@ -9,9 +10,12 @@ pub fn simulated(program: Str, max_ticks: Int = 200) -> Simulation {
   run
 }
 
-// What the robots did, with the tick at the start of each line.
 pub fn story(program: Str, max_ticks: Int = 200) -> Text {
-  journal = simulated(program, max_ticks).journal
+  told(simulated(program, max_ticks).journal)
+}
+
+// What the robots did, with the tick at the start of each line.
+pub fn told(journal: Journal) -> Text {
   var lines = List<Text>()
   for number in 1..=journal.last_number() {
     entry = journal.entry(number)
