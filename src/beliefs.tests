@@ -1,3 +1,5 @@
+import ./plain_beliefs { Memory }
+
 fn seen(fact: Fact, tick: Int) -> Belief { Belief { fact, as_of: tick, source: :sight } }
 
 fn heard(fact: Fact, as_of: Int) -> Belief {
@@ -50,4 +52,42 @@ test "forgetting one fact leaves the others" {
   for fact in [bolts(1), facts.at("dock")] { _ = beliefs.revise(seen(fact, 1)) }
   beliefs.forget(bolts(1))
   expect beliefs.by_topic.values() == [seen(facts.at("dock"), 1)]
+}
+
+// With two places and few ticks, reports often clash or tie.
+type Spot = north | south
+type Few = Int where 0 <= it <= 2
+type Origin = own_sighting | sighting_of_another | operator
+
+type Lesson =
+  | count(Spot, count: Few, age: Few, Origin)
+  | way(Spot, is_blocked: Bool, age: Few, Origin)
+  | visit(Spot)
+
+test "beliefs are revised as in a plain list" (lessons: List<Lesson>) {
+  var beliefs = Beliefs(), memory = Memory {}, tick = 3
+  for number, lesson in lessons {
+    (fact, is_true, age, origin) = match lesson {
+      :count(spot, count, age, origin) =>
+        (facts.stock(spot.name, "bolts", count), true, age, origin)
+      :way(spot, is_blocked, age, origin) => (facts.blocked(spot.name), is_blocked, age, origin)
+      :visit(spot) => {
+        tick += 1
+        beliefs.record_count(spot.name, tick)
+        memory.visits.push((tick, :name(spot.name)))
+        continue
+      }
+    }
+
+    news = if origin is :own_sighting {
+      Belief { ..seen(fact, tick), is_true }
+    } else {
+      source = Source.word("bob", number, origin is :sighting_of_another)
+      Belief { fact, is_true, as_of: tick - age, source }
+    }
+
+    _ = beliefs.revise(news)
+    if not memory.is_old(news) { memory.keep(news) }
+    expect beliefs.by_topic.values() == memory.known
+  }
 }

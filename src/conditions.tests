@@ -1,4 +1,8 @@
 import ./facts
+import ./plain_beliefs { Memory }
+import ./programs { generate }
+import ./scenario
+import ./stories { simulated }
 
 fn constant(value: Value) -> Expression { Expression { first: :constant(value), line: 1 } }
 fn variable(position: Int) -> Expression { Expression { first: :variable(position), line: 1 } }
@@ -55,4 +59,34 @@ test "each comparison means what its symbol says" {
   })
 
   expect passing == ["!= < <=", "= <= >=", "!= > >="]
+}
+
+test "a solution cites a belief for each test, however many there are" {
+  size = each(1..=6)
+  all = List.filled_by(size, n => Belief { ..bare, fact: facts.stock("p{n}", "bolts", n) })
+  tests = List.filled_by(size, n => {
+    arguments: List<Argument> = [:bind, :anything, :equal(constant(:number(n)))]
+    Test.believed(Pattern { name: "stock", arguments }, :anything)
+  })
+
+  expect solve(tests, believing(all), [])?.grounds == all.map(belief => Ground.belief(belief))
+}
+
+// The beliefs are those that each robot is left with, and the conditions are those of its plans.
+test "conditions are answered as by listing every solution" (seed: u32) {
+  program = generate(seed)
+  plans = scenario.parse(program).robots[0].plans.filter(plan => not plan.condition.is_empty())
+  for robot in simulated(program, 30).robots {
+    memory = Memory { known: robot.beliefs.by_topic.values() }
+    for plan in plans {
+      // The number 1 is a value that any test can use.
+      var bindings: List<Value> = [:name(robot.name)]
+      for argument in plan.pattern.arguments + [plan.supplier] {
+        if argument is :bind { bindings.push(:number(1)) }
+      }
+
+      expect solve(plan.condition, robot.beliefs, bindings)
+        == memory.answer(plan.condition, bindings)
+    }
+  }
 }

@@ -1,0 +1,133 @@
+// A slow, plain version of what a robot believes and how it answers a condition, written from
+// README.md and NOTES.md. It shares the program's types, and none of its functions.
+import ./beliefs { Belief }
+import ./conditions { Ground, Solution, Test }
+import ./facts { Fact, Value }
+import ./patterns { Argument, Expression, Filter, Operand, Selector }
+
+// `known` has one belief or denial for each topic, in the order that the topics came up. `visits`
+// has where the robot stood in each tick.
+pub data Memory { known: List<Belief> = [], visits: List<(Int, Value)> = [] }
+
+fn topic(fact: Fact) -> (Text, List<Value>) {
+  size = if fact.name == "at" { 0 } else if fact.name == "stock" { 2 } else { fact.values.size }
+  (fact.name, fact.values[..size])
+}
+
+pub fn Memory.about(self, fact: Fact) -> Belief? {
+  copy @known.first_where(held => topic(held.fact) == topic(fact))
+}
+
+pub fn goes_back_to_sight(belief: Belief) -> Bool { belief.source is :sight | :word(_, _, true) }
+
+pub fn supplier(belief: Belief) -> Value {
+  :name(if belief.source is :word(speaker, _, _) { speaker } else { "sight" })
+}
+
+pub fn Memory.is_old(self, news: Belief) -> Bool {
+  has_looked = news.fact.name == "stock"
+    and @visits.any(((tick, place)) => tick >= news.as_of and place == news.fact.values[0])
+  knows_better =
+    @about(news.fact) is some(held) and (held.as_of, goes_back_to_sight(held)) > (news.as_of, false)
+  news.source is not :sight and (has_looked or knows_better)
+}
+
+pub fn Memory.keep(edit self, news: Belief) {
+  match @known.find_where(held => topic(held.fact) == topic(news.fact)) {
+    some(position) => @known[position] = news
+    none => @known.push(news)
+  }
+}
+
+fn operand_value(operand: Operand, bindings: [Value]) -> Value {
+  match operand {
+    :constant(value) => value
+    :variable(position) => bindings[position]
+  }
+}
+
+fn number(value: Value) -> Int {
+  :number(found) = value else panic("the random programs do no arithmetic on names")
+  found
+}
+
+pub fn evaluate(expression: Expression, bindings: [Value]) -> Value {
+  var value = operand_value(expression.first, bindings)
+  for (sign, operand) in expression.rest {
+    factor = if sign is :plus { 1 } else { -1 }
+    value = :number(number(value) + factor * number(operand_value(operand, bindings)))
+  }
+
+  value
+}
+
+pub fn filter_of(selector: Selector, bindings: [Value]) -> Filter {
+  values = selector.arguments.map(argument => argument.map(given => evaluate(given, bindings)))
+  Filter { name: selector.name, values }
+}
+
+pub fn fits(filter: Filter, fact: Fact) -> Bool {
+  if filter.name != fact.name or filter.values.size != fact.values.size { return false }
+  List.filled_by(fact.values.size, at => filter.values[at] else fact.values[at]) == fact.values
+}
+
+pub fn unify(arguments: [Argument], values: [Value], bindings: [Value]) -> List<Value>? {
+  if arguments.size != values.size { return none }
+  var extended = copy bindings
+  for at, argument in arguments {
+    if argument is :bind { extended.push(values[at]) }
+    if argument is :equal(wanted) and evaluate(wanted, extended) != values[at] { return none }
+  }
+
+  extended
+}
+
+fn Solution.after(self, bindings: [Value], ground: Ground) -> Solution {
+  Solution { bindings, grounds: @grounds + [ground] }
+}
+
+// Returns every way in which a partial solution can pass one more test.
+fn Memory.extensions(self, so_far: Solution, test: Test) -> List<Solution> {
+  believed = @known.filter(held => held.is_true)
+  bindings = so_far.bindings
+  match test {
+    :believed(pattern, from) => believed.filter_map(held => {
+      if held.fact.name != pattern.name { return none }
+      values = held.fact.values + [supplier(held)]
+      so_far.after(try unify(pattern.arguments + [from], values, bindings), :belief(held))
+    })
+    :not_believed(selector) => {
+      filter = filter_of(selector, bindings)
+      if believed.any(held => fits(filter, held.fact)) { return [] }
+      fact = Fact { name: filter.name, values: filter.values.filter_map(value => value) }
+      if fact.values.size == filter.values.size and @about(fact) is some(contrary) {
+        return [so_far.after(bindings, :belief(contrary))]
+      }
+
+      [so_far.after(bindings, :no_belief(filter))]
+    }
+    :compare(left, comparison, right) => {
+      (one, other) = (evaluate(left, bindings), evaluate(right, bindings))
+      passes = match comparison {
+        :equal => one == other
+        :unequal => one != other
+        :less => number(one) < number(other)
+        :at_most => number(one) <= number(other)
+        :greater => number(one) > number(other)
+        :at_least => number(one) >= number(other)
+      }
+
+      if passes { [so_far] } else { [] }
+    }
+  }
+}
+
+// Lists all of the solutions, and takes the first.
+pub fn Memory.answer(self, condition: [Test], bindings: [Value]) -> Solution? {
+  var solutions: List<Solution> = [Solution { bindings }]
+  for test in condition {
+    solutions = solutions.flat_map(so_far => @extensions(so_far, test))
+  }
+
+  copy solutions.first()
+}
