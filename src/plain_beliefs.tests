@@ -4,6 +4,7 @@ import ./beliefs { Belief }
 import ./conditions { Ground, Solution, Test }
 import ./facts { Fact, Value }
 import ./patterns { Argument, Expression, Filter, Operand, Selector }
+import ./senses { View }
 
 // `known` has one belief or denial for each topic, in the order that the topics came up. `visits`
 // has where the robot stood in each tick.
@@ -37,6 +38,30 @@ pub fn Memory.keep(edit self, news: Belief) {
     some(position) => @known[position] = news
     none => @known.push(news)
   }
+}
+
+// Returns each fact that the robot sees to be true or false.
+pub fn Memory.look(edit self, view: View, tick: Int) -> List<(Fact, Bool)> {
+  here = Value.name(view.place)
+  @visits.push((tick, here))
+  var seen: List<(Fact, Bool)> = [(Fact { name: "at", values: [here] }, true)]
+  for held in @known.filter(held => held.is_true) {
+    Fact { name, values } = held.fact
+    if name == "holding" and view.load != "{values[0]}" { seen.push((held.fact, false)) }
+    if name == "stock" and values[0] == here and not view.stock.has("{values[1]}") {
+      seen.push((Fact { name, values: [here, values[1], :number(0)] }, true))
+    }
+  }
+
+  if view.load is some(item) {
+    seen.push((Fact { name: "holding", values: [:name(item)] }, true))
+  }
+
+  for item, count in view.stock {
+    seen.push((Fact { name: "stock", values: [here, :name(item), :number(count)] }, true))
+  }
+
+  seen + view.ways.map(way => (Fact { name: "blocked", values: [:name(way.0)] }, way.1))
 }
 
 fn operand_value(operand: Operand, bindings: [Value]) -> Value {

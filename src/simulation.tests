@@ -1,4 +1,6 @@
 import ./patterns { Mistake }
+import ./plain_robot { plain_run }
+import ./programs { generate }
 import ./stories { simulated, story }
 
 const empty_shelf: [u8] = embed "../examples/empty-shelf.bots"
@@ -40,4 +42,30 @@ test "a damaged program runs or is refused, and never panics" (position: u16, ne
     expect 1 <= mistake.line <= program.count(byte => byte == '\n') + 1
     return
   }
+}
+
+fn expect_plain_run(program: Str, ticks: Int) {
+  // Once the robots have come to rest, more ticks add nothing.
+  var run = simulated(program, ticks)
+  size = run.journal.last_number()
+  while run.journal.tick < ticks { run.tick() }
+  expect run.journal.last_number() == size
+
+  (entries, beliefs) = plain_run(scenario.parse(program), ticks)
+  for number in 1..=min(entries.size, size) {
+    expect (number, run.journal.tick_of(number), run.journal.entry(number))
+      == (number, entries[number - 1].0, entries[number - 1].1)
+  }
+
+  expect size == entries.size
+  expect run.robots.map(robot => robot.beliefs.by_topic.values()) == beliefs
+}
+
+test "a random program runs as in the plain version, entry for entry" (seed: u32) {
+  expect_plain_run(generate(seed), 80)
+}
+
+test "the examples and some fixed programs run as in the plain version" {
+  for example in [empty_shelf, spill] { expect_plain_run(example.utf8_lossy(), 80) }
+  for seed in 0..40 { expect_plain_run(generate(seed), 80) }
 }

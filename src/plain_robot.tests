@@ -1,0 +1,467 @@
+// A slow, plain version of the reasoning cycle, written from README.md and NOTES.md. It keeps one
+// list of goals, and works out all else from that whenever it's needed. It calls the program's own
+// code only to find a route and to act on the warehouse, which have their own checks.
+import ./beliefs { Belief, Beliefs }
+import ./choice { Occasion }
+import ./conditions { Ground, Solution }
+import ./facts { Fact, Value }
+import ./journal { Entry, Event, Subject }
+import ./messages { Content, Message }
+import ./navigation { Way }
+import ./patterns { Filter, Template }
+import ./plain_beliefs { Memory, evaluate, filter_of, fits, goes_back_to_sight, supplier, unify }
+import ./plans { Draft, Plan, Statement, Trigger }
+import ./scenario { Scenario }
+import ./senses { Action }
+import ./warehouse { Warehouse }
+
+// What the robots share. `entries` is the journal, in which a message is known by its number.
+data World {
+  warehouse: Warehouse,
+  fleet: List<Text>,
+  tick: Int = 0,
+  entries: List<(Int, Entry)> = [],
+}
+
+fn World.note(edit self, take entry: Entry) -> ignorable Int {
+  @entries.push((@tick, entry))
+  @entries.size
+}
+
+// `untried` has the plans whose triggers fit, with the variables that those bound. `steps` has
+// what's left of the plan or its handler.
+data Goal {
+  occasion: Occasion,
+  intention: Int,
+  parent: Int?,
+  untried: List<(Plan, List<Value>)>,
+  taken_on: Int,
+  is_open: Bool = true,
+  setbacks: List<Int> = [],
+  plan: Plan? = none,
+  is_in_handler: Bool = false,
+  steps: List<Statement> = [],
+  bindings: List<Value> = [],
+  reason: Int = 0,
+  since: Int = 0,
+  has_body: Bool = false,
+}
+
+// `queue` has every intention that there has been, starting with the one that has waited longest.
+// `overtaken` pairs each intention that's waiting for a turn with those that went ahead of it.
+data Mind {
+  name: Text,
+  body: Int,
+  plans: List<Plan>,
+  memory: Memory = Memory {},
+  goals: List<Goal> = [],
+  queue: List<Int> = [],
+  overtaken: List<(Int, Int)> = [],
+}
+
+fn Mind.open_goals(self) -> List<Int> {
+  List.filled_by(@goals.size, id => id).filter(id => @goals[id].is_open)
+}
+
+fn Mind.is_within(self, id: Int, top: Int) -> Bool {
+  id == top or (@goals[id].parent is some(parent) and @is_within(parent, top))
+}
+
+fn Mind.subgoals(self, top: Int) -> List<Int> {
+  @open_goals().filter(id => id != top and @is_within(id, top))
+}
+
+fn Mind.is_awaited(self, id: Int) -> Bool {
+  @goals[id].parent is some(parent) and @goals[parent].intention == @goals[id].intention
+}
+
+fn Mind.entry(self, id: Int, take event: Event, cause: Int?) -> Entry {
+  subject = Subject { id, intention: @goals[id].intention, occasion: @goals[id].occasion }
+  Entry { actor: @name, event, subject, cause }
+}
+
+fn Mind.deed(self, id: Int, take event: Event) -> Entry { @entry(id, event, @goals[id].reason) }
+
+fn Mind.fitting(self, occasion: Occasion) -> List<(Plan, List<Value>)> {
+  @plans.filter_map(plan => {
+    if plan.trigger != occasion.trigger or plan.pattern.name != occasion.fact.name { return none }
+    values = occasion.fact.values + [occasion.supplier]
+    (plan, try unify(plan.pattern.arguments + [plan.supplier], values, [:name(@name)]))
+  })
+}
+
+fn Mind.new_intention(edit self) -> Int {
+  @queue.push(@queue.size + 1)
+  @queue.size
+}
+
+fn Mind.pursue(
+  edit self,
+  edit world: World,
+  occasion: Occasion,
+  parent: Int?,
+  intention: Int,
+  cause: Int,
+) {
+  taken_on = world.entries.size + 1
+  @goals.push(Goal { occasion, intention, parent, untried: @fitting(occasion), taken_on })
+  world.note(@entry(@goals.size - 1, :took_on(parent), cause))
+}
+
+fn Mind.react(edit self, edit world: World, occasion: Occasion, cause: Int?, grounds: [Ground]) {
+  for (plan, bindings) in @fitting(occasion) {
+    if @memory.answer(plan.condition, bindings) is none { continue }
+    (intention, taken_on) = (@new_intention(), world.entries.size + 1)
+    @goals.push(Goal { occasion, intention, parent: none, untried: [(plan, bindings)], taken_on })
+    world.note(Entry { ..@entry(@goals.size - 1, :took_on(none), cause), grounds })
+  }
+}
+
+// Returns what there is to react to, with its cause and its grounds.
+fn Mind.learn(edit self, edit world: World, news: Belief) -> List<(Occasion, Int?, List<Ground>)> {
+  before = @memory.about(news.fact).map(held => (held.fact, held.is_true))
+  is_old = @memory.is_old(news)
+  if not is_old { @memory.keep(news) }
+  if (before == (news.fact, true)) == news.is_true { return [] }
+
+  message: Int? = if news.source is :word(_, sent, _) { sent } else { none }
+  event: Event = if is_old { :ignored(news) } else { :learned(news) }
+  is_traced = news.fact.name is not "at" | "holding"
+  cause: Int? = if is_traced {
+    world.note(Entry { actor: @name, event, cause: message })
+  } else {
+    none
+  }
+
+  grounds: List<Ground> = if is_traced { [] } else { [:belief(news)] }
+
+  var changes = List<(Trigger, Fact)>()
+  if not is_old and before is some((fact, true)) { changes.push((:lost, fact)) }
+  if not is_old and news.is_true { changes.push((:belief, news.fact)) }
+  changes.map(
+    ((trigger, fact)) => (Occasion { trigger, fact, supplier: supplier(news) }, cause, grounds)
+  )
+}
+
+fn Mind.perceive(edit self, edit world: World, mail: [Int]) {
+  var changes = List<(Occasion, Int?, List<Ground>)>()
+  for (fact, is_true) in @memory.look(world.warehouse.view(@body), world.tick) {
+    changes.append(@learn(edit world, Belief { fact, is_true, as_of: world.tick, source: :sight }))
+  }
+
+  for sent in mail {
+    (tick, entry) = copy world.entries[sent - 1]
+    :sent(Message { to, content }) = entry.event else panic("only a message is mailed")
+    if to != @name and (to != "all" or entry.actor == @name) { continue }
+    match content {
+      :tell(fact, is_true) => {
+        var news = Belief { fact, is_true, as_of: tick, source: :word(entry.actor, sent, false) }
+        if fact.name is "stock" | "blocked" and entry.grounds is [:belief(basis)] {
+          news.as_of = basis.as_of
+          news.source = :word(entry.actor, sent, goes_back_to_sight(basis))
+        }
+
+        changes.append(@learn(edit world, news))
+      }
+      :ask(fact) => {
+        occasion = Occasion { trigger: :goal, fact, supplier: :name(entry.actor) }
+        @pursue(edit world, occasion, none, @new_intention(), sent)
+      }
+      :cancel(filter) => @drop_all(edit world, filter, sent)
+    }
+  }
+
+  for (occasion, cause, grounds) in changes { @react(edit world, occasion, cause, grounds) }
+}
+
+fn Mind.drop_subgoals(edit self, edit world: World, top: Int, cause: Int) {
+  for id in @subgoals(top) {
+    @goals[id].is_open = false
+    world.note(@entry(id, :dropped_with_parent, cause))
+  }
+}
+
+fn Mind.drop_all(edit self, edit world: World, filter: Filter, cause: Int) {
+  while @open_goals().first_where(id => {
+    @goals[id].occasion.trigger is :goal and fits(filter, @goals[id].occasion.fact)
+  }) is some(id) {
+    dropped = world.note(@entry(id, :dropped, cause))
+    @goals[id].is_open = false
+    @drop_subgoals(edit world, id, dropped)
+    parent = @goals[id].parent else continue
+    if @is_awaited(id) {
+      @abandon(edit world, parent, "a subgoal was dropped", setbacks: [dropped])
+    } else {
+      @finish_if_done(edit world, parent)
+    }
+  }
+}
+
+fn Mind.abandon(
+  edit self,
+  edit world: World,
+  id: Int,
+  why: Str,
+  grounds: [Ground] = [],
+  setbacks: [Int] = [],
+) {
+  plan = copy @goals[id].plan else panic("only a plan can fail")
+  was_handler = @goals[id].is_in_handler
+  event: Event = if was_handler {
+    :handler_failed(plan.name, why)
+  } else {
+    :plan_failed(plan.name, why)
+  }
+
+  failure = world.note(Entry { ..@deed(id, event), grounds, setbacks })
+  @drop_subgoals(edit world, id, failure)
+
+  edit goal = @goals[id]
+  goal.setbacks.push(failure)
+  goal.is_in_handler = true
+  goal.steps = if was_handler { [] } else { plan.handler }
+  goal.bindings.truncate(plan.known)
+  goal.reason = failure
+  goal.since = world.tick
+  @finish_if_done(edit world, id)
+}
+
+fn Mind.finish_if_done(edit self, edit world: World, id: Int) {
+  if not @goals[id].steps.is_empty() or not @subgoals(id).is_empty() { return }
+  if @goals[id].is_in_handler {
+    @goals[id] = Goal { ..@goals[id], plan: none, is_in_handler: false, has_body: false }
+    return
+  }
+
+  world.note(@deed(id, :achieved))
+  @goals[id].is_open = false
+  parent = @goals[id].parent else return
+  if @is_awaited(id) { @step_on(edit world, parent) } else { @finish_if_done(edit world, parent) }
+}
+
+fn Mind.step_on(edit self, edit world: World, id: Int) {
+  _ = @goals[id].steps.remove(0)
+  @goals[id].since = world.tick
+  @finish_if_done(edit world, id)
+}
+
+fn Mind.can_run(self, id: Int, tick: Int) -> Bool {
+  goal = @goals[id]
+  may_move = @open_goals().all(other => not @goals[other].has_body or @is_within(id, other))
+  if goal.plan is none {
+    return may_move or goal.untried.all(((plan, _)) => not plan.is_exclusive)
+  }
+
+  match goal.steps.first()?.step {
+    none => false
+    some(:go(_) | :pick(_) | :put(_)) => may_move
+    some(:wait(ticks)) => tick >= goal.since + ticks
+    some(:wait_until(condition, limit)) => {
+      @memory.answer(condition, goal.bindings) is not none
+        or (limit is some(ticks) and tick >= goal.since + ticks)
+    }
+    some(_) => true
+  }
+}
+
+fn Mind.take_turn(edit self, edit world: World) {
+  open = @open_goals()
+  runnable = @queue.filter_map(intention => {
+    id = try open.last_where(other => @goals[other].intention == intention)
+    if @can_run(id, world.tick) { (intention, id) } else { none }
+  })
+
+  (intention, id) = runnable.first() else return
+  @queue = @queue.filter(other => other != intention) + [intention]
+  @overtaken.retain(((waiting, _)) => waiting != intention)
+  for (waiting, _) in runnable[1..] {
+    // Nobody is starved: no intention goes twice ahead of one that could have used both turns.
+    expect not @overtaken.has((waiting, intention))
+    @overtaken.push((waiting, intention))
+  }
+
+  if @goals[id].plan is none { @choose(edit world, id) } else { @take_step(edit world, id) }
+}
+
+fn Mind.choose(edit self, edit world: World, id: Int) {
+  goal = copy @goals[id]
+  for position, (plan, bound) in goal.untried {
+    Solution { bindings, grounds } = @memory.answer(plan.condition, bound) else continue
+    chose = @entry(id, :chose(plan.name, plan.line), goal.taken_on)
+    reason = world.note(Entry { ..chose, grounds, setbacks: goal.setbacks })
+    @goals[id] = Goal { ..goal, plan, steps: plan.steps, bindings, reason, since: world.tick }
+    @goals[id].has_body = plan.is_exclusive
+    _ = @goals[id].untried.remove(position)
+    return @finish_if_done(edit world, id)
+  }
+
+  failure = world.note(Entry { ..@entry(id, :gave_up, goal.taken_on), setbacks: goal.setbacks })
+  @goals[id].is_open = false
+  if goal.parent is some(parent) {
+    @abandon(edit world, parent, "a subgoal failed", setbacks: [failure])
+  }
+}
+
+fn fact_of(template: Template, bindings: [Value]) -> Fact {
+  Fact { name: template.name, values: template.arguments.map(given => evaluate(given, bindings)) }
+}
+
+fn Mind.take_step(edit self, edit world: World, id: Int) {
+  Goal { steps, bindings, intention, reason, .. } = copy @goals[id]
+  Statement { step, line } = steps[0]
+  is_done = match step {
+    :achieve(goal) | :start(goal) => {
+      occasion = Occasion { trigger: :goal, fact: fact_of(goal, bindings), supplier: :name(@name) }
+      @pursue(
+        edit world,
+        occasion,
+        id,
+        if step is :start(_) { @new_intention() } else { intention },
+        reason,
+      )
+      step is :start(_)
+    }
+    :drop(selector) => {
+      filter = filter_of(selector, bindings)
+      @drop_all(edit world, filter, world.note(@deed(id, :chose_to_drop(filter))))
+      @goals[id].is_open
+    }
+    :go(place) => @go(edit world, id, "{evaluate(place, bindings)}")
+    :pick(item) => @act(edit world, id, :pick("{evaluate(item, bindings)}"), [])
+    :put(item) => @act(edit world, id, :put("{evaluate(item, bindings)}"), [])
+    :check(condition) | :wait_until(condition, _) => {
+      why = if step is :check(_) {
+        "the check on line {line} failed"
+      } else {
+        "the wait on line {line} ran out"
+      }
+
+      solution = @memory.answer(condition, bindings) else return @abandon(edit world, id, why)
+      @goals[id].reason =
+        world.note(Entry { ..@deed(id, :checked(line)), grounds: solution.grounds })
+      @goals[id].bindings = solution.bindings
+      true
+    }
+    :wait(ticks) => {
+      world.note(@deed(id, :waited(ticks)))
+      true
+    }
+    :abandon => return @abandon(edit world, id, "line {line} says to fail")
+    :send(draft) => return @send(edit world, id, draft)
+    :forget(selector) => {
+      filter = filter_of(selector, bindings)
+      cause = world.note(@deed(id, :forgot(filter)))
+      lost = @memory.known.filter(held => held.is_true and fits(filter, held.fact))
+      @memory.known.retain(held => not lost.has(held))
+      for held in lost {
+        @react(
+          edit world,
+          Occasion { trigger: :lost, fact: held.fact, supplier: :name(@name) },
+          cause,
+          [],
+        )
+      }
+
+      true
+    }
+  }
+
+  if is_done { @step_on(edit world, id) }
+}
+
+fn Mind.send(edit self, edit world: World, id: Int, draft: Draft) {
+  bindings = copy @goals[id].bindings
+  to = "{evaluate(draft.to, bindings)}"
+  if not (world.fleet + ["all", "operator"]).has(to) {
+    return @abandon(edit world, id, "{to} isn't a robot")
+  }
+
+  content: Content = match draft.wording {
+    :tell(news, is_true) => :tell(fact_of(news, bindings), is_true)
+    :ask(goal) => :ask(fact_of(goal, bindings))
+    :cancel(goals) => :cancel(filter_of(goals, bindings))
+  }
+
+  basis = @memory.known.filter(held => content == :tell(held.fact, held.is_true))
+  if basis.is_empty() and content is :tell(fact, is_true) and fact.name is "stock" | "blocked" {
+    return @abandon(edit world, id, "it doesn't believe {if is_true { "" } else { "not " }}{fact}")
+  }
+
+  grounds = basis.map(held => Ground.belief(held))
+  world.note(Entry { ..@deed(id, :sent(Message { to, content })), grounds })
+  @step_on(edit world, id)
+}
+
+// Returns whether the robot has arrived.
+fn Mind.go(edit self, edit world: World, id: Int, to: Str) -> Bool {
+  @goals[id].has_body = true
+  here = copy world.warehouse.bodies[@body].place
+  if here == to {
+    world.note(@deed(id, :was_there(to)))
+    return true
+  }
+
+  var beliefs = Beliefs()
+  for held in @memory.known { _ = beliefs.revise(held) }
+  Way { stop, grounds } = navigation.way(world.warehouse.floor, beliefs, here, to)
+  if stop is some(next) {
+    return @act(edit world, id, :move(next), grounds) and next == to
+  }
+
+  @abandon(edit world, id, "it knows of no way to {to}", grounds)
+  false
+}
+
+// Returns whether the action worked.
+fn Mind.act(edit self, edit world: World, id: Int, action: Action, grounds: [Ground]) -> Bool {
+  @goals[id].has_body = true
+  refusal = world.warehouse.perform(@body, action)
+  event: Event = if refusal is some(why) { :was_refused(action, why) } else { :acted(action) }
+  number = world.note(Entry { ..@deed(id, event), grounds })
+  if refusal is not none {
+    @abandon(edit world, id, "its action failed", setbacks: [number])
+  }
+
+  refusal is none
+}
+
+// Runs all of the ticks, without asking whether the robots have come to rest. Returns the journal,
+// and what each robot is left believing.
+pub fn plain_run(scenario: Scenario, ticks: Int) -> (List<(Int, Entry)>, List<List<Belief>>) {
+  robots = scenario.robots
+  var world = World {
+    warehouse: Warehouse(scenario.floor, robots.map(design => design.start)),
+    fleet: robots.map(design => design.name),
+  }
+
+  var minds = List.filled_by(robots.size, body => Mind {
+    name: robots[body].name,
+    body,
+    plans: robots[body].plans,
+  })
+
+  var delivered = 0
+  for tick in 1..=ticks {
+    world.tick = tick
+    for cue in scenario.script.filter(cue => cue.tick == tick) {
+      match cue.happening {
+        :change(change) => {
+          world.warehouse.apply(change)
+          world.note(Entry { actor: "warehouse", event: :changed(change) })
+        }
+        :message(message) => {
+          world.note(Entry { actor: "operator", event: :sent(message) })
+        }
+      }
+    }
+
+    mail = List
+      .filled_by(world.entries.size - delivered, at => delivered + at + 1)
+      .filter(number => world.entries[number - 1].1.event is :sent(_))
+    delivered = world.entries.size
+    for edit mind in minds { mind.perceive(edit world, mail) }
+    for edit mind in minds { mind.take_turn(edit world) }
+  }
+
+  (world.entries, minds.map(mind => mind.memory.known))
+}
