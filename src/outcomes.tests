@@ -92,3 +92,29 @@ test "a plan can drop a goal above its own, and then takes no more steps" {
   expect story(program).ends_with("4 ada/1 drops outer\n4 ada/1 drops the subgoal inner too")
   expect simulated(program).robots[0].unfinished().is_empty()
 }
+
+test "a drop or a cancel takes every goal that matches, however deep, and no other" {
+  order = each("ask ada tidy", "cancel ada side(_)")
+  told = story("""
+    path dock
+    robot ada at dock \{
+      plan job on goal job \{ start side(2); achieve side(3) }
+      plan side on goal side(_) \{ achieve idle }
+      plan idle on goal idle \{ wait until never }
+      plan tidy on goal tidy \{ drop side(_) }
+    }
+    ask ada side(1); ask ada job; ask ada idle; ask ada side(1)
+    at 30 {order}
+    """)
+
+  expect told.lines().filter_map(line => line.cut_text(" drops ").1) == [
+    "side(1)",
+    "the subgoal idle too",
+    "side(1)",
+    "the subgoal idle too",
+    "side(2)",
+    "the subgoal idle too",
+    "side(3)",
+    "the subgoal idle too",
+  ]
+}

@@ -206,3 +206,76 @@ test "a failure handler keeps the body, and dropping a goal frees it" {
     `)
     == "3 ada/1 moves to west\n8 ada/1 moves to dock\n20 ada/2 moves to east"
 }
+
+// `hog` has the body from tick 2 to tick 42. Returns what the robot does for `g` from tick 10 on.
+fn beside_a_hog(plans_for_g: Str) -> List<Text> {
+  story("""
+    path dock - shelf
+    robot ada at dock \{ plan hog on goal hog \{ go shelf; wait 40 }; {plans_for_g} }
+    ask ada hog; tell ada note
+    at 10 ask ada g
+    at 15 tell ada signal
+    """)
+    .lines()
+    .filter(line => line.contains(" ada/2 "))
+    .map(line => "{line}")
+}
+
+test "only a physical step waits for the body" {
+  (step, tick) = each(
+    ("wait until signal", 15),
+    ("wait until never within 3", 13),
+    ("wait 2", 12),
+    ("drop g", 11),
+    ("forget note", 11),
+    ("check note", 11),
+    ("tell all note", 11),
+    ("achieve g", 11),
+    ("fail", 11),
+    ("go dock", 43),
+    ("pick bolts", 43),
+    ("put bolts", 43),
+  )
+
+  expect beside_a_hog("plan p on goal g \{ {step} }")[2].starts_with("{tick} ")
+}
+
+test "a goal waits for the body to choose only while it has an exclusive plan left" {
+  plain = "plan plain on goal g \{}"
+  expect beside_a_hog("{plain}; exclusive plan spare on goal g \{}")[1].starts_with("43 ")
+  expect beside_a_hog("{plain}; exclusive plan unfit on goal g from sight \{}")[1]
+    .starts_with("10 ")
+
+  // The exclusive plan fails, and `hog` gets the body before the goal chooses again.
+  told = story(`
+    path dock - shelf
+    robot ada at dock {
+      exclusive plan first on goal g { fail }
+      plan second on goal g {}
+      plan hog on goal hog { go shelf; wait 40 }
+    }
+    ask ada g; ask ada hog
+    `)
+
+  expect told.contains("4 ada/2 moves to shelf\n5 ada/1 chooses plan second")
+}
+
+test "intentions that come back from a wait, or get the body, go ahead of those that kept running" {
+  told = story(
+    `
+      path dock - shelf
+      robot ada at dock {
+        plan hog on goal hog { go shelf; wait until signal }
+        plan walk on goal walk { go dock }
+        plan listen on goal listen { wait until signal }
+        plan spin on goal spin { achieve spin }
+      }
+      ask ada hog; ask ada walk; ask ada listen; ask ada spin; ask ada spin
+      at 20 tell ada signal
+      `,
+    max_ticks: 22,
+  )
+
+  expect told.lines().filter(line => line.contains("achieves"))
+    == ["20 ada/3 achieves listen", "21 ada/1 achieves hog", "22 ada/2 achieves walk"]
+}
