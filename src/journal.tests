@@ -4,6 +4,8 @@ import ./facts { Fact }
 import ./programs { fleet, generate, paths, pulse_turns }
 import ./simulation { Simulation }
 import ./stories { simulated, story, told }
+import ./trace
+import ./why
 
 const audited_ticks = 80
 
@@ -116,6 +118,76 @@ fn audit_beliefs(run: Simulation) {
       audit_source(run.journal, scenes, robot.name, belief, run.journal.tick)
     }
   }
+}
+
+fn number_between(text: Str, before: Str, after: Str) -> Int {
+  rest = text.cut_text(before).1 else panic("{text} has no {before}")
+  rest.cut_text(after).0.to_int() else panic("{text} has no number")
+}
+
+// `account` is what `why` printed about where a robot's belief came from. Each speaker that it
+// names has to have told the one before, and the last has to be where the news began.
+fn audit_account(
+  journal: Journal,
+  scenes: Map<Int, Scene>,
+  robot: Text,
+  belief: Belief,
+  account: Str,
+) {
+  var listener = copy robot, basis: Belief? = belief
+  for clause in account.split_text(", who ") {
+    held = basis else panic("{account} goes on past the first speaker")
+    if held.source is :word(speaker, number, _) {
+      (tick, sent) = journal.entries[number - 1]
+      expect clause.trim_prefix("was ") == "told by {speaker} at t{tick} (#{number})"
+      expect sent.actor == speaker
+        and sent.event is :sent(message)
+        and (message.to == listener or message.to == "all")
+        and message.content == :tell(belief.fact, belief.is_true)
+      listener = speaker
+      basis = if sent.grounds is [:belief(passed_on)] { passed_on } else { none }
+    } else {
+      expect clause == "{if held == belief { "seen" } else { "saw it" }} at t{held.as_of}"
+      expect scenes[held.as_of].shows(listener, belief.fact, belief.is_true)
+      basis = none
+    }
+  }
+
+  expect basis is none
+}
+
+// Reads what `why` prints. It has to give every cause in order, and under each, all that it rested
+// on and all that had gone wrong.
+fn audit_answer(journal: Journal, scenes: Map<Int, Scene>, number: Int) {
+  var next: Int? = number
+  for block in why.answer(journal, number).split_text("\nbecause ") {
+    at = next else panic("the answer goes on past the first cause")
+    entry = journal.entry(at)
+    lines = block.lines().map(line => line.trim())
+    expect lines[0] == trace.line(journal, at)
+
+    for position, ground in entry.grounds {
+      line = lines[1 + position]
+      match ground {
+        :no_belief(filter) => { expect line == "knowing of no {filter}" }
+        :belief(belief) => {
+          account = line.strip_prefix("believing {belief}, ") else panic("{line} isn't {belief}")
+          audit_account(journal, scenes, entry.actor, belief, account)
+        }
+      }
+    }
+
+    expect lines[1 + entry.grounds.size..].map(line => number_between(line, "after #", ","))
+      == entry.setbacks.flat_map(setback => [setback] + journal.entry(setback).setbacks)
+    next = entry.cause
+  }
+
+  expect next is none
+}
+
+fn audit_answers(journal: Journal) {
+  scenes = replay(journal)
+  for number in 1..=journal.last_number() { audit_answer(journal, scenes, number) }
 }
 
 // A goal that the journal has shown to be taken on.
@@ -241,6 +313,25 @@ test "the random programs reach the events that the audits are about" {
   phrase =
     "picks up|puts down|can't pick|no way|ignores old|failure handler| too|was dropped|forgets"
   for words in phrase.split('|') { expect traces.contains(words) }
+}
+
+test "what why prints about a random program is whole and true" (seed: u32) {
+  audit_answers(simulated(generate(seed), 40).journal)
+}
+
+test "the random programs pass a sighting through three speakers" {
+  var most_speakers = 0
+  for seed in 0..10 {
+    journal = simulated(generate(seed), 40).journal
+    audit_answers(journal)
+    for number in 1..=journal.last_number() {
+      for line in why.answer(journal, number).lines().filter(line => line.contains("who saw it")) {
+        most_speakers = max(most_speakers, line.count("told by"))
+      }
+    }
+  }
+
+  expect most_speakers == 3
 }
 
 test "what no robot sees or is told makes no difference" (seed: u32) {

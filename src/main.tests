@@ -56,6 +56,16 @@ test "why explains one entry, and --why explains every deed" with scenarios {
   })
 }
 
+test "--why prints below a deed just what why prints below it" with scenarios {
+  with_tool(() => {
+    whole = run_command("run errand.bots --why").stdout
+    for number in [6, 8] {
+      lines = copy run_command("why errand.bots {number}").stdout.lines().map(line => "{line}")
+      expect whole.contains("{lines[0].trim()}\n     {lines[1..].join("\n     ")}\n#{number + 1} ")
+    }
+  })
+}
+
 test "a run that's cut short says what's unfinished" with scenarios {
   with_tool(() => {
     expect run_command("run errand.bots --ticks 1").stdout.ends_with(`

@@ -68,3 +68,25 @@ test "a step after a check rests on what the check found, even in a failure hand
 
     `
 }
+
+test "every speaker is named, back to the one who saw it or first said it" {
+  speakers = each(1..=6)
+  (news, script, origin) = each(
+    ("stock(shelf, bolts, 1)", "stock shelf bolts 1", "who saw it at t2"),
+    ("blocked(dock)", "tell r0 blocked(dock)", "who was told by operator at t1 (#1)"),
+    ("alarm", "tell r0 alarm", "who was told by operator at t1 (#1)"),
+  )
+
+  // Only the first robot is at the shelf, and the last one tells the operator.
+  var program = "path shelf; path dock; path booth\n{script}\n"
+  for number in 0..=speakers {
+    to = if number < speakers { "r{number + 1}" } else { "operator" }
+    place = if number == 0 { "shelf" } else { "booth" }
+    program.add("robot r{number} at {place} \{ plan p on belief {news} \{ tell {to} {news} } }\n")
+  }
+
+  // Each robot adds five entries, and takes two ticks.
+  hops = List.filled_by(speakers, n => "told by r{n} at t{2 + 2 * n} (#{5 + 5 * n})").reversed()
+  expect why(program, "tells operator").lines()[1].trim()
+    == "believing {news}, {hops.join(", who was ")}, {origin}"
+}
