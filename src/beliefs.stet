@@ -37,6 +37,8 @@ pub type Beliefs {
   // belief, but still refutes older news.
   counted: Map<Value, Int> = Map(),
 }
+  // Each belief is filed under its own topic, so no two contradict each other.
+  claim every topic, belief in @by_topic { belief.fact.topic() == topic }
 
 pub fn Beliefs.new() -> Beliefs { Beliefs {} }
 

@@ -27,24 +27,87 @@ pub spec fn rests_on(grounds: [Ground], beliefs: Beliefs) -> Bool {
   every ground in grounds {
     match ground {
       :belief(belief) => any _, held in beliefs.by_topic { held == belief }
-      :no_belief(filter) => every _, held in beliefs.by_topic {
-        not (held.is_true and filter.matches(held.fact))
-      }
+      :no_belief(filter) => matches_none(filter, beliefs)
     }
   }
+}
+
+// Whether there's any way to pass every test.
+pub spec fn can_hold(tests: [Test], beliefs: Beliefs, bindings: [Value]) -> Bool {
+  decreases tests.size
+
+  [test, ..] = tests else return true
+  match test {
+    :believed(pattern, supplier) => any _, held in beliefs.by_topic {
+      bind_belief(pattern, supplier, held, bindings) returns some(extended)
+        and can_hold(tests[1..], beliefs, extended)
+    }
+    :not_believed(selector) => {
+      selector.filter(bindings) returns filter
+        and matches_none(filter, beliefs)
+        and can_hold(tests[1..], beliefs, bindings)
+    }
+    :compare(left, comparison, right) => {
+      compare(left, comparison, right, bindings) returns true
+        and can_hold(tests[1..], beliefs, bindings)
+    }
+  }
+}
+
+// Whether `grounds` has what passes each test of a belief, in order and with nothing else, and
+// `found` has the variables that this gives. It doesn't ask whether the robot holds those grounds.
+pub spec fn justifies(tests: [Test], bindings: [Value], grounds: [Ground], found: [Value]) -> Bool {
+  decreases tests.size
+
+  [test, ..] = tests else return grounds.is_empty() and found == bindings
+  match test {
+    :believed(pattern, supplier) => {
+      grounds.first() is some(:belief(cited))
+        and bind_belief(pattern, supplier, cited, bindings) returns some(extended)
+        and justifies(tests[1..], extended, grounds[1..], found)
+    }
+    :not_believed(selector) => {
+      selector.filter(bindings) returns filter
+        and grounds.first() is some(ground)
+        and rules_out(ground, filter)
+        and justifies(tests[1..], bindings, grounds[1..], found)
+    }
+    :compare(left, comparison, right) => {
+      compare(left, comparison, right, bindings) returns true
+        and justifies(tests[1..], bindings, grounds, found)
+    }
+  }
+}
+
+// A belief rules out a fact by denying it, or by giving another answer on its topic.
+spec fn rules_out(ground: Ground, filter: Filter) -> Bool {
+  match ground {
+    :no_belief(missing) => missing == filter
+    :belief(cited) => {
+      filter.exact() is some(fact)
+        and cited.fact.topic() == fact.topic()
+        and not (cited.is_true and filter.matches(cited.fact))
+    }
+  }
+}
+
+spec fn matches_none(filter: Filter, beliefs: Beliefs) -> Bool {
+  every _, held in beliefs.by_topic { not (held.is_true and filter.matches(held.fact)) }
 }
 
 // Returns the first way to pass every test, trying beliefs in the order that their topics came up.
 pub fn solve(tests: [Test], beliefs: Beliefs, bindings: [Value]) -> Solution? {
   claim if succeeds and result is some(solution) { rests_on(solution.grounds, beliefs) }
+  claim if succeeds { (result is not none) == can_hold(tests, beliefs, bindings) }
+  claim if succeeds and result is some(solution) {
+    justifies(tests, bindings, solution.grounds, solution.bindings)
+  }
 
   [test, ..] = tests else return Solution { bindings: copy bindings }
   match test {
     :believed(pattern, supplier) => {
       for _, belief in beliefs.by_topic {
-        if not belief.is_true { continue }
-        var extended = pattern.bind(belief.fact, bindings) else continue
-        if not supplier.accepts(belief.source.supplier(), edit extended) { continue }
+        extended = bind_belief(pattern, supplier, belief, bindings) else continue
         var solution = solve(tests[1..], beliefs, extended) else continue
         solution.grounds.insert(0, :belief(belief))
         return solution
@@ -63,6 +126,18 @@ pub fn solve(tests: [Test], beliefs: Beliefs, bindings: [Value]) -> Solution? {
       solve(tests[1..], beliefs, bindings)
     }
   }
+}
+
+// Returns `bindings` and the values of the new variables, or none if the belief doesn't match.
+fn bind_belief(
+  pattern: Pattern,
+  supplier: Argument,
+  belief: Belief,
+  bindings: [Value],
+) -> List<Value>? {
+  if not belief.is_true { return none }
+  var extended = try pattern.bind(belief.fact, bindings)
+  if supplier.accepts(belief.source.supplier(), edit extended) { extended } else { none }
 }
 
 // Returns none if a belief matches. Otherwise it prefers a belief to the contrary to mere
