@@ -1,6 +1,6 @@
 // Chooses a plan for one goal instance. All that it has to go on is the robot's beliefs.
 import ./beliefs { Beliefs }
-import ./conditions { Solution, rests_on, solve }
+import ./conditions { Solution, can_hold, justifies, rests_on, solve }
 import ./facts { Fact, Value }
 import ./plans { Plan, Trigger }
 
@@ -32,9 +32,20 @@ pub type Options { pub readonly candidates: List<Candidate>, pub readonly tried:
 pub fn Options.new(take candidates: List<Candidate>) -> Options { Options { candidates } }
 
 pub fn Options.has_exclusive_left(self, plans: [Plan]) -> Bool {
+  claim result == any candidate in @candidates {
+    not @tried.has(candidate.plan) and plans.get(candidate.plan)?.is_exclusive == true
+  }
+
   @candidates.any(
     candidate => plans[candidate.plan].is_exclusive and not @tried.has(candidate.plan)
   )
+}
+
+// Whether the plan is untried, and its condition holds.
+pub spec fn Options.allows(self, candidate: Candidate, plans: [Plan], beliefs: Beliefs) -> Bool {
+  not @tried.has(candidate.plan)
+    and plans.get(candidate.plan) is some(plan)
+    and can_hold(plan.condition, beliefs, candidate.bindings)
 }
 
 // Takes the first untried plan whose condition holds.
@@ -46,6 +57,16 @@ pub fn Options.choose(edit self, plans: [Plan], beliefs: Beliefs) -> Choice? {
   }
 
   claim if succeeds and result is none { @tried == old @tried }
+  claim @candidates == old @candidates
+
+  // It chooses nothing only if no plan is allowed, and otherwise the first, for the right reasons.
+  spec first = (old @candidates).find_where(other => (old self).allows(other, plans, beliefs))
+  claim if succeeds { (result is none) == (first is none) }
+  claim if succeeds and result is some(choice) and first is some(position) {
+    Candidate { plan, bindings } = @candidates[position]
+    Solution { grounds, bindings: found } = choice.solution
+    choice.plan == plan and justifies(plans[plan].condition, bindings, grounds, found)
+  }
 
   for candidate in @candidates {
     if @tried.has(candidate.plan) { continue }
