@@ -59,19 +59,60 @@ fn Beliefs.is_outdated(self, news: Belief) -> Bool {
   news.as_of < held.as_of or (news.as_of == held.as_of and held.source.began_as_sighting())
 }
 
+// Whether the news is a count of a shelf at which the robot has looked since, even if it was bare.
+spec fn Beliefs.has_counted_since(self, news: Belief) -> Bool {
+  news.fact.name == "stock"
+    and any place, tick in @counted { news.fact.values.first() == place and tick >= news.as_of }
+}
+
+// Whether the robot has a later report on the topic, or a sighting that's as late.
+spec fn Beliefs.knows_better(self, news: Belief) -> Bool {
+  @by_topic.get(news.fact.topic()) is some(held)
+    and if held.source is :word(_, _, false) {
+      held.as_of > news.as_of
+    } else {
+      held.as_of >= news.as_of
+    }
+}
+
+spec fn Beliefs.answer_to(self, topic: Fact) -> Fact? {
+  if @by_topic.get(topic) is some(held) and held.is_true { held.fact } else { none }
+}
+
 pub fn Beliefs.revise(edit self, news: Belief) -> Revision {
+  // All news is believed but hearsay that's old, and only its own topic changes.
+  spec topic = news.fact.topic()
+  spec is_old = news.source is not :sight
+    and ((old self).has_counted_since(news) or (old self).knows_better(news))
+  claim if is_old { identical(self, old self) } else { @by_topic.get(topic) == news }
+  claim every other: Fact {
+    other == topic or @by_topic.get(other) == (old @by_topic).get(other)
+  }
+
+  claim identical(@counted, old @counted)
+
+  // The result says whether a belief changed, and which one was lost, since plans react to that.
+  spec believed = (old self).answer_to(topic)
+  claim if (believed == news.fact) == news.is_true {
+    result is :already_known
+  } else if is_old {
+    result is :outdated
+  } else {
+    result == :changed(believed)
+  }
+
   // Nothing is believed afterward but the news and what was believed before.
-  claim every topic, belief in @by_topic { belief == news or (old @by_topic).get(topic) == belief }
+  claim every key, belief in @by_topic { belief == news or (old @by_topic).get(key) == belief }
 
   // A robot believes its eyes.
   claim if news.source is :sight { @by_topic.get(news.fact.topic()) == news }
 
   // Hearsay never replaces a sighting that's as recent, whoever made it.
-  claim every topic, seen in old @by_topic {
+  claim every key, seen in old @by_topic {
     if seen.source is :sight | :word(_, _, true)
         and news.source is not :sight
         and news.as_of <= seen.as_of {
-      @by_topic.get(topic) == seen
+      @by_topic.get(key) == seen
     }
   }
 
@@ -85,9 +126,21 @@ pub fn Beliefs.revise(edit self, news: Belief) -> Revision {
   :changed(if replaced is some(held) and held.is_true { held.fact } else { none })
 }
 
-pub fn Beliefs.record_count(edit self, place: Str, tick: Int) { @counted[:name(place)] = tick }
+pub fn Beliefs.record_count(edit self, place: Str, tick: Int) {
+  claim every shelf: Value {
+    @counted.get(shelf) == if shelf == :name(place) { tick } else { (old @counted).get(shelf) }
+  }
+
+  @counted[:name(place)] = tick
+}
 
 pub fn Beliefs.forget(edit self, fact: Fact) {
+  claim every key: Fact {
+    @by_topic.get(key) == if key == fact.topic() { none } else { (old @by_topic).get(key) }
+  }
+
+  claim identical(@counted, old @counted)
+
   topic = fact.topic()
   @by_topic.retain((other, _) => other != topic)
 }
