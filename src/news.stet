@@ -1,9 +1,26 @@
 // How a robot takes in what it sees and hears, and starts reacting to it.
 part of robot
 
+// Whether the letter is to this robot, and tells it of the belief.
+spec fn conveys(letter: Letter, robot: Text, belief: Belief) -> Bool {
+  (letter.message.to == robot or (letter.message.to == everyone and letter.from != robot))
+    and letter.message.content is :tell(fact, is_true)
+    and belief == letter.news(fact, is_true)
+}
+
 // The first half of a tick: the robot looks around, and then reads its mail. Reactions come last,
 // so that their conditions aren't tested on half of the news.
 pub fn Robot.perceive(edit self, view: View, mail: [Letter], edit journal: Journal) {
+  // It comes to believe only what it sees, or what a letter tells it.
+  claim every topic, belief in @beliefs.by_topic {
+    (old @beliefs.by_topic).get(topic) == belief
+      or view.supports(belief, old journal.tick)
+      or any letter in mail { conveys(letter, old @name, belief) }
+  }
+
+  // The journal has what the warehouse and the other robots did, so a robot only writes to it.
+  claim never uses Journal.entry
+
   var prompts = List<Prompt>()
   @place = view.place
   for sighting in senses.sightings(view, @beliefs, journal.tick) {

@@ -105,6 +105,15 @@ fn Robot.take_on(
 // The second half of a tick: one intention chooses a plan or takes a step. Returns false if none
 // could.
 pub fn Robot.take_turn(edit self, edit journal: Journal, act: fn(Action) -> Refusal?) -> Bool {
+  // Thinking and acting add no belief.
+  claim every topic, belief in @beliefs.by_topic { (old @beliefs.by_topic).get(topic) == belief }
+  claim never uses Journal.entry
+
+  // It signs its own name, and reports only the counts and blockages that it believes.
+  claim every letter in @outbox {
+    (old @outbox).has(letter) or (letter.from == @name and is_founded(letter, old @beliefs))
+  }
+
   can_run = @rota.line.map(place => @can_run(@active_goals[place.intention], journal.tick))
   intention = @rota.next(can_run) else return false
   id = @active_goals[intention]

@@ -15,11 +15,32 @@ pub table Refusal | reason: Str {
   no_room         | "there's no room for more"
 }
 
+// Whether the view shows that the fact is true, or that it's false.
+pub spec fn View.shows(self, fact: Fact, is_true: Bool) -> Bool {
+  match fact.values {
+    [:name(place)] if fact.name == "at" => is_true and place == @place
+    [:name(item)] if fact.name == "holding" => is_true == (@load == item)
+    [:name(place)] if fact.name == "blocked" => @ways.has((place, is_true))
+    [:name(place), :name(item), :number(count)] if fact.name == "stock" => {
+      is_true and place == @place and count == (@stock.get(item) else 0)
+    }
+    else => false
+  }
+}
+
+pub spec fn View.supports(self, belief: Belief, tick: Int) -> Bool {
+  belief.source is :sight and belief.as_of == tick and @shows(belief.fact, belief.is_true)
+}
+
 // Turns a view into beliefs. `held` is needed to notice what's missing, such as an item that the
 // robot expected to find here.
 pub fn sightings(view: View, held: Beliefs, tick: Int) -> List<Belief> {
+  claim every belief in result { view.supports(belief, tick) }
+
   var seen: List<(Fact, Bool)> = [(facts.at(view.place), true)]
   for _, belief in held.by_topic {
+    invariant every (fact, is_true) in seen { view.shows(fact, is_true) }
+
     match belief.fact.values {
       [:name(item)] if belief.fact.name == "holding" and belief.is_true => {
         if view.load != item { seen.push((belief.fact, false)) }
@@ -32,8 +53,18 @@ pub fn sightings(view: View, held: Beliefs, tick: Int) -> List<Belief> {
   }
 
   if view.load is some(item) { seen.push((facts.holding(item), true)) }
-  for item, count in view.stock { seen.push((facts.stock(view.place, item, count), true)) }
-  for (place, is_blocked) in view.ways { seen.push((facts.blocked(place), is_blocked)) }
+  for item, count in view.stock {
+    invariant every (fact, is_true) in seen { view.shows(fact, is_true) }
+
+    seen.push((facts.stock(view.place, item, count), true))
+  }
+
+  for (place, is_blocked) in view.ways {
+    invariant every (fact, is_true) in seen { view.shows(fact, is_true) }
+
+    seen.push((facts.blocked(place), is_blocked))
+  }
+
   seen.map(((fact, is_true)) => Belief { fact, is_true, as_of: tick, source: :sight })
 }
 

@@ -44,9 +44,23 @@ fn Robot.take_step(edit self, id: Int, edit journal: Journal, act: fn(Action) ->
   }
 }
 
+// Whether a letter that tells of a percept carries the sender's own belief in just that.
+spec fn is_founded(letter: Letter, beliefs: Beliefs) -> Bool {
+  :tell(fact, is_true) = letter.message.content else return true
+  if fact.name is not "stock" | "blocked" { return true }
+  letter.basis is some(basis)
+    and beliefs.by_topic.get(fact.topic()) == basis
+    and basis.fact == fact
+    and basis.is_true == is_true
+}
+
 // A robot can only report a count or a blockage that it believes, so that each goes back to a
 // sighting or to the operator. Other facts are the plan's to state.
 fn Robot.send(edit self, id: Int, message: Message, edit journal: Journal) {
+  claim every letter in @outbox {
+    (old @outbox).has(letter) or (letter.from == @name and is_founded(letter, @beliefs))
+  }
+
   if message.to != everyone and message.to != operator and not @fleet.has(message.to) {
     return @fail_plan(id, "{message.to} isn't a robot", edit journal)
   }

@@ -30,6 +30,14 @@ pub fn Warehouse.apply(edit self, change: Change) {
 }
 
 pub fn Warehouse.view(self, robot: Int) -> View {
+  // It shows the truth about where the robot stands and the ways next door, and nothing else.
+  spec here = @bodies[robot].place
+  claim result.place == here and result.load == @bodies[robot].load
+  claim every item: Text { result.stock.get(item) == @stock.get((here, item)) }
+  claim every (way, is_blocked) in result.ways {
+    (way == here or @floor.next_to(here).has(way)) and is_blocked == @blocked.has(way)
+  }
+
   Body { place, load } = @bodies[robot]
   var stock = Map<Text, Int>()
   for (shelf, item), count in @stock {
