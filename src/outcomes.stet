@@ -70,9 +70,30 @@ fn Robot.give_up(edit self, id: Int, edit journal: Journal) {
   }
 }
 
+// Whether all that has happened to the goals is that some have ended.
+spec fn only_closes(before: Tree<Goal>, after: Tree<Goal>) -> Bool {
+  after.links.size == before.links.size and every id, link in after.links {
+    (before.links[id].is_open or not link.is_open)
+      and after.goal(id).occasion == before.goal(id).occasion
+  }
+}
+
+spec fn Goal.is_named_by(self, goals: Filter) -> Bool {
+  @occasion.trigger is :goal and goals.matches(@occasion.fact)
+}
+
 // Older goals go first, so one that matches below another just goes with it.
 fn Robot.drop_matching(edit self, goals: Filter, cause: Int, edit journal: Journal) {
-  for id in @open_goals() {
+  // Every goal that matches has ended, and so its subgoals have too. No other is picked out.
+  claim every id, link in @goals.links { not (link.is_open and @goals.goal(id).is_named_by(goals)) }
+  claim before Robot.drop_goal(robot, id, _, _) { robot.goals.goal(id).is_named_by(goals) }
+
+  open = @goals.open_ids()
+  for position, id in open {
+    invariant every other, link in @goals.links {
+      if link.is_open and @goals.goal(other).is_named_by(goals) { open[position..].has(other) }
+    }
+
     occasion = @goals.goal(id).occasion
     if @goals.is_open(id) and occasion.trigger is :goal and goals.matches(occasion.fact) {
       @drop_goal(id, cause, edit journal)
@@ -80,22 +101,19 @@ fn Robot.drop_matching(edit self, goals: Filter, cause: Int, edit journal: Journ
   }
 }
 
-fn Robot.open_goals(self) -> List<Int> {
-  var open = @active_goals.values()
-  for _, active in @active_goals {
-    var id = active
-    while @waiting_parent(id) is some(parent) {
-      open.push(parent)
-      id = parent
-    }
-  }
-
-  open.sorted()
-}
-
 // A plan can't go on without a subgoal that it was waiting for, but it can without one that it only
 // started.
 fn Robot.drop_goal(edit self, id: Int, cause: Int, edit journal: Journal) {
+  claim only_closes(old @goals, @goals) and not @goals.is_open(id)
+
+  // A goal that serves no other takes just its subgoals with it.
+  claim if (old @goals).parent(id) is none {
+    every other, link in old @goals.links {
+      @goals.is_open(other)
+        == (link.is_open and other != id and not is_below(old @goals.links, other, id))
+    }
+  }
+
   dropped = journal.record(@entry(id, :dropped, cause))
   @end(id, dropped, edit journal)
   if @waiting_parent(id) is some(parent) {

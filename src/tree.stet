@@ -3,8 +3,17 @@
 
 pub data Link { parent: Int?, is_open: Bool }
 
-pub type Tree<T> { pub readonly links: List<Link> = [], goals: List<T> = [] }
+// `open` spares a search through every goal that there has ever been.
+pub type Tree<T> {
+  pub readonly links: List<Link> = [],
+  goals: List<T> = [],
+  open: Set<Int> = Set(),
+}
   claim has_earlier_parents(@links)
+  claim @goals.size == @links.size
+  claim every id: Int {
+    @open.has(id) == (0 <= id < @links.size and @links[id].is_open)
+  }
 
   // No subgoal outlives the goal that it serves.
   claim every link in @links {
@@ -18,7 +27,7 @@ spec fn has_earlier_parents(links: [Link]) -> Bool {
 }
 
 // Whether `id` is a subgoal of `top`, at any depth.
-spec fn is_below(links: [Link], id: Int, top: Int) -> Bool {
+pub spec fn is_below(links: [Link], id: Int, top: Int) -> Bool {
   decreases max(id, 0)
   claim if result { top < id }
 
@@ -38,7 +47,17 @@ pub fn Tree.add(edit self, parent: Int?, take goal: T) -> Int {
 
   @links.push(Link { parent, is_open: true })
   @goals.push(goal)
+  @open.add(@links.size - 1)
   @links.size - 1
+}
+
+// The oldest comes first.
+pub fn Tree.open_ids(self) -> List<Int> {
+  claim every id: Int {
+    result.has(id) == (0 <= id < @links.size and @links[id].is_open)
+  }
+
+  @open.keys().sorted()
 }
 
 pub fn Tree.has_open_subgoal(self, id: Int) -> Bool {
@@ -68,6 +87,7 @@ pub fn Tree.close_below(edit self, top: Int) -> List<Int> {
     Link { parent: some(parent), is_open: true } = @links[id] else continue
     if parent == top or not @links[parent].is_open {
       @links[id].is_open = false
+      @open.swap_remove(id)
       closed.push(id)
     }
   }
@@ -80,10 +100,12 @@ pub fn Tree.close(edit self, top: Int) -> List<Int> {
   require 0 <= top < @links.size
   claim @links.size == (old @links).size
   claim every id, link in old @links {
-    @links[id].is_open == (link.is_open and id != top and not is_below(old @links, id, top))
+    is_open = link.is_open and id != top and not is_below(old @links, id, top)
+    @links[id] == Link { ..link, is_open }
   }
 
   closed = @close_below(top)
   @links[top].is_open = false
+  @open.swap_remove(top)
   closed
 }

@@ -6,7 +6,11 @@ fn two_families() -> Tree<Text> {
   tree
 }
 
-fn open_ids(tree: Tree<Text>) -> List<Int> { [0, 1, 2, 3, 4, 5].filter(id => tree.is_open(id)) }
+fn open_ids(tree: Tree<Text>) -> List<Int> {
+  open = [0, 1, 2, 3, 4, 5].filter(id => tree.is_open(id))
+  expect tree.open_ids() == open
+  open
+}
 
 test "closing a goal closes its subgoals at every depth, and no others" {
   var tree = two_families()
