@@ -4,7 +4,7 @@ part news, steps, outcomes, body
 
 import ./beliefs { Belief, Beliefs }
 import ./choice { Candidate, Occasion, Options }
-import ./conditions { Ground, Test, solve }
+import ./conditions { Ground, Test, can_hold, solve }
 import ./facts { Fact, Percept, Value }
 import ./floor { Floor }
 import ./journal { Entry, Event, Journal, Subject }
@@ -105,6 +105,31 @@ fn Robot.take_on(
 // The second half of a tick: one intention chooses a plan or takes a step. Returns false if none
 // could.
 pub fn Robot.take_turn(edit self, edit journal: Journal, act: fn(Action) -> Refusal?) -> Bool {
+  // The rota is told just which intentions are runnable, and the one that it picks gets the turn.
+  claim before Rota.next(rota, can_run) {
+    every position, place in rota.line {
+      (old @active_goals).get(place.intention) is some(id)
+        and can_run.get(position) == (old self).is_runnable(id, old journal.tick)
+    }
+  }
+
+  claim if succeeds {
+    Rota.next.calls.size == 1
+      and result == any Rota.next(_, _) returned picked { picked is not none }
+  }
+
+  claim if succeeds and result {
+    Robot.choose_plan.calls.size + Robot.take_step.calls.size == 1
+  }
+
+  claim before Robot.choose_plan(_, id, _) {
+    last Rota.next returned some(picked) and (old @active_goals).get(picked) == id
+  }
+
+  claim before Robot.take_step(_, id, _, _) {
+    last Rota.next returned some(picked) and (old @active_goals).get(picked) == id
+  }
+
   // Thinking and acting add no belief.
   claim every topic, belief in @beliefs.by_topic { (old @beliefs.by_topic).get(topic) == belief }
   claim never uses Journal.entry
@@ -128,7 +153,39 @@ pub fn Robot.take_turn(edit self, edit journal: Journal, act: fn(Action) -> Refu
   true
 }
 
+// What "runnable" means in the rule that no runnable intention is starved. `id` is the goal that
+// the intention is working on.
+spec fn Robot.is_runnable(self, id: Int, tick: Int) -> Bool {
+  if not 0 <= id < @goals.links.size { return false }
+  goal = @goals.goal(id)
+  may_move = if @body_holders.last() is some(holder) {
+    id == holder or is_below(@goals.links, id, holder)
+  } else {
+    true
+  }
+
+  run = goal.run
+    else return may_move or every candidate in goal.options.candidates {
+      goal.options.tried.has(candidate.plan) or @plans.get(candidate.plan)?.is_exclusive != true
+    }
+
+  plan = @plans.get(run.plan) else return false
+  steps = if run.is_handler { plan.handler } else { plan.steps }
+  statement = steps.get(run.next_step) else return false
+  match statement.step {
+    :go(_) | :pick(_) | :put(_) => may_move
+    :wait(ticks) => tick >= run.since + ticks
+    :wait_until(condition, limit) => {
+      can_hold(condition, @beliefs, run.bindings)
+        or (limit is some(ticks) and tick >= run.since + ticks)
+    }
+    :achieve(_) | :start(_) | :drop(_) | :check(_) | :abandon | :send(_) | :forget(_) => true
+  }
+}
+
 fn Robot.can_run(self, id: Int, tick: Int) -> Bool {
+  claim if succeeds { result == @is_runnable(id, tick) }
+
   if @awaits_body(id) { return false }
   run = @goals.goal(id).run else return true
   statement = @next_statement(run) else return false

@@ -61,13 +61,22 @@ pub fn Tree.open_ids(self) -> List<Int> {
 }
 
 pub fn Tree.has_open_subgoal(self, id: Int) -> Bool {
+  claim result == any link in @links { link.is_open and link.parent == id }
+
   @links[id + 1..].any(link => link.is_open and link.parent == id)
 }
 
 // Whether `id` is `top` or one of its subgoals.
 pub fn Tree.is_within(self, id: Int, top: Int) -> Bool {
+  claim result == (id == top or is_below(@links, id, top))
+
   var at = id
-  while at > top { at = @parent(at) else return false }
+  while at > top {
+    invariant (at == top or is_below(@links, at, top)) == (id == top or is_below(@links, id, top))
+
+    at = @parent(at) else return false
+  }
+
   at == top
 }
 
