@@ -18,6 +18,9 @@ pub fn Robot.perceive(edit self, view: View, mail: [Letter], edit journal: Journ
       or any letter in mail { conveys(letter, old @name, belief) }
   }
 
+  // Only a new goal instance starts with nothing tried.
+  claim never uses Options.new except [Robot.take_on]
+
   // The journal has what the warehouse and the other robots did, so a robot only writes to it.
   claim never uses Journal.entry
 

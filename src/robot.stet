@@ -130,6 +130,9 @@ pub fn Robot.take_turn(edit self, edit journal: Journal, act: fn(Action) -> Refu
     last Rota.next returned some(picked) and (old @active_goals).get(picked) == id
   }
 
+  // Only a new goal instance starts with nothing tried.
+  claim never uses Options.new except [Robot.take_on]
+
   // Thinking and acting add no belief.
   claim every topic, belief in @beliefs.by_topic { (old @beliefs.by_topic).get(topic) == belief }
   claim never uses Journal.entry
@@ -205,6 +208,19 @@ pub fn Robot.is_counting_down(self) -> Bool {
 }
 
 fn Robot.choose_plan(edit self, id: Int, edit journal: Journal) {
+  // The choice is made from the robot's own beliefs, and from all that this instance has tried.
+  claim before Options.choose(options, plans, beliefs) {
+    options == (old @goals).goal(id).options
+      and plans == old @plans
+      and identical(beliefs, old @beliefs)
+  }
+
+  claim before Robot.settle(robot, _, _) {
+    Goal { run, options, .. } = robot.goals.goal(id)
+    tried = (old @goals).goal(id).options.tried
+    run is some(begun) and not tried.has(begun.plan) and options.tried == tried + [begun.plan]
+  }
+
   chosen = @goals.goal(id).options.choose(@plans, @beliefs) else return @give_up(id, edit journal)
   plan = @plans[chosen.plan]
   goal = @goals.goal(id)
