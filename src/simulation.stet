@@ -34,6 +34,9 @@ pub fn Simulation.goes_on(self, max_ticks: Int) -> Bool {
 
 // Every robot looks before any acts, so two can reach for the same item in one tick.
 pub fn Simulation.tick(edit self) {
+  // Only the script can make or remove items, or block a place.
+  claim never uses Warehouse.apply except [Simulation.play_script]
+
   @journal.start_tick()
   @play_script()
   letters = replace(edit @mail, [])

@@ -48,6 +48,8 @@ pub fn Warehouse.view(self, robot: Int) -> View {
   View { place, load, stock, ways }
 }
 
+spec fn Warehouse.count(self, place: Text, item: Text) -> Int { @stock.get((place, item)) else 0 }
+
 spec fn Warehouse.total(self, item: Text) -> Int {
   shelved = @stock.entry_list().sum(entry => if entry.key.1 == item { entry.value } else { 0 })
   shelved + @bodies.count(body => body.load == item)
@@ -62,6 +64,32 @@ pub fn Warehouse.perform(edit self, robot: Int, action: Action) -> Refusal? {
   spec from = (old @bodies)[robot].place
   claim if @bodies[robot].place != from {
     @floor.next_to(from).has(@bodies[robot].place) and not @blocked.has(@bodies[robot].place)
+  }
+
+  // Whatever is possible is done, and changes only this robot and the stock where it stands.
+  spec load = (old @bodies)[robot].load
+  claim match action {
+    :move(to) => if @floor.next_to(from).has(to) and not @blocked.has(to) {
+      result is none and @bodies[robot] == Body { place: to, load }
+    } else {
+      result is not none
+    }
+    :pick(item) => if load is none and (old self).count(from, item) > 0 {
+      result is none and @bodies[robot] == Body { place: from, load: item }
+    } else {
+      result is not none
+    }
+    :put(item) => if load == item and (old self).count(from, item) < Int.max_value() {
+      result is none and @bodies[robot] == Body { place: from, load: none }
+    } else {
+      result is not none
+    }
+  }
+
+  claim @bodies == (old @bodies).with_item_at(robot, @bodies[robot])
+  claim identical(self, Warehouse { ..old self, bodies: @bodies, stock: @stock })
+  claim every place: Text, item: Text {
+    place == from or @count(place, item) == (old self).count(place, item)
   }
 
   edit body = @bodies[robot]
