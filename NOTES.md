@@ -39,7 +39,8 @@ Beliefs and messages
 - A robot's message arrives in the next tick, and the operator's in the same one. `all` leaves out
   the sender. A robot keeps a note by `tell Me`.
 - A count or a blockage is as old as the sighting or the operator's word that it began with. Newer
-  news wins, and a sighting wins a tie. For any other fact, the last message wins.
+  news wins. Within one tick a sighting wins, or else what the operator said later. For any other
+  fact, the last message wins.
 - Seeing or hearing again what's already believed changes its supplier, unless that's older news,
   and triggers nothing.
 - Telling a count or a blockage fails unless the robot believes it at that moment. The operator may

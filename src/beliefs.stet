@@ -18,8 +18,15 @@ pub fn Source.supplier(self) -> Value {
 }
 
 // `as_of` is the tick at which the fact was first-hand knowledge, however long it then took to
-// arrive. A denial, whose `is_true` is false, is kept so that older news can't undo it.
-pub data Belief { fact: Fact, is_true: Bool = true, as_of: Int, source: Source }
+// arrive. A denial, whose `is_true` is false, is kept so that older news can't undo it. For news
+// that didn't begin as a sighting, `first_said` is the entry of the message that it began with.
+pub data Belief {
+  fact: Fact,
+  is_true: Bool = true,
+  as_of: Int,
+  source: Source,
+  first_said: Int = 0,
+}
 
 pub Belief is Shown {
   fn text(self) -> Text {
@@ -48,7 +55,8 @@ pub fn Beliefs.holds(self, fact: Fact) -> Bool {
   @about(fact) is some(held) and held.is_true and held.fact == fact
 }
 
-// The newer of two reports wins, and in a tie, a sighting does. So gossip can't go around forever.
+// The newer of two reports wins. Within a tick a sighting does, or else what was said later. No two
+// reports can each replace the other, so gossip can't go around forever.
 fn Beliefs.is_outdated(self, news: Belief) -> Bool {
   if news.source is :sight { return false }
   if news.fact.name == "stock" and news.fact.values.first() is some(place) {
@@ -56,7 +64,9 @@ fn Beliefs.is_outdated(self, news: Belief) -> Bool {
   }
 
   held = @about(news.fact) else return false
-  news.as_of < held.as_of or (news.as_of == held.as_of and held.source.began_as_sighting())
+  if news.as_of != held.as_of { return news.as_of < held.as_of }
+  held.source.began_as_sighting()
+    or (not news.source.began_as_sighting() and news.first_said < held.first_said)
 }
 
 // Whether the news is a count of a shelf at which the robot has looked since, even if it was bare.
@@ -67,12 +77,13 @@ spec fn Beliefs.has_counted_since(self, news: Belief) -> Bool {
 
 // Whether the robot has a later report on the topic, or a sighting that's as late.
 spec fn Beliefs.knows_better(self, news: Belief) -> Bool {
-  @by_topic.get(news.fact.topic()) is some(held)
-    and if held.source is :word(_, _, false) {
-      held.as_of > news.as_of
-    } else {
-      held.as_of >= news.as_of
-    }
+  held = @by_topic.get(news.fact.topic()) else return false
+  match (held.source, news.source) {
+    (:word(_, _, false), :word(_, _, false)) =>
+      (held.as_of, held.first_said) > (news.as_of, news.first_said)
+    (:word(_, _, false), _) => held.as_of > news.as_of
+    (_, _) => held.as_of >= news.as_of
+  }
 }
 
 spec fn Beliefs.answer_to(self, topic: Fact) -> Fact? {

@@ -83,7 +83,8 @@ test "beliefs are revised as in a plain list" (lessons: List<Lesson>) {
       Belief { ..seen(fact, tick), is_true }
     } else {
       source = Source.word("bob", number, origin is :sighting_of_another)
-      Belief { fact, is_true, as_of: tick - age, source }
+      first_said = if origin is :operator { number % 3 } else { 0 }
+      Belief { fact, is_true, as_of: tick - age, source, first_said }
     }
 
     _ = beliefs.revise(news)

@@ -25,9 +25,16 @@ pub fn Letter.is_for(self, robot: Str) -> Bool {
 pub fn Letter.news(self, fact: Fact, is_true: Bool) -> Belief {
   claim result.fact == fact and result.is_true == is_true
   claim result.source is :word(speaker, message, _) and speaker == @from and message == @sent
-  claim result.as_of == if @basis is some(belief) { belief.as_of } else { @tick }
+  claim (result.as_of, result.first_said)
+    == if @basis is some(belief) { (belief.as_of, belief.first_said) } else { (@tick, @sent) }
   claim (result.source is :word(_, _, true)) == (@basis?.source is some(:sight | :word(_, _, true)))
 
   was_seen = @basis is some(belief) and belief.source.began_as_sighting()
-  Belief { fact, is_true, as_of: @basis?.as_of else @tick, source: :word(@from, @sent, was_seen) }
+  Belief {
+    fact,
+    is_true,
+    as_of: @basis?.as_of else @tick,
+    source: :word(@from, @sent, was_seen),
+    first_said: @basis?.first_said else @sent,
+  }
 }

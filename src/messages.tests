@@ -133,3 +133,35 @@ test "robots that repeat all that they hear settle on the sighting" {
   expect run.is_at_rest
   expect run.robots.all(robot => robot.beliefs.holds(facts.stock("shelf", "bolts", 1)))
 }
+
+type Listener = ada | bob | cy | all
+type Few = Int where 0 <= it <= 2
+
+// Each of `reports` is a tick after the first, who is told, and a count.
+test "gossip dies down, whatever the operator tells whom" (reports: List<(Few, Listener, Few)>) {
+  var program = `
+    path dock; path shelf
+    role gossip { plan repeat on belief stock(Shelf, Item, N) { tell all stock(Shelf, Item, N) } }
+    robot ada at dock is gossip; robot bob at dock is gossip; robot cy at dock is gossip
+    `
+    + "\n"
+  for (delay, listener, count) in reports {
+    program.add("at {1 + delay} tell {listener.name} stock(shelf, bolts, {count})\n")
+  }
+
+  expect simulated(program, max_ticks: 1000).is_at_rest
+}
+
+test "of two things that the operator says in one tick, the later wins, even at second hand" {
+  run = simulated(`
+    path dock; path shelf
+    role gossip { plan repeat on belief stock(Shelf, Item, N) { tell all stock(Shelf, Item, N) } }
+    robot ada at dock is gossip
+    robot bob at dock is gossip
+    tell ada stock(shelf, bolts, 9)
+    tell bob stock(shelf, bolts, 1)
+    `)
+
+  expect run.is_at_rest
+  expect run.robots.all(robot => robot.beliefs.holds(facts.stock("shelf", "bolts", 1)))
+}

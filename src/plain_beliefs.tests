@@ -25,11 +25,15 @@ pub fn supplier(belief: Belief) -> Value {
   :name(if belief.source is :word(speaker, _, _) { speaker } else { "sight" })
 }
 
+fn recency(belief: Belief) -> (Int, Bool, Int) {
+  (belief.as_of, goes_back_to_sight(belief), belief.first_said)
+}
+
 pub fn Memory.is_old(self, news: Belief) -> Bool {
   has_looked = news.fact.name == "stock"
     and @visits.any(((tick, place)) => tick >= news.as_of and place == news.fact.values[0])
-  knows_better =
-    @about(news.fact) is some(held) and (held.as_of, goes_back_to_sight(held)) > (news.as_of, false)
+  knows_better = @about(news.fact) is some(held)
+    and (recency(held) > recency(news) or (goes_back_to_sight(held) and held.as_of == news.as_of))
   news.source is not :sight and (has_looked or knows_better)
 }
 

@@ -155,10 +155,16 @@ fn Mind.perceive(edit self, edit world: World, mail: [Int]) {
     if to != @name and (to != "all" or entry.actor == @name) { continue }
     match content {
       :tell(fact, is_true) => {
-        var news = Belief { fact, is_true, as_of: tick, source: :word(entry.actor, sent, false) }
+        var news = Belief {
+          fact,
+          is_true,
+          as_of: tick,
+          source: :word(entry.actor, sent, false),
+          first_said: sent,
+        }
+
         if fact.name is "stock" | "blocked" and entry.grounds is [:belief(basis)] {
-          news.as_of = basis.as_of
-          news.source = :word(entry.actor, sent, goes_back_to_sight(basis))
+          news = Belief { ..basis, source: :word(entry.actor, sent, goes_back_to_sight(basis)) }
         }
 
         changes.append(@learn(edit world, news))
