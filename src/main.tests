@@ -78,6 +78,34 @@ test "a run that's cut short says what's unfinished" with scenarios {
   })
 }
 
+test "the ending says what each intention awaits, and which blockages are only believed"
+    with scenarios {
+  program = `
+    path dock - lane - loft - roof
+    robot ada at dock {
+      plan hog on goal hog { go dock; start idle }
+      plan idle on goal idle { wait until never }
+      plan walk on goal walk { go lane }
+    }
+    block loft; block roof; tell ada blocked(loft); tell ada blocked(roof)
+    ask ada hog; ask ada walk
+    at 9 unblock roof; at 9 ask ada idle; at 9 ask ada idle
+    `
+
+  with_tool(() => {
+    expect run_command("run - --ticks 9", input: program).stdout.ends_with(`
+      ada is at dock.
+        ada/1 awaits the subgoals that it started for hog.
+        ada/2 awaits the body for walk.
+        ada/3 is at line 4 for idle.
+        ada/4 is at line 4 for idle.
+        ada/5 has no plan yet for idle.
+        It wrongly believes blocked(roof).
+
+      `)
+  })
+}
+
 test "a mistake that shows at run time is reported after what led to it" with scenarios {
   program = `
     path dock

@@ -26,3 +26,40 @@ fn way_to_shelf(blocked: [Str]) -> (Text?, Text) {
 expect way_to_shelf(["closet", "ramp"]) == ("aisle", "")
 expect way_to_shelf(["closet", "aisle"]) == ("ramp", "blocked(aisle)")
 expect way_to_shelf(["aisle", "closet", "loft"]) == (none, "blocked(aisle) blocked(loft)")
+
+type Spot = a | b | c | d | e | f
+
+fn believing_blocked(reports: [(Spot, Bool)]) -> Beliefs {
+  var beliefs = Beliefs()
+  for (spot, is_true) in reports {
+    _ = beliefs.revise(Belief { fact: facts.blocked(spot.name), is_true, as_of: 1, source: :sight })
+  }
+
+  beliefs
+}
+
+test "a way cites blockages that the robot believes, and they're enough to explain it" (
+  shortcuts: List<(Spot, Spot)>,
+  reports: List<(Spot, Bool)>,
+) {
+  var floor = Floor()
+  for at, spot in Spot.all {
+    floor.connect(spot.name, Spot.all[(at + 1) % Spot.all.size].name)
+  }
+
+  for (one, other) in shortcuts { floor.connect(one.name, other.name) }
+
+  beliefs = believing_blocked(reports)
+  Way { stop, grounds } = way(floor, beliefs, "a", "d")
+  held = Spot.all.filter(spot => beliefs.holds(facts.blocked(spot.name)))
+  expect stop == floor.first_stop("a", "d", Set.of(held.map(spot => "{spot.name}")))
+
+  cited = held.filter(spot => {
+    grounds.any(
+      ground => ground is :belief(belief) and beliefs.about(facts.blocked(spot.name)) == belief
+    )
+  })
+
+  expect cited.size == grounds.size
+  expect stop == floor.first_stop("a", "d", Set.of(cited.map(spot => "{spot.name}")))
+}
