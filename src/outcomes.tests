@@ -118,3 +118,18 @@ test "a drop or a cancel takes every goal that matches, however deep, and no oth
     "the subgoal idle too",
   ]
 }
+
+test "a reaction isn't dropped with a goal of the same name" {
+  expect story(`
+    path dock
+    robot ada at dock {
+      plan obey on goal alarm { wait 5 }
+      plan notice on belief alarm { wait 5 }
+    }
+    ask ada alarm; tell ada alarm
+    at 4 cancel ada alarm
+    `)
+    .ends_with(
+      "4 ada/1 drops alarm\n7 ada/2 has waited 5 ticks\n7 ada/2 finishes its reaction to alarm"
+    )
+}
