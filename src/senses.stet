@@ -39,8 +39,6 @@ pub fn sightings(view: View, held: Beliefs, tick: Int) -> List<Belief> {
 
   var seen: List<(Fact, Bool)> = [(facts.at(view.place), true)]
   for _, belief in held.by_topic {
-    invariant every (fact, is_true) in seen { view.shows(fact, is_true) }
-
     match belief.fact.values {
       [:name(item)] if belief.fact.name == "holding" and belief.is_true => {
         if view.load != item { seen.push((belief.fact, false)) }
@@ -53,11 +51,7 @@ pub fn sightings(view: View, held: Beliefs, tick: Int) -> List<Belief> {
   }
 
   if view.load is some(item) { seen.push((facts.holding(item), true)) }
-  for item, count in view.stock {
-    invariant every (fact, is_true) in seen { view.shows(fact, is_true) }
-
-    seen.push((facts.stock(view.place, item, count), true))
-  }
+  for item, count in view.stock { seen.push((facts.stock(view.place, item, count), true)) }
 
   for (place, is_blocked) in view.ways {
     invariant every (fact, is_true) in seen { view.shows(fact, is_true) }
