@@ -215,6 +215,16 @@ fn Robot.choose_plan(edit self, id: Int, edit journal: Journal) {
       and identical(beliefs, old @beliefs)
   }
 
+  // It gives up only if nothing was chosen, and otherwise begins what was.
+  claim before Robot.give_up(_, _, _) { last Options.choose returned none }
+  claim if succeeds { Robot.give_up called or Robot.settle called }
+  claim before Robot.settle(robot, _, _) {
+    last Options.choose returned some(picked)
+      and robot.goals.goal(id).run?.plan == picked.plan
+      and robot.goals.goal(id).run?.bindings == picked.solution.bindings
+  }
+
+  // That's a plan that the instance hadn't tried, and now has.
   claim before Robot.settle(robot, _, _) {
     Goal { run, options, .. } = robot.goals.goal(id)
     tried = (old @goals).goal(id).options.tried
