@@ -21,8 +21,8 @@
 ## Other rules
 Goals and plans
 - A robot's own plans are tried before those of its roles. A role is declared before it's used.
-- A condition that can hold in several ways takes the first, in the order that the robot learned of
-  them. That isn't always the nearest shelf.
+- A condition that can hold in several ways takes the first, in the order that the robot first
+  saw or heard anything on each topic, even a denial. That isn't always the nearest shelf.
 - Asking for the same goal twice makes two instances.
 - Every plan that applies to a changed belief gets its own intention. Its condition is tested again
   at its first turn. A new count triggers both `on lost` for the old one and `on belief`.
@@ -43,6 +43,8 @@ Beliefs and messages
   fact, the last message wins.
 - Seeing or hearing again what's already believed changes its supplier, unless that's older news,
   and triggers nothing.
+- A robot that forgets a blockage also forgets how recent it was, and will believe older news of
+  it. One that forgets a count still knows when it last stood at that shelf.
 - Telling a count or a blockage fails unless the robot believes it at that moment. The operator may
   be wrong. Nobody can tell `at` or `holding`, or deny a count.
 

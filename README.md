@@ -98,19 +98,66 @@ only its subgoals can borrow it. Other intentions keep running until they need i
 NOTES.md has the finer points.
 
 ## What's proved and what's tested
-Proved, for every input on which the call returns:
-- Each belief that a condition cites is one that the robot holds, and each that it cites as missing
-  is missing. Taking in news adds no belief but that news.
-- Hearsay never replaces a belief that came from a sighting at least as recent.
-- Closing a goal in the goal tree closes its subgoals at every depth, and no other goal. No subgoal
-  is ever open under a closed goal.
-- Choosing a plan for a goal instance never gives one that the instance has already tried.
-- An intention that's marked runnable is passed over at most once for each that was ahead of it.
-- No action makes or loses an item, or moves the robot except along a path to an unblocked place.
+The proofs cover every call that returns, and not one that stops at a mistake in the program.
+
+**Seen or told**
+- Proved: a robot's view is true, and has only its own place, its load and the ways next door. It
+  comes to believe only what that shows or a message to it says. Taking a turn adds no belief. It
+  never reads the journal's entries, and chooses plans from its own beliefs.
+- Only tested: that each robot is handed its own view, and notices all that's in it. That all of its
+  mail is delivered and read.
+
+**Old news**
+- Proved: hearsay is believed unless the robot knows better, or has counted that shelf since, even
+  if it was bare. It never replaces a sighting that's as recent. A robot tells only counts and
+  blockages that it believes, and passing them on keeps their age.
+- Only tested: that the shelf is counted on each visit, which facts are about the same thing, and
+  that gossip dies down.
+
+**Conditions**
+- Proved: a condition is solved just when it holds. The answer cites one ground for each test of a
+  belief, in order, and the robot really has, or lacks, each of them.
+- Only tested: matching one pattern with one fact, arithmetic and comparisons. That the first of
+  several solutions is taken.
+
+**Choosing**
+- Proved: a goal instance gets the first untried plan whose condition holds, and none only if
+  there's none. That plan is marked as tried, and only a new instance is given a fresh list.
+- Only tested: finding the plans whose triggers fit, and that no other step disturbs the list.
+  Failure handlers.
+
+**Dropping**
+- Proved: after a drop, no matching goal is open, and no other was picked out. No subgoal is ever
+  open under a goal that has ended. Dropping a top-level goal ends just it and its subgoals.
+- Only tested: that `drop` and `cancel` ask for the right goals, that each subgoal is put under the
+  right goal, what dropping one does to its parent's plan, and that the intentions end too.
+
+**Starvation**
+- Proved: an intention counts as runnable unless it's waiting for time to pass, a condition, its
+  subgoals or the body. Only `go`, `pick`, `put` and an untried exclusive plan wait for the body. If
+  any is runnable, one gets the turn, and each is passed over at most once for each that was ahead
+  of it.
+- Only tested: that every intention joins the rota and keeps its place, when a wait began, and who
+  has the body.
+
+**The warehouse**
+- Proved: an action is done just when it's possible. It makes or loses no item, touches no other
+  robot or shelf, and moves a robot only along a path to an unblocked place. Only the script changes
+  anything else.
+- Only tested: that each robot acts with its own body. Routes.
+
+**Explanations**
+- Proved: nothing beyond the grounds of a condition, above.
+- Only tested: the chain of goals, who supplied each belief, and all that `why` prints.
 
 Checked on every turn: a goal that has ended never gets one.
 
-Only tested: how the reasoning cycle uses those parts, which includes deciding which intentions are
-runnable, how old a piece of news is, and that a robot learns nothing but what it sees or is told.
-So are parsing, routes, sharing the body, and explanations. Besides worked examples, the tests audit
-the journals of random programs against the rules in NOTES.md.
+Parsing and the command line are only tested. Besides worked examples, the tests make random
+programs (src/programs.tests), and check their runs in three ways:
+- Every entry of the journal has to match a slow, plain version of the reasoning cycle
+  (src/plain_robot.tests), which shares the parser, the routes and the warehouse. When a rule
+  changes, change that too.
+- The journal is audited against the rules in NOTES.md (src/journal.tests).
+- What `why` prints for each entry is checked against the journal and a replay of the warehouse.
+
+The random programs have four robots, last up to 80 ticks, and put a time limit on every wait.
