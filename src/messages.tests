@@ -51,6 +51,21 @@ test "passing news on doesn't make it newer than a sighting" {
     .contains("7 ada ignores old news from bob: stock(shelf, bolts, 3)")
 }
 
+test "having seen a clear way refutes older news, even after a blockage there is forgotten" {
+  told = story(`
+    path dock - aisle - shelf
+    robot ada at aisle {
+      plan retry on goal g { go dock; wait until blocked(shelf); forget blocked(shelf); wait 9; go shelf }
+    }
+    robot bob at dock { plan late on goal g { wait 9; tell ada blocked(shelf) } }
+    tell bob blocked(shelf); ask all g
+    at 5 tell ada blocked(shelf)
+    `)
+
+  expect told.contains("12 ada ignores old news from bob: blocked(shelf)")
+  expect told.contains("ada/1 moves to shelf")
+}
+
 test "a robot can't report what it doesn't believe, or write to nobody" {
   (step, reason) = each(
     ("tell all stock(dock, bolts, 1)", "it doesn't believe stock(dock, bolts, 1)"),
