@@ -1,7 +1,7 @@
 // Audits the journals of random programs against the rules in NOTES.md. Each audit rebuilds what it
 // needs from the journal alone, and calls none of the code that it judges.
 import ./facts { Fact }
-import ./programs { fleet, generate, paths, pulse_turns }
+import ./programs { fleet, floor_plan, generate, paths, pulse_turns }
 import ./simulation { Simulation }
 import ./stories { simulated, story, told }
 import ./trace
@@ -78,6 +78,14 @@ fn Scene.shows(self, robot: Text, fact: Fact, is_true: Bool) -> Bool {
   }
 }
 
+// Whether the robot can see for itself what a count or a blockage is about.
+fn Scene.has_in_view(self, robot: Text, fact: Fact) -> Bool {
+  [:name(place), ..] = fact.values else return false
+  here = @places[robot]
+  (fact.name is "stock" | "blocked" and place == here)
+    or (fact.name == "blocked" and are_neighbors(here, place))
+}
+
 fn audit_source(journal: Journal, scenes: Map<Int, Scene>, robot: Text, belief: Belief, by: Int) {
   match belief.source {
     :sight => {
@@ -106,9 +114,9 @@ fn audit_beliefs(run: Simulation) {
     }
 
     // Hearsay is only believed if the robot hasn't been in a position to see better since.
-    if entry.event is :learned(news) and news.source is not :sight and news.fact.name == "stock" {
+    if entry.event is :learned(news) and news.source is not :sight {
       expect every since in news.as_of..=tick {
-        news.fact.values[0] != :name(scenes[since].places[entry.actor])
+        not scenes[since].has_in_view(entry.actor, news.fact)
       }
     }
   }
@@ -297,6 +305,59 @@ fn audit(run: Simulation) {
 
 test "a random program keeps the rules" (seed: u32) {
   audit(simulated(generate(seed), audited_ticks))
+}
+
+// Ada and Bob start out of sight of place c, and all of their news is about it.
+type Errand = look | relay | forget
+type Gossip = ada | bob
+type Report = blocked | clear | count(Bool)
+type Incident = errand(Gossip, Errand) | told(Gossip, Report) | block | unblock | stock(Bool)
+type Incidents = List<Incident> where it.size <= 40
+
+fn report_text(report: Report) -> Text {
+  match report {
+    :blocked => "blocked(c)"
+    :clear => "not blocked(c)"
+    :count(has_any) => "stock(c, bolts, {if has_any { 1 } else { 0 }})"
+  }
+}
+
+fn gossip_run(incidents: [Incident]) -> Simulation {
+  var program = """
+    {floor_plan}
+    role gossip \{
+      plan look on goal look \{ go b; go c; go a } on failure \{ go a }
+      plan forget on goal forget \{ forget blocked(_); forget stock(_, _, _) }
+      plan relay on goal relay \{ start warn; start count }
+      plan warn on goal warn if blocked(c) \{ tell all blocked(c) }
+      plan clear on goal warn \{ tell all not blocked(c) }
+      plan count on goal count if stock(c, I, N) \{ tell all stock(c, I, N) }
+      plan no_warning on goal warn \{}
+      plan no_count on goal count \{}
+    }
+    robot ada at a is gossip; robot bob at a is gossip
+
+    """
+
+  for number, incident in incidents {
+    line: Text = match incident {
+      :errand(who, errand) => "ask {who.name} {errand.name}"
+      :told(who, report) => "tell {who.name} {report_text(report)}"
+      :block => "block c"
+      :unblock => "unblock c"
+      :stock(has_any) => "stock c bolts {if has_any { 1 } else { 0 }}"
+    }
+
+    program.add("at {1 + 8 * number} {line}\n")
+  }
+
+  simulated(program, 400)
+}
+
+test "whatever a robot hears and forgets, it believes no news older than its own look" (
+  incidents: Incidents,
+) {
+  audit_beliefs(gossip_run(incidents))
 }
 
 test "the random programs reach the events that the audits are about" {
