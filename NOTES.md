@@ -43,8 +43,8 @@ Beliefs and messages
   fact, the last message wins.
 - Seeing or hearing again what's already believed changes its supplier, unless that's older news,
   and triggers nothing.
-- A robot that forgets a blockage also forgets how recent it was, and will believe older news of
-  it. One that forgets a count still knows when it last stood at that shelf.
+- A robot that forgets a count or a blockage still knows when it last looked there itself, and
+  ignores news that's no newer than that. It does forget the age of what it had only heard.
 - Telling a count or a blockage fails unless the robot believes it at that moment. The operator may
   be wrong. Nobody can tell `at` or `holding`, or deny a count.
 

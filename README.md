@@ -108,11 +108,12 @@ The proofs cover every call that returns, and not one that stops at a mistake in
   mail is delivered and read.
 
 **Old news**
-- Proved: hearsay is believed unless the robot knows better, or has counted that shelf since, even
-  if it was bare. It never replaces a sighting that's as recent. A robot tells only counts and
-  blockages that it believes, and passing them on keeps their age.
-- Only tested: that the shelf is counted on each visit, which facts are about the same thing, and
-  that gossip dies down.
+- Proved: hearsay is believed unless the robot knows better, or has looked at that shelf or way
+  since, even if the shelf was bare or it has forgotten what it saw. It never replaces a sighting
+  that's as recent. A robot tells only counts and blockages that it believes, and passing them on
+  keeps their age.
+- Only tested: that each look is recorded, which facts are about the same thing, and that gossip
+  dies down.
 
 **Conditions**
 - Proved: a condition is solved just when it holds. The answer cites one ground for each test of a

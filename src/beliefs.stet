@@ -40,9 +40,9 @@ pub type Revision = already_known | outdated | changed(lost: Fact?)
 pub type Beliefs {
   pub readonly by_topic: Map<Fact, Belief> = Map(),
 
-  // When the robot last counted the stock at each place. An item that it didn't see there leaves no
-  // belief, but still refutes older news.
-  counted: Map<Value, Int> = Map(),
+  // When the robot last looked for each percept, by its name, at each place. A look refutes older
+  // news even if no belief is left of it, as when the shelf was bare or the robot has forgotten.
+  looked: Map<(Text, Value), Int> = Map(),
 }
   // Each belief is filed under its own topic, so no two contradict each other.
   claim every topic, belief in @by_topic { belief.fact.topic() == topic }
@@ -59,8 +59,8 @@ pub fn Beliefs.holds(self, fact: Fact) -> Bool {
 // reports can each replace the other, so gossip can't go around forever.
 fn Beliefs.is_outdated(self, news: Belief) -> Bool {
   if news.source is :sight { return false }
-  if news.fact.name == "stock" and news.fact.values.first() is some(place) {
-    if @counted.get(place) is some(tick) and news.as_of <= tick { return true }
+  if news.fact.values.first() is some(place) {
+    if @looked.get((news.fact.name, place)) is some(tick) and news.as_of <= tick { return true }
   }
 
   held = @about(news.fact) else return false
@@ -69,10 +69,11 @@ fn Beliefs.is_outdated(self, news: Belief) -> Bool {
     or (not news.source.began_as_sighting() and news.first_said < held.first_said)
 }
 
-// Whether the news is a count of a shelf at which the robot has looked since, even if it was bare.
-spec fn Beliefs.has_counted_since(self, news: Belief) -> Bool {
-  news.fact.name == "stock"
-    and any place, tick in @counted { news.fact.values.first() == place and tick >= news.as_of }
+// Whether the news is of a shelf or a way at which the robot has looked since.
+spec fn Beliefs.has_looked_since(self, news: Belief) -> Bool {
+  any (percept, place), tick in @looked {
+    news.fact.name == percept and news.fact.values.first() == place and tick >= news.as_of
+  }
 }
 
 // Whether the robot has a later report on the topic, or a sighting that's as late.
@@ -94,13 +95,13 @@ pub fn Beliefs.revise(edit self, news: Belief) -> Revision {
   // All news is believed but hearsay that's old, and only its own topic changes.
   spec topic = news.fact.topic()
   spec is_old = news.source is not :sight
-    and ((old self).has_counted_since(news) or (old self).knows_better(news))
+    and ((old self).has_looked_since(news) or (old self).knows_better(news))
   claim if is_old { identical(self, old self) } else { @by_topic.get(topic) == news }
   claim every other: Fact {
     other == topic or @by_topic.get(other) == (old @by_topic).get(other)
   }
 
-  claim identical(@counted, old @counted)
+  claim identical(@looked, old @looked)
 
   // The result says whether a belief changed, and which one was lost, since plans react to that.
   spec believed = (old self).answer_to(topic)
@@ -137,12 +138,12 @@ pub fn Beliefs.revise(edit self, news: Belief) -> Revision {
   :changed(if replaced is some(held) and held.is_true { held.fact } else { none })
 }
 
-pub fn Beliefs.record_count(edit self, place: Str, tick: Int) {
-  claim every shelf: Value {
-    @counted.get(shelf) == if shelf == :name(place) { tick } else { (old @counted).get(shelf) }
+pub fn Beliefs.record_look(edit self, percept: Text, place: Text, tick: Int) {
+  claim every key: (Text, Value) {
+    @looked.get(key) == if key == (percept, :name(place)) { tick } else { (old @looked).get(key) }
   }
 
-  @counted[:name(place)] = tick
+  @looked[(percept, :name(place))] = tick
 }
 
 pub fn Beliefs.forget(edit self, fact: Fact) {
@@ -150,7 +151,7 @@ pub fn Beliefs.forget(edit self, fact: Fact) {
     @by_topic.get(key) == if key == fact.topic() { none } else { (old @by_topic).get(key) }
   }
 
-  claim identical(@counted, old @counted)
+  claim identical(@looked, old @looked)
 
   topic = fact.topic()
   @by_topic.retain((other, _) => other != topic)

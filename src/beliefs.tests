@@ -42,7 +42,7 @@ test "having seen a clear way refutes older news that it's blocked" {
 
 test "having seen a bare shelf refutes older news of any item on it" {
   var beliefs = Beliefs()
-  beliefs.record_count("north", 5)
+  beliefs.record_look("stock", "north", 5)
   expect beliefs.revise(heard(bolts(3), 5)) == :outdated
   expect beliefs.revise(heard(bolts(3), 6)) == :changed(none)
 }
@@ -63,6 +63,7 @@ type Lesson =
   | count(Spot, count: Few, age: Few, Origin)
   | way(Spot, is_blocked: Bool, age: Few, Origin)
   | visit(Spot)
+  | glimpse(Spot)
 
 test "beliefs are revised as in a plain list" (lessons: List<Lesson>) {
   var beliefs = Beliefs(), memory = Memory {}, tick = 3
@@ -73,8 +74,14 @@ test "beliefs are revised as in a plain list" (lessons: List<Lesson>) {
       :way(spot, is_blocked, age, origin) => (facts.blocked(spot.name), is_blocked, age, origin)
       :visit(spot) => {
         tick += 1
-        beliefs.record_count(spot.name, tick)
+        beliefs.record_look("stock", spot.name, tick)
         memory.visits.push((tick, :name(spot.name)))
+        continue
+      }
+      :glimpse(spot) => {
+        tick += 1
+        beliefs.record_look("blocked", spot.name, tick)
+        memory.glimpses.push((tick, :name(spot.name)))
         continue
       }
     }

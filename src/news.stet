@@ -30,7 +30,8 @@ pub fn Robot.perceive(edit self, view: View, mail: [Letter], edit journal: Journ
     prompts.append(@learn(sighting, edit journal))
   }
 
-  @beliefs.record_count(view.place, journal.tick)
+  @beliefs.record_look("stock", view.place, journal.tick)
+  for (way, _) in view.ways { @beliefs.record_look("blocked", way, journal.tick) }
 
   for letter in mail {
     if not letter.is_for(@name) { continue }

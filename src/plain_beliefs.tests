@@ -7,8 +7,12 @@ import ./patterns { Argument, Expression, Filter, Operand, Selector }
 import ./senses { View }
 
 // `known` has one belief or denial for each topic, in the order that the topics came up. `visits`
-// has where the robot stood in each tick.
-pub data Memory { known: List<Belief> = [], visits: List<(Int, Value)> = [] }
+// has where the robot stood in each tick, and `glimpses` has each way that it could see from there.
+pub data Memory {
+  known: List<Belief> = [],
+  visits: List<(Int, Value)> = [],
+  glimpses: List<(Int, Value)> = [],
+}
 
 fn topic(fact: Fact) -> (Text, List<Value>) {
   size = if fact.name == "at" { 0 } else if fact.name == "stock" { 2 } else { fact.values.size }
@@ -30,8 +34,9 @@ fn recency(belief: Belief) -> (Int, Bool, Int) {
 }
 
 pub fn Memory.is_old(self, news: Belief) -> Bool {
-  has_looked = news.fact.name == "stock"
-    and @visits.any(((tick, place)) => tick >= news.as_of and place == news.fact.values[0])
+  looks = if news.fact.name == "stock" { @visits } else { @glimpses }
+  has_looked = news.fact.name is "stock" | "blocked"
+    and looks.any(((tick, place)) => tick >= news.as_of and place == news.fact.values[0])
   knows_better = @about(news.fact) is some(held)
     and (recency(held) > recency(news) or (goes_back_to_sight(held) and held.as_of == news.as_of))
   news.source is not :sight and (has_looked or knows_better)
@@ -48,6 +53,7 @@ pub fn Memory.keep(edit self, news: Belief) {
 pub fn Memory.look(edit self, view: View, tick: Int) -> List<(Fact, Bool)> {
   here = Value.name(view.place)
   @visits.push((tick, here))
+  for (way, _) in view.ways { @glimpses.push((tick, :name(way))) }
   var seen: List<(Fact, Bool)> = [(Fact { name: "at", values: [here] }, true)]
   for held in @known.filter(held => held.is_true) {
     Fact { name, values } = held.fact
