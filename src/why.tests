@@ -69,6 +69,25 @@ test "a step after a check rests on what the check found, even in a failure hand
     `
 }
 
+test "a condition that doesn't hold is explained by the beliefs that stood in its way" {
+  (plans, words) = each(
+    ("plan p on goal g \{ check stock(_, bolts, N) and N > 0 }", "abandons"),
+    ("plan p on goal g \{ wait until stock(_, bolts, N) and N > 0 within 2 }", "abandons"),
+    ("plan p on goal g if stock(_, bolts, N) and N > 0 \{}", "gives up"),
+    ("plan p on goal g if stock(_, bolts, N) and N > 0 \{}; plan q on goal g \{}", "chooses"),
+  )
+
+  program = """
+    path dock - shelf
+    robot ada at dock \{ {plans} }
+    tell ada stock(shelf, bolts, 0); tell ada stock(shelf, nuts, 1); ask ada g
+    """
+
+  lines = why(program, words).lines().map(line => "{line.trim()}")
+  expect lines[1] == "believing stock(shelf, bolts, 0), told by operator at t1 (#1)"
+  expect lines[2].starts_with("because")
+}
+
 test "every speaker is named, back to the one who saw it or first said it" {
   speakers = each(1..=6)
   (news, script, origin) = each(
