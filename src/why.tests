@@ -1,3 +1,4 @@
+import ./journal { Event }
 import ./stories { simulated }
 
 // Explains the first entry whose line has these words.
@@ -108,4 +109,76 @@ test "every speaker is named, back to the one who saw it or first said it" {
   hops = List.filled_by(speakers, n => "told by r{n} at t{2 + 2 * n} (#{5 + 5 * n})").reversed()
   expect why(program, "tells operator").lines()[1].trim()
     == "believing {news}, {hops.join(", who was ")}, {origin}"
+}
+
+// The places where a plan can have a condition, which goes in place of the `?`.
+table Site | plans: Str {
+  checking | "plan p on goal g \{ check ? }"
+  waiting  | "plan p on goal g \{ wait until ? within 1 }"
+  only     | "plan p on goal g if ? \{}"
+  first    | "plan p on goal g if ? \{}; plan q on goal g \{}"
+  second   | "plan o on goal g \{ fail }; plan p on goal g if ? \{}; plan q on goal g \{}"
+}
+
+table Clause  | words: Str {
+  alarm       | "alarm"
+  no_alarm    | "not alarm"
+  official    | "alarm from operator"
+  blocked     | "blocked(Way)"
+  clear       | "not blocked(_)"
+  some_bolts  | "stock(Shelf, bolts, N) and N > 0"
+  usable      | "stock(Shelf, bolts, _) and not blocked(Shelf)"
+  one_bolt    | "stock(_, bolts, 1)"
+  one_there   | "stock(shelf, bolts, 2 - 1)"
+  not_one     | "not stock(shelf, bolts, 1)"
+  same_counts | "stock(shelf, bolts, N) and stock(shelf, nuts, N)"
+}
+
+type Clauses = List<Clause> where 1 <= it.size <= 3
+
+// Each report that the operator may make, and what might have been said instead.
+const reports: List<(Text, Text)> = [
+  ("alarm", "nothing"),
+  ("blocked(shelf)", "nothing"),
+  ("stock(shelf, bolts, 0)", "stock(shelf, bolts, 1)"),
+  ("stock(shelf, nuts, 0)", "stock(shelf, nuts, 1)"),
+]
+
+fn told_run(plans: Str, facts: [Text]) -> Journal {
+  script = facts.map(fact => "tell ada {fact}").join("; ")
+  simulated("path dock; path shelf; robot ada at dock \{ {plans} }; {script}; ask ada g").journal
+}
+
+// What the robot did about its goal, with the number of each entry.
+fn conduct(journal: Journal) -> List<(Int, Event)> {
+  List
+    .filled_by(journal.last_number(), at => at + 1)
+    .filter(number => journal.entry(number).subject is not none)
+    .map(number => (number, journal.entry(number).event))
+}
+
+test "if a report changed what a robot did, why names it and who made it" (
+  site: Site,
+  clauses: Clauses,
+  is_swapped: [Bool; 4],
+) {
+  plans = site.plans.replace("?", clauses.map(clause => "{clause.words}").join(" and "))
+  pairs = List.filled_by(reports.size, at => {
+    if is_swapped[at] { (reports[at].1, reports[at].0) } else { reports[at] }
+  })
+
+  made = pairs.map(pair => pair.0)
+  journal = told_run(plans, made)
+  for at, (report, other) in pairs {
+    if report == "nothing" { continue }
+    var changed = copy made
+    changed[at] = other
+    otherwise = conduct(told_run(plans, changed))
+    for position, (number, event) in conduct(journal) {
+      if event == otherwise[position].1 { continue }
+      expect answer(journal, number)
+        .contains("believing {report}, told by operator at t1 (#{at + 1})")
+      break
+    }
+  }
 }
