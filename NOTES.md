@@ -48,6 +48,11 @@ Beliefs and messages
 - Telling a count or a blockage fails unless the robot believes it at that moment. The operator may
   be wrong. Nobody can tell `at` or `holding`, or deny a count.
 
+Explanations
+- A failed check, a wait that ran out and a goal that's given up cite the beliefs that their
+  conditions considered or ran into. A choice cites its own plan's grounds, and then what ruled out
+  the untried plans before it.
+
 The warehouse and the run
 - Robots don't collide, and one can leave a blocked place. Of two that reach for the last item in
   one tick, the first that was declared gets it.

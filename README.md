@@ -148,8 +148,9 @@ The proofs cover every call that returns, and not one that stops at a mistake in
 - Only tested: that each robot acts with its own body. Routes.
 
 **Explanations**
-- Proved: nothing beyond the grounds of a condition, above.
-- Only tested: the chain of goals, who supplied each belief, and all that `why` prints.
+- Proved: what's cited against a condition that doesn't hold is what the robot really has, or lacks.
+- Only tested: that none of that is left out. The chain of goals, who supplied each belief, and all
+  that `why` prints.
 
 Checked on every turn: a goal that has ended never gets one.
 

@@ -1,6 +1,8 @@
 // Chooses a plan for one goal instance. All that it has to go on is the robot's beliefs.
 import ./beliefs { Beliefs }
-import ./conditions { Solution, can_hold, justifies, rests_on, solve }
+import ./conditions {
+  Ground, Solution, add_hindrances, can_hold, is_held, justifies, rests_on, solve,
+}
 import ./facts { Fact, Value }
 import ./plans { Plan, Trigger }
 
@@ -76,4 +78,25 @@ pub fn Options.choose(edit self, plans: [Plan], beliefs: Beliefs) -> Choice? {
   }
 
   none
+}
+
+// Explains what `choose` has just returned: why that plan's condition holds, and then why those of
+// the untried plans that it passed over don't.
+pub fn Options.grounds(self, chosen: Choice?, plans: [Plan], beliefs: Beliefs) -> List<Ground> {
+  spec own = chosen?.solution.grounds else []
+  claim if succeeds {
+    result.size >= own.size and result[..own.size] == own and rests_on(result[own.size..], beliefs)
+  }
+
+  var hindrances = Set<Ground>()
+  for candidate in @candidates {
+    invariant every ground in hindrances { is_held(ground, beliefs) }
+
+    if candidate.plan == chosen?.plan { break }
+    if @tried.has(candidate.plan) { continue }
+    add_hindrances(edit hindrances, plans[candidate.plan].condition, beliefs, candidate.bindings)
+  }
+
+  reasons = chosen?.solution.grounds else []
+  reasons + hindrances.keys().filter(ground => not reasons.has(ground))
 }

@@ -24,11 +24,13 @@ pub type Ground = belief(Belief) | no_belief(Filter)
 pub data Solution { bindings: List<Value>, grounds: List<Ground> = [] }
 
 pub spec fn rests_on(grounds: [Ground], beliefs: Beliefs) -> Bool {
-  every ground in grounds {
-    match ground {
-      :belief(belief) => any _, held in beliefs.by_topic { held == belief }
-      :no_belief(filter) => matches_none(filter, beliefs)
-    }
+  every ground in grounds { is_held(ground, beliefs) }
+}
+
+pub spec fn is_held(ground: Ground, beliefs: Beliefs) -> Bool {
+  match ground {
+    :belief(belief) => any _, held in beliefs.by_topic { held == belief }
+    :no_belief(filter) => matches_none(filter, beliefs)
   }
 }
 
@@ -124,6 +126,47 @@ pub fn solve(tests: [Test], beliefs: Beliefs, bindings: [Value]) -> Solution? {
     :compare(left, comparison, right) => {
       if not compare(left, comparison, right, bindings) { return none }
       solve(tests[1..], beliefs, bindings)
+    }
+  }
+}
+
+// Explains a condition that doesn't hold. It follows every attempt to pass the tests, and adds the
+// beliefs that the attempt considered or ran into, or else the one that it lacked.
+pub fn add_hindrances(edit cited: Set<Ground>, tests: [Test], beliefs: Beliefs, bindings: [Value]) {
+  claim every ground in cited { (old cited).has(ground) or is_held(ground, beliefs) }
+
+  [test, ..] = tests else return
+  match test {
+    :believed(pattern, supplier) => {
+      wanted = pattern.outline(bindings)
+      var has_considered = false
+      for _, belief in beliefs.by_topic {
+        if not (belief.is_true and wanted.concerns(belief.fact)) { continue }
+        has_considered = true
+        cited.add(:belief(belief))
+        extended = bind_belief(pattern, supplier, belief, bindings) else continue
+        add_hindrances(edit cited, tests[1..], beliefs, extended)
+      }
+
+      if not has_considered {
+        cited.add(absence(wanted, beliefs) else panic("a filter concerns all that it matches"))
+      }
+    }
+    :not_believed(selector) => {
+      unwanted = selector.filter(bindings)
+      for _, belief in beliefs.by_topic {
+        if belief.is_true and unwanted.matches(belief.fact) {
+          cited.add(:belief(belief))
+          return
+        }
+      }
+
+      add_hindrances(edit cited, tests[1..], beliefs, bindings)
+    }
+    :compare(left, comparison, right) => {
+      if compare(left, comparison, right, bindings) {
+        add_hindrances(edit cited, tests[1..], beliefs, bindings)
+      }
     }
   }
 }

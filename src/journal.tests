@@ -2,6 +2,7 @@
 // needs from the journal alone, and calls none of the code that it judges.
 import ./facts { Fact }
 import ./programs { fleet, floor_plan, generate, paths, pulse_turns }
+import ./scenario
 import ./simulation { Simulation }
 import ./stories { simulated, story, told }
 import ./trace
@@ -366,7 +367,17 @@ test "the random programs reach the events that the audits are about" {
     run = simulated(generate(seed), audited_ticks)
     audit(run)
     traces.add(told(run.journal))
-    for (_, entry) in run.journal.entries { most_grounds = max(most_grounds, entry.grounds.size) }
+    plans = scenario.parse(generate(seed)).robots[0].plans
+    for (_, entry) in run.journal.entries {
+      if entry.event is :checked(_) { most_grounds = max(most_grounds, entry.grounds.size) }
+
+      // A choice also cites what ruled other plans out, which says nothing of its own condition.
+      if entry.event is :chose(name, _)
+          and plans.first_where(plan => plan.name == name) is some(plan) {
+        most_grounds =
+          max(most_grounds, plan.condition.count(test => test is not :compare(_, _, _)))
+      }
+    }
   }
 
   expect most_grounds >= 4 and traces.contains("achieves g3(")

@@ -61,9 +61,9 @@ fn Robot.end_plan(edit self, id: Int) {
 }
 
 // A goal with no plan left fails, and so does the plan that it was a part of.
-fn Robot.give_up(edit self, id: Int, edit journal: Journal) {
+fn Robot.give_up(edit self, id: Int, grounds: [Ground], edit journal: Journal) {
   Goal { taken_on, setbacks, .. } = @goals.goal(id)
-  failure = journal.record(Entry { ..@entry(id, :gave_up, taken_on), setbacks })
+  failure = journal.record(Entry { ..@entry(id, :gave_up, taken_on), grounds, setbacks })
   @end(id, failure, edit journal)
   if @goals.parent(id) is some(parent) {
     @fail_plan(parent, "a subgoal failed", edit journal, setbacks: [failure])

@@ -37,6 +37,16 @@ pub fn Expression.value(self, bindings: [Value]) -> Value {
 
 pub fn Expression.number(self, bindings: [Value]) -> Int { as_number(@value(bindings), @line) }
 
+// Returns none if a variable has no value yet, or if working it out would be a mistake.
+fn Expression.known_value(self, bindings: [Value]) -> Value? {
+  operands = [@first] + @rest.map(((_, operand)) => operand)
+  if operands.any(operand => operand is :variable(position) and position >= bindings.size) {
+    return none
+  }
+
+  @value(bindings) catch Mistake(_) { return none }
+}
+
 // A fact whose values are still to be worked out.
 pub data Template { name: Text, arguments: List<Expression> = [] }
 
@@ -70,6 +80,15 @@ pub fn Pattern.bind(self, fact: Fact, bindings: [Value]) -> List<Value>? {
   extended
 }
 
+// What the pattern is looking for, as far as that's known before it's matched.
+pub fn Pattern.outline(self, bindings: [Value]) -> Filter {
+  values = @arguments.map(argument => {
+    if argument is :equal(expression) { expression.known_value(bindings) } else { none }
+  })
+
+  Filter { name: @name, values }
+}
+
 // A pattern whose values are known, so that it means the same outside its plan. A value that's none
 // matches anything.
 pub data Filter { name: Text, values: List<Value?> = [] }
@@ -84,6 +103,13 @@ pub fn Filter.matches(self, fact: Fact) -> Bool {
   fact.name == @name
     and fact.values.size == @values.size
     and every at in 0..@values.size { @values[at] is none or @values[at] == fact.values[at] }
+}
+
+// Whether the fact matches, or would with another answer on its topic, such as another count.
+pub fn Filter.concerns(self, fact: Fact) -> Bool {
+  if fact.name != @name or fact.values.size != @values.size { return false }
+  topic = fact.topic()
+  Filter { name: @name, values: @values.first_items(topic.values.size) }.matches(topic)
 }
 
 // Returns the only fact that matches, or none if the filter has a wildcard.

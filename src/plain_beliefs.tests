@@ -121,6 +121,15 @@ fn Solution.after(self, bindings: [Value], ground: Ground) -> Solution {
   Solution { bindings, grounds: @grounds + [ground] }
 }
 
+fn Memory.lack_of(self, filter: Filter) -> Ground {
+  fact = Fact { name: filter.name, values: filter.values.filter_map(value => value) }
+  if fact.values.size == filter.values.size and @about(fact) is some(contrary) {
+    return :belief(contrary)
+  }
+
+  :no_belief(filter)
+}
+
 // Returns every way in which a partial solution can pass one more test.
 fn Memory.extensions(self, so_far: Solution, test: Test) -> List<Solution> {
   believed = @known.filter(held => held.is_true)
@@ -134,12 +143,7 @@ fn Memory.extensions(self, so_far: Solution, test: Test) -> List<Solution> {
     :not_believed(selector) => {
       filter = filter_of(selector, bindings)
       if believed.any(held => fits(filter, held.fact)) { return [] }
-      fact = Fact { name: filter.name, values: filter.values.filter_map(value => value) }
-      if fact.values.size == filter.values.size and @about(fact) is some(contrary) {
-        return [so_far.after(bindings, :belief(contrary))]
-      }
-
-      [so_far.after(bindings, :no_belief(filter))]
+      [so_far.after(bindings, @lack_of(filter))]
     }
     :compare(left, comparison, right) => {
       (one, other) = (evaluate(left, bindings), evaluate(right, bindings))
@@ -165,4 +169,46 @@ pub fn Memory.answer(self, condition: [Test], bindings: [Value]) -> Solution? {
   }
 
   copy solutions.first()
+}
+
+fn is_known(expression: Expression, bindings: [Value]) -> Bool {
+  ([expression.first] + expression.rest.map(term => term.1)).all(
+    operand => not (operand is :variable(position) and position >= bindings.size)
+  )
+}
+
+// Lists what stood in the way of a condition that has no solution, perhaps with repeats.
+pub fn Memory.hindrances(self, condition: [Test], bindings: [Value]) -> List<Ground> {
+  test = condition[0]
+  believed = @known.filter(held => held.is_true)
+  if test is :believed(pattern, _) {
+    values = pattern.arguments.map(argument => {
+      :equal(wanted) = argument else return none
+      if is_known(wanted, bindings) { evaluate(wanted, bindings) } else { none }
+    })
+
+    on_topic = believed.filter(held => {
+      (name, subject) = topic(held.fact)
+      fits(
+        Filter { name: pattern.name, values: values.first_items(subject.size) },
+        Fact { name, values: subject },
+      )
+    })
+
+    if on_topic.is_empty() { return [@lack_of(Filter { name: pattern.name, values })] }
+    return on_topic.flat_map(held => {
+      matches = Memory { known: [held] }.extensions(Solution { bindings }, test)
+      [Ground.belief(held)] + matches.flat_map(next => @hindrances(condition[1..], next.bindings))
+    })
+  }
+
+  if @answer([test], bindings) is not none { return @hindrances(condition[1..], bindings) }
+  :not_believed(selector) = test else return []
+  [:belief(believed.filter(held => fits(filter_of(selector, bindings), held.fact))[0])]
+}
+
+// Adds each of `more` that isn't there yet.
+pub fn joined(take grounds: List<Ground>, more: [Ground]) -> List<Ground> {
+  for ground in more { grounds.push_unique(ground) }
+  grounds
 }

@@ -9,7 +9,9 @@ import ./journal { Entry, Event, Subject }
 import ./messages { Content, Message }
 import ./navigation { Way }
 import ./patterns { Filter, Template }
-import ./plain_beliefs { Memory, evaluate, filter_of, fits, goes_back_to_sight, supplier, unify }
+import ./plain_beliefs {
+  Memory, evaluate, filter_of, fits, goes_back_to_sight, joined, supplier, unify,
+}
 import ./plans { Draft, Plan, Statement, Trigger }
 import ./scenario { Scenario }
 import ./senses { Action }
@@ -291,8 +293,14 @@ fn Mind.take_turn(edit self, edit world: World) {
 
 fn Mind.choose(edit self, edit world: World, id: Int) {
   goal = copy @goals[id]
+  var hindrances = List<Ground>()
   for position, (plan, bound) in goal.untried {
-    Solution { bindings, grounds } = @memory.answer(plan.condition, bound) else continue
+    Solution { bindings, grounds: reasons } = @memory.answer(plan.condition, bound) else {
+      hindrances = joined(hindrances, @memory.hindrances(plan.condition, bound))
+      continue
+    }
+
+    grounds = joined(reasons, hindrances)
     chose = @entry(id, :chose(plan.name, plan.line), goal.taken_on)
     reason = world.note(Entry { ..chose, grounds, setbacks: goal.setbacks })
     @goals[id] = Goal { ..goal, plan, steps: plan.steps, bindings, reason, since: world.tick }
@@ -301,7 +309,12 @@ fn Mind.choose(edit self, edit world: World, id: Int) {
     return @finish_if_done(edit world, id)
   }
 
-  failure = world.note(Entry { ..@entry(id, :gave_up, goal.taken_on), setbacks: goal.setbacks })
+  failure = world.note(Entry {
+    ..@entry(id, :gave_up, goal.taken_on),
+    grounds: hindrances,
+    setbacks: goal.setbacks,
+  })
+
   @goals[id].is_open = false
   if goal.parent is some(parent) {
     @abandon(edit world, parent, "a subgoal failed", setbacks: [failure])
@@ -342,7 +355,13 @@ fn Mind.take_step(edit self, edit world: World, id: Int) {
         "the wait on line {line} ran out"
       }
 
-      solution = @memory.answer(condition, bindings) else return @abandon(edit world, id, why)
+      solution = @memory.answer(condition, bindings) else return @abandon(
+        edit world,
+        id,
+        why,
+        joined([], @memory.hindrances(condition, bindings)),
+      )
+
       @goals[id].reason =
         world.note(Entry { ..@deed(id, :checked(line)), grounds: solution.grounds })
       @goals[id].bindings = solution.bindings

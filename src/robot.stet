@@ -4,7 +4,7 @@ part news, steps, outcomes, body
 
 import ./beliefs { Belief, Beliefs }
 import ./choice { Candidate, Occasion, Options }
-import ./conditions { Ground, Test, can_hold, solve }
+import ./conditions { Ground, Test, add_hindrances, can_hold, solve }
 import ./facts { Fact, Percept, Value }
 import ./floor { Floor }
 import ./journal { Entry, Event, Journal, Subject }
@@ -216,7 +216,7 @@ fn Robot.choose_plan(edit self, id: Int, edit journal: Journal) {
   }
 
   // It gives up only if nothing was chosen, and otherwise begins what was.
-  claim before Robot.give_up(_, _, _) { last Options.choose returned none }
+  claim before Robot.give_up(_, _, _, _) { last Options.choose returned none }
   claim if succeeds { Robot.give_up called or Robot.settle called }
   claim before Robot.settle(robot, _, _) {
     last Options.choose returned some(picked)
@@ -231,12 +231,14 @@ fn Robot.choose_plan(edit self, id: Int, edit journal: Journal) {
     run is some(begun) and not tried.has(begun.plan) and options.tried == tried + [begun.plan]
   }
 
-  chosen = @goals.goal(id).options.choose(@plans, @beliefs) else return @give_up(id, edit journal)
+  outcome = @goals.goal(id).options.choose(@plans, @beliefs)
+  grounds = @goals.goal(id).options.grounds(outcome, @plans, @beliefs)
+  chosen = outcome else return @give_up(id, grounds, edit journal)
   plan = @plans[chosen.plan]
   goal = @goals.goal(id)
   reason = journal.record(Entry {
     ..@entry(id, :chose(plan.name, plan.line), goal.taken_on),
-    grounds: chosen.solution.grounds,
+    grounds,
     setbacks: goal.setbacks,
   })
 

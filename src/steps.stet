@@ -25,18 +25,14 @@ fn Robot.take_step(edit self, id: Int, edit journal: Journal, act: fn(Action) ->
     :pick(item) => @handle(id, :pick("{item.value(bindings)}"), edit journal, act)
     :put(item) => @handle(id, :put("{item.value(bindings)}"), edit journal, act)
     :check(condition) => {
-      if not @confirm(id, condition, line, edit journal) {
-        @fail_plan(id, "the check on line {line} failed", edit journal)
-      }
+      @confirm(id, condition, line, "the check on line {line} failed", edit journal)
     }
     :wait(ticks) => {
       journal.record(@step_entry(id, :waited(ticks)))
       @advance(id, edit journal)
     }
     :wait_until(condition, _) => {
-      if not @confirm(id, condition, line, edit journal) {
-        @fail_plan(id, "the wait on line {line} ran out", edit journal)
-      }
+      @confirm(id, condition, line, "the wait on line {line} ran out", edit journal)
     }
     :abandon => @fail_plan(id, "line {line} says to fail", edit journal)
     :send(draft) => @send(id, draft.message(bindings), edit journal)
@@ -95,13 +91,25 @@ fn Robot.forget(edit self, id: Int, filter: Filter, edit journal: Journal) {
 }
 
 // Goes on to the next step if the condition holds. The steps after it rest on its grounds too.
-fn Robot.confirm(edit self, id: Int, condition: [Test], line: Int, edit journal: Journal) -> Bool {
-  solution = solve(condition, @beliefs, @run(id).bindings) else return false
+// Otherwise the plan fails, and `failure` says how.
+fn Robot.confirm(
+  edit self,
+  id: Int,
+  condition: [Test],
+  line: Int,
+  failure: Str,
+  edit journal: Journal,
+) {
+  solution = solve(condition, @beliefs, @run(id).bindings) else {
+    var hindrances = Set<Ground>()
+    add_hindrances(edit hindrances, condition, @beliefs, @run(id).bindings)
+    return @fail_plan(id, failure, edit journal, hindrances.keys())
+  }
+
   entry = Entry { ..@step_entry(id, :checked(line)), grounds: solution.grounds }
   @run(id).reason = journal.record(entry)
   @run(id).bindings = solution.bindings
   @advance(id, edit journal)
-  true
 }
 
 fn Robot.handle(

@@ -182,3 +182,14 @@ test "if a report changed what a robot did, why names it and who made it" (
     }
   }
 }
+
+test "explaining a condition works out nothing that testing it didn't" {
+  // No belief is about a mark, so nobody ever adds 1 to a name.
+  program = `
+    path dock
+    robot ada at dock { plan p on goal g(X) if mark(X + 1, Y, Y, 2 + 1) {} }
+    ask ada g(sheep)
+    `
+
+  expect why(program, "gives up").lines()[1].trim() == "knowing of no mark(_, _, _, 3)"
+}
