@@ -39,3 +39,18 @@ END
 echo 'at 40003 cancel ada count(20000)' >> deep.bots
 "$PROGRAM" run deep.bots --ticks 50000 > out
 [ "$(grep -c 'drops the subgoal' out)" = 20000 ]
+
+# A condition of any length is answered or refused, wherever it stands.
+long_condition() {
+  awk -v before="$1" -v size="$2" -v after="$3" 'BEGIN {
+    printf "path dock; ask ada g; robot ada at dock { plan p on goal g %s", before
+    for (i = 1; i < size; i++) printf " at(dock) and"
+    print " " after " }"
+  }' > long.bots
+}
+
+long_condition 'if' 1000000 'at(dock) {}'
+code=0
+"$PROGRAM" run long.bots > out 2> err || code=$?
+[ "$code" = 1 ]
+grep -qF "long.bots:1: a condition can't have more than 10,000 tests" err
