@@ -12,7 +12,11 @@ pub table Comparison | symbol: Str {
   at_least           | ">="
 }
 
-// A condition is a list of tests that all have to pass.
+// A condition is a list of tests that all have to pass. Answering it takes a level of the stack for
+// each, and the stack holds several times this many.
+pub type Condition = List<Test> where it.size <= max_tests
+pub const max_tests = 10_000
+
 pub type Test =
   | believed(Pattern, supplier: Argument)
   | not_believed(Selector)
@@ -99,6 +103,7 @@ spec fn matches_none(filter: Filter, beliefs: Beliefs) -> Bool {
 
 // Returns the first way to pass every test, trying beliefs in the order that their topics came up.
 pub fn solve(tests: [Test], beliefs: Beliefs, bindings: [Value]) -> Solution? {
+  proved require tests.size <= max_tests
   claim if succeeds and result is some(solution) { rests_on(solution.grounds, beliefs) }
   claim if succeeds { (result is not none) == can_hold(tests, beliefs, bindings) }
   claim if succeeds and result is some(solution) {
@@ -133,6 +138,7 @@ pub fn solve(tests: [Test], beliefs: Beliefs, bindings: [Value]) -> Solution? {
 // Explains a condition that doesn't hold. It follows every attempt to pass the tests, and adds the
 // beliefs that the attempt considered or ran into, or else the one that it lacked.
 pub fn add_hindrances(edit cited: Set<Ground>, tests: [Test], beliefs: Beliefs, bindings: [Value]) {
+  proved require tests.size <= max_tests
   claim every ground in cited { (old cited).has(ground) or is_held(ground, beliefs) }
 
   [test, ..] = tests else return

@@ -1,5 +1,5 @@
 // Reads the phrases that statements are made of: expressions, patterns and conditions.
-import ./conditions { Comparison, Test }
+import ./conditions { Comparison, Condition, Test }
 import ./facts { Percept }
 import ./patterns { Argument, Expression, Operand, Pattern, Selector, Sign, Template }
 import ./tokens { Tokens }
@@ -141,7 +141,7 @@ fn Reader.single_test(edit self) -> Test {
   :compare(left, comparison, @expression())
 }
 
-pub fn Reader.condition(edit self) -> List<Test> {
+pub fn Reader.condition(edit self) -> Condition {
   var tests: List<Test> = [@single_test()]
   while @tokens.eat_across_lines("and") {
     @tokens.skip_lines()

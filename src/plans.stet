@@ -1,5 +1,5 @@
 // A robot's plans, and how they're written.
-import ./conditions { Test }
+import ./conditions { Condition }
 import ./facts { Percept, Value }
 import ./messages { Content, Message }
 import ./patterns { Argument, Expression, Pattern, Selector, Template }
@@ -29,9 +29,9 @@ pub type Step =
   | go(place: Expression)
   | pick(item: Expression)
   | put(item: Expression)
-  | check(List<Test>)
+  | check(Condition)
   | wait(ticks: Int)
-  | wait_until(List<Test>, within: Int?)
+  | wait_until(Condition, within: Int?)
   | abandon
   | send(Draft)
   | forget(Selector)
@@ -54,7 +54,7 @@ pub data Plan {
   trigger: Trigger,
   pattern: Pattern,
   supplier: Argument,
-  condition: List<Test>,
+  condition: Condition,
   steps: List<Statement>,
   handler: List<Statement>,
   known: Size,

@@ -4,7 +4,7 @@ part news, steps, outcomes, body
 
 import ./beliefs { Belief, Beliefs }
 import ./choice { Candidate, Occasion, Options }
-import ./conditions { Ground, Test, add_hindrances, can_hold, solve }
+import ./conditions { Condition, Ground, add_hindrances, can_hold, solve }
 import ./facts { Fact, Percept, Value }
 import ./floor { Floor }
 import ./journal { Entry, Event, Journal, Subject }

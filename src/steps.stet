@@ -95,7 +95,7 @@ fn Robot.forget(edit self, id: Int, filter: Filter, edit journal: Journal) {
 fn Robot.confirm(
   edit self,
   id: Int,
-  condition: [Test],
+  condition: Condition,
   line: Int,
   failure: Str,
   edit journal: Journal,
