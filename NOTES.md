@@ -23,6 +23,7 @@ Goals and plans
 - A robot's own plans are tried before those of its roles. A role is declared before it's used.
 - A condition that can hold in several ways takes the first, in the order that the robot first
   saw or heard anything on each topic, even a denial. That isn't always the nearest shelf.
+- A condition has at most 10,000 tests. A longer one is refused before the run.
 - Asking for the same goal twice makes two instances.
 - Every plan that applies to a changed belief gets its own intention. Its condition is tested again
   at its first turn. A new count triggers both `on lost` for the old one and `on belief`.

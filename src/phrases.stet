@@ -1,5 +1,5 @@
 // Reads the phrases that statements are made of: expressions, patterns and conditions.
-import ./conditions { Comparison, Condition, Test }
+import ./conditions { Comparison, Condition, Test, max_tests }
 import ./facts { Percept }
 import ./patterns { Argument, Expression, Operand, Pattern, Selector, Sign, Template }
 import ./tokens { Tokens }
@@ -148,5 +148,6 @@ pub fn Reader.condition(edit self) -> Condition {
     tests.push(@single_test())
   }
 
-  tests
+  Condition.of(tests)
+    else fail @tokens.mistake("a condition can't have more than {max_tests.with_commas()} tests")
 }

@@ -54,3 +54,11 @@ code=0
 "$PROGRAM" run long.bots > out 2> err || code=$?
 [ "$code" = 1 ]
 grep -qF "long.bots:1: a condition can't have more than 10,000 tests" err
+
+long_condition 'if' 10000 'at(dock) {}'
+"$PROGRAM" run long.bots > out
+grep -q 'achieves g' out
+
+long_condition '{ check' 10000 'alarm }'
+"$PROGRAM" why long.bots 4 > out
+grep -q 'knowing of no alarm' out
