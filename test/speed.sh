@@ -1,0 +1,29 @@
+#!/bin/sh
+# Runs the built program on inputs where a step could cost far more than it needs to.
+set -eu
+
+# Each run takes about a second. The limit is on processor time, so a busy machine doesn't matter.
+run_briskly() {
+  name=$1
+  shift
+  (ulimit -t 15; "$PROGRAM" run "$name.bots" "$@" > out) || { echo "$name failed"; exit 1; }
+}
+
+# A robot crosses a floor of 50 by 50 places, back and forth. It has been told of each place that's
+# blocked, which is one whose row i and column j pass the test.
+cross_floor() {
+  awk 'BEGIN {
+    for (i = 0; i < 50; i++) {
+      for (j = 0; j < 50; j++) {
+        if (j > 0) print "path p" i "_" j - 1 " - p" i "_" j "; path p" j - 1 "_" i " - p" j "_" i
+        if (0 < i && i < 49 && ('"$2"')) print "block p" i "_" j "; tell ada blocked(p" i "_" j ")"
+      }
+    }
+    print "robot ada at p0_0 { plan cross on goal cross { go p49_0; go p0_0; ask Me cross } }"
+    print "ask ada cross"
+  }' > "$1.bots"
+  run_briskly "$1"
+  grep -q 'moves to p49_0' out
+}
+
+cross_floor racks 'i % 2 == 1 && j % 10 != 5'
