@@ -63,3 +63,36 @@ test "a way cites blockages that the robot believes, and they're enough to expla
   expect cited.size == grounds.size
   expect stop == floor.first_stop("a", "d", Set.of(cited.map(spot => "{spot.name}")))
 }
+
+type Line = Int where 0 <= it <= 4
+
+test "a way cites the blockages that change its stop, when each in turn is lifted" (
+  cells: List<(Line, Line)>,
+  to: (Line, Line),
+) {
+  var floor = Floor(), beliefs = Beliefs(), places = List<Text>()
+  for row in 0..5 {
+    for column in 1..5 {
+      floor.connect("p{row}{column - 1}", "p{row}{column}")
+      floor.connect("p{column - 1}{row}", "p{column}{row}")
+    }
+  }
+
+  // The robot stands in the middle of the grid, unless that's where it's going.
+  (from, goal) = (if to == (2, 2) { "p00" } else { "p22" }, "p{to.0}{to.1}")
+  for (row, column) in cells { places.push_unique("p{row}{column}") }
+  for place in places {
+    _ = beliefs.revise(Belief { fact: facts.blocked(place), as_of: 1, source: :sight })
+  }
+
+  stop = floor.first_stop(from, goal, Set.of(places))
+  var needed = if stop == floor.first_stop(from, goal, Set()) { List<Text>() } else { copy places }
+  for place in places {
+    rest = needed.filter(other => other != place)
+    if floor.first_stop(from, goal, Set.of(rest)) == stop { needed = rest }
+  }
+
+  grounds =
+    needed.filter_map(place => beliefs.about(facts.blocked(place)).map(held => Ground.belief(held)))
+  expect way(floor, beliefs, from, goal) == Way { stop, grounds }
+}

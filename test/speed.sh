@@ -2,7 +2,7 @@
 # Runs the built program on inputs where a step could cost far more than it needs to.
 set -eu
 
-# Each run takes about a second. The limit is on processor time, so a busy machine doesn't matter.
+# Each run takes a second or two. The limit is on processor time, so a busy machine doesn't matter.
 run_briskly() {
   name=$1
   shift
@@ -27,3 +27,5 @@ cross_floor() {
 }
 
 cross_floor racks 'i % 2 == 1 && j % 10 != 5'
+cross_floor scattered '(i * 31 + j * j * 17 + i * j) % 7 == 0'
+cross_floor bays 'i % 8 == 4 && j < 8 || j > 20'
