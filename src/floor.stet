@@ -17,19 +17,25 @@ pub fn Floor.next_to(self, place: Str) -> [Text] {
   @neighbors.get(place) else panic("places are checked where they come in")
 }
 
-// Returns the first stop on a shortest route between two different places that enters none of
-// `avoided`, or none if there's no such route. Among equal routes, the earlier path wins.
-pub fn Floor.first_stop(self, from: Str, to: Str, avoided: Set<Text>) -> Text? {
-  var reached = Set<Text>(), frontier = Deque<(Text, Text)>()
-  reached.add(from)
-  for stop in @next_to(from) { frontier.push_back((stop, stop)) }
+pub data Route { first_stop: Text, length: Int }
 
-  while frontier.pop_front() is some((place, first)) {
+// Returns a shortest route between two different places that enters none of `avoided`, or none if
+// there's no such route. Among equal routes, the earlier path wins.
+pub fn Floor.route(self, from: Str, to: Str, avoided: Set<Text>) -> Route? {
+  var reached = Set<Text>(), frontier = Deque<(Str, Str, Int)>()
+  reached.add(from)
+  for stop in @next_to(from) { frontier.push_back((stop, stop, 1)) }
+
+  while frontier.pop_front() is some((place, first_stop, length)) {
     if reached.has(place) or avoided.has(place) { continue }
-    if place == to { return first }
+    if place == to { return Route { first_stop, length } }
     reached.add(place)
-    for further in @next_to(place) { frontier.push_back((further, first)) }
+    for further in @next_to(place) { frontier.push_back((further, first_stop, length + 1)) }
   }
 
   none
+}
+
+pub fn Floor.first_stop(self, from: Str, to: Str, avoided: Set<Text>) -> Text? {
+  @route(from, to, avoided)?.first_stop
 }

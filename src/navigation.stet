@@ -9,17 +9,31 @@ pub data Way { stop: Text?, grounds: List<Ground> }
 pub fn way(floor: Floor, beliefs: Beliefs, from: Str, to: Str) -> Way {
   obstacles = beliefs.by_topic.filter_map((_, belief) => obstacle(belief))
   var avoided = Set.of(obstacles.map(((place, _)) => place))
-  stop = floor.first_stop(from, to, avoided)
+  var route = floor.route(from, to, avoided)
+  stop = copy route?.first_stop
   if obstacles.is_empty() or stop == floor.first_stop(from, to, Set()) {
     return Way { stop, grounds: [] }
   }
 
-  var grounds = List<Ground>()
-  for (place, belief) in obstacles {
-    avoided.swap_remove(place)
-    if floor.first_stop(from, to, avoided) != stop {
-      avoided.add(place)
-      grounds.push(:belief(belief))
+  // Each obstacle in turn is lifted, and put back as a ground if that changes the stop. A search
+  // for each would be slow, so they're lifted in batches. If a whole batch changes neither the stop
+  // nor the length, then no part of it does. Any other batch is halved.
+  var grounds = List<Ground>(), batches: List<(Int, Int)> = [(0, obstacles.size)]
+  while batches.pop() is some((start, end)) {
+    is_single = end - start == 1
+    for (place, _) in obstacles[start..end] { avoided.swap_remove(place) }
+    lifted = floor.route(from, to, avoided)
+    if lifted == route or (is_single and lifted?.first_stop == stop) {
+      route = lifted
+      continue
+    }
+
+    for (place, _) in obstacles[start..end] { avoided.add(place) }
+    if is_single {
+      grounds.push(:belief(obstacles[start].1))
+    } else {
+      middle = (start + end) / 2
+      batches.extend([(middle, end), (start, middle)])
     }
   }
 
