@@ -29,3 +29,21 @@ cross_floor() {
 cross_floor racks 'i % 2 == 1 && j % 10 != 5'
 cross_floor scattered '(i * 31 + j * j * 17 + i * j) % 7 == 0'
 cross_floor bays 'i % 8 == 4 && j < 8 || j > 20'
+
+# A loop is a goal that achieves itself, so it ends by unwinding a chain of as many subgoals.
+# The plans end it in different ways. $3 is what then happens to the first goal.
+count_down() {
+  cat > "$1.bots" <<END
+path dock
+robot ada at dock {
+  $2
+  plan idle on goal idle { wait until never }
+}
+ask ada count(200000)
+END
+  run_briskly "$1" --ticks 9000000
+  grep -qF "$3 count(200000)" out
+}
+
+down='plan down on goal count(N) if N > 0 { achieve count(N - 1) }'
+count_down achieving "$down; plan bottom on goal count(0) {}" achieves
