@@ -47,3 +47,5 @@ END
 
 down='plan down on goal count(N) if N > 0 { achieve count(N - 1) }'
 count_down achieving "$down; plan bottom on goal count(0) {}" achieves
+count_down failing "$down" 'gives up'
+count_down dropping "$down on failure { start idle; fail }" 'gives up'
