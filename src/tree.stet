@@ -3,14 +3,16 @@
 
 pub data Link { parent: Int?, is_open: Bool }
 
-// `open` spares a search through every goal that there has ever been.
+// `open` and `subgoals` spare a search through every goal that there has ever been.
 pub type Tree<T> {
   pub readonly links: List<Link> = [],
   goals: List<T> = [],
   open: Set<Int> = Set(),
+  subgoals: List<List<Int>> = [],
 }
   claim has_earlier_parents(@links)
   claim @goals.size == @links.size
+  claim lists_subgoals(@subgoals, @links)
   claim every id: Int {
     @open.has(id) == (0 <= id < @links.size and @links[id].is_open)
   }
@@ -23,6 +25,14 @@ pub type Tree<T> {
 spec fn has_earlier_parents(links: [Link]) -> Bool {
   every id, link in links {
     if link.parent is some(parent) { 0 <= parent < id }
+  }
+}
+
+spec fn lists_subgoals(subgoals: [List<Int>], links: [Link]) -> Bool {
+  subgoals.size == links.size and every parent in 0..links.size {
+    every id: Int {
+      subgoals[parent].has(id) == (0 <= id < links.size and links[id].parent == parent)
+    }
   }
 }
 
@@ -45,6 +55,8 @@ pub fn Tree.add(edit self, parent: Int?, take goal: T) -> Int {
   require if parent is some(id) { 0 <= id < @links.size and @links[id].is_open }
   claim result == (old @links).size and @links == old @links + [Link { parent, is_open: true }]
 
+  if parent is some(id) { @subgoals[id].push(@links.size) }
+  @subgoals.push([])
   @links.push(Link { parent, is_open: true })
   @goals.push(goal)
   @open.add(@links.size - 1)
@@ -63,7 +75,7 @@ pub fn Tree.open_ids(self) -> List<Int> {
 pub fn Tree.has_open_subgoal(self, id: Int) -> Bool {
   claim result == any link in @links { link.is_open and link.parent == id }
 
-  @links[id + 1..].any(link => link.is_open and link.parent == id)
+  @subgoals[id].any(subgoal => @links[subgoal].is_open)
 }
 
 // Whether `id` is `top` or one of its subgoals.
@@ -80,7 +92,7 @@ pub fn Tree.is_within(self, id: Int, top: Int) -> Bool {
   at == top
 }
 
-// Ends every subgoal of `top`, and returns the ones that were open.
+// Ends every subgoal of `top`, and returns the ones that were open, oldest first.
 pub fn Tree.close_below(edit self, top: Int) -> List<Int> {
   require 0 <= top < @links.size
   claim @links.size == (old @links).size
@@ -90,18 +102,67 @@ pub fn Tree.close_below(edit self, top: Int) -> List<Int> {
 
   claim every id, link in old @links { result.has(id) == (link.is_open and not @links[id].is_open) }
 
-  // A parent comes before its subgoals, so one pass reaches every depth.
-  var closed = List<Int>()
-  for id in top + 1..@links.size {
-    Link { parent: some(parent), is_open: true } = @links[id] else continue
-    if parent == top or not @links[parent].is_open {
+  // `pending` has the goals whose own subgoals are still to be closed.
+  var closed = List<Int>(), pending: List<Int> = [top]
+  while pending.pop() is some(parent) {
+    invariant closes_just(closed, top, old @links, @links)
+    invariant every id in pending { id == top or closed.has(id) }
+    invariant every link in @links {
+      if link.is_open and link.parent is some(above) and (above == top or closed.has(above)) {
+        pending.has(above)
+      }
+    }
+
+    for position, id in @subgoals[parent] {
+      invariant closes_just(closed, top, old @links, @links)
+      invariant every other in pending { other == top or closed.has(other) }
+      invariant every other, link in @links {
+        if link.is_open and link.parent is some(above) and (above == top or closed.has(above)) {
+          pending.has(above) or @subgoals[parent][position..].has(other)
+        }
+      }
+
+      if not @links[id].is_open { continue }
       @links[id].is_open = false
       @open.swap_remove(id)
       closed.push(id)
+      pending.push(id)
     }
   }
 
-  closed
+  prove every id, link in @links { not (link.is_open and is_below(old @links, id, top)) } by {
+    reaches_every_depth(old @links, @links, id, top)
+  }
+
+  closed.sorted()
+}
+
+// Whether `closed` has only subgoals of `top` that were open, and all that changed is that they
+// ended.
+spec fn closes_just(closed: [Int], top: Int, before: [Link], after: [Link]) -> Bool {
+  after.size == before.size
+    and every id in closed {
+      0 <= id < before.size and before[id].is_open and is_below(before, id, top)
+    }
+    and every id, link in before {
+      after[id] == Link { ..link, is_open: link.is_open and not closed.has(id) }
+    }
+}
+
+// If nothing is open just below `top` or just below a goal that has ended, nothing is at any depth.
+proof fn reaches_every_depth(before: [Link], after: [Link], id: Int, top: Int) {
+  require after.size == before.size and has_earlier_parents(before) and 0 <= id < after.size
+  require every other, link in after {
+    link.parent == before[other].parent
+      and if link.is_open and link.parent is some(parent) {
+        parent != top and after[parent].is_open
+      }
+  }
+
+  decreases id
+  claim not (after[id].is_open and is_below(before, id, top))
+
+  if before[id].parent is some(parent) { reaches_every_depth(before, after, parent, top) }
 }
 
 // Ends a goal and its subgoals, and returns the subgoals that were open.
