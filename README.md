@@ -101,19 +101,18 @@ NOTES.md has the finer points.
 The proofs cover every call that returns, and not one that stops at a mistake in the program.
 
 **Seen or told**
-- Proved: a robot's view is true, and has only its own place, its load and the ways next door. It
-  comes to believe only what that shows or a message to it says. Taking a turn adds no belief. It
-  never reads the journal's entries, and chooses plans from its own beliefs.
+- Proved: a robot's view is true, and has just its own place, the stock there, its load and the ways
+  next door. It comes to believe only what that shows or a message to it says. Taking a turn adds no
+  belief. It never reads the journal's entries, and chooses plans from its own beliefs.
 - Only tested: that each robot is handed its own view, and notices all that's in it. That all of its
   mail is delivered and read.
 
 **Old news**
-- Proved: hearsay is believed unless the robot knows better, or has looked at that shelf or way
-  since, even if the shelf was bare or it has forgotten what it saw. It never replaces a sighting
-  that's as recent. A robot tells only counts and blockages that it believes, and passing them on
-  keeps their age.
-- Only tested: that each look is recorded, which facts are about the same thing, and that gossip
-  dies down.
+- Proved: a robot remembers when it last looked at each shelf and way in its view. Hearsay is
+  believed unless the robot knows better, or has looked since, even if the shelf was bare or it has
+  forgotten what it saw. It never replaces a sighting that's as recent. A robot tells only counts
+  and blockages that it believes, and passing them on keeps their age.
+- Only tested: which facts are about the same thing, and that gossip dies down.
 
 **Conditions**
 - Proved: a condition is solved just when it holds. The answer cites one ground for each test of a
@@ -138,8 +137,9 @@ The proofs cover every call that returns, and not one that stops at a mistake in
   subgoals or the body. Only `go`, `pick`, `put` and an untried exclusive plan wait for the body. If
   any is runnable, one gets the turn, and each is passed over at most once for each that was ahead
   of it.
-- Only tested: that every intention joins the rota and keeps its place, when a wait began, and who
-  has the body.
+- Proved: each tick has as many looks and offers of a turn as there are robots.
+- Only tested: that each of those goes to a different robot. That every intention joins the rota and
+  keeps its place, when a wait began, and who has the body.
 
 **The warehouse**
 - Proved: an action is done just when it's possible. It makes or loses no item, touches no other

@@ -138,6 +138,10 @@ pub fn Beliefs.revise(edit self, news: Belief) -> Revision {
   :changed(if replaced is some(held) and held.is_true { held.fact } else { none })
 }
 
+pub spec fn Beliefs.last_look(self, percept: Text, place: Text) -> Int? {
+  @looked.get((percept, :name(place)))
+}
+
 pub fn Beliefs.record_look(edit self, percept: Text, place: Text, tick: Int) {
   claim every key: (Text, Value) {
     @looked.get(key) == if key == (percept, :name(place)) { tick } else { (old @looked).get(key) }

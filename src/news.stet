@@ -18,6 +18,10 @@ pub fn Robot.perceive(edit self, view: View, mail: [Letter], edit journal: Journ
       or any letter in mail { conveys(letter, old @name, belief) }
   }
 
+  // It remembers that it has looked at this shelf, and at each way in its view.
+  claim @beliefs.last_look("stock", view.place) == old journal.tick
+  claim every (way, _) in view.ways { @beliefs.last_look("blocked", way) == old journal.tick }
+
   // Only a new goal instance starts with nothing tried.
   claim never uses Options.new except [Robot.take_on]
 

@@ -37,6 +37,11 @@ pub fn Simulation.tick(edit self) {
   // Only the script can make or remove items, or block a place.
   claim never uses Warehouse.apply except [Simulation.play_script]
 
+  // No robot is left without a look or a turn.
+  claim if succeeds {
+    Robot.perceive.calls.size == @robots.size and Robot.take_turn.calls.size == @robots.size
+  }
+
   @journal.start_tick()
   @play_script()
   letters = replace(edit @mail, [])

@@ -38,6 +38,10 @@ pub fn Warehouse.view(self, robot: Int) -> View {
     (way == here or @floor.next_to(here).has(way)) and is_blocked == @blocked.has(way)
   }
 
+  // It leaves none of those ways out.
+  claim result.ways.has((here, @blocked.has(here)))
+  claim every way in @floor.next_to(here) { result.ways.has((way, @blocked.has(way))) }
+
   Body { place, load } = @bodies[robot]
   var stock = Map<Text, Int>()
   for (shelf, item), count in @stock {
