@@ -2,12 +2,26 @@
 
 ## Open questions
 - **Is a goal that one robot asks of another a subgoal?** Here it isn't. It's the other robot's own
-  goal, so it outlives the goal that asked for it, and a plan withdraws it with `cancel`.
+  goal, so it outlives the goal that asked for it, and a plan withdraws it with `cancel`. A `cancel`
+  that arrives just ahead of an `ask` misses it, so another robot can fail to stop a loop of
+  `ask Me patrol`. The operator's `cancel` comes after the robots' mail, and does stop it.
 - **Is a plan with other values the same plan?** Here it is. A plan that failed at one shelf isn't
   tried at another for the same goal instance. To try again, a plan posts a new instance.
 - **Is an intention that waits for the body runnable?** Here it isn't. So a plan that moves and
   never ends, such as a patrol that achieves itself, keeps the others from moving. One that ends
   with `ask Me patrol` lets them in.
+- **Should a fact such as `alarm` keep its age when it's passed on, as a count does?** Here it
+  doesn't, and the last message wins. So robots that repeat `alarm` can bring it back after the
+  operator has told them all `not alarm`, and ones that repeat both may never come to rest.
+- **Should a robot ignore a report that it has heard and forgotten?** Here it believes it again,
+  unless it has looked since. So it can ask for what it forgot, but two robots that pass a blockage
+  on and then forget it can do so forever.
+- **Should an echo change who supplied a belief?** Here it does, unless the belief began as a
+  sighting. Once Bob repeats to Ada what the operator told them both, her `from operator` no longer
+  matches.
+- **Does a robot see a count of 0 on a bare shelf?** Here it does only for an item that the shelf
+  has had, or that it believed was there. So it can learn what was once stocked, and it can't tell
+  others of a 0 for any other item.
 
 ## Rules that must always hold
 1. A robot chooses plans only from what it has seen or been told.
@@ -24,6 +38,8 @@ Goals and plans
 - A condition that can hold in several ways takes the first, in the order that the robot first
   saw or heard anything on each topic, even a denial. That isn't always the nearest shelf.
 - A condition has at most 10,000 tests. A longer one is refused before the run.
+- After `on lost`, `from` matches whoever supplied the news that ended the belief, or the robot
+  itself if it forgot.
 - Asking for the same goal twice makes two instances.
 - Every plan that applies to a changed belief gets its own intention. Its condition is tested again
   at its first turn. A new count triggers both `on lost` for the old one and `on belief`.
@@ -52,11 +68,17 @@ Beliefs and messages
 Explanations
 - A failed check, a wait that ran out and a goal that's given up cite the beliefs that their
   conditions considered or ran into. A choice cites its own plan's grounds, and then what ruled out
-  the untried plans before it.
+  the untried plans before it. An earlier failure is only named, by `after #N`, and `why` on that
+  entry gives its beliefs.
 
 The warehouse and the run
 - Robots don't collide, and one can leave a blocked place. Of two that reach for the last item in
   one tick, the first that was declared gets it.
-- A place, a robot or a goal that's named and never declared is refused before the run. Arithmetic
-  on a name, ordering one, or a result outside 64 bits stops the run as a mistake in the program.
+- A place, a robot or a goal that's never declared is refused before the run, wherever the language
+  expects one. A name in a comparison, or among the values of a goal or an ordinary fact, isn't
+  checked.
+- Arithmetic on a name, ordering one, or a result outside 64 bits stops the run as a mistake in the
+  program.
+- The ending lists the counts and blockages that a robot wrongly believes, but not a way that it
+  wrongly believes is clear.
 - A run that's stopped by `--ticks` says so, and exits with 0.

@@ -51,7 +51,7 @@ A program has a floor, robots and a script. A statement ends at a new line or a 
       plan spread on belief stock(Shelf, Item, 0) from sight { tell all stock(Shelf, Item, 0) }
     }
 
-    stock north bolts 1                # the script, at tick 1 unless a line says otherwise
+    stock north bolts 1                # the script, at tick 1 unless a statement has an `at`
     tell ada stock(north, bolts, 1)
     at 2 ask ada deliver(bolts)
 
@@ -112,7 +112,10 @@ The proofs cover every call that returns, and not one that stops at a mistake in
   believed unless the robot knows better, or has looked since, even if the shelf was bare or it has
   forgotten what it saw. It never replaces a sighting that's as recent. A robot tells only counts
   and blockages that it believes, and passing them on keeps their age.
-- Only tested: which facts are about the same thing, and that gossip dies down.
+- Only tested: which facts are about the same thing, and that gossip about a count dies down among
+  robots that don't forget it.
+- Only counts and blockages keep their age. Any other fact counts as new each time that it's told,
+  so a late repeat of it can undo a denial.
 
 **Conditions**
 - Proved: a condition is solved just when it holds. The answer cites one ground for each test of a
@@ -136,10 +139,9 @@ The proofs cover every call that returns, and not one that stops at a mistake in
 - Proved: an intention counts as runnable unless it's waiting for time to pass, a condition, its
   subgoals or the body. Only `go`, `pick`, `put` and an untried exclusive plan wait for the body. If
   any is runnable, one gets the turn, and each is passed over at most once for each that was ahead
-  of it.
-- Proved: each tick has as many looks and offers of a turn as there are robots.
-- Only tested: that each of those goes to a different robot. That every intention joins the rota and
-  keeps its place, when a wait began, and who has the body.
+  of it. Each tick offers as many turns as there are robots.
+- Only tested: that each robot gets one of those. That every intention joins the rota and keeps its
+  place, when a wait began, and who has the body.
 
 **The warehouse**
 - Proved: an action is done just when it's possible. It makes or loses no item, touches no other

@@ -56,7 +56,7 @@ pub fn Beliefs.holds(self, fact: Fact) -> Bool {
 }
 
 // The newer of two reports wins. Within a tick a sighting does, or else what was said later. No two
-// reports can each replace the other, so gossip can't go around forever.
+// reports can each replace the other, so gossip that keeps its age can't go around forever.
 fn Beliefs.is_outdated(self, news: Belief) -> Bool {
   if news.source is :sight { return false }
   if news.fact.values.first() is some(place) {

@@ -37,7 +37,7 @@ pub fn Simulation.tick(edit self) {
   // Only the script can make or remove items, or block a place.
   claim never uses Warehouse.apply except [Simulation.play_script]
 
-  // No robot is left without a look or a turn.
+  // There are as many looks, and as many offers of a turn, as there are robots.
   claim if succeeds {
     Robot.perceive.calls.size == @robots.size and Robot.take_turn.calls.size == @robots.size
   }
