@@ -1,27 +1,16 @@
 # Notes
 
 ## Open questions
-- **Is a goal that one robot asks of another a subgoal?** Here it isn't. It's the other robot's own
-  goal, so it outlives the goal that asked for it, and a plan withdraws it with `cancel`. A `cancel`
-  that arrives just ahead of an `ask` misses it, so another robot can fail to stop a loop of
-  `ask Me patrol`. The operator's `cancel` comes after the robots' mail, and does stop it.
-- **Is a plan with other values the same plan?** Here it is. A plan that failed at one shelf isn't
-  tried at another for the same goal instance. To try again, a plan posts a new instance.
-- **Is an intention that waits for the body runnable?** Here it isn't. So a plan that moves and
-  never ends, such as a patrol that achieves itself, keeps the others from moving. One that ends
-  with `ask Me patrol` lets them in.
+- **Should a `cancel` catch a goal that's asked in the same tick?** Here one that arrives just ahead
+  of an `ask` misses it, so another robot can fail to stop a loop of `ask Me patrol`.
 - **Should a fact such as `alarm` keep its age when it's passed on, as a count does?** Here it
   doesn't, and the last message wins. So robots that repeat `alarm` can bring it back after the
   operator has told them all `not alarm`, and ones that repeat both may never come to rest.
-- **Should a robot ignore a report that it has heard and forgotten?** Here it believes it again,
-  unless it has looked since. So it can ask for what it forgot, but two robots that pass a blockage
-  on and then forget it can do so forever.
 - **Should an echo change who supplied a belief?** Here it does, unless the belief began as a
   sighting. Once Bob repeats to Ada what the operator told them both, her `from operator` no longer
   matches.
 - **Does a robot see a count of 0 on a bare shelf?** Here it does only for an item that the shelf
-  has had, or that it believed was there. So it can learn what was once stocked, and it can't tell
-  others of a 0 for any other item.
+  has had, or that it believed was there. So it can't tell others of a 0 for any other item.
 
 ## Rules that must always hold
 1. A robot chooses plans only from what it has seen or been told.
@@ -41,6 +30,13 @@ Goals and plans
 - After `on lost`, `from` matches whoever supplied the news that ended the belief, or the robot
   itself if it forgot.
 - Asking for the same goal twice makes two instances.
+- A goal asked of another robot isn't a subgoal. It's that robot's own, so it outlives the goal that
+  asked for it, and a plan withdraws it with `cancel`.
+- A plan with other values is the same plan. One that failed at one shelf isn't tried at another for
+  the same goal instance. To try again, a plan posts a new instance.
+- An intention that waits for the body isn't runnable. So a plan that moves and never ends, such as
+  a patrol that achieves itself, keeps the others from moving. One that ends with `ask Me patrol`
+  lets them in.
 - Every plan that applies to a changed belief gets its own intention. Its condition is tested again
   at its first turn. A new count triggers both `on lost` for the old one and `on belief`.
 - When a plan fails, its subgoals are dropped before its handler runs. The handler has only the
@@ -61,7 +57,10 @@ Beliefs and messages
 - Seeing or hearing again what's already believed changes its supplier, unless that's older news,
   and triggers nothing.
 - A robot that forgets a count or a blockage still knows when it last looked there itself, and
-  ignores news that's no newer than that. It does forget the age of what it had only heard.
+  ignores news that's no newer than that.
+- A report that was heard and forgotten is believed again, unless the robot has looked since. So it
+  can ask for what it forgot, but two robots that pass a report on and forget it can do so forever.
+- A robot sees a count of 0 for an item that the shelf once had, or that it believed was there.
 - Telling a count or a blockage fails unless the robot believes it at that moment. The operator may
   be wrong. Nobody can tell `at` or `holding`, or deny a count.
 
