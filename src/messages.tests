@@ -1,3 +1,4 @@
+import ./alarms { Notice, Notices, Relayers, Zone, alarm_program }
 import ./facts
 import ./stories { simulated, story }
 
@@ -179,4 +180,27 @@ test "of two things that the operator says in one tick, the later wins, even at 
 
   expect run.is_at_rest
   expect run.robots.all(robot => robot.beliefs.holds(facts.stock("shelf", "bolts", 1)))
+}
+
+test "robots that only pass alarms on come to rest, and never undo the operator's last word" (
+  robots: Relayers,
+  notices: Notices,
+) {
+  run = simulated(alarm_program(robots.map(robot => (robot.0, robot.1, robot.2)), notices), 1000)
+  expect run.is_at_rest
+  for zone in Zone.all {
+    last = notices.sorted_by(notice => notice.tick).last_where(notice => notice.zone == zone)
+      else continue
+    alarm = Fact { name: "alarm", values: [:name(zone.name)] }
+    for robot in run.robots {
+      if last.to is :everyone or last.to.word == robot.name {
+        expect robot.beliefs.holds(alarm) == last.is_on
+      }
+
+      // Whoever supplied it, it's as old as something that the operator said.
+      held = robot.beliefs.about(alarm) else continue
+      expect run.journal.entry(held.first_said).actor == operator
+      expect run.journal.tick_of(held.first_said) == held.as_of
+    }
+  }
 }

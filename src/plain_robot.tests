@@ -18,11 +18,13 @@ import ./senses { Action }
 import ./warehouse { Warehouse }
 
 // What the robots share. `entries` is the journal, in which a message is known by its number.
+// `passed_on` has the messages that keep the age of the sender's belief.
 data World {
   warehouse: Warehouse,
   fleet: List<Text>,
   tick: Int = 0,
   entries: List<(Int, Entry)> = [],
+  passed_on: List<Int> = [],
 }
 
 fn World.note(edit self, take entry: Entry) -> ignorable Int {
@@ -165,7 +167,7 @@ fn Mind.perceive(edit self, edit world: World, mail: [Int]) {
           first_said: sent,
         }
 
-        if fact.name is "stock" | "blocked" and entry.grounds is [:belief(basis)] {
+        if world.passed_on.has(sent) and entry.grounds is [:belief(basis)] {
           news = Belief { ..basis, source: :word(entry.actor, sent, goes_back_to_sight(basis)) }
         }
 
@@ -408,8 +410,21 @@ fn Mind.send(edit self, edit world: World, id: Int, draft: Draft) {
   }
 
   basis = @memory.known.filter(held => content == :tell(held.fact, held.is_true))
-  if basis.is_empty() and content is :tell(fact, is_true) and fact.name is "stock" | "blocked" {
-    return @abandon(edit world, id, "it doesn't believe {if is_true { "" } else { "not " }}{fact}")
+  if content is :tell(fact, is_true) {
+    is_percept = fact.name is "stock" | "blocked"
+    trigger: Trigger = if is_true { :belief } else { :lost }
+    passes_on = is_percept or @open_goals().any(other => {
+      occasion = @goals[other].occasion
+      occasion.trigger == trigger and occasion.fact == fact and @is_within(id, other)
+    })
+
+    believes_opposite = @memory.known.any(held => held.fact == fact and held.is_true != is_true)
+    if (is_percept and basis.is_empty()) or (passes_on and believes_opposite) {
+      denial = if is_true { "" } else { "not " }
+      return @abandon(edit world, id, "it doesn't believe {denial}{fact}")
+    }
+
+    if passes_on { world.passed_on.push(world.entries.size + 1) }
   }
 
   grounds = basis.map(held => Ground.belief(held))

@@ -160,6 +160,8 @@ fn gossip(to: Str) -> Text {
   """
     plan count on belief stock(P, I, N) \{ tell {to} stock(P, I, N) }
     plan warn on belief blocked(P) \{ tell {to} blocked(P) }
+    plan raise on belief flag \{ tell {to} flag }
+    plan lower on lost flag \{ tell {to} not flag }
     """
 }
 

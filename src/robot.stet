@@ -15,7 +15,7 @@ import ./plans { Plan, Statement }
 import ./rota { Rota }
 import ./scenario { Design }
 import ./senses { Action, Refusal, View }
-import ./tree { Tree, is_below }
+import ./tree { Tree, is_below, root_of }
 
 // What gives rise to a goal, and how the journal should account for it.
 data Prompt { occasion: Occasion, cause: Int? = none, grounds: List<Ground> = [] }

@@ -1,3 +1,4 @@
+import ./alarms { Notices, Watchers, alarm_program }
 import ./patterns { Mistake }
 import ./plain_robot { plain_run }
 import ./programs { generate }
@@ -68,4 +69,11 @@ test "a random program runs as in the plain version, entry for entry" (seed: u32
 test "the examples and some fixed programs run as in the plain version" {
   for example in [empty_shelf, spill] { expect_plain_run(example.utf8_lossy(), 80) }
   for seed in 0..40 { expect_plain_run(generate(seed), 80) }
+}
+
+test "robots that react to alarms in any way run as in the plain version" (
+  robots: Watchers,
+  notices: Notices,
+) {
+  expect_plain_run(alarm_program(robots, notices), 50)
 }

@@ -50,11 +50,30 @@ spec fn is_founded(letter: Letter, beliefs: Beliefs) -> Bool {
     and basis.is_true == is_true
 }
 
+// Whether a letter that tells of an ordinary fact is as old as it should be. `origin` is what the
+// sender is reacting to or pursuing. To pass a fact on, it needs to have no belief to the contrary.
+spec fn is_rightly_dated(letter: Letter, origin: Occasion, beliefs: Beliefs) -> Bool {
+  :tell(fact, is_true) = letter.message.content else return true
+  if Percept.from_name(fact.name) is not none { return true }
+  if origin.fact == fact and (origin.trigger, is_true) is (:belief, true) | (:lost, false) {
+    letter.basis == beliefs.by_topic.get(fact)
+      and if letter.basis is some(held) { held.is_true == is_true }
+  } else {
+    letter.basis is none
+  }
+}
+
 // A robot can only report a count or a blockage that it believes, so that each goes back to a
 // sighting or to the operator. Other facts are the plan's to state.
 fn Robot.send(edit self, id: Int, message: Message, edit journal: Journal) {
   claim every letter in @outbox {
     (old @outbox).has(letter) or (letter.from == @name and is_founded(letter, @beliefs))
+  }
+
+  // Passing a belief on never makes it newer, however deep in the reaction it's done.
+  spec origin = (old @goals).goal(root_of(old @goals.links, id)).occasion
+  claim every letter in @outbox {
+    (old @outbox).has(letter) or is_rightly_dated(letter, origin, @beliefs)
   }
 
   if message.to != everyone and message.to != operator and not @fleet.has(message.to) {

@@ -45,6 +45,15 @@ pub spec fn is_below(links: [Link], id: Int, top: Int) -> Bool {
   0 <= parent < id and (parent == top or is_below(links, parent, top))
 }
 
+// The goal that `id` serves in the end, which is itself if it serves no other.
+pub spec fn root_of(links: [Link], id: Int) -> Int {
+  decreases max(id, 0)
+  claim result == id or 0 <= result < id
+
+  parent = links.get(id)?.parent else return id
+  if 0 <= parent < id { root_of(links, parent) } else { id }
+}
+
 pub fn Tree.new<T>() -> Tree<T> { Tree {} }
 
 pub fn Tree.is_open(self, id: Int) -> Bool { @links[id].is_open }
