@@ -3,9 +3,6 @@
 ## Open questions
 - **Should a `cancel` catch a goal that's asked in the same tick?** Here one that arrives just ahead
   of an `ask` misses it, so another robot can fail to stop a loop of `ask Me patrol`.
-- **Should a fact such as `alarm` keep its age when it's passed on, as a count does?** Here it
-  doesn't, and the last message wins. So robots that repeat `alarm` can bring it back after the
-  operator has told them all `not alarm`, and ones that repeat both may never come to rest.
 - **Should an echo change who supplied a belief?** Here it does, unless the belief began as a
   sighting. Once Bob repeats to Ada what the operator told them both, her `from operator` no longer
   matches.
@@ -20,6 +17,8 @@
 5. Old news never replaces what a robot has seen since.
 6. An explanation names the goals that really led to a step, and who really supplied each belief.
 7. Robots never make or lose an item, and never enter a blocked place.
+8. Passing a belief on never makes it newer, so robots that only pass beliefs on, and forget none,
+   come to rest.
 
 ## Other rules
 Goals and plans
@@ -52,8 +51,14 @@ Beliefs and messages
 - A robot's message arrives in the next tick, and the operator's in the same one. `all` leaves out
   the sender. A robot keeps a note by `tell Me`.
 - A count or a blockage is as old as the sighting or the operator's word that it began with. Newer
-  news wins. Within one tick a sighting wins, or else what the operator said later. For any other
-  fact, the last message wins.
+  news wins. Within one tick a sighting wins, or else what the operator said later.
+- Of two reports of an ordinary fact, the one that was first said later wins. One that loses, and
+  contradicts the listener, is traced as `ignores old news`.
+- A robot that's passing on an ordinary fact, and now believes the opposite, fails its plan with
+  `it doesn't believe alarm` or `it doesn't believe not alarm`, even if it's telling the operator.
+  If it believes neither, having forgotten, the message is new word of its own.
+- A goal that a reaction gives its own robot by `ask Me` isn't part of the reaction, so what it
+  tells is new word.
 - Seeing or hearing again what's already believed changes its supplier, unless that's older news,
   and triggers nothing.
 - A robot that forgets a count or a blockage still knows when it last looked there itself, and

@@ -65,6 +65,13 @@ matches anything, and `Me` is the robot's own name.
 `stock(Place, Item, Count)` where it stands, and `blocked(Place)` there and next door. All else has
 to be told. It goes on believing what's out of sight until newer news arrives.
 
+**Passing news on.** A count or a blockage keeps its age, whoever repeats it. An ordinary fact, such
+as `alarm`, keeps its age only when a robot *passes it on*: it tells the fact in an `on belief`
+reaction to that same fact, or denies it in an `on lost` reaction to it. The reaction's handler and
+subgoals count too. The plan fails if the robot has come to believe the opposite. Any other `tell`
+is new word, and so is one by a robot that has forgotten the fact. So a guard can raise an alarm
+again, but a robot that repeats one from some other plan can also undo an all clear.
+
 **Plans** are triggered `on goal`, `on belief` or `on lost` (a belief that no longer holds). A goal
 gets the first plan whose condition holds. If that fails, its failure handler runs, and the goal
 gets the first plan that applies and that it hasn't tried. With none left, it fails its parent's
@@ -111,11 +118,11 @@ The proofs cover every call that returns, and not one that stops at a mistake in
 - Proved: a robot remembers when it last looked at each shelf and way in its view. Hearsay is
   believed unless the robot knows better, or has looked since, even if the shelf was bare or it has
   forgotten what it saw. It never replaces a sighting that's as recent. A robot tells only counts
-  and blockages that it believes, and passing them on keeps their age.
-- Only tested: which facts are about the same thing, and that gossip about a count dies down among
-  robots that don't forget it.
-- Only counts and blockages keep their age. Any other fact counts as new each time that it's told,
-  so a late repeat of it can undo a denial.
+  and blockages that it believes, and passing them on keeps their age. So does passing on an
+  ordinary fact that it still believes, and it never passes on the opposite of what it believes.
+  Any other `tell` of an ordinary fact is new word.
+- Only tested: which facts are about the same thing, and that robots that only pass beliefs on, and
+  forget none, come to rest.
 
 **Conditions**
 - Proved: a condition is solved just when it holds. The answer cites one ground for each test of a

@@ -14,7 +14,7 @@ pub type Content = tell(Fact, is_true: Bool) | ask(goal: Fact) | cancel(goals: F
 pub data Message { to: Text, content: Content }
 
 // A message on its way. `sent` is its entry in the journal, and `tick` is when that was. If it
-// passes on a count or a blockage, `basis` is the sender's own belief about that.
+// passes on a count, a blockage or another belief, `basis` is the sender's own belief about that.
 pub data Letter { from: Text, message: Message, sent: Int, tick: Int, basis: Belief? = none }
 
 pub fn Letter.is_for(self, robot: Str) -> Bool {

@@ -63,8 +63,15 @@ spec fn is_rightly_dated(letter: Letter, origin: Occasion, beliefs: Beliefs) -> 
   }
 }
 
+// Whether the goal is part of a reaction to the very change that it's telling of.
+fn Robot.is_passing_on(self, id: Int, fact: Fact, is_true: Bool) -> Bool {
+  origin = @goals.goal(@goals.root(id)).occasion
+  origin.fact == fact and origin.trigger == if is_true { :belief } else { :lost }
+}
+
 // A robot can only report a count or a blockage that it believes, so that each goes back to a
-// sighting or to the operator. Other facts are the plan's to state.
+// sighting or to the operator. Other facts are the plan's to state, as new word, unless it's
+// passing one on and still has a belief about it.
 fn Robot.send(edit self, id: Int, message: Message, edit journal: Journal) {
   claim every letter in @outbox {
     (old @outbox).has(letter) or (letter.from == @name and is_founded(letter, @beliefs))
@@ -82,11 +89,12 @@ fn Robot.send(edit self, id: Int, message: Message, edit journal: Journal) {
 
   var entry = @step_entry(id, :sent(message)), basis: Belief? = none
   if message.content is :tell(fact, is_true) {
-    is_percept = Percept.from_name(fact.name) is not none
+    keeps_age = Percept.from_name(fact.name) is not none
+      or (@is_passing_on(id, fact, is_true) and @beliefs.about(fact) is not none)
     if @beliefs.about(fact) is some(held) and held.fact == fact and held.is_true == is_true {
       entry.grounds.push(:belief(held))
-      if is_percept { basis = held }
-    } else if is_percept {
+      if keeps_age { basis = held }
+    } else if keeps_age {
       denial = if is_true { "" } else { "not " }
       return @fail_plan(id, "it doesn't believe {denial}{fact}", edit journal)
     }

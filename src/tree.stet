@@ -3,16 +3,19 @@
 
 pub data Link { parent: Int?, is_open: Bool }
 
-// `open` and `subgoals` spare a search through every goal that there has ever been.
+// `open` and `subgoals` spare a search through every goal that there has ever been, and `roots`
+// spares a climb up a long chain of them.
 pub type Tree<T> {
   pub readonly links: List<Link> = [],
   goals: List<T> = [],
   open: Set<Int> = Set(),
   subgoals: List<List<Int>> = [],
+  roots: List<Int> = [],
 }
   claim has_earlier_parents(@links)
   claim @goals.size == @links.size
   claim lists_subgoals(@subgoals, @links)
+  claim lists_roots(@roots, @links)
   claim every id: Int {
     @open.has(id) == (0 <= id < @links.size and @links[id].is_open)
   }
@@ -33,6 +36,12 @@ spec fn lists_subgoals(subgoals: [List<Int>], links: [Link]) -> Bool {
     every id: Int {
       subgoals[parent].has(id) == (0 <= id < links.size and links[id].parent == parent)
     }
+  }
+}
+
+spec fn lists_roots(roots: [Int], links: [Link]) -> Bool {
+  roots.size == links.size and every id, link in links {
+    roots.get(id) == if link.parent is some(parent) { roots.get(parent) } else { id }
   }
 }
 
@@ -60,12 +69,28 @@ pub fn Tree.is_open(self, id: Int) -> Bool { @links[id].is_open }
 pub fn Tree.parent(self, id: Int) -> Int? { @links[id].parent }
 pub fn Tree.goal(self, id: Int) -> edit T { @goals[id] }
 
+pub fn Tree.root(self, id: Int) -> Int {
+  claim result == root_of(@links, id)
+
+  proof finds_root(@roots, @links, id)
+  @roots[id]
+}
+
+proof fn finds_root(roots: [Int], links: [Link], id: Int) {
+  require lists_roots(roots, links) and has_earlier_parents(links)
+  decreases max(id, 0)
+  claim if 0 <= id < links.size { roots[id] == root_of(links, id) }
+
+  if links.get(id)?.parent is some(parent) { finds_root(roots, links, parent) }
+}
+
 pub fn Tree.add(edit self, parent: Int?, take goal: T) -> Int {
   require if parent is some(id) { 0 <= id < @links.size and @links[id].is_open }
   claim result == (old @links).size and @links == old @links + [Link { parent, is_open: true }]
 
   if parent is some(id) { @subgoals[id].push(@links.size) }
   @subgoals.push([])
+  @roots.push(if parent is some(id) { @roots[id] } else { @links.size })
   @links.push(Link { parent, is_open: true })
   @goals.push(goal)
   @open.add(@links.size - 1)

@@ -30,3 +30,8 @@ test "a goal is within itself and the goals above it" {
   expect [0, 1, 2, 3, 4, 5].filter(top => tree.is_within(5, top)) == [0, 2, 5]
   expect tree.goal(5) == "goal 5"
 }
+
+test "a goal's root is the one at the top of its family" {
+  tree = two_families()
+  expect [0, 1, 2, 3, 4, 5].map(id => tree.root(id)) == [0, 1, 0, 1, 0, 0]
+}

@@ -49,3 +49,16 @@ down='plan down on goal count(N) if N > 0 { achieve count(N - 1) }'
 count_down achieving "$down; plan bottom on goal count(0) {}" achieves
 count_down failing "$down" 'gives up'
 count_down dropping "$down on failure { start idle; fail }" 'gives up'
+
+# A reaction passes its news on from every depth of such a loop.
+cat > relaying.bots <<'END'
+path dock
+robot ada at dock {
+  plan spread on belief alarm { achieve count(200000) }
+  plan bottom on goal count(0) {}
+  plan down on goal count(N) { tell all alarm; achieve count(N - 1) }
+}
+tell ada alarm
+END
+run_briskly relaying --ticks 9000000
+grep -qF 'finishes its reaction to alarm' out
