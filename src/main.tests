@@ -278,3 +278,68 @@ test "a guard can raise the alarm again, and so can a robot that has forgotten i
     expect run_command("run -", input: program) == CommandResult { stdout }
   })
 }
+
+test "an echo doesn't take the credit for what the operator said" with scenarios {
+  program = `
+    path dock - cage
+    robot ada at dock {
+      plan enter on goal enter if permit from operator and stock(cage, bolts, _) from operator { go cage }
+    }
+    robot bob at dock {
+      plan spread on belief permit { tell all permit }
+      plan count on belief stock(P, I, N) { tell all stock(P, I, N) }
+    }
+    stock cage bolts 2
+    tell all permit
+    tell all stock(cage, bolts, 2)
+    at 7 ask ada enter
+    `
+
+  stdout = `
+    #1   t1   warehouse has stock(cage, bolts, 2)
+    #2   t1   operator  tells all permit
+    #3   t1   operator  tells all stock(cage, bolts, 2)
+    #4   t1   ada       hears permit from operator
+    #5   t1   ada       hears stock(cage, bolts, 2) from operator
+    #6   t1   bob       hears permit from operator
+    #7   t1   bob       hears stock(cage, bolts, 2) from operator
+    #8   t1   bob/1     starts its reaction to permit
+    #9   t1   bob/2     starts its reaction to stock(cage, bolts, 2)
+    #10  t1   bob/1     chooses plan spread (line 6) for its reaction to permit
+    #11  t2   bob/2     chooses plan count (line 7) for its reaction to stock(cage, bolts, 2)
+    #12  t3   bob/1     tells all permit
+                   believing permit, told by operator at t1 (#2)
+         because #10  t1   bob/1     chooses plan spread (line 6) for its reaction to permit
+         because #8   t1   bob/1     starts its reaction to permit
+         because #6   t1   bob       hears permit from operator
+         because #2   t1   operator  tells all permit
+    #13  t3   bob/1     finishes its reaction to permit
+    #14  t4   bob/2     tells all stock(cage, bolts, 2)
+                   believing stock(cage, bolts, 2), told by operator at t1 (#3)
+         because #11  t2   bob/2     chooses plan count (line 7) for its reaction to stock(cage, bolts, 2)
+         because #9   t1   bob/2     starts its reaction to stock(cage, bolts, 2)
+         because #7   t1   bob       hears stock(cage, bolts, 2) from operator
+         because #3   t1   operator  tells all stock(cage, bolts, 2)
+    #15  t4   bob/2     finishes its reaction to stock(cage, bolts, 2)
+    #16  t7   operator  asks ada to enter
+    #17  t7   ada/1     takes on enter
+    #18  t7   ada/1     chooses plan enter (line 3) for enter
+    #19  t8   ada/1     moves to cage
+         because #18  t7   ada/1     chooses plan enter (line 3) for enter
+                   believing permit, told by operator at t1 (#2)
+                   believing stock(cage, bolts, 2), told by operator at t1 (#3)
+         because #17  t7   ada/1     takes on enter
+         because #16  t7   operator  asks ada to enter
+    #20  t8   ada/1     achieves enter
+
+    At rest at tick 9.
+    The warehouse has stock(cage, bolts, 2).
+    ada is at cage.
+    bob is at dock.
+
+    `
+
+  with_tool(() => {
+    expect run_command("run - --why", input: program) == CommandResult { stdout }
+  })
+}
