@@ -76,15 +76,22 @@ spec fn Beliefs.has_looked_since(self, news: Belief) -> Bool {
   }
 }
 
-// Whether the robot has a later report on the topic, or a sighting that's as late.
+// Whether the robot has this very report or a later one on the topic, or a sighting that's as late.
 spec fn Beliefs.knows_better(self, news: Belief) -> Bool {
   held = @by_topic.get(news.fact.topic()) else return false
   match (held.source, news.source) {
     (:word(_, _, false), :word(_, _, false)) =>
-      (held.as_of, held.first_said) > (news.as_of, news.first_said)
+      (held.as_of, held.first_said) >= (news.as_of, news.first_said)
     (:word(_, _, false), _) => held.as_of > news.as_of
     (_, _) => held.as_of >= news.as_of
   }
+}
+
+// Whether the news is the belief that's held, told again, whoever it has passed through.
+spec fn Belief.echoes(self, held: Belief) -> Bool {
+  @source is :word(_, _, was_seen)
+    and was_seen == (held.source is :sight | :word(_, _, true))
+    and Belief { ..self, source: held.source } == held
 }
 
 spec fn Beliefs.answer_to(self, topic: Fact) -> Fact? {
@@ -115,6 +122,11 @@ pub fn Beliefs.revise(edit self, news: Belief) -> Revision {
 
   // Nothing is believed afterward but the news and what was believed before.
   claim every key, belief in @by_topic { belief == news or (old @by_topic).get(key) == belief }
+
+  // An echo changes nothing, not even the supplier, and gives nothing to trace or react to.
+  claim if (old @by_topic).get(topic) is some(held) and news.echoes(held) {
+    identical(self, old self) and result is :already_known
+  }
 
   // A robot believes its eyes.
   claim if news.source is :sight { @by_topic.get(news.fact.topic()) == news }

@@ -1,4 +1,4 @@
-import ./alarms { Notice, Notices, Relayers, Zone, alarm_program }
+import ./alarms { Audience, Notices, Relayers, Zone, alarm_program }
 import ./facts
 import ./stories { simulated, story }
 
@@ -203,4 +203,60 @@ test "robots that only pass alarms on come to rest, and never undo the operator'
       expect run.journal.tick_of(held.first_said) == held.as_of
     }
   }
+}
+
+table Rumor | words: Str {
+  alarm     | "alarm"
+  all_clear | "not alarm"
+  blocked   | "blocked(shelf)"
+  clear     | "not blocked(shelf)"
+  one_bolt  | "stock(shelf, bolts, 1)"
+  no_bolts  | "stock(shelf, bolts, 0)"
+}
+
+// Each robot repeats what it hears to one audience, after a delay. Each rumor has a tick.
+test "what the operator told everyone stays the operator's word, by whatever route it's echoed" (
+  routes: [(Audience, Few); 3],
+  rumors: List<(Few, Rumor)>,
+) {
+  var program = "path dock; path shelf\n"
+  for number, (to, delay) in routes {
+    tell = "wait {delay}; tell {to.word}"
+    program.add("""
+      robot {Audience.all[number].name} at dock \{
+        plan raise on belief alarm \{ {tell} alarm }
+        plan calm on lost alarm \{ {tell} not alarm }
+        plan warn on belief blocked(P) \{ {tell} blocked(P) }
+        plan clear on lost blocked(P) \{ {tell} not blocked(P) }
+        plan count on belief stock(P, I, N) \{ {tell} stock(P, I, N) }
+      }
+
+      """)
+  }
+
+  for (time, rumor) in rumors { program.add("at {1 + 4 * time} tell all {rumor.words}\n") }
+
+  var run = simulated(program, max_ticks: 0)
+  while run.goes_on(1000) {
+    run.tick()
+    for robot in run.robots {
+      for _, belief in robot.beliefs.by_topic {
+        expect belief.source is :sight | :word("operator", _, _)
+      }
+    }
+  }
+
+  expect run.is_at_rest
+}
+
+test "a newer report of the same thing changes the supplier" {
+  news = each("alarm", "blocked(shelf)", "stock(shelf, bolts, 1)")
+  expect story("""
+    path dock; path shelf
+    robot ada at dock \{ plan trust on goal trust if {news} from bob \{} }
+    robot bob at dock \{ plan spread on belief {news} \{ tell ada {news} } }
+    tell ada {news}; tell bob {news}
+    at 5 ask ada trust
+    """)
+    .ends_with("5 ada/1 achieves trust")
 }

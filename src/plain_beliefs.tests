@@ -37,8 +37,7 @@ pub fn Memory.is_old(self, news: Belief) -> Bool {
   looks = if news.fact.name == "stock" { @visits } else { @glimpses }
   has_looked = news.fact.name is "stock" | "blocked"
     and looks.any(((tick, place)) => tick >= news.as_of and place == news.fact.values[0])
-  knows_better = @about(news.fact) is some(held)
-    and (recency(held) > recency(news) or (goes_back_to_sight(held) and held.as_of == news.as_of))
+  knows_better = @about(news.fact) is some(held) and recency(held) >= recency(news)
   news.source is not :sight and (has_looked or knows_better)
 }
 
