@@ -3,9 +3,6 @@
 ## Open questions
 - **Should a `cancel` catch a goal that's asked in the same tick?** Here one that arrives just ahead
   of an `ask` misses it, so another robot can fail to stop a loop of `ask Me patrol`.
-- **Should an echo change who supplied a belief?** Here it does, unless the belief began as a
-  sighting. Once Bob repeats to Ada what the operator told them both, her `from operator` no longer
-  matches.
 - **Does a robot see a count of 0 on a bare shelf?** Here it does only for an item that the shelf
   has had, or that it believed was there. So it can't tell others of a 0 for any other item.
 
@@ -19,6 +16,7 @@
 7. Robots never make or lose an item, and never enter a blocked place.
 8. Passing a belief on never makes it newer, so robots that only pass beliefs on, and forget none,
    come to rest.
+9. A belief's supplier isn't changed by an echo of the same report.
 
 ## Other rules
 Goals and plans
@@ -59,8 +57,11 @@ Beliefs and messages
   If it believes neither, having forgotten, the message is new word of its own.
 - A goal that a reaction gives its own robot by `ask Me` isn't part of the reaction, so what it
   tells is new word.
-- Seeing or hearing again what's already believed changes its supplier, unless that's older news,
-  and triggers nothing.
+- Seeing what's already believed, or hearing a newer report of it, changes its supplier. Hearing the
+  same report again, by whatever route, or an older one, changes nothing. None of those is traced,
+  or triggers a plan.
+- A robot that repeats an ordinary fact without passing it on makes a newer report, so it does
+  become the supplier.
 - A robot that forgets a count or a blockage still knows when it last looked there itself, and
   ignores news that's no newer than that.
 - A report that was heard and forgotten is believed again, unless the robot has looked since. So it

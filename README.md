@@ -120,9 +120,10 @@ The proofs cover every call that returns, and not one that stops at a mistake in
   forgotten what it saw. It never replaces a sighting that's as recent. A robot tells only counts
   and blockages that it believes, and passing them on keeps their age. So does passing on an
   ordinary fact that it still believes, and it never passes on the opposite of what it believes.
-  Any other `tell` of an ordinary fact is new word.
-- Only tested: which facts are about the same thing, and that robots that only pass beliefs on, and
-  forget none, come to rest.
+  Any other `tell` of an ordinary fact is new word. Hearing again the very report that a robot
+  holds changes no belief and no supplier.
+- Only tested: which facts are about the same thing, what's traced of old news and echoes, and that
+  robots that only pass beliefs on, and forget none, come to rest.
 
 **Conditions**
 - Proved: a condition is solved just when it holds. The answer cites one ground for each test of a

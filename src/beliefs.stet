@@ -56,7 +56,8 @@ pub fn Beliefs.holds(self, fact: Fact) -> Bool {
 }
 
 // The newer of two reports wins. Within a tick a sighting does, or else what was said later. No two
-// reports can each replace the other, so gossip that keeps its age can't go around forever.
+// reports can each replace the other, so gossip that keeps its age can't go around forever. Nor can
+// one replace itself, so an echo doesn't change the supplier.
 fn Beliefs.is_outdated(self, news: Belief) -> Bool {
   if news.source is :sight { return false }
   if news.fact.values.first() is some(place) {
@@ -66,7 +67,7 @@ fn Beliefs.is_outdated(self, news: Belief) -> Bool {
   held = @about(news.fact) else return false
   if news.as_of != held.as_of { return news.as_of < held.as_of }
   held.source.began_as_sighting()
-    or (not news.source.began_as_sighting() and news.first_said < held.first_said)
+    or (not news.source.began_as_sighting() and news.first_said <= held.first_said)
 }
 
 // Whether the news is of a shelf or a way at which the robot has looked since.

@@ -22,13 +22,13 @@ test "seeing what was heard changes only the source" {
   expect beliefs.about(bolts(3)) == seen(bolts(3), 4)
 }
 
-test "news has to be newer than a sighting, and as new as other news" {
+test "news has to be newer than a sighting, and said later than other news" {
   var beliefs = Beliefs()
   _ = beliefs.revise(seen(bolts(0), 5))
   expect beliefs.revise(heard(bolts(3), each(4, 5))) == :outdated
   expect beliefs.revise(heard(bolts(3), 7)) == :changed(bolts(0))
   expect beliefs.revise(heard(bolts(2), 6)) == :outdated
-  expect beliefs.revise(heard(bolts(2), 7)) == :changed(bolts(3))
+  expect beliefs.revise(Belief { ..heard(bolts(2), 7), first_said: 1 }) == :changed(bolts(3))
 }
 
 test "having seen a clear way refutes older news that it's blocked" {
