@@ -343,3 +343,46 @@ test "an echo doesn't take the credit for what the operator said" with scenarios
     expect run_command("run - --why", input: program) == CommandResult { stdout }
   })
 }
+
+test "a robot can report a bare shelf that it has just tried" with scenarios {
+  program = `
+    path dock - shelf
+    stock shelf nuts 1
+    robot ada at dock {
+      plan fetch on goal fetch(S, I) { go S; pick I } on failure { tell bob stock(S, I, 0) }
+    }
+    robot bob at dock
+    robot cy at shelf
+    tell bob stock(shelf, bolts, 3)
+    ask ada fetch(shelf, bolts)
+    `
+
+  stdout = `
+    #1   t1   warehouse has stock(shelf, nuts, 1)
+    #2   t1   operator  tells bob stock(shelf, bolts, 3)
+    #3   t1   operator  asks ada to fetch(shelf, bolts)
+    #4   t1   ada/1     takes on fetch(shelf, bolts)
+    #5   t1   bob       hears stock(shelf, bolts, 3) from operator
+    #6   t1   cy        sees stock(shelf, nuts, 1)
+    #7   t1   ada/1     chooses plan fetch (line 4) for fetch(shelf, bolts)
+    #8   t2   ada/1     moves to shelf
+    #9   t3   ada       sees stock(shelf, nuts, 1)
+    #10  t3   ada/1     can't pick up bolts: there are none here
+    #11  t3   ada/1     abandons plan fetch for fetch(shelf, bolts): its action failed
+    #12  t4   ada       sees stock(shelf, bolts, 0)
+    #13  t4   ada/1     tells bob stock(shelf, bolts, 0)
+    #14  t5   bob       hears stock(shelf, bolts, 0) from ada
+    #15  t5   ada/1     gives up fetch(shelf, bolts): no other plan applies
+
+    At rest at tick 6.
+    The warehouse has stock(shelf, nuts, 1).
+    ada is at shelf.
+    bob is at dock.
+    cy is at shelf.
+
+    `
+
+  with_tool(() => {
+    expect run_command("run -", input: program) == CommandResult { stdout }
+  })
+}
