@@ -2,6 +2,7 @@
 // needs from the journal alone, and calls none of the code that it judges.
 import ./facts { Fact }
 import ./programs { fleet, floor_plan, generate, paths, pulse_turns }
+import ./robot { Robot }
 import ./scenario
 import ./simulation { Simulation }
 import ./stories { simulated, story, told }
@@ -306,6 +307,30 @@ fn audit(run: Simulation) {
 
 test "a random program keeps the rules" (seed: u32) {
   audit(simulated(generate(seed), audited_ticks))
+}
+
+test "a robot that finds none of an item sees its count at the next look" (seed: u32) {
+  var run = Simulation(scenario.parse(generate(seed))), robots_after = Map<Int, List<Robot>>()
+  while run.goes_on(audited_ticks) {
+    run.tick()
+    robots_after[run.journal.tick] = run.robots
+  }
+
+  scenes = replay(run.journal)
+  for (tick, entry) in run.journal.entries {
+    :was_refused(:pick(item), :none_here) = entry.event else continue
+    has_forgotten = run.journal.entries.any(((at, later)) => {
+      at == tick + 1 and later.actor == entry.actor and later.event is :forgot(_)
+    })
+
+    if tick == audited_ticks or has_forgotten { continue }
+    here = scenes[tick].places[entry.actor]
+    fact = facts.stock(here, item, scenes[tick + 1].stock.get((here, item)) else 0)
+    expect robots_after[tick + 1].any(robot => {
+      robot.name == entry.actor
+        and robot.beliefs.about(fact) == Belief { fact, as_of: tick + 1, source: :sight }
+    })
+  }
 }
 
 // Ada and Bob start out of sight of place c, and all of their news is about it.

@@ -8,10 +8,12 @@ import ./senses { View }
 
 // `known` has one belief or denial for each topic, in the order that the topics came up. `visits`
 // has where the robot stood in each tick, and `glimpses` has each way that it could see from there.
+// `misses` has each tick in which it found none of an item to pick.
 pub data Memory {
   known: List<Belief> = [],
   visits: List<(Int, Value)> = [],
   glimpses: List<(Int, Value)> = [],
+  misses: List<(Int, Text)> = [],
 }
 
 fn topic(fact: Fact) -> (Text, List<Value>) {
@@ -68,6 +70,11 @@ pub fn Memory.look(edit self, view: View, tick: Int) -> List<(Fact, Bool)> {
 
   for item, count in view.stock {
     seen.push((Fact { name: "stock", values: [here, :name(item), :number(count)] }, true))
+  }
+
+  for (_, item) in @misses.filter(miss => miss.0 == tick - 1) {
+    bare = Fact { name: "stock", values: [here, :name(item), :number(0)] }
+    if not seen.any(((fact, _)) => topic(fact) == topic(bare)) { seen.push((bare, true)) }
   }
 
   seen + view.ways.map(way => (Fact { name: "blocked", values: [:name(way.0)] }, way.1))
