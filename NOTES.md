@@ -3,8 +3,6 @@
 ## Open questions
 - **Should a `cancel` catch a goal that's asked in the same tick?** Here one that arrives just ahead
   of an `ask` misses it, so another robot can fail to stop a loop of `ask Me patrol`.
-- **Does a robot see a count of 0 on a bare shelf?** Here it does only for an item that the shelf
-  has had, or that it believed was there. So it can't tell others of a 0 for any other item.
 
 ## Rules that must always hold
 1. A robot chooses plans only from what it has seen or been told.
@@ -67,6 +65,10 @@ Beliefs and messages
 - A report that was heard and forgotten is believed again, unless the robot has looked since. So it
   can ask for what it forgot, but two robots that pass a report on and forget it can do so forever.
 - A robot sees a count of 0 for an item that the shelf once had, or that it believed was there.
+- After a `pick` fails with `there are none here`, that robot's next look shows it the item's count,
+  even 0. If the look wouldn't have shown it anyway, it comes after the other counts and before the
+  blockages. It's an ordinary sighting, and no other robot sees anything new. A plan may reach for a
+  number, and its count is then 0, since no shelf has one.
 - Telling a count or a blockage fails unless the robot believes it at that moment. The operator may
   be wrong. Nobody can tell `at` or `holding`, or deny a count.
 

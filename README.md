@@ -111,8 +111,8 @@ The proofs cover every call that returns, and not one that stops at a mistake in
 - Proved: a robot's view is true, and has just its own place, the stock there, its load and the ways
   next door. It comes to believe only what that shows or a message to it says. Taking a turn adds no
   belief. It never reads the journal's entries, and chooses plans from its own beliefs.
-- Only tested: that each robot is handed its own view, and notices all that's in it. That all of its
-  mail is delivered and read.
+- Only tested: that each robot is handed its own view, and notices all that's in it. That it sees
+  the count of an item that it has just found none of. That all of its mail is delivered and read.
 
 **Old news**
 - Proved: a robot remembers when it last looked at each shelf and way in its view. Hearsay is

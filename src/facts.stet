@@ -11,6 +11,11 @@ pub Value is Shown {
   }
 }
 
+// The value that's shown as this text. No name begins with a digit or a sign.
+pub fn Value.spelled(text: Str) -> Value {
+  if text.to_int() is some(number) { :number(number) } else { :name(text) }
+}
+
 // A belief such as `stock(north, bolts, 3)`, or a goal such as `deliver(bolts)`.
 pub data Fact { name: Text, values: List<Value> = [] }
 

@@ -260,3 +260,22 @@ test "a newer report of the same thing changes the supplier" {
     """)
     .ends_with("5 ada/1 achieves trust")
 }
+
+test "a robot can report finding none of whatever it reached for, until it forgets" {
+  item = each("bolts", "3", "-3")
+  told = story("""
+    path dock
+    robot ada at dock \{
+      plan fetch on goal fetch(I) \{ pick I } on failure \{
+        tell operator stock(dock, I, 0); forget stock(_, _, _); tell operator stock(dock, I, 0)
+      }
+    }
+    ask ada fetch({item})
+    """)
+
+  bare = "stock(dock, {item}, 0)"
+  expect told.contains("3 ada sees {bare}\n3 ada/1 tells operator {bare}\n")
+  expect told.contains(
+    "5 ada/1 abandons the failure handler of plan fetch: it doesn't believe {bare}"
+  )
+}

@@ -30,7 +30,7 @@ pub fn Robot.perceive(edit self, view: View, mail: [Letter], edit journal: Journ
 
   var prompts = List<Prompt>()
   @place = view.place
-  for sighting in senses.sightings(view, @beliefs, journal.tick) {
+  for sighting in senses.sightings(view, @beliefs, @missed.take(), journal.tick) {
     prompts.append(@learn(sighting, edit journal))
   }
 

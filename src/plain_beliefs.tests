@@ -13,7 +13,7 @@ pub data Memory {
   known: List<Belief> = [],
   visits: List<(Int, Value)> = [],
   glimpses: List<(Int, Value)> = [],
-  misses: List<(Int, Text)> = [],
+  misses: List<(Int, Value)> = [],
 }
 
 fn topic(fact: Fact) -> (Text, List<Value>) {
@@ -73,7 +73,7 @@ pub fn Memory.look(edit self, view: View, tick: Int) -> List<(Fact, Bool)> {
   }
 
   for (_, item) in @misses.filter(miss => miss.0 == tick - 1) {
-    bare = Fact { name: "stock", values: [here, :name(item), :number(0)] }
+    bare = Fact { name: "stock", values: [here, item, :number(0)] }
     if not seen.any(((fact, _)) => topic(fact) == topic(bare)) { seen.push((bare, true)) }
   }
 

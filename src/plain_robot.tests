@@ -458,7 +458,10 @@ fn Mind.act(edit self, edit world: World, id: Int, action: Action, grounds: [Gro
   refusal = world.warehouse.perform(@body, action)
   event: Event = if refusal is some(why) { :was_refused(action, why) } else { :acted(action) }
   number = world.note(Entry { ..@deed(id, event), grounds })
-  if event is :was_refused(:pick(item), :none_here) { @memory.misses.push((world.tick, item)) }
+  if refusal is :none_here and @goals[id].steps[0].step is :pick(item) {
+    @memory.misses.push((world.tick, evaluate(item, @goals[id].bindings)))
+  }
+
   if refusal is not none {
     @abandon(edit world, id, "its action failed", setbacks: [number])
   }

@@ -59,6 +59,9 @@ pub type Robot {
   // The goal whose plan has the body, and then each subgoal that has borrowed it from the one
   // before.
   body_holders: List<Int> = [],
+
+  // An item that it has found none of since it last looked.
+  missed: Value? = none,
 }
 
 pub fn Robot.new(design: Design, floor: Floor, fleet: [Text]) -> Robot {

@@ -51,6 +51,7 @@ test "a goal falls back on its other plans, and then fails its parent's" {
       3 ada/1 chooses plan here (line 5) for find(bolts)
       4 ada/1 can't pick up bolts: there are none here
       4 ada/1 abandons plan here for find(bolts): its action failed
+      5 ada sees stock(dock, bolts, 0)
       5 ada/1 chooses plan there (line 6) for find(bolts)
       6 ada/1 abandons plan there for find(bolts): it knows of no way to shelf
       7 ada/1 chooses plan silly (line 7) for find(bolts)
@@ -106,6 +107,7 @@ test "a failure handler runs before the next plan, with the variables that the p
       3 ada/1 moves to shelf
       4 ada/1 can't pick up bolts: there are none here
       4 ada/1 abandons plan first for fetch(bolts): its action failed
+      5 ada sees stock(shelf, bolts, 0)
       5 ada/1 finds that the condition on line 4 holds
       6 ada/1 can't put down shelf: it isn't holding any
       6 ada/1 abandons the failure handler of plan first: its action failed

@@ -159,6 +159,7 @@ fn Robot.attempt(
   act: fn(Action) -> Refusal?,
 ) -> Bool {
   if act(action) is some(refusal) {
+    if action is :pick(item) and refusal is :none_here { @missed = Value.spelled(item) }
     setback = journal.record(Entry { ..@step_entry(id, :was_refused(action, refusal)), grounds })
     @fail_plan(id, "its action failed", edit journal, setbacks: [setback])
     return false

@@ -28,11 +28,11 @@ const relay = `
 
 test "an explanation follows goals across robots, and beliefs back to the eyes that saw them" {
   expect why(relay, "moves to ramp") == `
-            #25  t11  ada/1     moves to ramp
+            #26  t11  ada/1     moves to ramp
               believing blocked(hall), seen at t11
-    because #24  t10  ada/1     chooses plan walk (line 10) for reach(shelf)
-    because #23  t9   ada/1     takes on the subgoal reach(shelf)
-    because #22  t8   ada/1     chooses plan there (line 9) for fetch(bolts)
+    because #25  t10  ada/1     chooses plan walk (line 10) for reach(shelf)
+    because #24  t9   ada/1     takes on the subgoal reach(shelf)
+    because #23  t8   ada/1     chooses plan there (line 9) for fetch(bolts)
               believing stock(shelf, bolts, 1), told by bob at t4 (#14), who was told by cy at t2 (#9), who saw it at t2
               knowing of no holding(_)
               after #21, where it abandons plan here for fetch(bolts): its action failed
