@@ -279,3 +279,44 @@ test "a robot can report finding none of whatever it reached for, until it forge
     "5 ada/1 abandons the failure handler of plan fetch: it doesn't believe {bare}"
   )
 }
+
+type Start = Int where 1 <= it <= 8
+
+// Declares the robots in the order of their ranks.
+fn declared(robots: [Str; 3], ranks: [Few; 3]) -> Text {
+  [0, 1, 2].sorted_by(number => ranks[number]).map(number => robots[number]).join("\n")
+}
+
+test "a cancel catches what's asked no later than it, in whatever order robots are declared" (
+  ranks: [Few; 3],
+  stop_at: Start,
+  hand_at: Start,
+) {
+  robots = [
+    `robot boss at dock { plan stop on goal stop { cancel all job } }`,
+    `robot bob at dock { plan hand on goal hand { ask cy job } }`,
+    `robot cy at dock { plan work on goal job { wait 20 } }`,
+  ]
+
+  told = story("""
+    path dock
+    {declared(robots, ranks)}
+    at {stop_at} ask boss stop; at {hand_at} ask bob hand
+    """)
+
+  expect told.contains(if hand_at <= stop_at { "cy/1 drops job" } else { "cy/1 achieves job" })
+}
+
+test "a cancel stops every patrol that renews itself, at any tick and in any order" (
+  ranks: [Few; 3],
+  stop_at: Start,
+) {
+  robots = [
+    `robot boss at dock { plan stop on goal stop { cancel all patrol } }`,
+    `robot ada at dock { plan round on goal patrol { go aisle; go dock; ask Me patrol } }`,
+    `robot cy at dock { plan pace on goal patrol { ask Me patrol } }`,
+  ]
+
+  script = "ask ada patrol; ask cy patrol; at {stop_at} ask boss stop"
+  expect simulated("path dock - aisle\n{declared(robots, ranks)}\n{script}").is_at_rest
+}

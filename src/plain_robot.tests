@@ -32,6 +32,13 @@ fn World.note(edit self, take entry: Entry) -> ignorable Int {
   @entries.size
 }
 
+// The robots' other mail is read first, then their cancels, and then the operator's mail.
+fn World.mail_group(self, sent: Int) -> Int {
+  entry = @entries[sent - 1].1
+  if entry.actor == "operator" { return 2 }
+  if entry.event is :sent(Message { content: :cancel(_), .. }) { 1 } else { 0 }
+}
+
 // `untried` has the plans whose triggers fit, with the variables that those bound. `steps` has
 // what's left of the plan or its handler.
 data Goal {
@@ -499,9 +506,10 @@ pub fn plain_run(scenario: Scenario, ticks: Int) -> (List<(Int, Entry)>, List<Li
       }
     }
 
-    mail = List
+    sent = List
       .filled_by(world.entries.size - delivered, at => delivered + at + 1)
       .filter(number => world.entries[number - 1].1.event is :sent(_))
+    mail = [0, 1, 2].flat_map(group => sent.filter(number => world.mail_group(number) == group))
     delivered = world.entries.size
     for edit mind in minds { mind.perceive(edit world, mail) }
     for edit mind in minds { mind.take_turn(edit world) }

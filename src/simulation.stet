@@ -42,6 +42,18 @@ pub fn Simulation.tick(edit self) {
     Robot.perceive.calls.size == @robots.size and Robot.take_turn.calls.size == @robots.size
   }
 
+  // No robot's cancel is read ahead of a goal that a robot asks in the same tick, whichever of them
+  // was declared first. The operator has the last word.
+  claim before Robot.perceive(_, _, mail, _) {
+    every position, later in mail {
+      every earlier in mail[..position] {
+        later.from == operator
+          or (earlier.from != operator
+            and (earlier.message.content is not :cancel(_) or later.message.content is :cancel(_)))
+      }
+    }
+  }
+
   @journal.start_tick()
   @play_script()
   letters = replace(edit @mail, [])

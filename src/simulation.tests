@@ -77,3 +77,31 @@ test "robots that react to alarms in any way run as in the plain version" (
 ) {
   expect_plain_run(alarm_program(robots, notices), 50)
 }
+
+table Post     | words: Str {
+  news         | "tell ada alarm(N)"
+  denial       | "tell ada not alarm(0)"
+  order        | "ask ada job(N)"
+  cancel_first | "cancel ada job(0)"
+  cancel_all   | "cancel all job(_)"
+}
+
+type Posts = List<Post> where it.size <= 30
+
+// Each of the first posts has a robot of its own. The rest are the operator's.
+test "mail that arrives in one tick is read as in the plain version" (
+  from_robots: Posts,
+  from_operator: Posts,
+) {
+  var program = "path dock; robot ada at dock \{ plan work on goal job(_) \{ wait 1 } }\n"
+  for number, post in from_robots {
+    step = post.words.replace("N", "{number}")
+    program.add(
+      "robot r{number} at dock \{ plan p on goal send \{ {step} } }; ask r{number} send\n"
+    )
+  }
+
+  for number, post in from_operator { program.add("at 3 {post.words.replace("N", "{number}")}\n") }
+
+  expect_plain_run(program, 4)
+}
