@@ -1,8 +1,7 @@
 # Notes
 
 ## Open questions
-- **Should a `cancel` catch a goal that's asked in the same tick?** Here one that arrives just ahead
-  of an `ask` misses it, so another robot can fail to stop a loop of `ask Me patrol`.
+None.
 
 ## Rules that must always hold
 1. A robot chooses plans only from what it has seen or been told.
@@ -15,6 +14,8 @@
 8. Passing a belief on never makes it newer, so robots that only pass beliefs on, and forget none,
    come to rest.
 9. A belief's supplier isn't changed by an echo of the same report.
+10. Whether a robot's cancel catches a goal that's asked in the same tick doesn't depend on the
+    order in which robots are declared.
 
 ## Other rules
 Goals and plans
@@ -46,6 +47,9 @@ Goals and plans
 Beliefs and messages
 - A robot's message arrives in the next tick, and the operator's in the same one. `all` leaves out
   the sender. A robot keeps a note by `tell Me`.
+- In each tick a robot reads the robots' other mail first, then their cancels, and then the
+  operator's mail, each group in the order sent. So a robot's cancel catches what any robot asks in
+  the same tick, but not what the operator asks in the tick that it arrives.
 - A count or a blockage is as old as the sighting or the operator's word that it began with. Newer
   news wins. Within one tick a sighting wins, or else what the operator said later.
 - Of two reports of an ordinary fact, the one that was first said later wins. One that loses, and

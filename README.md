@@ -139,9 +139,12 @@ The proofs cover every call that returns, and not one that stops at a mistake in
 
 **Dropping**
 - Proved: after a drop, no matching goal is open, and no other was picked out. No subgoal is ever
-  open under a goal that has ended. Dropping a top-level goal ends just it and its subgoals.
-- Only tested: that `drop` and `cancel` ask for the right goals, that each subgoal is put under the
-  right goal, what dropping one does to its parent's plan, and that the intentions end too.
+  open under a goal that has ended. Dropping a top-level goal ends just it and its subgoals. The
+  mail that a robot is handed has the robots' cancels after their other mail, and the operator's
+  last.
+- Only tested: that mail is otherwise in the order sent, and is read as it's handed over. That
+  `drop` and `cancel` ask for the right goals, that each subgoal is put under the right goal, what
+  dropping one does to its parent's plan, and that the intentions end too.
 
 **Starvation**
 - Proved: an intention counts as runnable unless it's waiting for time to pass, a condition, its

@@ -21,6 +21,12 @@ pub fn Letter.is_for(self, robot: Str) -> Bool {
   if @message.to == everyone { robot != @from } else { robot == @message.to }
 }
 
+// A tick's mail is read one group at a time, each in the order that it was sent. Robots send in the
+// order that they were declared, which mustn't decide whether a cancel catches an ask.
+pub fn Letter.reading_group(self) -> Int {
+  if @from == operator { 2 } else if @message.content is :cancel(_) { 1 } else { 0 }
+}
+
 // Passing news on doesn't make it any newer.
 pub fn Letter.news(self, fact: Fact, is_true: Bool) -> Belief {
   claim result.fact == fact and result.is_true == is_true

@@ -56,6 +56,7 @@ pub fn Simulation.tick(edit self) {
 
   @journal.start_tick()
   @play_script()
+  @mail.sort_by(letter => letter.reading_group())
   letters = replace(edit @mail, [])
   for number, edit robot in @robots {
     robot.perceive(@warehouse.view(number), letters, edit @journal)
