@@ -122,8 +122,9 @@ The proofs cover every call that returns, and not one that stops at a mistake in
   ordinary fact that it still believes, and it never passes on the opposite of what it believes.
   Any other `tell` of an ordinary fact is new word. Hearing again the very report that a robot
   holds changes no belief and no supplier.
-- Only tested: which facts are about the same thing, what's traced of old news and echoes, and that
-  robots that only pass beliefs on, and forget none, come to rest.
+- Only tested: which facts are about the same thing, and what's traced of old news and echoes. That
+  a `tell` is sent whenever it's allowed, and fails its plan otherwise. That robots that only pass
+  beliefs on, and forget none, come to rest.
 
 **Conditions**
 - Proved: a condition is solved just when it holds. The answer cites one ground for each test of a
