@@ -2,7 +2,6 @@
 // needs from the journal alone, and calls none of the code that it judges.
 import ./facts { Fact }
 import ./programs { fleet, floor_plan, generate, paths, pulse_turns }
-import ./robot { Robot }
 import ./scenario
 import ./simulation { Simulation }
 import ./stories { simulated, story, told }
@@ -310,26 +309,31 @@ test "a random program keeps the rules" (seed: u32) {
 }
 
 test "a robot that finds none of an item sees its count at the next look" (seed: u32) {
-  var run = Simulation(scenario.parse(generate(seed))), robots_after = Map<Int, List<Robot>>()
+  // Each miss is a robot and an item. Each lesson adds the next tick, and what it then believed.
+  var run = Simulation(scenario.parse(generate(seed))), misses = List<(Text, Text)>()
+  var lessons = List<(Text, Text, Int, List<Belief>)>()
   while run.goes_on(audited_ticks) {
+    first = run.journal.last_number()
     run.tick()
-    robots_after[run.journal.tick] = run.robots
+    entries = run.journal.entries[first..]
+    for (name, item) in misses {
+      if entries.any(((_, entry)) => entry.actor == name and entry.event is :forgot(_)) { continue }
+      robot = run.robots.first_where(other => other.name == name) else panic("it took a step")
+      lessons.push((name, item, run.journal.tick, robot.beliefs.by_topic.values()))
+    }
+
+    misses = entries.filter_map(((_, entry)) => {
+      if entry.event is :was_refused(:pick(item), :none_here) { (entry.actor, item) } else { none }
+    })
   }
 
+  expect misses.is_empty() or not run.is_at_rest
+  if lessons.is_empty() { return }
   scenes = replay(run.journal)
-  for (tick, entry) in run.journal.entries {
-    :was_refused(:pick(item), :none_here) = entry.event else continue
-    has_forgotten = run.journal.entries.any(((at, later)) => {
-      at == tick + 1 and later.actor == entry.actor and later.event is :forgot(_)
-    })
-
-    if tick == audited_ticks or has_forgotten { continue }
-    here = scenes[tick].places[entry.actor]
-    fact = facts.stock(here, item, scenes[tick + 1].stock.get((here, item)) else 0)
-    expect robots_after[tick + 1].any(robot => {
-      robot.name == entry.actor
-        and robot.beliefs.about(fact) == Belief { fact, as_of: tick + 1, source: :sight }
-    })
+  for (name, item, tick, beliefs) in lessons {
+    here = scenes[tick].places[name]
+    fact = facts.stock(here, item, scenes[tick].stock.get((here, item)) else 0)
+    expect beliefs.has(Belief { fact, as_of: tick, source: :sight })
   }
 }
 
