@@ -1,7 +1,13 @@
 # Notes
 
 ## Open questions
-None.
+1. **May an interrupted intention take the body back early?** Its priority can rise while it waits,
+   if its goal has yet to choose and would now get a more urgent plan. For now it interrupts its
+   interrupter, since rule 11 asks for that. The catch is a plan that's only urgent `if at(exit)`:
+   walking back undoes its priority, so the two can pull the robot to and fro for good.
+2. **Is an interrupted errand achieved when the last subgoal that it started ends?** For now it is,
+   and the interruption is over. But if its intention would then go on with anything but a `go`,
+   rule 12 wins: the errand stays open until it resumes, and is achieved in that turn.
 
 ## Rules that must always hold
 1. A robot chooses plans only from what it has seen or been told.
@@ -16,6 +22,10 @@ None.
 9. A belief's supplier isn't changed by an echo of the same report.
 10. Whether a robot's cancel catches a goal that's asked in the same tick doesn't depend on the
     order in which robots are declared.
+11. No intention takes or uses the body while one of higher priority needs it and may have it.
+12. An interruption skips no step and repeats none. The intention goes on only from where it was
+    interrupted, unless its next step is a `go` or its errand has failed or been dropped.
+13. A program with no priorities runs exactly as it did before there were any.
 
 ## Other rules
 Goals and plans
@@ -31,8 +41,8 @@ Goals and plans
 - A plan with other values is the same plan. One that failed at one shelf isn't tried at another for
   the same goal instance. To try again, a plan posts a new instance.
 - An intention that waits for the body isn't runnable. So a plan that moves and never ends, such as
-  a patrol that achieves itself, keeps the others from moving. One that ends with `ask Me patrol`
-  lets them in.
+  a patrol that achieves itself, keeps the others from moving, unless their priority is higher. One
+  that ends with `ask Me patrol` lets in those of its own priority too.
 - Every plan that applies to a changed belief gets its own intention. Its condition is tested again
   at its first turn. A new count triggers both `on lost` for the old one and `on belief`.
 - When a plan fails, its subgoals are dropped before its handler runs. The handler has only the
@@ -43,6 +53,28 @@ Goals and plans
 - `cancel` drops every matching goal, whoever asked for it. Reactions can't be dropped.
 - A goal waits for the body before choosing if any untried plan whose trigger fits is exclusive.
 - `wait until` goes on only if its condition holds at that intention's turn.
+
+Priorities and interruptions
+- A goal keeps its plan's priority during the handler. With no plan it has its parent's, or 0. If it
+  must have the body before choosing, it also counts the plan that it would get now.
+- So while such a goal has an untried plan that would raise its priority, its conditions are tested
+  in every tick, and a mistake in one stops the run then.
+- An intention has the priority of the goal that it's working on, even if an outer plan has the body.
+- `interrupts ada/1` is traced before the step, or just after an exclusive plan is chosen, and has a
+  step's cause. Borrowing isn't interrupting, and of a lender and a borrower, only the borrower is
+  interrupted.
+- An interrupted intention needs the body until it resumes, whatever its next step. Its waits go on
+  counting, but don't keep the run from resting. Subgoals that it started keep running, but can't
+  borrow the body from it.
+- Its errand is its outermost plan that had the body. Walking back and resuming are steps of the
+  errand, and `why` names the latest interruption under each. Interrupted again before it resumes,
+  it keeps the first place.
+- If it knows of no way back, the errand fails as a `go` does, and the interruption is over.
+- An interrupted goal can be dropped, and its plan can fail. Any handler waits for the intention to
+  resume. Once the errand and its handler are over, so is the interruption, with no walk back and no
+  entry.
+- The ending says that an interrupted intention `has yet to resume its plan`, and names the goal
+  that it's working on.
 
 Beliefs and messages
 - A robot's message arrives in the next tick, and the operator's in the same one. `all` leaves out
