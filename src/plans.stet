@@ -45,11 +45,14 @@ pub fn Step.time_limit(self) -> Int? {
 
 pub data Statement { step: Step, line: Int }
 
+pub type Priority = Int where 0 <= it <= 9
+
 // A plan's variables are numbered from `Me`, through the pattern and the condition, to the steps.
 // The failure handler has only the first `known` of them, since any step might not have run.
 pub data Plan {
   name: Text,
   line: Int,
+  priority: Priority,
   is_exclusive: Bool,
   trigger: Trigger,
   pattern: Pattern,
@@ -161,8 +164,21 @@ fn read_trigger(edit reader: Reader) -> Trigger {
   trigger
 }
 
+fn read_priority(edit reader: Reader) -> Priority {
+  if not reader.tokens.eat("priority") { return 0 }
+  refusal = reader.tokens.expected("a priority from 0 to 9")
+  priority = Priority.of(reader.tokens.peek().text.to_int() else fail refusal) else fail refusal
+  _ = reader.tokens.read(:number, "a priority")
+  if reader.tokens.peek().text is not "exclusive" | "plan" {
+    fail reader.tokens.expected("a plan after the priority")
+  }
+
+  priority
+}
+
 pub fn read_plan(edit reader: Reader) -> Plan {
   line = reader.tokens.line()
+  priority = read_priority(edit reader)
   is_exclusive = reader.tokens.eat("exclusive")
   if not reader.tokens.eat("plan") { fail reader.tokens.expected("a plan or '}'") }
   name = reader.tokens.read(:word, "the plan's name")
@@ -180,5 +196,17 @@ pub fn read_plan(edit reader: Reader) -> Plan {
   }
 
   reader.variables.clear()
-  Plan { name, line, is_exclusive, trigger, pattern, supplier, condition, steps, handler, known }
+  Plan {
+    name,
+    line,
+    priority,
+    is_exclusive,
+    trigger,
+    pattern,
+    supplier,
+    condition,
+    steps,
+    handler,
+    known,
+  }
 }

@@ -80,3 +80,37 @@ test "a statement has to be whole" {
   expect mistake_in_steps("pick\ngo dock")
     == "3: expected a name, a number or a variable, but found the end of the line"
 }
+
+test "a plan has the priority that it begins with, or 0" {
+  priority = each(0..=9)
+  scenario = parse("""
+    path dock
+    robot ada at dock \{
+      priority {priority} plan p on goal g \{}; priority {priority} exclusive plan q on goal g \{}
+      plan priority on goal priority if priority \{}
+    }
+    """)
+
+  expect scenario.robots[0].plans.map(plan => (Int(plan.priority), plan.is_exclusive))
+    == [(priority, false), (priority, true), (0, false)]
+}
+
+test "any other priority is refused, by that name" {
+  (start, message) = each(
+    ("priority 10", "expected a priority from 0 to 9, but found '10'"),
+    ("priority -1", "expected a priority from 0 to 9, but found '-'"),
+    ("priority high", "expected a priority from 0 to 9, but found 'high'"),
+    ("priority N", "expected a priority from 0 to 9, but found 'N'"),
+    ("priority", "expected a priority from 0 to 9, but found 'plan'"),
+    (
+      "priority 99999999999999999999",
+      "expected a priority from 0 to 9, but found '99999999999999999999'",
+    ),
+    ("priority 1.5", "unexpected character '.' after 'priority'"),
+    ("priority 1 + 1", "expected a plan after the priority, but found '+'"),
+    ("priority 1 priority 2", "expected a plan after the priority, but found 'priority'"),
+    ("exclusive priority 1", "expected a plan or '}', but found 'priority'"),
+  )
+
+  expect mistake_in("robot ada at dock \{ {start} plan q on goal g \{} }") == "3: {message}"
+}
