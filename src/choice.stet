@@ -4,7 +4,7 @@ import ./conditions {
   Ground, Solution, add_hindrances, can_hold, is_held, justifies, rests_on, solve,
 }
 import ./facts { Fact, Value }
-import ./plans { Plan, Trigger }
+import ./plans { Plan, Priority, Trigger }
 
 // Something that plans can be triggered by, and who it came from.
 pub data Occasion { trigger: Trigger, fact: Fact, supplier: Value }
@@ -48,6 +48,24 @@ pub spec fn Options.allows(self, candidate: Candidate, plans: [Plan], beliefs: B
   not @tried.has(candidate.plan)
     and plans.get(candidate.plan) is some(plan)
     and can_hold(plan.condition, beliefs, candidate.bindings)
+}
+
+// The higher of `least` and the priority of the plan that `choose` would take now. A condition can
+// have a mistake in it, so none is tested unless the answer might be more than `least`.
+pub fn Options.priority(self, least: Priority, plans: [Plan], beliefs: Beliefs) -> Priority {
+  if @candidates.all(other => plans[other.plan].priority <= least or @tried.has(other.plan)) {
+    return least
+  }
+
+  for candidate in @candidates {
+    if @tried.has(candidate.plan) { continue }
+    plan = plans[candidate.plan]
+    if solve(plan.condition, beliefs, candidate.bindings) is not none {
+      return max(least, plan.priority)
+    }
+  }
+
+  least
 }
 
 // Takes the first untried plan whose condition holds.

@@ -262,16 +262,38 @@ fn Mind.step_on(edit self, edit world: World, id: Int) {
   @finish_if_done(edit world, id)
 }
 
-fn Mind.can_run(self, id: Int, tick: Int) -> Bool {
-  goal = @goals[id]
-  may_move = @open_goals().all(other => not @goals[other].has_body or @is_within(id, other))
-  if goal.plan is none {
-    return may_move or goal.untried.all(((plan, _)) => not plan.is_exclusive)
-  }
+// The goal that an intention is working on.
+fn Mind.working_on(self, intention: Int) -> Int? {
+  @open_goals().last_where(id => @goals[id].intention == intention)
+}
 
+fn Mind.priority(self, id: Int) -> Int {
+  goal = @goals[id]
+  inherited = if goal.parent is some(parent) { @priority(parent) } else { 0 }
+  if goal.plan is some(plan) { return max(inherited, plan.priority) }
+  if goal.untried.all(((plan, _)) => not plan.is_exclusive) { return inherited }
+  first =
+    goal.untried.first_where(((plan, bound)) => @memory.answer(plan.condition, bound) is not none)
+
+  if first is some((plan, _)) { max(inherited, plan.priority) } else { inherited }
+}
+
+fn Mind.needs_body(self, id: Int) -> Bool {
+  goal = @goals[id]
+  if goal.plan is none { return goal.untried.any(((plan, _)) => plan.is_exclusive) }
+  goal.steps.first()?.step is some(:go(_) | :pick(_) | :put(_))
+}
+
+fn Mind.may_have_body(self, id: Int) -> Bool {
+  @open_goals().all(other => not @goals[other].has_body or @is_within(id, other))
+}
+
+// Whether the intention's next step isn't waiting for anything, leaving the body aside.
+fn Mind.is_ready(self, id: Int, tick: Int) -> Bool {
+  goal = @goals[id]
+  if goal.plan is none { return true }
   match goal.steps.first()?.step {
     none => false
-    some(:go(_) | :pick(_) | :put(_)) => may_move
     some(:wait(ticks)) => tick >= goal.since + ticks
     some(:wait_until(condition, limit)) => {
       @memory.answer(condition, goal.bindings) is not none
@@ -282,10 +304,17 @@ fn Mind.can_run(self, id: Int, tick: Int) -> Bool {
 }
 
 fn Mind.take_turn(edit self, edit world: World) {
-  open = @open_goals()
-  runnable = @queue.filter_map(intention => {
-    id = try open.last_where(other => @goals[other].intention == intention)
-    if @can_run(id, world.tick) { (intention, id) } else { none }
+  working = @queue.filter_map(intention => @working_on(intention))
+  rivals = working.filter(id => @needs_body(id) and @may_have_body(id))
+  highest = rivals.map(id => @priority(id)).max()
+  runnable = working.filter_map(id => {
+    can_run = if @needs_body(id) {
+      rivals.has(id) and @priority(id) == highest
+    } else {
+      @is_ready(id, world.tick)
+    }
+
+    if can_run { (@goals[id].intention, id) } else { none }
   })
 
   (intention, id) = runnable.first() else return

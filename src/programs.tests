@@ -192,3 +192,19 @@ pub fn generate(seed: Int) -> Text {
 
   lines.join("\n")
 }
+
+// The same program, in which some of the plans have priorities.
+pub fn generate_urgent(seed: Int) -> Text {
+  var writer = Writer { rng: random.new(seed) }
+  generate(seed)
+    .lines()
+    .map(line => {
+      is_plan = line.starts_with("plan ") or line.starts_with("exclusive ")
+      if is_plan and writer.rng.chance(0.6) {
+        "priority {writer.one_of("0|1|1|2|3|9")} {line}"
+      } else {
+        "{line}"
+      }
+    })
+    .join("\n")
+}

@@ -10,8 +10,8 @@ import ./floor { Floor }
 import ./journal { Entry, Event, Journal, Subject }
 import ./messages { Letter, Message, everyone, operator }
 import ./navigation { Way }
-import ./patterns { Filter }
-import ./plans { Plan, Statement }
+import ./patterns { Filter, Mistake }
+import ./plans { Plan, Priority, Statement }
 import ./rota { Rota }
 import ./scenario { Design }
 import ./senses { Action, Refusal, View }
@@ -37,6 +37,7 @@ data Goal {
   intention: Int,
   options: Options,
   taken_on: Int,
+  inherited: Priority,  // its parent's, which can't change while the subgoal is open
   setbacks: List<Int> = [],
   run: Run? = none,
 }
@@ -100,7 +101,9 @@ fn Robot.take_on(
 ) {
   Prompt { occasion, cause, grounds } = prompt
   taken_on = journal.last_number() + 1
-  id = @goals.add(parent, Goal { occasion, intention, options: Options(candidates), taken_on })
+  inherited = if parent is some(above) { @priority(above) } else { 0 }
+  goal = Goal { occasion, intention, options: Options(candidates), taken_on, inherited }
+  id = @goals.add(parent, goal)
   @active_goals[intention] = id
   journal.record(Entry { ..@entry(id, :took_on(parent), cause), grounds })
 }
@@ -145,7 +148,8 @@ pub fn Robot.take_turn(edit self, edit journal: Journal, act: fn(Action) -> Refu
     (old @outbox).has(letter) or (letter.from == @name and is_founded(letter, old @beliefs))
   }
 
-  can_run = @rota.line.map(place => @can_run(@active_goals[place.intention], journal.tick))
+  top = @top_priority()
+  can_run = @rota.line.map(place => @can_run(@active_goals[place.intention], journal.tick, top))
   intention = @rota.next(can_run) else return false
   id = @active_goals[intention]
   if not @goals.is_open(id) { panic("a goal that has ended never gets a turn") }
@@ -189,10 +193,10 @@ spec fn Robot.is_runnable(self, id: Int, tick: Int) -> Bool {
   }
 }
 
-fn Robot.can_run(self, id: Int, tick: Int) -> Bool {
+fn Robot.can_run(self, id: Int, tick: Int, top_priority: Priority) -> Bool {
   claim if succeeds { result == @is_runnable(id, tick) }
 
-  if @awaits_body(id) { return false }
+  if @awaits_body(id, top_priority) { return false }
   run = @goals.goal(id).run else return true
   statement = @next_statement(run) else return false
   if statement.step.time_limit() is some(limit) and tick - run.since >= limit { return true }
@@ -263,14 +267,17 @@ pub type Progress = needs_plan | at_line(Int) | awaits_subgoals | awaits_body
 
 // Returns the goal that each intention is working on, and how far it has got.
 pub fn Robot.unfinished(self) -> List<(Subject, Progress)> {
+  // A run that's cut short may have a mistake ahead of it, in a condition that decides a priority.
+  // The run never reached it, so it isn't reported, and whoever it might hold up awaits the body.
+  top = @top_priority() catch Mistake(_) { 9 }
   @active_goals.keys().sorted().map(intention => {
     id = @active_goals[intention]
-    (@subject(id), @progress(id))
+    awaits_body = @awaits_body(id, top) catch Mistake(_) { true }
+    (@subject(id), if awaits_body { Progress.awaits_body } else { @progress(id) })
   })
 }
 
 fn Robot.progress(self, id: Int) -> Progress {
-  if @awaits_body(id) { return :awaits_body }
   run = @goals.goal(id).run else return :needs_plan
   :at_line(@next_statement(run)?.line else return :awaits_subgoals)
 }

@@ -1,7 +1,7 @@
 import ./alarms { Notices, Watchers, alarm_program }
 import ./patterns { Mistake }
 import ./plain_robot { plain_run }
-import ./programs { generate }
+import ./programs { generate, generate_urgent }
 import ./stories { simulated, story }
 
 const empty_shelf: [u8] = embed "../examples/empty-shelf.bots"
@@ -64,6 +64,10 @@ fn expect_plain_run(program: Str, ticks: Int) {
 
 test "a random program runs as in the plain version, entry for entry" (seed: u32) {
   expect_plain_run(generate(seed), 80)
+}
+
+test "a random program with priorities runs as in the plain version" (seed: u32) {
+  expect_plain_run(generate_urgent(seed), 80)
 }
 
 test "the examples and some fixed programs run as in the plain version" {
