@@ -18,6 +18,8 @@ pub type Event =
   | acted(Action)
   | was_refused(Action, Refusal)
   | was_there(place: Text)
+  | interrupted(intention: Int)
+  | resumed
   | checked(line: Int)
   | waited(ticks: Int)
   | plan_failed(plan: Text, reason: Text)

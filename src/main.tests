@@ -465,3 +465,100 @@ test "a robot reads the robots' other mail, then their cancels, and then the ope
     expect run_command("run -", input: program) == CommandResult { stdout }
   })
 }
+
+test "an alarm interrupts an order, which resumes at its next go" with scenarios {
+  program = `
+    path dock - aisle - shelf
+    path aisle - exit
+    stock shelf bolts 5
+    robot ada at dock {
+      exclusive plan fill on goal order(N) { go shelf; pick bolts; go dock; put bolts }
+      priority 9 plan flee on belief alarm { go exit; wait until not alarm }
+    }
+    ask ada order(1); ask ada order(2)
+    at 4 tell ada alarm
+    at 10 tell ada not alarm
+    `
+
+  stdout = `
+    #1   t1   warehouse has stock(shelf, bolts, 5)
+    #2   t1   operator  asks ada to order(1)
+    #3   t1   operator  asks ada to order(2)
+    #4   t1   ada/1     takes on order(1)
+    #5   t1   ada/2     takes on order(2)
+    #6   t1   ada/1     chooses plan fill (line 5) for order(1)
+    #7   t2   ada/1     moves to aisle
+    #8   t3   ada/1     moves to shelf
+    #9   t4   operator  tells ada alarm
+    #10  t4   ada       sees stock(shelf, bolts, 5)
+    #11  t4   ada       hears alarm from operator
+    #12  t4   ada/3     starts its reaction to alarm
+    #13  t4   ada/1     picks up bolts
+    #14  t5   ada       sees stock(shelf, bolts, 4)
+    #15  t5   ada/3     chooses plan flee (line 6) for its reaction to alarm
+    #16  t6   ada/3     interrupts ada/1
+    #17  t6   ada/3     moves to aisle
+    #18  t7   ada/3     moves to exit
+    #19  t10  operator  tells ada not alarm
+    #20  t10  ada       hears not alarm from operator
+    #21  t10  ada/3     finds that the condition on line 6 holds
+    #22  t10  ada/3     finishes its reaction to alarm
+    #23  t11  ada/1     resumes order(1)
+    #24  t12  ada/1     moves to aisle
+    #25  t13  ada/1     moves to dock
+    #26  t14  ada/1     puts down bolts
+    #27  t14  ada/1     achieves order(1)
+    #28  t15  ada       sees stock(dock, bolts, 1)
+    #29  t15  ada/2     chooses plan fill (line 5) for order(2)
+    #30  t16  ada/2     moves to aisle
+    #31  t17  ada/2     moves to shelf
+    #32  t18  ada/2     picks up bolts
+    #33  t19  ada       sees stock(shelf, bolts, 3)
+    #34  t19  ada/2     moves to aisle
+    #35  t20  ada/2     moves to dock
+    #36  t21  ada/2     puts down bolts
+    #37  t21  ada/2     achieves order(2)
+    #38  t22  ada       sees stock(dock, bolts, 2)
+
+    At rest at tick 22.
+    The warehouse has stock(shelf, bolts, 3).
+    The warehouse has stock(dock, bolts, 2).
+    ada is at dock.
+
+    `
+
+  with_tool(() => {
+    expect run_command("run -", input: program) == CommandResult { stdout }
+  })
+}
+
+test "an errand with no way back fails as a go does" with scenarios {
+  program = `
+    path dock - aisle - shelf
+    path aisle - exit
+    stock shelf bolts 5
+    robot ada at shelf {
+      exclusive plan fill on goal order(N) { wait 3; pick bolts } on failure { tell operator sorry(N) }
+      priority 9 plan flee on belief alarm { go exit; wait until not alarm }
+    }
+    ask ada order(1)
+    at 2 tell ada alarm
+    at 7 block shelf
+    at 8 tell ada not alarm
+    `
+
+  stdout = `
+            #21  t11  ada/1     tells operator sorry(1)
+    because #20  t10  ada/1     abandons plan fill for order(1): it knows of no way to shelf
+              believing blocked(shelf), seen at t10
+              after #10, where it interrupts ada/1
+    because #5   t1   ada/1     chooses plan fill (line 5) for order(1)
+    because #4   t1   ada/1     takes on order(1)
+    because #2   t1   operator  asks ada to order(1)
+
+    `
+
+  with_tool(() => {
+    expect run_command("why - 21", input: program) == CommandResult { stdout }
+  })
+}

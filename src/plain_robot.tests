@@ -40,7 +40,8 @@ fn World.mail_group(self, sent: Int) -> Int {
 }
 
 // `untried` has the plans whose triggers fit, with the variables that those bound. `steps` has
-// what's left of the plan or its handler.
+// what's left of the plan or its handler. An errand that's `interrupted` has the place to go back
+// to, and the entry for the latest interruption.
 data Goal {
   occasion: Occasion,
   intention: Int,
@@ -55,10 +56,11 @@ data Goal {
   bindings: List<Value> = [],
   reason: Int = 0,
   since: Int = 0,
-  has_body: Bool = false,
+  interrupted: (Text, Int)? = none,
 }
 
 // `queue` has every intention that there has been, starting with the one that has waited longest.
+// `holders` has the goals whose plans have taken the body, in the order that they last did.
 // `overtaken` pairs each intention that's waiting for a turn with those that went ahead of it.
 data Mind {
   name: Text,
@@ -67,6 +69,7 @@ data Mind {
   memory: Memory = Memory {},
   goals: List<Goal> = [],
   queue: List<Int> = [],
+  holders: List<Int> = [],
   overtaken: List<(Int, Int)> = [],
 }
 
@@ -246,7 +249,8 @@ fn Mind.abandon(
 fn Mind.finish_if_done(edit self, edit world: World, id: Int) {
   if not @goals[id].steps.is_empty() or not @subgoals(id).is_empty() { return }
   if @goals[id].is_in_handler {
-    @goals[id] = Goal { ..@goals[id], plan: none, is_in_handler: false, has_body: false }
+    @goals[id] = Goal { ..@goals[id], plan: none, is_in_handler: false, interrupted: none }
+    @holders.retain(other => other != id)
     return
   }
 
@@ -278,14 +282,67 @@ fn Mind.priority(self, id: Int) -> Int {
   if first is some((plan, _)) { max(inherited, plan.priority) } else { inherited }
 }
 
+fn Mind.holder(self) -> Int? { @holders.last_where(id => @goals[id].is_open) }
+
+// The errand that the goal's intention has yet to resume.
+fn Mind.interrupted_errand(self, id: Int) -> Int? {
+  @open_goals().first_where(other => {
+    @goals[other].intention == @goals[id].intention and @goals[other].interrupted is not none
+  })
+}
+
 fn Mind.needs_body(self, id: Int) -> Bool {
   goal = @goals[id]
+  if @interrupted_errand(id) is not none { return true }
   if goal.plan is none { return goal.untried.any(((plan, _)) => plan.is_exclusive) }
   goal.steps.first()?.step is some(:go(_) | :pick(_) | :put(_))
 }
 
+// The intention that the goal would have to interrupt, to have the body.
+fn Mind.in_the_way(self, id: Int) -> Int? {
+  holder = try @holder()
+  if @goals[holder].intention == @goals[id].intention { return none }
+  if @is_within(id, holder) and @interrupted_errand(holder) is none { return none }
+  @goals[holder].intention
+}
+
 fn Mind.may_have_body(self, id: Int) -> Bool {
-  @open_goals().all(other => not @goals[other].has_body or @is_within(id, other))
+  other = @in_the_way(id) else return true
+  @priority(id) > @priority(@working_on(other) else panic("it has the body"))
+}
+
+fn Mind.interrupt(edit self, edit world: World, id: Int) {
+  other = @in_the_way(id) else return
+  entry = world.note(@deed(id, :interrupted(other)))
+  errand = @open_goals().first_where(goal => @goals[goal].intention == other and @holders.has(goal))
+    else panic("it has the body")
+  here = copy world.warehouse.bodies[@body].place
+  @goals[errand].interrupted = (@goals[errand].interrupted?.0 else here, entry)
+}
+
+fn Mind.take_body(edit self, edit world: World, id: Int) {
+  @interrupt(edit world, id)
+  @holders = @holders.filter(other => other != id) + [id]
+}
+
+fn Mind.resume(edit self, edit world: World, id: Int, errand: Int) {
+  (place, entry) = copy @goals[errand].interrupted else panic("it was interrupted")
+  for held in @holders.filter(other => {
+    @goals[other].is_open and @goals[other].intention == @goals[id].intention
+  }) {
+    @take_body(edit world, held)
+  }
+
+  is_going = @goals[id].plan is not none and @goals[id].steps.first()?.step is some(:go(_))
+  if is_going or world.warehouse.bodies[@body].place == place {
+    world.note(Entry { ..@deed(errand, :resumed), setbacks: [entry] })
+    @goals[errand].interrupted = none
+    return
+  }
+
+  failures = @goals[errand].setbacks.size
+  _ = @go(edit world, errand, place, [entry])
+  if @goals[errand].setbacks.size > failures { @goals[errand].interrupted = none }
 }
 
 // Whether the intention's next step isn't waiting for anything, leaving the body aside.
@@ -326,6 +383,7 @@ fn Mind.take_turn(edit self, edit world: World) {
     @overtaken.push((waiting, intention))
   }
 
+  if @interrupted_errand(id) is some(errand) { return @resume(edit world, id, errand) }
   if @goals[id].plan is none { @choose(edit world, id) } else { @take_step(edit world, id) }
 }
 
@@ -342,7 +400,7 @@ fn Mind.choose(edit self, edit world: World, id: Int) {
     chose = @entry(id, :chose(plan.name, plan.line), goal.taken_on)
     reason = world.note(Entry { ..chose, grounds, setbacks: goal.setbacks })
     @goals[id] = Goal { ..goal, plan, steps: plan.steps, bindings, reason, since: world.tick }
-    @goals[id].has_body = plan.is_exclusive
+    if plan.is_exclusive { @take_body(edit world, id) }
     _ = @goals[id].untried.remove(position)
     return @finish_if_done(edit world, id)
   }
@@ -366,6 +424,7 @@ fn fact_of(template: Template, bindings: [Value]) -> Fact {
 fn Mind.take_step(edit self, edit world: World, id: Int) {
   Goal { steps, bindings, intention, reason, .. } = copy @goals[id]
   Statement { step, line } = steps[0]
+  if step is :go(_) | :pick(_) | :put(_) { @take_body(edit world, id) }
   is_done = match step {
     :achieve(goal) | :start(goal) => {
       occasion = Occasion { trigger: :goal, fact: fact_of(goal, bindings), supplier: :name(@name) }
@@ -469,8 +528,7 @@ fn Mind.send(edit self, edit world: World, id: Int, draft: Draft) {
 }
 
 // Returns whether the robot has arrived.
-fn Mind.go(edit self, edit world: World, id: Int, to: Str) -> Bool {
-  @goals[id].has_body = true
+fn Mind.go(edit self, edit world: World, id: Int, to: Str, setbacks: [Int] = []) -> Bool {
   here = copy world.warehouse.bodies[@body].place
   if here == to {
     world.note(@deed(id, :was_there(to)))
@@ -481,19 +539,25 @@ fn Mind.go(edit self, edit world: World, id: Int, to: Str) -> Bool {
   for held in @memory.known { _ = beliefs.revise(held) }
   Way { stop, grounds } = navigation.way(world.warehouse.floor, beliefs, here, to)
   if stop is some(next) {
-    return @act(edit world, id, :move(next), grounds) and next == to
+    return @act(edit world, id, :move(next), grounds, setbacks) and next == to
   }
 
-  @abandon(edit world, id, "it knows of no way to {to}", grounds)
+  @abandon(edit world, id, "it knows of no way to {to}", grounds, setbacks)
   false
 }
 
 // Returns whether the action worked.
-fn Mind.act(edit self, edit world: World, id: Int, action: Action, grounds: [Ground]) -> Bool {
-  @goals[id].has_body = true
+fn Mind.act(
+  edit self,
+  edit world: World,
+  id: Int,
+  action: Action,
+  grounds: [Ground],
+  setbacks: [Int] = [],
+) -> Bool {
   refusal = world.warehouse.perform(@body, action)
   event: Event = if refusal is some(why) { :was_refused(action, why) } else { :acted(action) }
-  number = world.note(Entry { ..@deed(id, event), grounds })
+  number = world.note(Entry { ..@deed(id, event), grounds, setbacks })
   if refusal is :none_here and @goals[id].steps[0].step is :pick(item) {
     @memory.misses.push((world.tick, evaluate(item, @goals[id].bindings)))
   }

@@ -70,3 +70,45 @@ test "a run that's cut short just before a mistake still has an ending" {
   run = simulated(muddle("priority 1"), max_ticks: 3)
   expect run.robots[0].unfinished().map(((_, progress)) => progress) == [:at_line(3), :awaits_body]
 }
+
+// What the robot does from this tick on, leaving out what it sees and hears.
+fn deeds_from(tick: Int, program: Str) -> Text {
+  story(program)
+    .lines()
+    .filter(line => line.contains(" ada/") and line.cut(' ').0.to_int() is some(at) and at >= tick)
+    .join("\n")
+}
+
+test "an interrupted intention whose priority rises takes the body back, and can lose it again" {
+  program = `
+    path shelf - exit
+    stock shelf bolts 1
+    robot ada at shelf {
+      exclusive plan fill on goal order { achieve label; pick bolts }
+      priority 2 exclusive plan hurry on goal label if rush {}
+      priority 1 exclusive plan rest on goal rest { go exit; wait until rested }
+    }
+    ask ada order; at 2 ask ada rest
+    at 10 tell ada rush; at 20 tell ada rested
+    `
+
+  expect deeds_from(3, program) == `
+    3 ada/2 chooses plan rest (line 6) for rest
+    3 ada/2 interrupts ada/1
+    4 ada/2 moves to exit
+    10 ada/1 interrupts ada/2
+    10 ada/1 moves to shelf
+    11 ada/1 resumes order
+    12 ada/1 chooses plan hurry (line 5) for label
+    12 ada/1 achieves label
+    13 ada/2 interrupts ada/1
+    13 ada/2 moves to exit
+    14 ada/2 resumes rest
+    20 ada/2 finds that the condition on line 6 holds
+    20 ada/2 achieves rest
+    21 ada/1 moves to shelf
+    22 ada/1 resumes order
+    23 ada/1 picks up bolts
+    23 ada/1 achieves order
+    `
+}

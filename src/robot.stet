@@ -57,9 +57,11 @@ pub type Robot {
   // An intention is a chain of goals, each waiting for the next. This has the last of each chain.
   active_goals: Map<Int, Int> = Map(),
 
-  // The goal whose plan has the body, and then each subgoal that has borrowed it from the one
-  // before.
-  body_holders: List<Int> = [],
+  // The errand of each intention that has the body, or has lent it or lost it.
+  errands: Map<Int, Errand> = Map(),
+
+  // The goal whose plan has the body now.
+  holder: Int? = none,
 
   // An item that it has found none of since it last looked.
   missed: Value? = none,
@@ -108,8 +110,8 @@ fn Robot.take_on(
   journal.record(Entry { ..@entry(id, :took_on(parent), cause), grounds })
 }
 
-// The second half of a tick: one intention chooses a plan or takes a step. Returns false if none
-// could.
+// The second half of a tick: one intention chooses a plan, takes a step or works on resuming.
+// Returns false if none could.
 pub fn Robot.take_turn(edit self, edit journal: Journal, act: fn(Action) -> Refusal?) -> Bool {
   // The rota is told just which intentions are runnable, and the one that it picks gets the turn.
   claim before Rota.next(rota, can_run) {
@@ -125,7 +127,7 @@ pub fn Robot.take_turn(edit self, edit journal: Journal, act: fn(Action) -> Refu
   }
 
   claim if succeeds and result {
-    Robot.choose_plan.calls.size + Robot.take_step.calls.size == 1
+    Robot.choose_plan.calls.size + Robot.take_step.calls.size + Robot.resume.calls.size == 1
   }
 
   claim before Robot.choose_plan(_, id, _) {
@@ -133,6 +135,10 @@ pub fn Robot.take_turn(edit self, edit journal: Journal, act: fn(Action) -> Refu
   }
 
   claim before Robot.take_step(_, id, _, _) {
+    last Rota.next returned some(picked) and (old @active_goals).get(picked) == id
+  }
+
+  claim before Robot.resume(_, id, _, _) {
     last Rota.next returned some(picked) and (old @active_goals).get(picked) == id
   }
 
@@ -154,7 +160,9 @@ pub fn Robot.take_turn(edit self, edit journal: Journal, act: fn(Action) -> Refu
   id = @active_goals[intention]
   if not @goals.is_open(id) { panic("a goal that has ended never gets a turn") }
 
-  if @goals.goal(id).run is none {
+  if @is_interrupted(id) {
+    @resume(id, edit journal, act)
+  } else if @goals.goal(id).run is none {
     @choose_plan(id, edit journal)
   } else {
     @take_step(id, edit journal, act)
@@ -168,7 +176,7 @@ pub fn Robot.take_turn(edit self, edit journal: Journal, act: fn(Action) -> Refu
 spec fn Robot.is_runnable(self, id: Int, tick: Int) -> Bool {
   if not 0 <= id < @goals.links.size { return false }
   goal = @goals.goal(id)
-  may_move = if @body_holders.last() is some(holder) {
+  may_move = if @holder is some(holder) {
     id == holder or is_below(@goals.links, id, holder)
   } else {
     true
@@ -197,6 +205,7 @@ fn Robot.can_run(self, id: Int, tick: Int, top_priority: Priority) -> Bool {
   claim if succeeds { result == @is_runnable(id, tick) }
 
   if @awaits_body(id, top_priority) { return false }
+  if @is_interrupted(id) { return true }
   run = @goals.goal(id).run else return true
   statement = @next_statement(run) else return false
   if statement.step.time_limit() is some(limit) and tick - run.since >= limit { return true }
@@ -210,7 +219,9 @@ fn Robot.can_run(self, id: Int, tick: Int, top_priority: Priority) -> Bool {
 // Whether an intention will be able to run later, even if nothing else happens.
 pub fn Robot.is_counting_down(self) -> Bool {
   @active_goals.any((_, id) => {
-    @goals.goal(id).run is some(run) and @next_statement(run)?.step.time_limit() is not none
+    @goals.goal(id).run is some(run)
+      and @next_statement(run)?.step.time_limit() is not none
+      and not @is_interrupted(id)
   })
 }
 
@@ -249,9 +260,9 @@ fn Robot.choose_plan(edit self, id: Int, edit journal: Journal) {
     setbacks: goal.setbacks,
   })
 
-  if plan.is_exclusive { @take_body(id) }
   bindings = chosen.solution.bindings
   @goals.goal(id).run = Run { plan: chosen.plan, bindings, reason, since: journal.tick }
+  if plan.is_exclusive { @take_body(id, edit journal) }
   @settle(id, edit journal)
 }
 
@@ -263,7 +274,7 @@ fn Robot.next_statement(self, run: Run) -> read Statement? {
   if run.is_handler { plan.handler.get(run.next_step) } else { plan.steps.get(run.next_step) }
 }
 
-pub type Progress = needs_plan | at_line(Int) | awaits_subgoals | awaits_body
+pub type Progress = needs_plan | at_line(Int) | awaits_subgoals | awaits_body | interrupted
 
 // Returns the goal that each intention is working on, and how far it has got.
 pub fn Robot.unfinished(self) -> List<(Subject, Progress)> {
@@ -272,12 +283,13 @@ pub fn Robot.unfinished(self) -> List<(Subject, Progress)> {
   top = @top_priority() catch Mistake(_) { 9 }
   @active_goals.keys().sorted().map(intention => {
     id = @active_goals[intention]
-    awaits_body = @awaits_body(id, top) catch Mistake(_) { true }
-    (@subject(id), if awaits_body { Progress.awaits_body } else { @progress(id) })
+    (@subject(id), @progress(id, top) catch Mistake(_) { Progress.awaits_body })
   })
 }
 
-fn Robot.progress(self, id: Int) -> Progress {
+fn Robot.progress(self, id: Int, top_priority: Priority) -> Progress {
+  if @is_interrupted(id) { return :interrupted }
+  if @awaits_body(id, top_priority) { return :awaits_body }
   run = @goals.goal(id).run else return :needs_plan
   :at_line(@next_statement(run)?.line else return :awaits_subgoals)
 }

@@ -4,7 +4,7 @@ part of robot
 fn Robot.take_step(edit self, id: Int, edit journal: Journal, act: fn(Action) -> Refusal?) {
   Run { bindings, reason, .. } = copy @run(id)
   Statement { step, line } = copy (@next_statement(@run(id)) else panic("the plan has a step left"))
-  if step.is_physical() { @take_body(id) }
+  if step.is_physical() { @take_body(id, edit journal) }
   match step {
     :achieve(goal) => {
       @pursue(goal.fact(bindings), @name, id, @goals.goal(id).intention, reason, edit journal)
@@ -146,7 +146,7 @@ fn Robot.handle(
   edit journal: Journal,
   act: fn(Action) -> Refusal?,
 ) {
-  if @attempt(id, action, [], edit journal, act) { @advance(id, edit journal) }
+  if @attempt(id, action, [], [], edit journal, act) { @advance(id, edit journal) }
 }
 
 // Returns whether the action worked. If it didn't, the plan has failed.
@@ -155,21 +155,22 @@ fn Robot.attempt(
   id: Int,
   action: Action,
   grounds: [Ground],
+  setbacks: [Int],
   edit journal: Journal,
   act: fn(Action) -> Refusal?,
 ) -> Bool {
   if act(action) is some(refusal) {
     if action is :pick(item) and refusal is :none_here { @missed = Value.spelled(item) }
-    setback = journal.record(Entry { ..@step_entry(id, :was_refused(action, refusal)), grounds })
+    refused = @step_entry(id, :was_refused(action, refusal))
+    setback = journal.record(Entry { ..refused, grounds, setbacks })
     @fail_plan(id, "its action failed", edit journal, setbacks: [setback])
     return false
   }
 
-  journal.record(Entry { ..@step_entry(id, :acted(action)), grounds })
+  journal.record(Entry { ..@step_entry(id, :acted(action)), grounds, setbacks })
   true
 }
 
-// Moves one place nearer. The route is worked out again each turn, from the latest beliefs.
 fn Robot.go(edit self, id: Int, to: Str, edit journal: Journal, act: fn(Action) -> Refusal?) {
   if not @floor.has(to) { return @fail_plan(id, "{to} isn't a place", edit journal) }
   if to == @place {
@@ -177,9 +178,26 @@ fn Robot.go(edit self, id: Int, to: Str, edit journal: Journal, act: fn(Action) 
     return @advance(id, edit journal)
   }
 
-  Way { stop, grounds } = navigation.way(@floor, @beliefs, @place, to)
-  next = stop else return @fail_plan(id, "it knows of no way to {to}", edit journal, grounds)
-  if @attempt(id, :move(next), grounds, edit journal, act) and next == to {
+  if @move_toward(id, to, [], edit journal, act) is some(reached) and reached == to {
     @advance(id, edit journal)
   }
+}
+
+// Moves one place nearer, and returns that place, or none if the plan has failed. The route is
+// worked out again each turn, from the latest beliefs.
+fn Robot.move_toward(
+  edit self,
+  id: Int,
+  to: Str,
+  setbacks: [Int],
+  edit journal: Journal,
+  act: fn(Action) -> Refusal?,
+) -> Text? {
+  Way { stop, grounds } = navigation.way(@floor, @beliefs, @place, to)
+  next = stop else {
+    @fail_plan(id, "it knows of no way to {to}", edit journal, grounds, setbacks)
+    return none
+  }
+
+  if @attempt(id, :move(next), grounds, setbacks, edit journal, act) { next } else { none }
 }

@@ -35,6 +35,7 @@ fn describe(robot: Robot, body: Body, warehouse: Warehouse) -> Text {
       :at_line(line) => "is at line {line}"
       :awaits_subgoals => "awaits the subgoals that it started"
       :awaits_body => "awaits the body"
+      :interrupted => "has yet to resume its plan"
     }
 
     text.add("  {robot.name}/{goal.intention} {state} for {trace.goal_name(goal.occasion)}.\n")

@@ -50,6 +50,8 @@ pub fn deed(entry: Entry) -> Text {
     :was_refused(:pick(item), refusal) => "can't pick up {item}: {refusal.reason}"
     :was_refused(:put(item), refusal) => "can't put down {item}: {refusal.reason}"
     :was_there(place) => "is already at {place}"
+    :interrupted(intention) => "interrupts {entry.actor}/{intention}"
+    :resumed => "resumes {goal_of(entry)}"
     :checked(line) => "finds that the condition on line {line} holds"
     :waited(ticks) => "has waited {ticks.with_noun("tick", "ticks")}"
     :plan_failed(plan, reason) => "abandons plan {plan} for {goal_of(entry)}: {reason}"
