@@ -115,8 +115,26 @@ fn Robot.resume(edit self, id: Int, edit journal: Journal, act: fn(Action) -> Re
   if is_going or place == @place {
     journal.record(Entry { ..@step_entry(errand, :resumed), setbacks: [entry] })
     @errands[intention].interruption = none
+    if @goals.goal(id).run is not none { @settle(id, edit journal) }
   } else if @move_toward(errand, place, [entry], edit journal, act) is none {
     // The errand has failed. If it has a handler, that goes on from here.
     if edit @errands.get(intention) is some(failed) { failed.interruption = none }
   }
+}
+
+// Achieving an interrupted errand would end the interruption. So one that's complete has to resume
+// first, if its intention would otherwise go on from the wrong place with anything but a `go`.
+fn Robot.must_resume_first(self, id: Int) -> Bool {
+  if not @is_interrupted(id) or @errands[@intention(id)].holds[0].goal != id { return false }
+  var at = id
+  while @waiting_parent(at) is some(parent) {
+    run = @run(parent)
+    if @next_statement(run, ahead: 1) is some(statement) { return statement.step is not :go(_) }
+
+    // After a handler, the goal would go on to choose another plan.
+    if run.is_handler { return true }
+    at = parent
+  }
+
+  false
 }

@@ -18,6 +18,7 @@ fn Robot.settle(edit self, first: Int, edit journal: Journal) {
   while @next_statement(@run(id)) is none and not @goals.has_open_subgoal(id) {
     // A handler only tidies up. The goal still needs another plan.
     if @run(id).is_handler { return @end_plan(id) }
+    if @must_resume_first(id) { return }
 
     @end(id, journal.record(@step_entry(id, :achieved)), edit journal)
     if @waiting_parent(id) is some(parent) { @run(parent).step_on(journal.tick) }

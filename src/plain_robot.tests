@@ -254,6 +254,20 @@ fn Mind.finish_if_done(edit self, edit world: World, id: Int) {
     return
   }
 
+  // An interrupted intention may only go on from elsewhere by a `go`.
+  if @goals[id].interrupted is not none {
+    goes_on_with = @open_goals().last_where(other => {
+      goal = @goals[other]
+      other < id
+        and goal.intention == @goals[id].intention
+        and (goal.steps.size > 1 or goal.is_in_handler)
+    })
+
+    if goes_on_with is some(other) and @goals[other].steps.get(1)?.step is not some(:go(_)) {
+      return
+    }
+  }
+
   world.note(@deed(id, :achieved))
   @goals[id].is_open = false
   parent = @goals[id].parent else return
@@ -337,6 +351,7 @@ fn Mind.resume(edit self, edit world: World, id: Int, errand: Int) {
   if is_going or world.warehouse.bodies[@body].place == place {
     world.note(Entry { ..@deed(errand, :resumed), setbacks: [entry] })
     @goals[errand].interrupted = none
+    if @goals[id].plan is not none { @finish_if_done(edit world, id) }
     return
   }
 

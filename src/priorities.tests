@@ -112,3 +112,111 @@ test "an interrupted intention whose priority rises takes the body back, and can
     23 ada/1 achieves order
     `
 }
+
+// An alarm from tick 10 to tick 20 takes the robot from the shelf to the exit. Returns what it does
+// from tick 12 on, apart from its reaction.
+fn around_an_alarm(plans: Str) -> Text {
+  program = """
+    path shelf - aisle - exit; stock shelf bolts 1
+    robot ada at shelf \{
+      priority 5 plan flee on belief alarm \{ go exit; wait until not alarm }
+      {plans}
+    }
+    ask ada order; at 10 tell ada alarm; at 20 tell ada not alarm
+    """
+
+  deeds_from(12, program)
+    .lines()
+    .filter(
+      line => not (line.contains("exit") or line.contains("alarm") or line.contains("line 3"))
+    )
+    .join("\n")
+}
+
+test "a failure handler waits for the intention to resume" {
+  expect around_an_alarm(`
+    exclusive plan fill on goal order { start watch; wait 50 } on failure { tell operator sorry }
+    plan watch on goal watch { wait 11; fail }
+    `)
+    == `
+      14 ada/2 has waited 11 ticks
+      15 ada/2 abandons plan watch for watch: line 5 says to fail
+      16 ada/2 gives up watch: no other plan applies
+      16 ada/1 abandons plan fill for order: a subgoal failed
+      21 ada/1 moves to aisle
+      22 ada/1 moves to shelf
+      23 ada/1 resumes order
+      24 ada/1 tells operator sorry
+      25 ada/1 gives up order: no other plan applies
+      `
+}
+
+test "a started subgoal can't borrow the body until the errand resumes" {
+  expect around_an_alarm(`
+    exclusive plan fill on goal order { start fetch }
+    plan fetch on goal fetch { wait 11; pick bolts }
+    `)
+    == `
+      14 ada/2 has waited 11 ticks
+      21 ada/1 moves to aisle
+      22 ada/1 moves to shelf
+      23 ada/1 resumes order
+      24 ada/2 picks up bolts
+      24 ada/2 achieves fetch
+      24 ada/1 achieves order
+      `
+}
+
+test "of a lender and a borrower, only the borrower is interrupted, whatever its priority" {
+  expect around_an_alarm(`
+    exclusive plan fill on goal order { start fetch; wait 14; tell operator soon }
+    priority 1 plan fetch on goal fetch { pick bolts; wait 9; put bolts }
+    `)
+    == `
+      16 ada/1 has waited 14 ticks
+      17 ada/1 tells operator soon
+      21 ada/2 moves to aisle
+      22 ada/2 moves to shelf
+      23 ada/2 resumes fetch
+      24 ada/2 has waited 9 ticks
+      25 ada/2 puts down bolts
+      25 ada/2 achieves fetch
+      25 ada/1 achieves order
+      `
+}
+
+test "the intention that has the body has the priority of the goal that it's working on" {
+  expect around_an_alarm(`
+    exclusive plan fill on goal order { achieve steady; go shelf }
+    priority 5 plan steady on goal steady { wait 11 }
+    `)
+    .starts_with(
+      "14 ada/1 has waited 11 ticks\n14 ada/1 achieves steady\n15 ada/2 interrupts ada/1"
+    )
+}
+
+test "an interrupted errand that's only waiting for what it started is achieved with no walk back" {
+  (steps, after) = each(
+    ("achieve reach", "16 ada/1 achieves order"),
+    ("achieve reach; go aisle", "21 ada/1 moves to aisle\n21 ada/1 achieves order"),
+  )
+
+  expect around_an_alarm("plan fill on goal order \{ {steps} }; {reach}")
+    == "16 ada/2 has waited 11 ticks\n16 ada/2 achieves idle\n16 ada/1 achieves reach\n{after}"
+}
+
+const reach =
+  "exclusive plan reach on goal reach \{ start idle }; plan idle on goal idle \{ wait 11 }"
+
+test "such an errand resumes first if its intention would go on from the wrong place" {
+  expect around_an_alarm("plan fill on goal order \{ achieve reach; pick bolts }; {reach}") == `
+    16 ada/2 has waited 11 ticks
+    16 ada/2 achieves idle
+    21 ada/1 moves to aisle
+    22 ada/1 moves to shelf
+    23 ada/1 resumes reach
+    23 ada/1 achieves reach
+    24 ada/1 picks up bolts
+    24 ada/1 achieves order
+    `
+}

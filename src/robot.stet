@@ -269,9 +269,10 @@ fn Robot.choose_plan(edit self, id: Int, edit journal: Journal) {
 fn Robot.run(self, id: Int) -> edit Run { @goals.goal(id).run else panic("the goal has a plan") }
 
 // Returns none once the plan has taken its last step.
-fn Robot.next_statement(self, run: Run) -> read Statement? {
+fn Robot.next_statement(self, run: Run, ahead: Size = 0) -> read Statement? {
   plan = @plans[run.plan]
-  if run.is_handler { plan.handler.get(run.next_step) } else { plan.steps.get(run.next_step) }
+  at = run.next_step + ahead
+  if run.is_handler { plan.handler.get(at) } else { plan.steps.get(at) }
 }
 
 pub type Progress = needs_plan | at_line(Int) | awaits_subgoals | awaits_body | interrupted
