@@ -1,7 +1,9 @@
 // Audits the journals of random programs against the rules in NOTES.md. Each audit rebuilds what it
 // needs from the journal alone, and calls none of the code that it judges.
 import ./facts { Fact }
-import ./programs { fleet, floor_plan, generate, paths, pulse_turns }
+import ./programs {
+  fleet, floor_plan, generate, generate_errands, generate_urgent, paths, pulse_turns,
+}
 import ./scenario
 import ./simulation { Simulation }
 import ./stories { simulated, story, told }
@@ -306,6 +308,29 @@ fn audit(run: Simulation) {
 
 test "a random program keeps the rules" (seed: u32) {
   audit(simulated(generate(seed), audited_ticks))
+}
+
+test "a random program with priorities keeps the rules, and why is whole and true" (seed: u32) {
+  run = simulated(each(generate_urgent(seed), generate_errands(seed)), audited_ticks)
+  audit(run)
+  audit_answers(run.journal)
+}
+
+test "the random errands reach every way for an interruption to go" {
+  var seen = Set<Text>()
+  for seed in 0..45 {
+    journal = simulated(generate_errands(seed), audited_ticks).journal
+    var interrupted = Set<Text>()
+    for (_, entry) in journal.entries {
+      if interrupted.has(trace.actor(entry)) { seen.add(trace.deed(entry).cut(' ').0) }
+      if entry.event is :interrupted(other) { interrupted.add("{entry.actor}/{other}") }
+      if entry.event is not :acted(_) | :interrupted(_) {
+        interrupted.swap_remove(trace.actor(entry))
+      }
+    }
+  }
+
+  expect seen.has_all(Set.of(["moves", "resumes", "abandons", "drops", "achieves", "interrupts"]))
 }
 
 test "a robot that finds none of an item sees its count at the next look" (seed: u32) {

@@ -1,5 +1,6 @@
 import ./patterns { Mistake }
 import ./stories { simulated, story }
+import ./trace
 
 // `hog` has the body until tick 30. By then `rival` is waiting for it with priority 2, and so is
 // the goal `g`, which came later and has these plans. Returns where the robot then goes first.
@@ -219,4 +220,61 @@ test "such an errand resumes first if its intention would go on from the wrong p
     24 ada/1 picks up bolts
     24 ada/1 achieves order
     `
+}
+
+table Chore | steps: Str {
+  north     | "go north"
+  south     | "go south"
+  lift      | "pick bolts; put bolts"
+  pause     | "wait 2"
+  report    | "check at(_); tell operator fine"
+  delegate  | "achieve trip"
+}
+
+type Chores = List<Chore> where it.size <= 8
+type Place = north | dock | south | exit
+type Level = Int where 1 <= it <= 4
+type Gap = Int where 0 <= it <= 8
+type Calls = List<(Gap, Level, Place)> where it.size <= 8
+
+// All that the order does besides getting around, each with the place where it does so.
+fn order_log(chores: [Chore], calls: [(Gap, Level, Place)]) -> List<(Text, Text)> {
+  var program = """
+    path north - dock - south; path dock - exit
+    stock north bolts 1; stock dock bolts 1; stock south bolts 1
+    robot ada at dock \{
+      exclusive plan fill on goal order \{ {chores.map(chore => "{chore.steps}").join("; ")} }
+      plan trip on goal trip \{ pick bolts; go south; wait 1; go dock; put bolts }
+      priority 1 plan one on goal call(1, P) \{ go P; wait 1 }
+      priority 2 exclusive plan two on goal call(2, P) \{ achieve call(1, P) }
+      priority 3 plan three on goal call(3, P) \{ achieve call(1, P); achieve call(1, exit) }
+      priority 4 plan four on goal call(4, P) \{ go P; fail } on failure \{ go exit }
+    }
+    ask ada order
+
+    """
+  var tick = 2
+  for (gap, level, place) in calls {
+    tick += gap
+    program.add("at {tick} ask ada call({level}, {place.name})\n")
+  }
+
+  run = simulated(program, 1000)
+  expect run.is_at_rest and run.robots[0].unfinished().is_empty()
+  var here = "dock", log = List<(Text, Text)>()
+  for number in 1..=run.journal.last_number() {
+    entry = run.journal.entry(number)
+    if entry.event is :acted(:move(place)) { here = place }
+    if entry.event is :acted(:move(_)) | :was_there(_) | :resumed { continue }
+    if entry.subject?.intention == 1 { log.push((trace.deed(entry), here)) }
+  }
+
+  log
+}
+
+test "however it's interrupted, an order takes the same steps in the same places" (
+  chores: Chores,
+  calls: Calls,
+) {
+  expect order_log(chores, calls) == order_log(chores, [])
 }

@@ -208,3 +208,49 @@ pub fn generate_urgent(seed: Int) -> Text {
     })
     .join("\n")
 }
+
+// A step that's likely to bear on who has the body. `level` is that of the goals that it may post.
+fn Writer.errand_step(edit self, level: Int) -> Text {
+  match @rng.below(12) {
+    0..=2 => "go {@value(:place)}"
+    3 => "pick bolts; put bolts"
+    4 | 5 => "wait {@rng.below(9)}"
+    6 => @one_of("fail|tell all flag|tell Me not flag|drop job0|drop job2")
+    7..=9 if level < 4 => "achieve job{@rng.between(level, 3)}"
+    _ if level < 4 => "start job{@rng.between(level, 3)}"
+    else => "wait until flag within 3"
+  }
+}
+
+// A program whose robots do little but compete with themselves for their bodies.
+pub fn generate_errands(seed: Int) -> Text {
+  var writer = Writer { rng: random.new(seed) }, lines: List<Text> = [floor_plan, "role worker \{"]
+  lines.push("plan pulse on goal pulse \{ {"check 1 = 1; ".repeat(pulse_turns - 1)} }")
+  for number in 0..10 {
+    level = number % 4
+    start = "priority {writer.one_of("0|1|2|3|4|5")} {writer.one_of("|exclusive ")}plan p{number}"
+    condition = writer.one_of("|| if flag| if not flag| if at(b)")
+    [steps, handler] = [5, 2].map(most => {
+      List.filled_by(writer.rng.below(most + 1), _ => writer.errand_step(level + 1)).join("; ")
+    }) else panic("there are two blocks")
+
+    lines.push("{start} on goal job{level}{condition} \{ {steps} } on failure \{ {handler} }")
+  }
+
+  lines.push("}")
+  for (name, start) in fleet { lines.push("robot {name} at {start} is worker") }
+  lines.push("stock a bolts 2; stock c bolts 1; ask all pulse")
+  for _ in 0..30 {
+    (robot, job) = (writer.one_of("ada|cy|all"), "job{writer.rng.below(4)}")
+    happening = match writer.rng.below(10) {
+      0 => "{writer.one_of("block|unblock")} {writer.value(:place)}"
+      1 | 2 => "tell all {writer.one_of("|not ")}flag"
+      3 => "cancel {robot} {job}"
+      else => "ask {robot} {job}"
+    }
+
+    lines.push("at {writer.rng.between(1, 60)} {happening}")
+  }
+
+  lines.join("\n")
+}

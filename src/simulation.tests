@@ -1,7 +1,7 @@
 import ./alarms { Notices, Watchers, alarm_program }
 import ./patterns { Mistake }
 import ./plain_robot { plain_run }
-import ./programs { generate, generate_urgent }
+import ./programs { generate, generate_errands, generate_urgent }
 import ./stories { simulated, story }
 
 const empty_shelf: [u8] = embed "../examples/empty-shelf.bots"
@@ -68,6 +68,15 @@ test "a random program runs as in the plain version, entry for entry" (seed: u32
 
 test "a random program with priorities runs as in the plain version" (seed: u32) {
   expect_plain_run(generate_urgent(seed), 80)
+}
+
+test "errands that keep interrupting each other run as in the plain version" (seed: u32) {
+  expect_plain_run(generate_errands(seed), 80)
+}
+
+// src/journal.tests shows that these reach the rare ways for an interruption to go.
+test "some fixed errands run as in the plain version" {
+  for seed in 0..45 { expect_plain_run(generate_errands(seed), 80) }
 }
 
 test "the examples and some fixed programs run as in the plain version" {
