@@ -7,51 +7,51 @@ part of robot
 // A goal whose plan has taken the body, and the tick in which it did. The latest of them has it.
 data Hold { goal: Int, since: Int }
 
-// Where an intention first lost the body, and the entry for the last time that it did.
-data Interruption { place: Text, entry: Int }
-
-// One intention's plans that have taken the body. The outermost comes first, and is the errand.
-data Errand { holds: List<Hold> = [], interruption: Interruption? = none }
+// `errand` is the goal of the intention's outermost plan that had the body. `place` is where it
+// first lost the body, and `entry` is for the last time that it did.
+data Interruption { errand: Int, place: Text, entry: Int }
 
 fn Robot.intention(self, id: Int) -> Int { @goals.goal(id).intention }
 
 // Whether the goal's intention has lost the body to another, and has yet to resume.
-fn Robot.is_interrupted(self, id: Int) -> Bool {
-  @errands.get(@intention(id))?.interruption is not none
+inline fn Robot.is_interrupted(self, id: Int) -> Bool {
+  not @interruptions.is_empty() and @interruptions.has(@intention(id))
 }
 
 // The priority of a goal, and so of the intention that's working on it.
 fn Robot.priority(self, id: Int) -> Priority {
   goal = @goals.goal(id)
   if goal.run is some(run) { return max(goal.inherited, @plans[run.plan].priority) }
-  if not goal.options.has_exclusive_left(@plans) { return goal.inherited }
   goal.options.priority(goal.inherited, @plans, @beliefs)
 }
 
-// A goal with an exclusive plan waits for the body before it chooses, so that its conditions aren't
-// tested in the middle of another intention's errand.
-fn Robot.needs_body(self, id: Int) -> Bool {
-  if @is_interrupted(id) { return true }
+// A goal with an exclusive plan waits for the body before it chooses, so that its plan isn't chosen
+// in the middle of another intention's errand.
+inline fn Robot.needs_body(self, id: Int) -> Bool {
   goal = @goals.goal(id)
-  match goal.run {
+  @is_interrupted(id) or match goal.run {
     none => goal.options.has_exclusive_left(@plans)
     some(run) => @next_statement(run)?.step.is_physical() == true
   }
 }
 
-// Whether the goal can have the body without interrupting `holder`.
-fn Robot.can_borrow(self, id: Int, holder: Int) -> Bool {
-  @intention(id) == @intention(holder)
-    or (not @is_interrupted(holder) and @goals.is_within(id, holder))
+// Whether the goal can have the body without interrupting anyone. An interrupted intention asks as
+// its errand, which spares a climb in every tick from the bottom of a long patrol.
+inline fn Robot.can_borrow(self, id: Int) -> Bool {
+  holder = @holder else return true
+  if @intention(id) == @intention(holder) { return true }
+  asker = if @is_interrupted(id) { @interruptions[@intention(id)].errand } else { id }
+  not @is_interrupted(holder) and @goals.is_within(asker, holder)
 }
 
 fn Robot.may_have_body(self, id: Int) -> Bool {
   holder = @holder else return true
-  @can_borrow(id, holder) or @priority(id) > @priority(@active_goals[@intention(holder)])
+  @can_borrow(id) or @priority(id) > @priority(@active_goals[@intention(holder)])
 }
 
 // The highest priority among the intentions that need the body and may have it, or else 0.
 fn Robot.top_priority(self) -> Priority {
+  if @plans.all(plan => plan.priority == 0) { return 0 }
   var top: Priority = 0
   for _, id in @active_goals {
     priority = @priority(id)
@@ -61,71 +61,77 @@ fn Robot.top_priority(self) -> Priority {
   top
 }
 
+// If the top priority is 0, nobody is outranked or can interrupt, so none has to be worked out.
 fn Robot.awaits_body(self, id: Int, top_priority: Priority) -> Bool {
-  @needs_body(id) and not (@may_have_body(id) and @priority(id) >= top_priority)
+  if top_priority == 0 {
+    return @holder is not none and @needs_body(id) and not @can_borrow(id)
+  }
+
+  @needs_body(id) and (@priority(id) < top_priority or not @may_have_body(id))
 }
 
 fn Robot.take_body(edit self, id: Int, edit journal: Journal) {
   if @holder == id { return }
   @interrupt_holder(id, edit journal)
-  edit errand = @errands.get_or_insert(@intention(id), Errand {})
-  if errand.holds.last()?.goal == id { _ = errand.holds.pop() }
-  errand.holds.push(Hold { goal: id, since: journal.tick })
+  edit holds = @holds.get_or_insert(@intention(id), [])
+  if holds.last()?.goal == id { _ = holds.pop() }
+  holds.push(Hold { goal: id, since: journal.tick })
   @holder = id
 }
 
 // Does nothing if the body is free, or if the goal can borrow it.
 fn Robot.interrupt_holder(edit self, id: Int, edit journal: Journal) {
   holder = @holder else return
-  if @can_borrow(id, holder) { return }
+  if @can_borrow(id) { return }
   intention = @intention(holder)
   entry = journal.record(@step_entry(id, :interrupted(intention)))
-  place = copy (@errands[intention].interruption?.place else @place)
-  @errands[intention].interruption = Interruption { place, entry }
+  first = Interruption { errand: @holds[intention][0].goal, place: @place, entry }
+  @interruptions.get_or_insert(intention, first).entry = entry
 }
 
 // A plan's subgoals end before it does, so if it has a hold, that's its intention's last. An
 // interruption is over when the errand is.
 fn Robot.release_body(edit self, id: Int) {
   intention = @intention(id)
-  edit errand = @errands.get(intention) else return
-  if errand.holds.last()?.goal != id { return }
-  _ = errand.holds.pop()
-  if errand.holds.is_empty() { @errands.swap_remove(intention) }
-  @holder =
-    @errands.filter_map((_, other) => copy other.holds.last()).max_by(hold => hold.since)?.goal
+  edit holds = @holds.get(intention) else return
+  if holds.last()?.goal != id { return }
+  _ = holds.pop()
+  if holds.is_empty() {
+    @holds.swap_remove(intention)
+    @interruptions.swap_remove(intention)
+  }
+
+  @holder = @holds.filter_map((_, others) => copy others.last()).max_by(hold => hold.since)?.goal
 }
 
 // An interrupted intention's turn. It resumes if it can go on from here, and otherwise walks back.
 // `id` is the goal that it's working on, but the steps are its errand's.
 fn Robot.resume(edit self, id: Int, edit journal: Journal, act: fn(Action) -> Refusal?) {
   intention = @intention(id)
-  errand = @errands[intention].holds[0].goal
-  Interruption { place, entry } =
-    copy @errands[intention].interruption else panic("only an interrupted intention resumes")
+  Interruption { errand, place, entry } = copy @interruptions[intention]
 
   // Its priority may have risen while it waited, so that it takes the body back before it's let go.
-  if @holder != @errands[intention].holds.last()?.goal {
+  if @holder != @holds[intention].last()?.goal {
     @interrupt_holder(errand, edit journal)
-    for edit hold in @errands[intention].holds { hold.since = journal.tick }
-    @holder = @errands[intention].holds.last()?.goal
+    for edit hold in @holds[intention] { hold.since = journal.tick }
+    @holder = @holds[intention].last()?.goal
   }
 
   is_going = @goals.goal(id).run is some(run) and @next_statement(run)?.step is some(:go(_))
   if is_going or place == @place {
     journal.record(Entry { ..@step_entry(errand, :resumed), setbacks: [entry] })
-    @errands[intention].interruption = none
+    @interruptions.swap_remove(intention)
     if @goals.goal(id).run is not none { @settle(id, edit journal) }
   } else if @move_toward(errand, place, [entry], edit journal, act) is none {
     // The errand has failed. If it has a handler, that goes on from here.
-    if edit @errands.get(intention) is some(failed) { failed.interruption = none }
+    @interruptions.swap_remove(intention)
   }
 }
 
 // Achieving an interrupted errand would end the interruption. So one that's complete has to resume
 // first, if its intention would otherwise go on from the wrong place with anything but a `go`.
 fn Robot.must_resume_first(self, id: Int) -> Bool {
-  if not @is_interrupted(id) or @errands[@intention(id)].holds[0].goal != id { return false }
+  if @interruptions.get(@intention(id))?.errand != id { return false }
   var at = id
   while @waiting_parent(at) is some(parent) {
     run = @run(parent)

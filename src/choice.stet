@@ -50,13 +50,15 @@ pub spec fn Options.allows(self, candidate: Candidate, plans: [Plan], beliefs: B
     and can_hold(plan.condition, beliefs, candidate.bindings)
 }
 
-// The higher of `least` and the priority of the plan that `choose` would take now. A condition can
-// have a mistake in it, so none is tested unless the answer might be more than `least`.
+// The priority of a goal that has yet to choose. That's `least`, but if it must have the body
+// first, it also counts the plan that `choose` would take now. A condition can have a mistake in
+// it, so none is tested unless the answer might be more than `least`.
 pub fn Options.priority(self, least: Priority, plans: [Plan], beliefs: Beliefs) -> Priority {
   if @candidates.all(other => plans[other.plan].priority <= least or @tried.has(other.plan)) {
     return least
   }
 
+  if not @has_exclusive_left(plans) { return least }
   for candidate in @candidates {
     if @tried.has(candidate.plan) { continue }
     plan = plans[candidate.plan]

@@ -57,11 +57,14 @@ pub type Robot {
   // An intention is a chain of goals, each waiting for the next. This has the last of each chain.
   active_goals: Map<Int, Int> = Map(),
 
-  // The errand of each intention that has the body, or has lent it or lost it.
-  errands: Map<Int, Errand> = Map(),
+  // Each intention's plans that have the body, or have lent it or lost it, the outermost first.
+  holds: Map<Int, List<Hold>> = Map(),
 
   // The goal whose plan has the body now.
   holder: Int? = none,
+
+  // The intentions that have yet to resume.
+  interruptions: Map<Int, Interruption> = Map(),
 
   // An item that it has found none of since it last looked.
   missed: Value? = none,

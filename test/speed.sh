@@ -62,3 +62,23 @@ tell ada alarm
 END
 run_briskly relaying --ticks 9000000
 grep -qF 'finishes its reaction to alarm' out
+
+# An endless patrol is interrupted when it's 100,000 subgoals deep, by an older intention that then
+# keeps the body for a long time, or by another endless patrol. Then it's dropped.
+interrupt_patrol() {
+  cat > "$1.bots" <<END
+path dock - aisle - exit
+robot ada at dock {
+  plan patrol on goal patrol { go aisle; go dock; achieve patrol }
+  priority 9 plan guard on goal guard { wait until alarm; $2 }
+}
+ask ada guard; ask ada patrol
+at 400000 tell ada alarm; at 600000 cancel ada patrol; at 600001 cancel ada guard
+END
+  run_briskly "$1" --ticks 9000000
+  grep -qF 'interrupts ada/2' out
+  grep -q '^At rest' out
+}
+
+interrupt_patrol waiting 'go exit; wait 300000'
+interrupt_patrol pacing 'go exit; go aisle; achieve guard'
