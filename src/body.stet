@@ -11,6 +11,54 @@ data Hold { goal: Int, since: Int }
 // first lost the body, and `entry` is for the last time that it did.
 data Interruption { errand: Int, place: Text, entry: Int }
 
+// These say what the rules about the body mean in the claims. `id` is the goal that an intention is
+// working on.
+spec fn Robot.rank(self, id: Int) -> Int {
+  if not 0 <= id < @goals.links.size or every plan in @plans { plan.priority == 0 } { return 0 }
+  goal = @goals.goal(id)
+  run = goal.run else return goal.options.rank(goal.inherited, @plans, @beliefs)
+  max(goal.inherited, @plans.get(run.plan)?.priority else 0)
+}
+
+spec fn Robot.wants_body(self, id: Int) -> Bool {
+  if not 0 <= id < @goals.links.size { return false }
+  goal = @goals.goal(id)
+  if @interruptions.has(goal.intention) { return true }
+  run = goal.run else return any candidate in goal.options.candidates {
+    not goal.options.tried.has(candidate.plan) and @plans.get(candidate.plan)?.is_exclusive == true
+  }
+
+  plan = @plans.get(run.plan) else return false
+  steps = if run.is_handler { plan.handler } else { plan.steps }
+  steps.get(run.next_step)?.step is some(:go(_) | :pick(_) | :put(_))
+}
+
+spec fn Robot.is_allowed_body(self, id: Int) -> Bool {
+  holder = @holder else return true
+  if not (0 <= id < @goals.links.size and 0 <= holder < @goals.links.size) { return false }
+  (own, other) = (@goals.goal(id).intention, @goals.goal(holder).intention)
+  asker = @interruptions.get(own)?.errand else id
+  own == other
+    or (not @interruptions.has(other)
+      and (asker == holder or is_below(@goals.links, asker, holder)))
+    or (@active_goals.get(other) is some(rival) and @rank(id) > @rank(rival))
+}
+
+spec fn Robot.is_outranked(self, id: Int) -> Bool {
+  any _, other in @active_goals {
+    @wants_body(other) and @is_allowed_body(other) and @rank(other) > @rank(id)
+  }
+}
+
+spec fn Robot.is_top_priority(self, top: Int) -> Bool {
+  every _, id in @active_goals {
+    not (@wants_body(id) and @is_allowed_body(id) and @rank(id) > top)
+  }
+    and (top == 0 or any _, id in @active_goals {
+      @wants_body(id) and @is_allowed_body(id) and @rank(id) == top
+    })
+}
+
 fn Robot.intention(self, id: Int) -> Int { @goals.goal(id).intention }
 
 // Whether the goal's intention has lost the body to another, and has yet to resume.
@@ -51,6 +99,8 @@ fn Robot.may_have_body(self, id: Int) -> Bool {
 
 // The highest priority among the intentions that need the body and may have it, or else 0.
 fn Robot.top_priority(self) -> Priority {
+  claim if succeeds { @is_top_priority(result) }
+
   if @plans.all(plan => plan.priority == 0) { return 0 }
   var top: Priority = 0
   for _, id in @active_goals {

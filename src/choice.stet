@@ -50,10 +50,25 @@ pub spec fn Options.allows(self, candidate: Candidate, plans: [Plan], beliefs: B
     and can_hold(plan.condition, beliefs, candidate.bindings)
 }
 
+// What "priority" means in the claims, for a goal that has yet to choose.
+pub spec fn Options.rank(self, least: Int, plans: [Plan], beliefs: Beliefs) -> Int {
+  claim result >= least
+
+  must_have_body = any candidate in @candidates {
+    not @tried.has(candidate.plan) and plans.get(candidate.plan)?.is_exclusive == true
+  }
+
+  first = @candidates.find_where(other => @allows(other, plans, beliefs)) else return least
+  plan = plans.get(@candidates[first].plan) else return least
+  if must_have_body { max(least, plan.priority) } else { least }
+}
+
 // The priority of a goal that has yet to choose. That's `least`, but if it must have the body
 // first, it also counts the plan that `choose` would take now. A condition can have a mistake in
 // it, so none is tested unless the answer might be more than `least`.
 pub fn Options.priority(self, least: Priority, plans: [Plan], beliefs: Beliefs) -> Priority {
+  claim if succeeds { result == @rank(least, plans, beliefs) }
+
   if @candidates.all(other => plans[other.plan].priority <= least or @tried.has(other.plan)) {
     return least
   }

@@ -145,6 +145,12 @@ pub fn Robot.take_turn(edit self, edit journal: Journal, act: fn(Action) -> Refu
     last Rota.next returned some(picked) and (old @active_goals).get(picked) == id
   }
 
+  // An intention that needs the body never gets the turn while one of higher priority needs it and
+  // may have it.
+  claim if last Rota.next returned some(picked) and (old @active_goals).get(picked) is some(id) {
+    not ((old self).wants_body(id) and (old self).is_outranked(id))
+  }
+
   // Only a new goal instance starts with nothing tried.
   claim never uses Options.new except [Robot.take_on]
 
@@ -179,11 +185,8 @@ pub fn Robot.take_turn(edit self, edit journal: Journal, act: fn(Action) -> Refu
 spec fn Robot.is_runnable(self, id: Int, tick: Int) -> Bool {
   if not 0 <= id < @goals.links.size { return false }
   goal = @goals.goal(id)
-  may_move = if @holder is some(holder) {
-    id == holder or is_below(@goals.links, id, holder)
-  } else {
-    true
-  }
+  may_move = @is_allowed_body(id) and not @is_outranked(id)
+  if @interruptions.has(goal.intention) { return may_move }
 
   run = goal.run
     else return may_move or every candidate in goal.options.candidates {
@@ -205,6 +208,7 @@ spec fn Robot.is_runnable(self, id: Int, tick: Int) -> Bool {
 }
 
 fn Robot.can_run(self, id: Int, tick: Int, top_priority: Priority) -> Bool {
+  proved require @is_top_priority(top_priority) and any _, active in @active_goals { active == id }
   claim if succeeds { result == @is_runnable(id, tick) }
 
   if @awaits_body(id, top_priority) { return false }
