@@ -59,7 +59,8 @@ Priorities and interruptions
   must have the body before choosing, it also counts the plan that it would get now.
 - So while such a goal has an untried plan that would raise its priority, its conditions are tested
   in every tick, and a mistake in one stops the run then.
-- An intention has the priority of the goal that it's working on, even if an outer plan has the body.
+- An intention has the priority of the goal that it's working on, even if an outer plan has the
+  body.
 - `interrupts ada/1` is traced before the step, or just after an exclusive plan is chosen, and has a
   step's cause. Borrowing isn't interrupting, and of a lender and a borrower, only the borrower is
   interrupted.

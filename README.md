@@ -8,6 +8,7 @@ when a belief proves wrong. Every entry in the trace can be asked why it happene
     tmp/robots run examples/empty-shelf.bots       # the trace, and how things ended
     tmp/robots why examples/empty-shelf.bots 41    # why entry #41 happened
     tmp/robots run examples/spill.bots --why       # the trace, with each action explained
+    tmp/robots run examples/alarm.bots             # urgent work interrupts an errand
 
 In the first, Ada has been told of bolts that Bob has since taken. `ada/1` is her first intention.
 
@@ -102,6 +103,38 @@ gives one turn to one intention, in rotation, to choose a plan or take a step.
 only its subgoals can borrow it. Other intentions keep running until they need it too. An
 `exclusive plan` waits for the body before it's chosen, and has it from the start.
 
+**Priorities.** A plan may begin with `priority N`, from 0, the default, to 9. Its handler and its
+subgoals have at least that priority. This only settles who gets the body: the highest of those that
+need it and may have it. A higher priority *interrupts* the intention that has it, and the robot
+keeps what it's holding. Afterward that intention walks back to where it was, unless its next step
+is a `go`, and *resumes* from the same step.
+
+examples/alarm.bots has an alarm, which interrupts any order, and a rush order, which waits for
+empty hands. Until then, the plan that it would get is `fill`, so it's no more urgent than the
+others. As soon as they're empty, it goes first, and would interrupt an ordinary order.
+
+    priority 9 plan flee on belief alarm { go exit; wait until not alarm }
+
+    priority 1 exclusive plan hurry on goal order(N) if rush(N) and not holding(_) {
+      go shelf; pick bolts; go dock; put bolts
+    }
+
+    exclusive plan fill on goal order(N) { go shelf; pick bolts; go dock; put bolts }
+
+Ada hears `rush(3)` at tick 5, with the first order in her hands. The alarm is from tick 10 to 16.
+
+    #18  t7   ada/1     puts down bolts
+    #19  t7   ada/1     achieves order(1)
+    #21  t8   ada/3     chooses plan hurry (line 11) for order(3)
+    #28  t12  ada/4     interrupts ada/3
+    #29  t12  ada/4     moves to aisle
+    #30  t13  ada/4     moves to exit
+    #34  t16  ada/4     finishes its reaction to alarm
+    #35  t17  ada/3     moves to aisle
+    #36  t18  ada/3     moves to shelf
+    #37  t19  ada/3     resumes order(3)
+    #38  t20  ada/3     picks up bolts
+
 NOTES.md has the finer points.
 
 ## What's proved and what's tested
@@ -149,11 +182,20 @@ The proofs cover every call that returns, and not one that stops at a mistake in
 
 **Starvation**
 - Proved: an intention counts as runnable unless it's waiting for time to pass, a condition, its
-  subgoals or the body. Only `go`, `pick`, `put` and an untried exclusive plan wait for the body. If
-  any is runnable, one gets the turn, and each is passed over at most once for each that was ahead
-  of it. Each tick offers as many turns as there are robots.
+  subgoals or the body. Only `go`, `pick`, `put`, an untried exclusive plan and an interrupted
+  intention wait for the body. If any is runnable, one gets the turn, and each is passed over at
+  most once for each that was ahead of it. Each tick offers as many turns as there are robots.
 - Only tested: that each robot gets one of those. That every intention joins the rota and keeps its
   place, when a wait began, and who has the body.
+
+**Priorities**
+- Proved: an intention that needs the body is runnable just when it may have it, and none of higher
+  priority both needs it and may have it. Otherwise it doesn't get the turn. A goal's priority is
+  the higher of what it inherited and its plan's, or, if it must have the body before choosing, that
+  of the plan that it would get now.
+- Only tested: what a goal inherits, who has the body and who is interrupted, and that a turn only
+  takes the body if it needed it. Walking back and resuming, and that no step is skipped, repeated
+  or taken in the wrong place. That a program with no priorities runs as before.
 
 **The warehouse**
 - Proved: an action is done just when it's possible. It makes or loses no item, touches no other
@@ -176,4 +218,5 @@ programs (src/programs.tests), and check their runs in three ways:
 - The journal is audited against the rules in NOTES.md (src/journal.tests).
 - What `why` prints for each entry is checked against the journal and a replay of the warehouse.
 
-The random programs have four robots, last up to 80 ticks, and put a time limit on every wait.
+The random programs have four robots, last up to 80 ticks, and put a time limit on every wait. They
+are run with priorities and without.

@@ -6,6 +6,7 @@ import ./stories { simulated, story }
 
 const empty_shelf: [u8] = embed "../examples/empty-shelf.bots"
 const spill: [u8] = embed "../examples/spill.bots"
+const alarm: [u8] = embed "../examples/alarm.bots"
 
 test "in the empty shelf, Ada finds that she was wrong and still delivers" {
   told = story(empty_shelf.utf8_lossy())
@@ -19,6 +20,20 @@ test "in the spill, Ada takes the ramp and fills the orders that weren't cancele
   expect told.contains("6 ada/1 moves to ramp") and told.contains("31 ada/2 drops order(2, bolts)")
   run = simulated(spill.utf8_lossy())
   expect run.is_at_rest and ["bolts", "nuts"].all(item => run.warehouse.stock[("dock", item)] == 1)
+}
+
+test "in the alarm, the rush order waits for empty hands, and then walks back to the shelf" {
+  told = story(alarm.utf8_lossy())
+  expect told.lines().filter(line => line.contains("achieves") or line.contains("interrupts")) == [
+    "7 ada/1 achieves order(1)",
+    "12 ada/4 interrupts ada/3",
+    "23 ada/3 achieves order(3)",
+    "30 ada/2 achieves order(2)",
+  ]
+
+  expect told.contains(
+    "18 ada/3 moves to shelf\n19 ada/3 resumes order(3)\n20 ada/3 picks up bolts"
+  )
 }
 
 test "two robots reach for the last item at once, and the first that was declared gets it" {
@@ -36,7 +51,7 @@ test "two robots reach for the last item at once, and the first that was declare
 
 // Changes one byte of an example, or cuts it off there.
 test "a damaged program runs or is refused, and never panics" (position: u16, new_byte: u8?) {
-  var program = copy each(empty_shelf, spill)
+  var program = copy each(empty_shelf, spill, alarm)
   index = Int(position) % program.size
   if new_byte is some(byte) { program[index] = byte } else { program.truncate(index) }
   _ = story(program.utf8_lossy(), max_ticks: 50) catch Mistake(mistake) {
@@ -80,7 +95,7 @@ test "some fixed errands run as in the plain version" {
 }
 
 test "the examples and some fixed programs run as in the plain version" {
-  for example in [empty_shelf, spill] { expect_plain_run(example.utf8_lossy(), 80) }
+  for example in [empty_shelf, spill, alarm] { expect_plain_run(example.utf8_lossy(), 80) }
   for seed in 0..40 { expect_plain_run(generate(seed), 80) }
 }
 
