@@ -237,7 +237,8 @@ type Level = Int where 1 <= it <= 4
 type Gap = Int where 0 <= it <= 8
 type Calls = List<(Gap, Level, Place)> where it.size <= 8
 
-// All that the order does besides getting around, each with the place where it does so.
+// All that the order does besides getting around, each with the place where it does so. It gives
+// up only after its errand has failed and let go of the body, so that may happen anywhere.
 fn order_log(chores: [Chore], calls: [(Gap, Level, Place)]) -> List<(Text, Text)> {
   var program = """
     path north - dock - south; path dock - exit
@@ -266,7 +267,9 @@ fn order_log(chores: [Chore], calls: [(Gap, Level, Place)]) -> List<(Text, Text)
     entry = run.journal.entry(number)
     if entry.event is :acted(:move(place)) { here = place }
     if entry.event is :acted(:move(_)) | :was_there(_) | :resumed { continue }
-    if entry.subject?.intention == 1 { log.push((trace.deed(entry), here)) }
+    if entry.subject?.intention != 1 { continue }
+    is_over = entry.event is :gave_up and entry.subject?.id == 0
+    log.push((trace.deed(entry), if is_over { "anywhere" } else { here }))
   }
 
   log
@@ -277,4 +280,11 @@ test "however it's interrupted, an order takes the same steps in the same places
   calls: Calls,
 ) {
   expect order_log(chores, calls) == order_log(chores, [])
+}
+
+test "an order that fails does so in the same place, though it may give up elsewhere" {
+  chores: List<Chore> = [:south, :delegate, :south, :delegate]
+  log = order_log(chores, [(7, 1, :dock), (8, 1, :dock)])
+  expect log == order_log(chores, [])
+  expect log.has(("abandons plan fill for order: a subgoal failed", "south"))
 }
