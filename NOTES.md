@@ -1,13 +1,9 @@
 # Notes
 
 ## Open questions
-1. **May an interrupted intention take the body back early?** Its priority can rise while it waits,
-   if its goal has yet to choose and would now get a more urgent plan. For now it interrupts its
-   interrupter, since rule 11 asks for that. The catch is a plan that's only urgent `if at(exit)`:
-   walking back undoes its priority, so the two can pull the robot to and fro for good.
-2. **Is an interrupted errand achieved when the last subgoal that it started ends?** For now it is,
-   and the interruption is over. But if its intention would then go on with anything but a `go`,
-   rule 12 wins: the errand stays open until it resumes, and is achieved in that turn.
+1. **Has an interrupted errand completed, if all that's left is to resume and be achieved?** For now
+   it hasn't, since it can still fail or be dropped. If it does, what it delegated is withdrawn, as
+   rule 14 asks.
 
 ## Rules that must always hold
 1. A robot chooses plans only from what it has seen or been told.
@@ -26,6 +22,9 @@
 12. An interruption skips no step and repeats none. The intention goes on only from where it was
     interrupted, unless its next step is a `go` or its errand has failed or been dropped.
 13. A program with no priorities runs exactly as it did before there were any.
+14. Every goal delegated by a plan that fails or is dropped is over by the next tick.
+15. A program that doesn't delegate runs exactly as it did before `delegate`, except that an
+    interrupted intention never takes the body back early.
 
 ## Other rules
 Goals and plans
@@ -37,7 +36,7 @@ Goals and plans
   itself if it forgot.
 - Asking for the same goal twice makes two instances.
 - A goal asked of another robot isn't a subgoal. It's that robot's own, so it outlives the goal that
-  asked for it, and a plan withdraws it with `cancel`.
+  asked for it, unless it's canceled, or was delegated and is withdrawn.
 - A plan with other values is the same plan. One that failed at one shelf isn't tried at another for
   the same goal instance. To try again, a plan posts a new instance.
 - An intention that waits for the body isn't runnable. So a plan that moves and never ends, such as
@@ -54,11 +53,21 @@ Goals and plans
 - A goal waits for the body before choosing if any untried plan whose trigger fits is exclusive.
 - `wait until` goes on only if its condition holds at that intention's turn.
 
+Delegating
+- A withdrawal drops just the instance that was delegated. An equal goal stays, whoever asked for
+  it. `cancel` and `drop` treat a delegated goal like any other.
+- A plan's withdrawals are traced directly after the entry that abandons or drops it, which is their
+  cause, and so before its subgoals are dropped. They're in the order delegated, and take no turn.
+- The delegator isn't told how a goal ended, so it also withdraws one that's over. Nothing comes of
+  that. `delegate all` is withdrawn by one message to `all`.
+- A plan that's waiting for subgoals that it started hasn't completed, so it can still withdraw.
+
 Priorities and interruptions
 - A goal keeps its plan's priority during the handler. With no plan it has its parent's, or 0. If it
-  must have the body before choosing, it also counts the plan that it would get now.
-- So while such a goal has an untried plan that would raise its priority, its conditions are tested
-  in every tick, and a mistake in one stops the run then.
+  must have the body before choosing, it also counts the plan that it would get now, but not while
+  its intention is interrupted. So an interrupted intention never takes the body back early.
+- While a goal counts that plan, and has an untried one that would raise its priority, its
+  conditions are tested in every tick, and a mistake in one stops the run then.
 - An intention has the priority of the goal that it's working on, even if an outer plan has the
   body.
 - `interrupts ada/1` is traced before the step, or just after an exclusive plan is chosen, and has a
@@ -74,15 +83,20 @@ Priorities and interruptions
 - An interrupted goal can be dropped, and its plan can fail. Any handler waits for the intention to
   resume. Once the errand and its handler are over, so is the interruption, with no walk back and no
   entry.
+- An interrupted errand is achieved when the last subgoal that it started ends, and the interruption
+  is over. But if its intention would then go on with anything but a `go`, rule 12 wins: the errand
+  stays open until it resumes, and is achieved in that turn.
 - The ending says that an interrupted intention `has yet to resume its plan`, and names the goal
   that it's working on.
 
 Beliefs and messages
 - A robot's message arrives in the next tick, and the operator's in the same one. `all` leaves out
   the sender. A robot keeps a note by `tell Me`.
-- In each tick a robot reads the robots' other mail first, then their cancels, and then the
-  operator's mail, each group in the order sent. So a robot's cancel catches what any robot asks in
-  the same tick, but not what the operator asks in the tick that it arrives.
+- In each tick a robot reads the robots' other mail first, then their cancels and withdrawals, and
+  then the operator's mail, each group in the order sent, which is that of the trace. So a robot's
+  cancel catches what any robot asks in the same tick, but not what the operator asks in the tick
+  that it arrives.
+- The run doesn't rest while a message is on its way.
 - A count or a blockage is as old as the sighting or the operator's word that it began with. Newer
   news wins. Within one tick a sighting wins, or else what the operator said later.
 - Of two reports of an ordinary fact, the one that was first said later wins. One that loses, and
