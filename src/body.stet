@@ -16,6 +16,7 @@ data Interruption { errand: Int, place: Text, entry: Int }
 spec fn Robot.rank(self, id: Int) -> Int {
   if not 0 <= id < @goals.links.size or every plan in @plans { plan.priority == 0 } { return 0 }
   goal = @goals.goal(id)
+  if goal.run is none and @interruptions.has(goal.intention) { return goal.inherited }
   run = goal.run else return goal.options.rank(goal.inherited, @plans, @beliefs)
   max(goal.inherited, @plans.get(run.plan)?.priority else 0)
 }
@@ -37,10 +38,9 @@ spec fn Robot.is_allowed_body(self, id: Int) -> Bool {
   holder = @holder else return true
   if not (0 <= id < @goals.links.size and 0 <= holder < @goals.links.size) { return false }
   (own, other) = (@goals.goal(id).intention, @goals.goal(holder).intention)
-  asker = @interruptions.get(own)?.errand else id
+  if @interruptions.has(own) { return own == other }
   own == other
-    or (not @interruptions.has(other)
-      and (asker == holder or is_below(@goals.links, asker, holder)))
+    or (not @interruptions.has(other) and is_below(@goals.links, id, holder))
     or (@active_goals.get(other) is some(rival) and @rank(id) > @rank(rival))
 }
 
@@ -70,6 +70,7 @@ inline fn Robot.is_interrupted(self, id: Int) -> Bool {
 fn Robot.priority(self, id: Int) -> Priority {
   goal = @goals.goal(id)
   if goal.run is some(run) { return max(goal.inherited, @plans[run.plan].priority) }
+  if @is_interrupted(id) { return goal.inherited }
   goal.options.priority(goal.inherited, @plans, @beliefs)
 }
 
@@ -83,18 +84,18 @@ inline fn Robot.needs_body(self, id: Int) -> Bool {
   }
 }
 
-// Whether the goal can have the body without interrupting anyone. An interrupted intention asks as
-// its errand, which spares a climb in every tick from the bottom of a long patrol.
+// Whether the goal can have the body without interrupting anyone.
 inline fn Robot.can_borrow(self, id: Int) -> Bool {
   holder = @holder else return true
   if @intention(id) == @intention(holder) { return true }
-  asker = if @is_interrupted(id) { @interruptions[@intention(id)].errand } else { id }
-  not @is_interrupted(holder) and @goals.is_within(asker, holder)
+  not @is_interrupted(id) and not @is_interrupted(holder) and @goals.is_within(id, holder)
 }
 
+// An interrupted intention waits until the body comes back to it.
 fn Robot.may_have_body(self, id: Int) -> Bool {
   holder = @holder else return true
-  @can_borrow(id) or @priority(id) > @priority(@active_goals[@intention(holder)])
+  @can_borrow(id)
+    or (not @is_interrupted(id) and @priority(id) > @priority(@active_goals[@intention(holder)]))
 }
 
 // The highest priority among the intentions that need the body and may have it, or else 0.
@@ -159,14 +160,6 @@ fn Robot.release_body(edit self, id: Int) {
 fn Robot.resume(edit self, id: Int, edit journal: Journal, act: fn(Action) -> Refusal?) {
   intention = @intention(id)
   Interruption { errand, place, entry } = copy @interruptions[intention]
-
-  // Its priority may have risen while it waited, so that it takes the body back before it's let go.
-  if @holder != @holds[intention].last()?.goal {
-    @interrupt_holder(errand, edit journal)
-    for edit hold in @holds[intention] { hold.since = journal.tick }
-    @holder = @holds[intention].last()?.goal
-  }
-
   is_going = @goals.goal(id).run is some(run) and @next_statement(run)?.step is some(:go(_))
   if is_going or place == @place {
     journal.record(Entry { ..@step_entry(errand, :resumed), setbacks: [entry] })

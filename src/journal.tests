@@ -330,7 +330,8 @@ test "the random errands reach every way for an interruption to go" {
     }
   }
 
-  expect seen.has_all(Set.of(["moves", "resumes", "abandons", "drops", "achieves", "interrupts"]))
+  expect seen.has_all(Set.of(["moves", "resumes", "abandons", "drops", "achieves"]))
+  expect not seen.has("interrupts")
 }
 
 test "a robot that finds none of an item sees its count at the next look" (seed: u32) {

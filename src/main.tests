@@ -921,3 +921,48 @@ test "a priority above 9 is refused" with scenarios {
     expect run_command("run -", input: program) == CommandResult { exit_code: 1, stderr }
   })
 }
+
+test "walking past where its next plan is urgent doesn't pull an errand back" with scenarios {
+  program = `
+    path dock - aisle - exit - yard
+    robot ada at dock {
+      exclusive plan shift on goal work { achieve tidy }
+      priority 5 exclusive plan shut on goal tidy if at(exit) { tell operator shut }
+      exclusive plan sweep on goal tidy { tell operator swept }
+      priority 1 exclusive plan out on goal errand { go yard }
+    }
+    ask ada work
+    at 3 ask ada errand
+    `
+
+  stdout = `
+    #1   t1   operator  asks ada to work
+    #2   t1   ada/1     takes on work
+    #3   t1   ada/1     chooses plan shift (line 3) for work
+    #4   t2   ada/1     takes on the subgoal tidy
+    #5   t3   operator  asks ada to errand
+    #6   t3   ada/2     takes on errand
+    #7   t3   ada/2     chooses plan out (line 6) for errand
+    #8   t3   ada/2     interrupts ada/1
+    #9   t4   ada/2     moves to aisle
+    #10  t5   ada/2     moves to exit
+    #11  t6   ada/2     moves to yard
+    #12  t6   ada/2     achieves errand
+    #13  t7   ada/1     moves to exit
+    #14  t8   ada/1     moves to aisle
+    #15  t9   ada/1     moves to dock
+    #16  t10  ada/1     resumes work
+    #17  t11  ada/1     chooses plan sweep (line 5) for tidy
+    #18  t12  ada/1     tells operator swept
+    #19  t12  ada/1     achieves tidy
+    #20  t12  ada/1     achieves work
+
+    At rest at tick 13.
+    ada is at dock.
+
+    `
+
+  with_tool(() => {
+    expect run_command("run -", input: program) == CommandResult { stdout }
+  })
+}

@@ -289,6 +289,7 @@ fn Mind.priority(self, id: Int) -> Int {
   goal = @goals[id]
   inherited = if goal.parent is some(parent) { @priority(parent) } else { 0 }
   if goal.plan is some(plan) { return max(inherited, plan.priority) }
+  if @interrupted_errand(id) is not none { return inherited }
   if goal.untried.all(((plan, _)) => not plan.is_exclusive) { return inherited }
   first =
     goal.untried.first_where(((plan, bound)) => @memory.answer(plan.condition, bound) is not none)
@@ -341,11 +342,9 @@ fn Mind.take_body(edit self, edit world: World, id: Int) {
 
 fn Mind.resume(edit self, edit world: World, id: Int, errand: Int) {
   (place, entry) = copy @goals[errand].interrupted else panic("it was interrupted")
-  for held in @holders.filter(other => {
-    @goals[other].is_open and @goals[other].intention == @goals[id].intention
-  }) {
-    @take_body(edit world, held)
-  }
+
+  // Nothing here forbids taking the body back early. The priorities alone have to rule it out.
+  expect @holder() is some(holder) and @goals[holder].intention == @goals[id].intention
 
   is_going = @goals[id].plan is not none and @goals[id].steps.first()?.step is some(:go(_))
   if is_going or world.warehouse.bodies[@body].place == place {

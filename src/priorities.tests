@@ -80,7 +80,7 @@ fn deeds_from(tick: Int, program: Str) -> Text {
     .join("\n")
 }
 
-test "an interrupted intention whose priority rises takes the body back, and can lose it again" {
+test "an interrupted intention doesn't take the body back, however urgent its next plan has become" {
   program = `
     path shelf - exit
     stock shelf bolts 1
@@ -97,21 +97,33 @@ test "an interrupted intention whose priority rises takes the body back, and can
     3 ada/2 chooses plan rest (line 6) for rest
     3 ada/2 interrupts ada/1
     4 ada/2 moves to exit
-    10 ada/1 interrupts ada/2
-    10 ada/1 moves to shelf
-    11 ada/1 resumes order
-    12 ada/1 chooses plan hurry (line 5) for label
-    12 ada/1 achieves label
-    13 ada/2 interrupts ada/1
-    13 ada/2 moves to exit
-    14 ada/2 resumes rest
     20 ada/2 finds that the condition on line 6 holds
     20 ada/2 achieves rest
     21 ada/1 moves to shelf
     22 ada/1 resumes order
-    23 ada/1 picks up bolts
-    23 ada/1 achieves order
+    23 ada/1 chooses plan hurry (line 5) for label
+    23 ada/1 achieves label
+    24 ada/1 picks up bolts
+    24 ada/1 achieves order
     `
+}
+
+test "until it resumes, a goal that has yet to choose has only its parent's priority" {
+  // The order walks back from tick 21, and resumes at tick 23 unless the stroll has that turn.
+  (tick, deed) = each((22, "24 ada/3 interrupts ada/1"), (23, "25 ada/1 chooses plan hurry"))
+  program = """
+    path shelf - aisle - exit
+    robot ada at shelf \{
+      exclusive plan fill on goal order \{ achieve label }
+      priority 2 exclusive plan hurry on goal label if rush \{}
+      priority 1 exclusive plan rest on goal rest \{ go exit; wait until rested }
+      priority 1 plan stroll on goal stroll \{ go exit }
+    }
+    ask ada order; at 2 ask ada rest
+    at 10 tell ada rush; at 20 tell ada rested; at {tick} ask ada stroll
+    """
+
+  expect deeds_from(21, program).contains(deed)
 }
 
 // An alarm from tick 10 to tick 20 takes the robot from the shelf to the exit. Returns what it does
