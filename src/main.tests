@@ -966,3 +966,15 @@ test "walking past where its next plan is urgent doesn't pull an errand back" wi
     expect run_command("run -", input: program) == CommandResult { stdout }
   })
 }
+
+test "a delegated goal has to have a plan" with scenarios {
+  program = `
+    path dock
+    robot ada at dock { plan audit on goal stocktake { delegate ada tally(1) } }
+    `
+
+  stderr = "robots: -:2: no plan is for a goal tally with 1 value\n"
+  with_tool(() => {
+    expect run_command("run -", input: program) == CommandResult { exit_code: 1, stderr }
+  })
+}

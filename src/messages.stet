@@ -9,7 +9,11 @@ pub const operator = "operator"
 // In place of a robot's name, this stands for every robot but the sender.
 pub const everyone = "all"
 
-pub type Content = tell(Fact, is_true: Bool) | ask(goal: Fact) | cancel(goals: Filter)
+pub type Content =
+  | tell(Fact, is_true: Bool)
+  | ask(goal: Fact)
+  | delegate(goal: Fact)
+  | cancel(goals: Filter)
 
 pub data Message { to: Text, content: Content }
 

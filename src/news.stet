@@ -41,7 +41,8 @@ pub fn Robot.perceive(edit self, view: View, mail: [Letter], edit journal: Journ
     if not letter.is_for(@name) { continue }
     match letter.message.content {
       :tell(fact, is_true) => prompts.append(@learn(letter.news(fact, is_true), edit journal))
-      :ask(fact) => @pursue(fact, letter.from, none, @new_intention(), letter.sent, edit journal)
+      :ask(fact) | :delegate(fact) =>
+        @pursue(fact, letter.from, none, @new_intention(), letter.sent, edit journal)
       :cancel(goals) => @drop_matching(goals, letter.sent, edit journal)
     }
   }

@@ -183,7 +183,7 @@ fn Mind.perceive(edit self, edit world: World, mail: [Int]) {
 
         changes.append(@learn(edit world, news))
       }
-      :ask(fact) => {
+      :ask(fact) | :delegate(fact) => {
         occasion = Occasion { trigger: :goal, fact, supplier: :name(entry.actor) }
         @pursue(edit world, occasion, none, @new_intention(), sent)
       }
@@ -515,6 +515,7 @@ fn Mind.send(edit self, edit world: World, id: Int, draft: Draft) {
   content: Content = match draft.wording {
     :tell(news, is_true) => :tell(fact_of(news, bindings), is_true)
     :ask(goal) => :ask(fact_of(goal, bindings))
+    :delegate(goal) => :delegate(fact_of(goal, bindings))
     :cancel(goals) => :cancel(filter_of(goals, bindings))
   }
 

@@ -9,13 +9,19 @@ import ./phrases { Reader }
 pub type Trigger = goal | belief | lost
 
 // A message whose values are still to be worked out.
-pub type Wording = tell(Template, is_true: Bool) | ask(Template) | cancel(Selector)
+pub type Wording =
+  | tell(Template, is_true: Bool)
+  | ask(Template)
+  | delegate(Template)
+  | cancel(Selector)
+
 pub data Draft { to: Expression, wording: Wording }
 
 pub fn Draft.message(self, bindings: [Value]) -> Message {
   content: Content = match @wording {
     :tell(news, is_true) => :tell(news.fact(bindings), is_true)
     :ask(goal) => :ask(goal.fact(bindings))
+    :delegate(goal) => :delegate(goal.fact(bindings))
     :cancel(goals) => :cancel(goals.filter(bindings))
   }
 
@@ -79,7 +85,7 @@ fn read_goals(edit reader: Reader) -> Selector {
   goals
 }
 
-// Returns none if what comes next isn't a message.
+// Returns none if what comes next isn't a message that both a plan and the script can send.
 pub fn read_draft(edit reader: Reader) -> Draft? {
   if reader.tokens.eat("tell") {
     return Draft { to: reader.recipient(), wording: read_news(edit reader) }
@@ -126,6 +132,10 @@ fn read_step(edit reader: Reader) -> Step {
   if reader.tokens.eat("forget") {
     reader.check_percept()
     return :forget(reader.selector())
+  }
+
+  if reader.tokens.eat("delegate") {
+    return :send(Draft { to: reader.recipient(), wording: :delegate(read_goal(edit reader)) })
   }
 
   :send(read_draft(edit reader) else fail reader.tokens.expected("a step or '}'"))

@@ -55,6 +55,16 @@ test "a name has to be declared, and only once" {
   expect mistake_in_steps("check at(Y); go Y; achieve h(Me)") == "nothing"
 }
 
+test "only a plan can delegate, and it's checked as an ask is" {
+  expect mistake_in("robot ada at dock; delegate ada g")
+    == "3: expected a path, a role, a robot or a line of the script, but found 'delegate'"
+  expect mistake_in_steps("delegate all g } on failure \{ delegate X h(X)") == "nothing"
+  for rest in ["bob g", "ada g(X)", "ada h(_)", "ada", "Y g"] {
+    expect mistake_in_steps("delegate {rest}") != "nothing"
+    expect mistake_in_steps("delegate {rest}") == mistake_in_steps("ask {rest}")
+  }
+}
+
 test "only what another robot could use can be told" {
   expect mistake_in("tell all at(dock)")
     == "3: at(Place) is about the robot itself, so it can't be told"

@@ -78,7 +78,7 @@ fn message_text(message: Message) -> Text {
   match message.content {
     :tell(fact, true) => "tells {message.to} {fact}"
     :tell(fact, false) => "tells {message.to} not {fact}"
-    :ask(goal) => "asks {message.to} to {goal}"
+    :ask(goal) | :delegate(goal) => "asks {message.to} to {goal}"
     :cancel(goals) => "asks {message.to} to drop {goals}"
   }
 }
