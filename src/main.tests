@@ -978,3 +978,94 @@ test "a delegated goal has to have a plan" with scenarios {
     expect run_command("run -", input: program) == CommandResult { exit_code: 1, stderr }
   })
 }
+
+test "canceling an order withdraws what it delegated" with scenarios {
+  program = `
+    path dock - aisle - shelf
+    stock shelf bolts 5
+    role picker {
+      plan fetch on goal deliver(I) from W { go shelf; pick I; go dock; put I; tell W done(I) }
+    }
+    robot boss at dock {
+      plan hand_on on goal order(I) { delegate ada deliver(I); wait until done(I) }
+    }
+    robot ada at dock is picker
+    ask boss order(bolts)
+    at 4 cancel boss order(_)
+    `
+
+  stdout = `
+    #1   t1   warehouse has stock(shelf, bolts, 5)
+    #2   t1   operator  asks boss to order(bolts)
+    #3   t1   boss/1    takes on order(bolts)
+    #4   t1   boss/1    chooses plan hand_on (line 7) for order(bolts)
+    #5   t2   boss/1    asks ada to deliver(bolts)
+    #6   t3   ada/1     takes on deliver(bolts)
+    #7   t3   ada/1     chooses plan fetch (line 4) for deliver(bolts)
+    #8   t4   operator  asks boss to drop order(_)
+    #9   t4   boss/1    drops order(bolts)
+    #10  t4   boss/1    asks ada to drop deliver(bolts)
+    #11  t4   ada/1     moves to aisle
+    #12  t5   ada/1     drops deliver(bolts)
+
+    At rest at tick 5.
+    The warehouse has stock(shelf, bolts, 5).
+    boss is at dock.
+    ada is at aisle.
+
+    `
+
+  with_tool(() => {
+    expect run_command("run -", input: program) == CommandResult { stdout }
+  })
+}
+
+test "a withdrawal passes down a chain of robots, and why follows it back" with scenarios {
+  program = `
+    path dock
+    robot ada at dock { plan stand on goal guard { wait until relieved } }
+    robot lead at dock { plan post on goal cover { delegate ada guard; wait until relieved } }
+    robot boss at dock { plan night on goal shift { delegate lead cover; wait until relieved } }
+    ask boss shift
+    at 9 cancel boss shift
+    `
+
+  stdout = `
+    #1   t1   operator  asks boss to shift
+    #2   t1   boss/1    takes on shift
+    #3   t1   boss/1    chooses plan night (line 4) for shift
+    #4   t2   boss/1    asks lead to cover
+    #5   t3   lead/1    takes on cover
+    #6   t3   lead/1    chooses plan post (line 3) for cover
+    #7   t4   lead/1    asks ada to guard
+    #8   t5   ada/1     takes on guard
+    #9   t5   ada/1     chooses plan stand (line 2) for guard
+    #10  t9   operator  asks boss to drop shift
+    #11  t9   boss/1    drops shift
+    #12  t9   boss/1    asks lead to drop cover
+    #13  t10  lead/1    drops cover
+    #14  t10  lead/1    asks ada to drop guard
+    #15  t11  ada/1     drops guard
+
+    At rest at tick 11.
+    ada is at dock.
+    lead is at dock.
+    boss is at dock.
+
+    `
+
+  explanation = `
+            #15  t11  ada/1     drops guard
+    because #14  t10  lead/1    asks ada to drop guard
+    because #13  t10  lead/1    drops cover
+    because #12  t9   boss/1    asks lead to drop cover
+    because #11  t9   boss/1    drops shift
+    because #10  t9   operator  asks boss to drop shift
+
+    `
+
+  with_tool(() => {
+    expect run_command("run -", input: program) == CommandResult { stdout }
+    expect run_command("why - 15", input: program) == CommandResult { stdout: explanation }
+  })
+}

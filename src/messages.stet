@@ -14,6 +14,7 @@ pub type Content =
   | ask(goal: Fact)
   | delegate(goal: Fact)
   | cancel(goals: Filter)
+  | withdraw(goal: Fact, delegation: Int)  // `delegation` is the entry that sent the goal
 
 pub data Message { to: Text, content: Content }
 
@@ -28,7 +29,8 @@ pub fn Letter.is_for(self, robot: Str) -> Bool {
 // A tick's mail is read one group at a time, each in the order that it was sent. Robots send in the
 // order that they were declared, which mustn't decide whether a cancel catches an ask.
 pub fn Letter.reading_group(self) -> Int {
-  if @from == operator { 2 } else if @message.content is :cancel(_) { 1 } else { 0 }
+  if @from == operator { return 2 }
+  if @message.content is :cancel(_) | :withdraw(_, _) { 1 } else { 0 }
 }
 
 // Passing news on doesn't make it any newer.

@@ -41,9 +41,16 @@ pub fn Robot.perceive(edit self, view: View, mail: [Letter], edit journal: Journ
     if not letter.is_for(@name) { continue }
     match letter.message.content {
       :tell(fact, is_true) => prompts.append(@learn(letter.news(fact, is_true), edit journal))
-      :ask(fact) | :delegate(fact) =>
-        @pursue(fact, letter.from, none, @new_intention(), letter.sent, edit journal)
+      :ask(fact) => @pursue(fact, letter.from, none, @new_intention(), letter.sent, edit journal)
+      :delegate(fact) => {
+        id = @pursue(fact, letter.from, none, @new_intention(), letter.sent, edit journal)
+        @assignments[letter.sent] = id
+      }
       :cancel(goals) => @drop_matching(goals, letter.sent, edit journal)
+      :withdraw(_, delegation) => {
+        id = @assignments.get(delegation) else panic("a goal arrives before its withdrawal")
+        if @goals.is_open(id) { @drop_goal(id, letter.sent, edit journal) }
+      }
     }
   }
 

@@ -43,6 +43,7 @@ fn Robot.fail_plan(
   }
 
   failure = journal.record(Entry { ..@step_entry(id, event), grounds, setbacks })
+  @withdraw(id, failure, edit journal)
   @goals.goal(id).setbacks.push(failure)
   @retire_subgoals(@goals.close_below(id), failure, edit journal)
   if run.is_handler or plan.handler.is_empty() { return @end_plan(id) }
@@ -116,11 +117,21 @@ fn Robot.drop_goal(edit self, id: Int, cause: Int, edit journal: Journal) {
   }
 
   dropped = journal.record(@entry(id, :dropped, cause))
+  @withdraw(id, dropped, edit journal)
   @end(id, dropped, edit journal)
   if @waiting_parent(id) is some(parent) {
     @fail_plan(parent, "a subgoal was dropped", edit journal, setbacks: [dropped])
   } else if @goals.parent(id) is some(parent) {
     @settle(parent, edit journal)
+  }
+}
+
+// Takes back what the goal's plan or handler has delegated. `cause` is the entry that ended it.
+fn Robot.withdraw(edit self, id: Int, cause: Int, edit journal: Journal) {
+  run = @goals.goal(id).run else return
+  for message in run.withdrawals {
+    sent = journal.record(@entry(id, :sent(message), cause))
+    @outbox.push(Letter { from: @name, message, sent, tick: journal.tick })
   }
 }
 
@@ -137,7 +148,10 @@ fn Robot.end(edit self, id: Int, cause: Int, edit journal: Journal) {
 }
 
 fn Robot.retire_subgoals(edit self, closed: [Int], cause: Int, edit journal: Journal) {
-  for id in closed { journal.record(@entry(id, :dropped_with_parent, cause)) }
+  for id in closed {
+    @withdraw(id, journal.record(@entry(id, :dropped_with_parent, cause)), edit journal)
+  }
+
   for _, id in reverse closed { @retire(id) }
 }
 

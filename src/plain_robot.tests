@@ -32,16 +32,16 @@ fn World.note(edit self, take entry: Entry) -> ignorable Int {
   @entries.size
 }
 
-// The robots' other mail is read first, then their cancels, and then the operator's mail.
+// The robots' other mail is read first, then their cancels and withdrawals, then the operator's.
 fn World.mail_group(self, sent: Int) -> Int {
   entry = @entries[sent - 1].1
   if entry.actor == "operator" { return 2 }
-  if entry.event is :sent(Message { content: :cancel(_), .. }) { 1 } else { 0 }
+  if entry.event is :sent(Message { content: :cancel(_) | :withdraw(_, _), .. }) { 1 } else { 0 }
 }
 
 // `untried` has the plans whose triggers fit, with the variables that those bound. `steps` has
-// what's left of the plan or its handler. An errand that's `interrupted` has the place to go back
-// to, and the entry for the latest interruption.
+// what's left of the plan or its handler, and `began` is the entry that set it going. An errand
+// that's `interrupted` has the place to go back to, and the entry for the latest interruption.
 data Goal {
   occasion: Occasion,
   intention: Int,
@@ -54,6 +54,7 @@ data Goal {
   is_in_handler: Bool = false,
   steps: List<Statement> = [],
   bindings: List<Value> = [],
+  began: Int = 0,
   reason: Int = 0,
   since: Int = 0,
   interrupted: (Text, Int)? = none,
@@ -188,25 +189,47 @@ fn Mind.perceive(edit self, edit world: World, mail: [Int]) {
         @pursue(edit world, occasion, none, @new_intention(), sent)
       }
       :cancel(filter) => @drop_all(edit world, filter, sent)
+      :withdraw(_, delegation) => {
+        id = @open_goals().first_where(other => {
+          world.entries[@goals[other].taken_on - 1].1.cause == delegation
+        }) else continue
+
+        @drop_subgoals(edit world, id, @drop(edit world, id, :dropped, sent))
+      }
     }
   }
 
   for (occasion, cause, grounds) in changes { @react(edit world, occasion, cause, grounds) }
 }
 
-fn Mind.drop_subgoals(edit self, edit world: World, top: Int, cause: Int) {
-  for id in @subgoals(top) {
-    @goals[id].is_open = false
-    world.note(@entry(id, :dropped_with_parent, cause))
+// Reads back what the goal has delegated since its plan or handler began.
+fn Mind.withdraw(self, edit world: World, id: Int, cause: Int) {
+  if @goals[id].plan is none { return }
+  for number in @goals[id].began..cause {
+    entry = copy world.entries[number - 1].1
+    if entry.actor != @name or entry.subject?.id != id { continue }
+    :sent(Message { to, content: :delegate(goal) }) = entry.event else continue
+    world.note(@entry(id, :sent(Message { to, content: :withdraw(goal, number) }), cause))
   }
+}
+
+// Returns the entry.
+fn Mind.drop(edit self, edit world: World, id: Int, event: Event, cause: Int) -> Int {
+  dropped = world.note(@entry(id, event, cause))
+  @goals[id].is_open = false
+  @withdraw(edit world, id, dropped)
+  dropped
+}
+
+fn Mind.drop_subgoals(edit self, edit world: World, top: Int, cause: Int) {
+  for id in @subgoals(top) { _ = @drop(edit world, id, :dropped_with_parent, cause) }
 }
 
 fn Mind.drop_all(edit self, edit world: World, filter: Filter, cause: Int) {
   while @open_goals().first_where(id => {
     @goals[id].occasion.trigger is :goal and fits(filter, @goals[id].occasion.fact)
   }) is some(id) {
-    dropped = world.note(@entry(id, :dropped, cause))
-    @goals[id].is_open = false
+    dropped = @drop(edit world, id, :dropped, cause)
     @drop_subgoals(edit world, id, dropped)
     parent = @goals[id].parent else continue
     if @is_awaited(id) {
@@ -234,6 +257,7 @@ fn Mind.abandon(
   }
 
   failure = world.note(Entry { ..@deed(id, event), grounds, setbacks })
+  @withdraw(edit world, id, failure)
   @drop_subgoals(edit world, id, failure)
 
   edit goal = @goals[id]
@@ -241,6 +265,7 @@ fn Mind.abandon(
   goal.is_in_handler = true
   goal.steps = if was_handler { [] } else { plan.handler }
   goal.bindings.truncate(plan.known)
+  goal.began = failure
   goal.reason = failure
   goal.since = world.tick
   @finish_if_done(edit world, id)
@@ -414,6 +439,7 @@ fn Mind.choose(edit self, edit world: World, id: Int) {
     chose = @entry(id, :chose(plan.name, plan.line), goal.taken_on)
     reason = world.note(Entry { ..chose, grounds, setbacks: goal.setbacks })
     @goals[id] = Goal { ..goal, plan, steps: plan.steps, bindings, reason, since: world.tick }
+    @goals[id].began = reason
     if plan.is_exclusive { @take_body(edit world, id) }
     _ = @goals[id].untried.remove(position)
     return @finish_if_done(edit world, id)

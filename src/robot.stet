@@ -28,6 +28,7 @@ data Run {
   since: Int,   // the tick at which it reached that step
   next_step: Int = 0,
   is_handler: Bool = false,
+  withdrawals: List<Message> = [],  // one for each goal that it has delegated, ready to send
 }
 
 // A goal instance, or a reaction to a belief, which is treated like a goal with only one plan.
@@ -66,6 +67,9 @@ pub type Robot {
   // The intentions that have yet to resume.
   interruptions: Map<Int, Interruption> = Map(),
 
+  // The goals that were delegated to it, by the entry that sent each.
+  assignments: Map<Int, Int> = Map(),
+
   // An item that it has found none of since it last looked.
   missed: Value? = none,
 }
@@ -90,12 +94,13 @@ fn Robot.pursue(
   intention: Int,
   cause: Int,
   edit journal: Journal,
-) {
+) -> ignorable Int {
   occasion = Occasion { trigger: :goal, fact: goal, supplier: :name(asker) }
   candidates = choice.candidates(@plans, @name, occasion)
   @take_on(Prompt { occasion, cause }, candidates, parent, intention, edit journal)
 }
 
+// Returns the new goal's id.
 fn Robot.take_on(
   edit self,
   prompt: Prompt,
@@ -103,7 +108,7 @@ fn Robot.take_on(
   parent: Int?,
   intention: Int,
   edit journal: Journal,
-) {
+) -> ignorable Int {
   Prompt { occasion, cause, grounds } = prompt
   taken_on = journal.last_number() + 1
   inherited = if parent is some(above) { @priority(above) } else { 0 }
@@ -111,6 +116,7 @@ fn Robot.take_on(
   id = @goals.add(parent, goal)
   @active_goals[intention] = id
   journal.record(Entry { ..@entry(id, :took_on(parent), cause), grounds })
+  id
 }
 
 // The second half of a tick: one intention chooses a plan, takes a step or works on resuming.

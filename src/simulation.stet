@@ -42,21 +42,22 @@ pub fn Simulation.tick(edit self) {
     Robot.perceive.calls.size == @robots.size and Robot.take_turn.calls.size == @robots.size
   }
 
-  // No robot's cancel is read ahead of a goal that a robot asks in the same tick, whichever of them
-  // was declared first. The operator has the last word.
+  // No robot's cancel or withdrawal is read ahead of a goal that a robot asks in the same tick,
+  // whichever of them was declared first. The operator has the last word.
   claim before Robot.perceive(_, _, mail, _) {
     every position, later in mail {
       every earlier in mail[..position] {
         later.from == operator
           or (earlier.from != operator
-            and (earlier.message.content is not :cancel(_) or later.message.content is :cancel(_)))
+            and (earlier.message.content is not :cancel(_) | :withdraw(_, _)
+              or later.message.content is :cancel(_) | :withdraw(_, _)))
       }
     }
   }
 
   @journal.start_tick()
   @play_script()
-  @mail.sort_by(letter => letter.reading_group())
+  @mail.sort_by(letter => (letter.reading_group(), letter.sent))
   letters = replace(edit @mail, [])
   for number, edit robot in @robots {
     robot.perceive(@warehouse.view(number), letters, edit @journal)
@@ -69,7 +70,8 @@ pub fn Simulation.tick(edit self) {
     if took_turn or robot.is_counting_down() { is_busy = true }
   }
 
-  @is_at_rest = not is_busy
+  // A withdrawal takes no turn, so one can be on its way though nobody had one.
+  @is_at_rest = not is_busy and @mail.is_empty()
 }
 
 fn Simulation.play_script(edit self) {

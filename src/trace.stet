@@ -80,6 +80,7 @@ fn message_text(message: Message) -> Text {
     :tell(fact, false) => "tells {message.to} not {fact}"
     :ask(goal) | :delegate(goal) => "asks {message.to} to {goal}"
     :cancel(goals) => "asks {message.to} to drop {goals}"
+    :withdraw(goal, _) => "asks {message.to} to drop {goal}"
   }
 }
 
