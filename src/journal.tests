@@ -2,7 +2,8 @@
 // needs from the journal alone, and calls none of the code that it judges.
 import ./facts { Fact }
 import ./programs {
-  fleet, floor_plan, generate, generate_errands, generate_urgent, paths, pulse_turns,
+  fleet, floor_plan, generate, generate_delegating, generate_errands, generate_urgent, paths,
+  pulse_turns,
 }
 import ./scenario
 import ./simulation { Simulation }
@@ -242,6 +243,9 @@ fn audit_goals(journal: Journal, robot: Text) -> Set<Int> {
     if entry.actor != robot { continue }
     id = subject.id
 
+    // A withdrawal isn't a step, and has an audit of its own.
+    if withdrawn(entry) is not none { continue }
+
     // Nothing else happens until every subgoal of what has ended is gone too.
     if entry.event is not :dropped_with_parent {
       expect not records.any(record => record.is_open and record.is_doomed)
@@ -295,8 +299,95 @@ fn open_intentions(records: [Record]) -> Set<Int> {
   Set.of(records.filter(record => record.is_open).map(record => record.intention))
 }
 
+// The entry that delegated what this one withdraws.
+fn withdrawn(entry: Entry) -> Int? {
+  :sent(Message { content: :withdraw(_, delegation), .. }) = entry.event else return none
+  delegation
+}
+
+fn numbers(journal: Journal) -> List<Int> { List.filled_by(journal.last_number(), at => at + 1) }
+
+// The entries about the same goal instance as this one, from its taking on to its end.
+fn history(journal: Journal, number: Int) -> List<Int> {
+  own = journal.entry(number)
+  numbers(journal).filter(other => {
+    entry = journal.entry(other)
+    entry.subject?.id == own.subject?.id and entry.actor == own.actor and withdrawn(entry) is none
+  })
+}
+
+fn is_failure(event: Event) -> Bool { event is :plan_failed(_, _) | :handler_failed(_, _) }
+fn is_drop(event: Event) -> Bool { event is :dropped | :dropped_with_parent }
+
+// Returns the event that ended the plan or handler, or came next, and whether it withdrew.
+fn audit_delegation(journal: Journal, sent: Int, to: Text, goal: Fact) -> (Event?, Bool) {
+  withdrawals = numbers(journal).filter(number => withdrawn(journal.entry(number)) == sent)
+  turns = history(journal, sent).filter(number => {
+    event = journal.entry(number).event
+    is_failure(event) or is_drop(event) or event is :chose(_, _) | :achieved | :gave_up
+  })
+
+  end = turns.first_where(number => number > sent) else {
+    expect withdrawals.is_empty()
+    return (none, false)
+  }
+
+  // No entry says that a handler has completed, so only the plain version can tell whether one was
+  // still running when its goal was dropped.
+  ending = journal.entry(end).event
+  was_handler = is_failure(journal.entry(turns.filter(number => number < sent).max() else 1).event)
+  if was_handler and is_drop(ending) and withdrawals.is_empty() { return (ending, false) }
+  expect withdrawals.size == if is_failure(ending) or is_drop(ending) { 1 } else { 0 }
+  withdrawal = withdrawals.first() else return (ending, false)
+
+  entry = journal.entry(withdrawal)
+  expect entry.event == :sent(Message { to, content: :withdraw(goal, sent) })
+  expect entry.cause == end and entry.subject == journal.entry(sent).subject
+  expect every between in end + 1..withdrawal {
+    withdrawn(journal.entry(between)) is some(earlier) and earlier < sent
+  }
+
+  // Every robot that got the goal is done with it by the next tick, and drops nothing else for it.
+  due = journal.tick_of(end) + 1
+  taken = numbers(journal).filter(number => journal.entry(number).cause == sent)
+  last_entries = taken.filter_map(number => history(journal, number).max())
+  if due <= journal.tick {
+    expect taken.size == if to == "all" { fleet.size - 1 } else { 1 }
+  }
+
+  for last in last_entries {
+    if due > journal.tick { break }
+    expect journal.entry(last).event is :achieved | :gave_up | :dropped
+    expect journal.tick_of(last) <= due
+  }
+
+  expect every number in numbers(journal) {
+    journal.entry(number).cause != withdrawal or last_entries.has(number)
+  }
+
+  (ending, true)
+}
+
+fn audit_delegations(run: Simulation) -> ignorable List<(Event?, Bool)> {
+  var endings = List<(Event?, Bool)>()
+  for at, (tick, entry) in run.journal.entries {
+    :sent(Message { to, content }) = entry.event else continue
+    if content is :delegate(goal) {
+      endings.push(audit_delegation(run.journal, at + 1, to, goal))
+    }
+
+    if content is :withdraw(_, sent) {
+      expect run.journal.entry(sent).event is :sent(Message { content: :delegate(_), .. })
+      expect tick < run.journal.tick or not run.is_at_rest
+    }
+  }
+
+  endings
+}
+
 fn audit(run: Simulation) {
   audit_beliefs(run)
+  audit_delegations(run)
   for robot in run.robots {
     left = audit_goals(run.journal, robot.name)
     expect left == Set.of(robot.unfinished().map(((goal, _)) => goal.intention))
@@ -314,6 +405,27 @@ test "a random program with priorities keeps the rules, and why is whole and tru
   run = simulated(each(generate_urgent(seed), generate_errands(seed)), audited_ticks)
   audit(run)
   audit_answers(run.journal)
+}
+
+test "a random program that delegates keeps the rules, and why is whole and true" (seed: u32) {
+  run = simulated(generate_delegating(seed), audited_ticks)
+  audit(run)
+  audit_answers(run.journal)
+}
+
+test "the random programs reach every way for a delegation to end" {
+  var endings = List<(Event?, Bool)>()
+  for seed in 0..20 {
+    endings.append(audit_delegations(simulated(generate_delegating(seed), audited_ticks)))
+  }
+
+  expect endings.any(ending => ending is (some(:plan_failed(_, _)), true))
+  expect endings.any(ending => ending is (some(:handler_failed(_, _)), true))
+  expect endings.any(ending => ending is (some(:dropped), true))
+  expect endings.any(ending => ending is (some(:dropped_with_parent), true))
+  expect endings.any(ending => ending is (some(:achieved), false))
+  expect endings.any(ending => ending is (some(:chose(_, _)), false))
+  expect endings.any(ending => ending is (some(:dropped | :dropped_with_parent), false))
 }
 
 test "the random errands reach every way for an interruption to go" {

@@ -254,3 +254,38 @@ pub fn generate_errands(seed: Int) -> Text {
 
   lines.join("\n")
 }
+
+// The same program, in which some blocks begin by delegating one of these goals, and some of the
+// plans delegate where they would have asked.
+fn with_delegation(program: Str, seed: Int, jobs: Str) -> Text {
+  var writer = Writer { rng: random.new(seed) }
+  program.lines()
+    .map(line => {
+      if not line.contains("plan ") or line.contains("pulse") { return "{line}" }
+      blocks = line.replace("ask ", writer.one_of("ask |delegate "))
+        .split_text("\{ ")
+        .map(block => "{block}")
+
+      var text = copy blocks[0]
+      for block in blocks[1..] {
+        text.add("\{ ")
+        while not block.starts_with("plan ") and writer.rng.chance(0.35) {
+          text.add("delegate {writer.one_of("Me|ada|bob|cy|di|all")} {writer.one_of(jobs)}; ")
+        }
+
+        text.add(block)
+      }
+
+      text
+    })
+    .join("\n")
+}
+
+// Even seeds use every kind of step, and odd ones have errands that interrupt each other.
+pub fn generate_delegating(seed: Int) -> Text {
+  if seed % 2 == 0 {
+    return with_delegation(generate_urgent(seed), seed, "g0|g1(b)|g2(bolts)")
+  }
+
+  with_delegation(generate_errands(seed), seed, "job0|job1|job2|job3")
+}

@@ -1,7 +1,7 @@
 import ./alarms { Notices, Watchers, alarm_program }
 import ./patterns { Mistake }
 import ./plain_robot { plain_run }
-import ./programs { generate, generate_errands, generate_urgent }
+import ./programs { generate, generate_delegating, generate_errands, generate_urgent }
 import ./stories { simulated, story }
 
 const empty_shelf: [u8] = embed "../examples/empty-shelf.bots"
@@ -87,6 +87,15 @@ test "a random program with priorities runs as in the plain version" (seed: u32)
 
 test "errands that keep interrupting each other run as in the plain version" (seed: u32) {
   expect_plain_run(generate_errands(seed), 80)
+}
+
+test "a random program that delegates runs as in the plain version" (seed: u32) {
+  expect_plain_run(generate_delegating(seed), 80)
+}
+
+// src/journal.tests shows that these reach every way for a delegation to end.
+test "some fixed programs that delegate run as in the plain version" {
+  for seed in 0..20 { expect_plain_run(generate_delegating(seed), 80) }
 }
 
 // src/journal.tests shows that these reach the rare ways for an interruption to go.
