@@ -82,3 +82,30 @@ END
 
 interrupt_patrol waiting 'go exit; wait 300000'
 interrupt_patrol pacing 'go exit; go aisle; achieve guard'
+
+# A loop delegates from each of 100,000 depths, or one plan does so 100,000 times. Then it's
+# dropped. Only the first job is still open by then.
+withdraw_all() {
+  cat > "$1.bots" <<END
+path dock
+robot ada at dock { plan stay on goal job(1) { wait until never }; plan skip on goal job(_) {} }
+robot boss at dock {
+END
+  cat >> "$1.bots"
+  echo '}; ask boss order(1); at 400000 cancel boss order(1)' >> "$1.bots"
+  run_briskly "$1" --ticks 9000000
+  [ "$(grep -c 'asks ada to drop job' out)" = 100000 ]
+  [ "$(grep -c 'drops job' out)" = 1 ]
+  grep -q '^At rest at tick 400001' out
+}
+
+withdraw_all nested <<'END'
+plan down on goal order(N) if N <= 100000 { delegate ada job(N); achieve order(N + 1) }
+plan bottom on goal order(_) { wait until never }
+END
+
+awk 'BEGIN {
+  print "plan long on goal order(_) {"
+  for (i = 1; i <= 100000; i++) print "delegate ada job(" i ")"
+  print "wait until never }"
+}' | withdraw_all flat
