@@ -47,10 +47,7 @@ pub fn Robot.perceive(edit self, view: View, mail: [Letter], edit journal: Journ
         @assignments[letter.sent] = id
       }
       :cancel(goals) => @drop_matching(goals, letter.sent, edit journal)
-      :withdraw(_, delegation) => {
-        id = @assignments.get(delegation) else panic("a goal arrives before its withdrawal")
-        if @goals.is_open(id) { @drop_goal(id, letter.sent, edit journal) }
-      }
+      :withdraw(_, delegation) => @drop_assignment(delegation, letter.sent, edit journal)
     }
   }
 

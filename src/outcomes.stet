@@ -14,8 +14,14 @@ fn Run.step_on(edit self, tick: Int) {
 // Achieves the goal if its plan is complete, which takes every subgoal that it started. That may
 // complete its parent's plan too, and so on.
 fn Robot.settle(edit self, first: Int, edit journal: Journal) {
+  // Completing withdraws nothing.
+  claim @outbox == old @outbox
+  claim only_closes(old @goals, @goals)
+
   var id = first
   while @next_statement(@run(id)) is none and not @goals.has_open_subgoal(id) {
+    invariant @outbox == old @outbox and only_closes(old @goals, @goals)
+
     // A handler only tidies up. The goal still needs another plan.
     if @run(id).is_handler { return @end_plan(id) }
     if @must_resume_first(id) { return }
@@ -34,6 +40,14 @@ fn Robot.fail_plan(
   grounds: [Ground] = [],
   setbacks: [Int] = [],
 ) {
+  // All that the plan and its open subgoals have delegated is withdrawn. What comes next, whether
+  // that's the handler or another plan, has nothing to withdraw.
+  claim only_adds_withdrawals(old @outbox, @outbox, @name)
+  claim (old @goals).goal(id).is_withdrawn_in(@outbox)
+  claim withdraws_below(old @goals, id, @outbox)
+  claim if @goals.goal(id).run is some(handler) { handler.delegated.is_empty() }
+  claim only_closes(old @goals, @goals)
+
   run = copy @run(id)
   plan = @plans[run.plan]
   event: Event = if run.is_handler {
@@ -89,9 +103,11 @@ fn Robot.drop_matching(edit self, goals: Filter, cause: Int, edit journal: Journ
   // Every goal that matches has ended, and so its subgoals have too. No other is picked out.
   claim every id, link in @goals.links { not (link.is_open and @goals.goal(id).is_named_by(goals)) }
   claim before Robot.drop_goal(robot, id, _, _) { robot.goals.goal(id).is_named_by(goals) }
+  claim only_adds_withdrawals(old @outbox, @outbox, @name)
 
   open = @goals.open_ids()
   for position, id in open {
+    invariant only_adds_withdrawals(old @outbox, @outbox, @name)
     invariant every other, link in @goals.links {
       if link.is_open and @goals.goal(other).is_named_by(goals) { open[position..].has(other) }
     }
@@ -101,6 +117,16 @@ fn Robot.drop_matching(edit self, goals: Filter, cause: Int, edit journal: Journ
       @drop_goal(id, cause, edit journal)
     }
   }
+}
+
+// Drops the goal that the entry `delegation` sent to this robot, unless it's already over.
+fn Robot.drop_assignment(edit self, delegation: Int, cause: Int, edit journal: Journal) {
+  // That very instance is over, and no other is picked out, even one that's equal.
+  claim (old @assignments).get(delegation) is some(id) and not @goals.is_open(id)
+  claim before Robot.drop_goal(_, id, _, _) { (old @assignments).get(delegation) == id }
+
+  id = @assignments.get(delegation) else panic("a goal arrives before its withdrawal")
+  if @goals.is_open(id) { @drop_goal(id, cause, edit journal) }
 }
 
 // A plan can't go on without a subgoal that it was waiting for, but it can without one that it only
@@ -116,6 +142,11 @@ fn Robot.drop_goal(edit self, id: Int, cause: Int, edit journal: Journal) {
     }
   }
 
+  // All that the goal and its open subgoals have delegated is withdrawn.
+  claim only_adds_withdrawals(old @outbox, @outbox, @name)
+  claim (old @goals).goal(id).is_withdrawn_in(@outbox)
+  claim withdraws_below(old @goals, id, @outbox)
+
   dropped = journal.record(@entry(id, :dropped, cause))
   @withdraw(id, dropped, edit journal)
   @end(id, dropped, edit journal)
@@ -126,10 +157,47 @@ fn Robot.drop_goal(edit self, id: Int, cause: Int, edit journal: Journal) {
   }
 }
 
+spec fn withdraws(letter: Letter, delegation: Delegation) -> Bool {
+  letter.message.to == delegation.to
+    and letter.message.content is :withdraw(goal, sent)
+    and goal == delegation.goal
+    and sent == delegation.sent
+}
+
+// Whether the outbox takes back all that the goal's plan or handler has delegated.
+spec fn Goal.is_withdrawn_in(self, outbox: [Letter]) -> Bool {
+  run = @run else return true
+  every delegation in run.delegated {
+    any letter in outbox { withdraws(letter, delegation) }
+  }
+}
+
+spec fn withdraws_below(goals: Tree<Goal>, top: Int, outbox: [Letter]) -> Bool {
+  every id, link in goals.links {
+    if link.is_open and is_below(goals.links, id, top) { goals.goal(id).is_withdrawn_in(outbox) }
+  }
+}
+
+// Whether all that has happened to the outbox is that it has gained this robot's withdrawals.
+spec fn only_adds_withdrawals(before: [Letter], after: [Letter], robot: Text) -> Bool {
+  every letter in before { after.has(letter) } and every letter in after {
+    before.has(letter) or (letter.from == robot and letter.message.content is :withdraw(_, _))
+  }
+}
+
 // Takes back what the goal's plan or handler has delegated. `cause` is the entry that ended it.
 fn Robot.withdraw(edit self, id: Int, cause: Int, edit journal: Journal) {
+  claim only_adds_withdrawals(old @outbox, @outbox, @name)
+  claim @goals.goal(id).is_withdrawn_in(@outbox)
+
   run = @goals.goal(id).run else return
-  for message in run.withdrawals {
+  for position, delegation in run.delegated {
+    invariant only_adds_withdrawals(old @outbox, @outbox, @name)
+    invariant every done in run.delegated[..position] {
+      any letter in @outbox { withdraws(letter, done) }
+    }
+
+    message = Message { to: delegation.to, content: :withdraw(delegation.goal, delegation.sent) }
     sent = journal.record(@entry(id, :sent(message), cause))
     @outbox.push(Letter { from: @name, message, sent, tick: journal.tick })
   }
@@ -143,12 +211,25 @@ fn Robot.waiting_parent(self, id: Int) -> Int? {
 
 // Closes a goal with all of its subgoals. `cause` is the entry that says why.
 fn Robot.end(edit self, id: Int, cause: Int, edit journal: Journal) {
+  claim only_adds_withdrawals(old @outbox, @outbox, @name)
+  claim withdraws_below(old @goals, id, @outbox)
+  claim if every link in old @goals.links { not (link.is_open and link.parent == id) } {
+    @outbox == old @outbox
+  }
+
   @retire_subgoals(@goals.close(id), cause, edit journal)
   @retire(id)
 }
 
 fn Robot.retire_subgoals(edit self, closed: [Int], cause: Int, edit journal: Journal) {
-  for id in closed {
+  claim only_adds_withdrawals(old @outbox, @outbox, @name)
+  claim every id in closed { @goals.goal(id).is_withdrawn_in(@outbox) }
+  claim if closed.is_empty() { @outbox == old @outbox }
+
+  for position, id in closed {
+    invariant only_adds_withdrawals(old @outbox, @outbox, @name)
+    invariant every done in closed[..position] { @goals.goal(done).is_withdrawn_in(@outbox) }
+
     @withdraw(id, journal.record(@entry(id, :dropped_with_parent, cause)), edit journal)
   }
 

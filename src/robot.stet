@@ -20,6 +20,9 @@ import ./tree { Tree, is_below, root_of }
 // What gives rise to a goal, and how the journal should account for it.
 data Prompt { occasion: Occasion, cause: Int? = none, grounds: List<Ground> = [] }
 
+// A goal that a plan has handed on. `sent` is the entry for that.
+data Delegation { to: Text, goal: Fact, sent: Int }
+
 // A plan in progress, or its failure handler.
 data Run {
   plan: Int,
@@ -28,7 +31,7 @@ data Run {
   since: Int,   // the tick at which it reached that step
   next_step: Int = 0,
   is_handler: Bool = false,
-  withdrawals: List<Message> = [],  // one for each goal that it has delegated, ready to send
+  delegated: List<Delegation> = [],
 }
 
 // A goal instance, or a reaction to a belief, which is treated like a goal with only one plan.

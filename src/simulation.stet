@@ -55,6 +55,9 @@ pub fn Simulation.tick(edit self) {
     }
   }
 
+  // The run doesn't rest while a letter is on its way.
+  claim if succeeds and @is_at_rest { @mail.is_empty() }
+
   @journal.start_tick()
   @play_script()
   @mail.sort_by(letter => (letter.reading_group(), letter.sent))

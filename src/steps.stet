@@ -2,6 +2,10 @@
 part of robot
 
 fn Robot.take_step(edit self, id: Int, edit journal: Journal, act: fn(Action) -> Refusal?) {
+  claim every letter in @outbox {
+    (old @outbox).has(letter) or (letter.from == @name and is_founded(letter, old @beliefs))
+  }
+
   (bindings, reason) = (copy @run(id).bindings, @run(id).reason)
   Statement { step, line } = copy (@next_statement(@run(id)) else panic("the plan has a step left"))
   if step.is_physical() { @take_body(id, edit journal) }
@@ -103,7 +107,7 @@ fn Robot.send(edit self, id: Int, message: Message, edit journal: Journal) {
   sent = journal.record(entry)
   @outbox.push(Letter { from: @name, message, sent, tick: journal.tick, basis })
   if message.content is :delegate(goal) {
-    @run(id).withdrawals.push(Message { to: message.to, content: :withdraw(goal, sent) })
+    @run(id).delegated.push(Delegation { to: message.to, goal, sent })
   }
 
   @advance(id, edit journal)

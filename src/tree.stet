@@ -135,11 +135,15 @@ pub fn Tree.close_below(edit self, top: Int) -> List<Int> {
   }
 
   claim every id, link in old @links { result.has(id) == (link.is_open and not @links[id].is_open) }
+  claim if every link in old @links { not (link.is_open and link.parent == top) } {
+    result.is_empty()
+  }
 
   // `pending` has the goals whose own subgoals are still to be closed.
   var closed = List<Int>(), pending: List<Int> = [top]
   while pending.pop() is some(parent) {
     invariant closes_just(closed, top, old @links, @links)
+    invariant closed.is_empty() or any link in old @links { link.is_open and link.parent == top }
     invariant every id in pending { id == top or closed.has(id) }
     invariant every link in @links {
       if link.is_open and link.parent is some(above) and (above == top or closed.has(above)) {
@@ -149,6 +153,7 @@ pub fn Tree.close_below(edit self, top: Int) -> List<Int> {
 
     for position, id in @subgoals[parent] {
       invariant closes_just(closed, top, old @links, @links)
+      invariant closed.is_empty() or any link in old @links { link.is_open and link.parent == top }
       invariant every other in pending { other == top or closed.has(other) }
       invariant every other, link in @links {
         if link.is_open and link.parent is some(above) and (above == top or closed.has(above)) {
@@ -206,6 +211,10 @@ pub fn Tree.close(edit self, top: Int) -> List<Int> {
   claim every id, link in old @links {
     is_open = link.is_open and id != top and not is_below(old @links, id, top)
     @links[id] == Link { ..link, is_open }
+  }
+
+  claim if every link in old @links { not (link.is_open and link.parent == top) } {
+    result.is_empty()
   }
 
   closed = @close_below(top)
