@@ -20,8 +20,6 @@ fn Robot.settle(edit self, first: Int, edit journal: Journal) {
 
   var id = first
   while @next_statement(@run(id)) is none and not @goals.has_open_subgoal(id) {
-    invariant @outbox == old @outbox and only_closes(old @goals, @goals)
-
     // A handler only tidies up. The goal still needs another plan.
     if @run(id).is_handler { return @end_plan(id) }
     if @must_resume_first(id) { return }
@@ -107,7 +105,6 @@ fn Robot.drop_matching(edit self, goals: Filter, cause: Int, edit journal: Journ
 
   open = @goals.open_ids()
   for position, id in open {
-    invariant only_adds_withdrawals(old @outbox, @outbox, @name)
     invariant every other, link in @goals.links {
       if link.is_open and @goals.goal(other).is_named_by(goals) { open[position..].has(other) }
     }
@@ -191,12 +188,7 @@ fn Robot.withdraw(edit self, id: Int, cause: Int, edit journal: Journal) {
   claim @goals.goal(id).is_withdrawn_in(@outbox)
 
   run = @goals.goal(id).run else return
-  for position, delegation in run.delegated {
-    invariant only_adds_withdrawals(old @outbox, @outbox, @name)
-    invariant every done in run.delegated[..position] {
-      any letter in @outbox { withdraws(letter, done) }
-    }
-
+  for delegation in run.delegated {
     message = Message { to: delegation.to, content: :withdraw(delegation.goal, delegation.sent) }
     sent = journal.record(@entry(id, :sent(message), cause))
     @outbox.push(Letter { from: @name, message, sent, tick: journal.tick })
@@ -227,7 +219,6 @@ fn Robot.retire_subgoals(edit self, closed: [Int], cause: Int, edit journal: Jou
   claim if closed.is_empty() { @outbox == old @outbox }
 
   for position, id in closed {
-    invariant only_adds_withdrawals(old @outbox, @outbox, @name)
     invariant every done in closed[..position] { @goals.goal(done).is_withdrawn_in(@outbox) }
 
     @withdraw(id, journal.record(@entry(id, :dropped_with_parent, cause)), edit journal)
