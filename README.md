@@ -9,6 +9,7 @@ when a belief proves wrong. Every entry in the trace can be asked why it happene
     tmp/robots why examples/empty-shelf.bots 41    # why entry #41 happened
     tmp/robots run examples/spill.bots --why       # the trace, with each action explained
     tmp/robots run examples/alarm.bots             # urgent work interrupts an errand
+    tmp/robots run examples/dispatch.bots          # a canceled order is withdrawn from a robot
 
 In the first, Ada has been told of bolts that Bob has since taken. `ada/1` is her first intention.
 
@@ -93,8 +94,23 @@ a variable.
 | `wait 3`, `wait until condition` | Lets other intentions run. With `within 10`, the second can fail |
 | `tell Who fact`, `tell Who not fact` | Sends news to a robot, `all` or `operator` |
 | `ask Who goal`, `cancel Who goal` | Gives another robot a goal, or has it drop those that match |
+| `delegate Who goal` | Like `ask`, but withdraws the goal if this plan fails or is dropped |
 | `forget fact` | Drops each matching belief |
 | `fail` | Fails the plan |
+
+**Delegating.** Only a plan or its handler can `delegate`, and it doesn't wait. If it then fails, or
+its goal is dropped, even as a subgoal, the robot withdraws what it delegated. In the next tick,
+whoever got the goal drops it, unless it's over, and withdraws what they delegated for it in turn.
+A plan or handler that completes withdraws nothing, then or later, so one that should stay in charge
+has to wait, as the dispatcher does in examples/dispatch.bots:
+
+    plan hand_on on goal order(I) { delegate ada deliver(I); wait until done(I) }
+
+    #6   t2   boss/1    asks ada to deliver(bolts)
+    #9   t4   operator  asks boss to drop order(bolts)
+    #10  t4   boss/1    drops order(bolts)
+    #11  t4   boss/1    asks ada to drop deliver(bolts)
+    #13  t5   ada/1     drops deliver(bolts)
 
 **Turns.** In each tick the script plays, and every robot looks around and reads its mail. Then each
 gives one turn to one intention, in rotation, to choose a plan or take a step.
@@ -106,8 +122,8 @@ only its subgoals can borrow it. Other intentions keep running until they need i
 **Priorities.** A plan may begin with `priority N`, from 0, the default, to 9. Its handler and its
 subgoals have at least that priority. This only settles who gets the body: the highest of those that
 need it and may have it. A higher priority *interrupts* the intention that has it, and the robot
-keeps what it's holding. Afterward that intention walks back to where it was, unless its next step
-is a `go`, and *resumes* from the same step.
+keeps what it's holding. That intention never takes the body back early. Afterward it walks back to
+where it was, unless its next step is a `go`, and *resumes* from the same step.
 
 examples/alarm.bots has an alarm, which interrupts any order, and a rush order, which waits for
 empty hands. Until then, the plan that it would get is `fill`, so it's no more urgent than the
@@ -174,11 +190,20 @@ The proofs cover every call that returns, and not one that stops at a mistake in
 **Dropping**
 - Proved: after a drop, no matching goal is open, and no other was picked out. No subgoal is ever
   open under a goal that has ended. Dropping a top-level goal ends just it and its subgoals. The
-  mail that a robot is handed has the robots' cancels after their other mail, and the operator's
-  last.
+  mail that a robot is handed has the robots' cancels and withdrawals after their other mail, and
+  the operator's last.
 - Only tested: that mail is otherwise in the order sent, and is read as it's handed over. That
   `drop` and `cancel` ask for the right goals, that each subgoal is put under the right goal, what
   dropping one does to its parent's plan, and that the intentions end too.
+
+**Delegating**
+- Proved: when a plan or handler fails, or a goal is dropped, a withdrawal is sent for each
+  delegation that it and its open subgoals have on record. A handler starts with none on record, and
+  completing sends nothing. Acting on a withdrawal leaves the instance that's on record for it over,
+  and picks out no other. The run isn't at rest while mail is waiting to be delivered.
+- Only tested: that both robots keep the right records, and that each withdrawal is delivered and
+  acted on, so that the goal is over by the next tick. That no other withdrawal is sent, and their
+  order and causes. That a program that doesn't delegate runs as before.
 
 **Starvation**
 - Proved: an intention counts as runnable unless it's waiting for time to pass, a condition, its
@@ -190,9 +215,10 @@ The proofs cover every call that returns, and not one that stops at a mistake in
 
 **Priorities**
 - Proved: an intention that needs the body is runnable just when it may have it, and none of higher
-  priority both needs it and may have it. Otherwise it doesn't get the turn. A goal's priority is
-  the higher of what it inherited and its plan's, or, if it must have the body before choosing, that
-  of the plan that it would get now.
+  priority both needs it and may have it. Otherwise it doesn't get the turn. An interrupted one may
+  not have it while another intention does. A goal's priority is the higher of what it inherited and
+  its plan's, or, if it must have the body before choosing and isn't interrupted, that of the plan
+  that it would get now.
 - Only tested: what a goal inherits, who has the body and who is interrupted, and that a turn only
   takes the body if it needed it. Walking back and resuming, and that no step is skipped, repeated
   or taken in the wrong place. That a program with no priorities runs as before.
@@ -219,4 +245,4 @@ programs (src/programs.tests), and check their runs in three ways:
 - What `why` prints for each entry is checked against the journal and a replay of the warehouse.
 
 The random programs have four robots, last up to 80 ticks, and put a time limit on every wait. They
-are run with priorities and without.
+are run with priorities and without, and with `delegate` and without.

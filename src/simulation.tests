@@ -7,6 +7,7 @@ import ./stories { simulated, story }
 const empty_shelf: [u8] = embed "../examples/empty-shelf.bots"
 const spill: [u8] = embed "../examples/spill.bots"
 const alarm: [u8] = embed "../examples/alarm.bots"
+const dispatch: [u8] = embed "../examples/dispatch.bots"
 
 test "in the empty shelf, Ada finds that she was wrong and still delivers" {
   told = story(empty_shelf.utf8_lossy())
@@ -36,6 +37,13 @@ test "in the alarm, the rush order waits for empty hands, and then walks back to
   )
 }
 
+test "in the dispatch, Ada drops the order that was canceled, and delivers the other" {
+  run = simulated(dispatch.utf8_lossy())
+  expect story(dispatch.utf8_lossy()).contains("5 ada/1 drops deliver(bolts)")
+  expect run.is_at_rest and run.warehouse.stock[("dock", "nuts")] == 1
+  expect run.warehouse.stock[("shelf", "bolts")] == 5
+}
+
 test "two robots reach for the last item at once, and the first that was declared gets it" {
   told = story(`
     path shelf
@@ -51,7 +59,7 @@ test "two robots reach for the last item at once, and the first that was declare
 
 // Changes one byte of an example, or cuts it off there.
 test "a damaged program runs or is refused, and never panics" (position: u16, new_byte: u8?) {
-  var program = copy each(empty_shelf, spill, alarm)
+  var program = copy each(empty_shelf, spill, alarm, dispatch)
   index = Int(position) % program.size
   if new_byte is some(byte) { program[index] = byte } else { program.truncate(index) }
   _ = story(program.utf8_lossy(), max_ticks: 50) catch Mistake(mistake) {
@@ -104,7 +112,10 @@ test "some fixed errands run as in the plain version" {
 }
 
 test "the examples and some fixed programs run as in the plain version" {
-  for example in [empty_shelf, spill, alarm] { expect_plain_run(example.utf8_lossy(), 80) }
+  for example in [empty_shelf, spill, alarm, dispatch] {
+    expect_plain_run(example.utf8_lossy(), 80)
+  }
+
   for seed in 0..40 { expect_plain_run(generate(seed), 80) }
 }
 
