@@ -100,8 +100,8 @@ a variable.
 
 **Delegating.** Only a plan or its handler can `delegate`, and it doesn't wait. If it then fails, or
 its goal is dropped, even as a subgoal, the robot withdraws what it delegated. In the next tick,
-whoever got the goal drops it, unless it's over, and withdraws what they delegated for it in turn.
-A plan or handler that completes withdraws nothing, then or later, so one that should stay in charge
+whoever got the goal drops it, unless it's over, and withdraws what they delegated for it in turn. A
+plan or handler that completes withdraws nothing, then or later, so one that should stay in charge
 has to wait, as the dispatcher does in examples/dispatch.bots:
 
     plan hand_on on goal order(I) { delegate ada deliver(I); wait until done(I) }
