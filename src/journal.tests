@@ -351,12 +351,9 @@ fn audit_delegation(journal: Journal, sent: Int, to: Text, goal: Fact) -> (Event
   due = journal.tick_of(end) + 1
   taken = numbers(journal).filter(number => journal.entry(number).cause == sent)
   last_entries = taken.filter_map(number => history(journal, number).max())
-  if due <= journal.tick {
-    expect taken.size == if to == "all" { fleet.size - 1 } else { 1 }
-  }
-
+  if due > journal.tick { return (ending, true) }
+  expect taken.size == if to == "all" { fleet.size - 1 } else if to == "operator" { 0 } else { 1 }
   for last in last_entries {
-    if due > journal.tick { break }
     expect journal.entry(last).event is :achieved | :gave_up | :dropped
     expect journal.tick_of(last) <= due
   }
@@ -411,6 +408,12 @@ test "a random program that delegates keeps the rules, and why is whole and true
   run = simulated(generate_delegating(seed), audited_ticks)
   audit(run)
   audit_answers(run.journal)
+}
+
+test "a goal that's delegated to the operator reaches no robot" {
+  run = simulated(generate_delegating(3375164878), audited_ticks)
+  expect told(run.journal).contains("asks operator to drop")
+  audit(run)
 }
 
 test "the random programs reach every way for a delegation to end" {
