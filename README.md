@@ -154,95 +154,108 @@ Ada hears `rush(3)` at tick 5, with the first order in her hands. The alarm is f
 NOTES.md has the finer points.
 
 ## What's proved and what's tested
-The proofs cover every call that returns, and not one that stops at a mistake in the program.
+The proofs are about single jobs, such as choosing a plan or dropping a goal. They don't cover a job
+that's stopped by a mistake in the program, and say nothing of how long a run takes.
+
+Several rules share these gaps, which are only tested:
+- Whether one pattern matches one belief or goal, including `from`, arithmetic and comparisons.
+- That all mail is delivered in time, and read in the order that it's handed over.
+- That a run goes on for as long as a robot has something to do.
 
 **Seen or told**
 - Proved: a robot's view is true, and has just its own place, the stock there, its load and the ways
   next door. It comes to believe only what that shows or a message to it says. Taking a turn adds no
-  belief. It never reads the journal's entries, and chooses plans from its own beliefs.
+  belief. It never reads the trace, and chooses plans from its own beliefs.
 - Only tested: that each robot is handed its own view, and notices all that's in it. That it sees
-  the count of an item that it has just found none of. That all of its mail is delivered and read.
+  the count of an item that it has just found none of.
 
 **Old news**
-- Proved: a robot remembers when it last looked at each shelf and way in its view. Hearsay is
-  believed unless the robot knows better, or has looked since, even if the shelf was bare or it has
-  forgotten what it saw. It never replaces a sighting that's as recent. A robot tells only counts
-  and blockages that it believes, and passing them on keeps their age. So does passing on an
-  ordinary fact that it still believes, and it never passes on the opposite of what it believes.
-  Any other `tell` of an ordinary fact is new word. Hearing again the very report that a robot
-  holds changes no belief and no supplier.
-- Only tested: which facts are about the same thing, and what's traced of old news and echoes. That
-  a `tell` is sent whenever it's allowed, and fails its plan otherwise. That robots that only pass
-  beliefs on, and forget none, come to rest.
+- Proved, of hearing: a robot remembers when it last looked at each shelf and way. It believes what
+  it's told, unless it has newer news (NOTES.md settles ties) or has looked since. A look counts
+  even if the shelf was bare, or it has forgotten what it saw. What it's told never replaces a
+  sighting that's as recent. Hearing the same report again changes no belief and no supplier.
+- Proved, of telling: a robot tells only counts and blockages that it believes, and they keep their
+  age. So does an ordinary fact that it passes on and still believes. It never passes on the
+  opposite of what it believes. Any other `tell` of an ordinary fact is new word.
+- Only tested: that a robot looks before it reads its mail. Which facts are about the same thing,
+  and what's traced of old or repeated news. That a `tell` is sent whenever it's allowed, and fails
+  its plan otherwise. That robots that only pass beliefs on, and forget none, come to rest.
 
 **Conditions**
-- Proved: a condition is solved just when it holds. The answer cites one ground for each test of a
-  belief, in order, and the robot really has, or lacks, each of them.
-- Only tested: matching one pattern with one fact, arithmetic and comparisons. That the first of
+- Proved: a robot finds that a condition holds just when its beliefs satisfy it. For each belief
+  that the condition tests, the answer cites one that the robot really has, or lacks.
+- Only tested: that `check` and `wait until` go on or fail as that answer says. That the first of
   several solutions is taken.
 
 **Choosing**
-- Proved: a goal instance gets the first untried plan whose condition holds, and none only if
-  there's none. That plan is marked as tried, and only a new instance is given a fresh list.
-- Only tested: finding the plans whose triggers fit, and that no other step disturbs the list.
-  Failure handlers.
+- Proved: of the plans that were found for a goal instance, it gets the first that it hasn't tried
+  and whose condition holds. It gives up only if there's none. The chosen plan is marked as tried,
+  and only a new instance starts with none marked.
+- Only tested: finding those plans, in order, and that no other step disturbs the marks. That a
+  changed belief starts its reactions, a failed plan runs its handler, and a failed subgoal fails
+  its parent's plan.
 
 **Dropping**
-- Proved: after a drop, no matching goal is open, and no other was picked out. No subgoal is ever
-  open under a goal that has ended. Dropping a top-level goal ends just it and its subgoals. The
-  mail that a robot is handed has the robots' cancels and withdrawals after their other mail, and
-  the operator's last.
-- Only tested: that mail is otherwise in the order sent, and is read as it's handed over. That
-  `drop` and `cancel` ask for the right goals, that each subgoal is put under the right goal, what
-  dropping one does to its parent's plan, and that the intentions end too.
+- Proved: a drop ends every goal that matches, and picks out no other. No subgoal outlives its goal.
+  Dropping a top-level goal ends just it and its subgoals. In a tick's mail, the robots' cancels and
+  withdrawals come after their other mail, and the operator's mail comes last.
+- Only tested: that mail is otherwise in the order sent. That `drop` and `cancel` ask for the right
+  goals, that each subgoal is put under the right goal, what dropping one does to its parent's plan,
+  and that the intentions end too.
 
 **Delegating**
-- Proved: when a plan or handler fails, or a goal is dropped, a withdrawal is sent for each
-  delegation that it and its open subgoals have on record. A handler starts with none on record, and
-  completing sends nothing. Acting on a withdrawal leaves the instance that's on record for it over,
-  and picks out no other. The run isn't at rest while mail is waiting to be delivered.
-- Only tested: that both robots keep the right records, and that each withdrawal is delivered and
-  acted on, so that the goal is over by the next tick. That no other withdrawal is sent, and their
-  order and causes. That a program that doesn't delegate runs as before.
+- Proved: when a plan or handler fails, or a goal is dropped, the robot withdraws each delegation
+  that it has on record for that and for its unfinished subgoals. A handler starts with none on
+  record, and completing withdraws nothing. A robot that acts on a withdrawal ends the goal that it
+  has on record for it, and not an equal one. The run doesn't rest while mail is on its way.
+- Only tested: that both robots keep the right records, and that each withdrawal is acted on. So
+  it's only tested that the goal is over by the next tick. Also that nothing else is withdrawn, the
+  order and causes of withdrawals, and that a program that doesn't delegate isn't affected.
 
 **Starvation**
-- Proved: an intention counts as runnable unless it's waiting for time to pass, a condition, its
-  subgoals or the body. Only `go`, `pick`, `put`, an untried exclusive plan and an interrupted
-  intention wait for the body. If any is runnable, one gets the turn, and each is passed over at
-  most once for each that was ahead of it. Each tick offers as many turns as there are robots.
-- Only tested: that each robot gets one of those. That every intention joins the rota and keeps its
-  place, when a wait began, and who has the body.
+- Proved: an intention is runnable unless it's waiting for time to pass, a condition, its subgoals
+  or the body. If any is runnable, one gets the turn. While it's runnable, an intention is passed
+  over at most once for each that was ahead of it in line. Each tick offers as many turns as there
+  are robots.
+- Proved: an intention waits for the body only to `go`, `pick` or `put`, to resume, or while its
+  goal has an untried exclusive plan. That wait has no limit, so an endless patrol can keep an order
+  from ever moving.
+- Only tested: that each robot gets one of the tick's turns. That every intention joins the line and
+  keeps its place, when a wait began, and who has the body.
 
 **Priorities**
-- Proved: an intention that needs the body is runnable just when it may have it, and none of higher
-  priority both needs it and may have it. Otherwise it doesn't get the turn. An interrupted one may
-  not have it while another intention does. A goal's priority is the higher of what it inherited and
-  its plan's, or, if it must have the body before choosing and isn't interrupted, that of the plan
-  that it would get now.
+- Proved: an intention may have the body if it's free or already its own, if it can borrow it, or if
+  its priority is higher than the holder's. An interrupted one may not while another has it. Of
+  those that need the body and may have it, just the ones of the highest priority are runnable.
+- Proved: the priority that counts there is the higher of what a goal inherited and its plan's. A
+  goal that must have the body before choosing counts the plan that it would get now, unless it's
+  interrupted.
 - Only tested: what a goal inherits, who has the body and who is interrupted, and that a turn only
-  takes the body if it needed it. Walking back and resuming, and that no step is skipped, repeated
-  or taken in the wrong place. That a program with no priorities runs as before.
+  takes the body if it needed it. Walking back and resuming, and that an interrupted intention
+  doesn't skip a step, repeat one or take one in the wrong place. That a program with no priorities
+  isn't affected.
 
 **The warehouse**
 - Proved: an action is done just when it's possible. It makes or loses no item, touches no other
   robot or shelf, and moves a robot only along a path to an unblocked place. Only the script changes
   anything else.
-- Only tested: that each robot acts with its own body. Routes.
+- Only tested: that each robot acts with its own body. Routes, and playing the script.
 
 **Explanations**
-- Proved: what's cited against a condition that doesn't hold is what the robot really has, or lacks.
-- Only tested: that none of that is left out. The chain of goals, who supplied each belief, and all
-  that `why` prints.
+- Proved: when a condition doesn't hold, each belief that's cited for that is one that the robot
+  really has, or lacks.
+- Only tested: that no such belief is left out. The chain of goals, who supplied each belief, and
+  all that `why` prints.
 
 Checked on every turn: a goal that has ended never gets one.
 
 Parsing and the command line are only tested. Besides worked examples, the tests make random
 programs (src/programs.tests), and check their runs in three ways:
-- Every entry of the journal has to match a slow, plain version of the reasoning cycle
+- Every entry of the trace has to match a slow, plain version of the reasoning cycle
   (src/plain_robot.tests), which shares the parser, the routes and the warehouse. When a rule
   changes, change that too.
-- The journal is audited against the rules in NOTES.md (src/journal.tests).
-- What `why` prints for each entry is checked against the journal and a replay of the warehouse.
+- The trace is audited against the rules in NOTES.md (src/journal.tests).
+- What `why` prints for each entry is checked against the trace and a replay of the warehouse.
 
 The random programs have four robots, last up to 80 ticks, and put a time limit on every wait. They
 are run with priorities and without, and with `delegate` and without.
