@@ -83,3 +83,97 @@ I saw each of these. They follow the rules as written, but could hurt a user.
    `it doesn't believe alarm`, it doesn't say who told the robot `not alarm`.
 8. **A misspelled place in a comparison passes silently.** `Shelf != dok` always holds, so the
    robot picks from the dock.
+
+## 2027-01-08, second review, at fdbeba6
+I found three more bugs, all of speed, and no panic or answer that breaks a rule. Each takes minutes
+on a long list of orders or stock, so they matter only if a small warehouse can have those.
+
+**Tried,** where the first review didn't look. I read all of the program's code, and ran:
+- backlogs of orders, long stock lists, gossip about them, and loops that `drop` in every round
+- 60,000 copies of the examples, each with a few tokens or lines changed, or cut short. Each ran,
+  or was refused with a line number.
+- CRLF, odd characters, keywords as names, the ends of 64 bits, a link and a pipe
+- rules 13 and 15 of NOTES.md, against builds of earlier commits, on 6,000 random programs each.
+  Without priorities, all match 54125ed. With them, all match 6daeeac, the owner's answer 1, and 27
+  differ from cb569bd, before it.
+- 6,000 that delegate. `why` agrees with `--why`, and a shorter `--ticks` only cuts the trace short.
+
+### Bug 1: README.md's dispatcher takes six minutes over a backlog of 2,000 orders
+The orders are numbered, so that each has its own `done`.
+
+    awk 'BEGIN {
+      print "path dock - aisle - shelf; stock shelf bolts 2000"
+      print "robot boss at dock { plan hand_on on goal order(N) {"
+      print "  delegate ada deliver(N); wait until done(N) } }"
+      print "robot ada at dock { plan fetch on goal deliver(N) from W {"
+      print "  go shelf; pick bolts; go dock; put bolts; tell W done(N) } }"
+      for (i = 1; i <= 2000; i++) print "ask boss order(" i ")"
+    }' > backlog.bots
+    tmp/main run backlog.bots --ticks 30000
+
+- **Right:** the trace in a few seconds. It has two robots and 40,000 lines. If an order comes every
+  10 ticks, so that Ada keeps up, a trace of that length takes 1.5 s.
+- **Seen:** 344 s, and 252 s if an order comes every 5 ticks. Twice the orders take about nine
+  times as long: 500 take 3 s, and 1,000 take 30 s.
+
+### Bug 2: a plan for rush orders makes a queue 170 times slower, though no order is a rush
+These are README.md's `hurry` and `fill`, with the shelf looked up among 1,000 counts.
+
+    awk 'BEGIN {
+      found = "stock(S, I, C) and C > 0 { go S; pick I; go dock; put I }"
+      print "path dock - aisle; robot ada at dock {"
+      print "priority 1 exclusive plan hurry on goal order(N, I)"
+      print "  if rush(N) and not holding(_) and " found
+      print "exclusive plan fill on goal order(N, I) if " found " }"
+      for (i = 0; i < 1000; i++) {
+        s = "s" int(i / 20)
+        print "path aisle - " s "; stock " s " item" i " 5; tell ada stock(" s ", item" i ", 5)"
+        print "ask ada order(" i ", item" i ")"
+      }
+    }' > rush.bots
+    tmp/main run rush.bots --ticks 30000
+
+- **Right:** about 1 s, which is what the very same trace takes with `priority 1` deleted.
+- **Seen:** 187 s, and 45 s for just the default 1,000 ticks. With the plans of
+  examples/alarm.bots and no stock list, 2,000 orders, every tenth a rush, take 93 s.
+
+### Bug 3: a robot that watches for low stock takes 84 s over ticks in which nothing happens
+
+    awk 'BEGIN {
+      print "path dock; robot ada at dock { plan watch on goal watch {"
+      print "  wait until stock(S, I, N) and minimum(I, M) and N < M; tell operator low(I) } }"
+      for (i = 0; i < 1000; i++) {
+        s = "s" int(i / 20)
+        print "path dock - " s "; stock " s " item" i " 5"
+        print "tell ada stock(" s ", item" i ", 5); tell ada minimum(item" i ", 2)"
+      }
+      print "ask ada watch; at 990 tell ada stock(s0, item0, 1)"
+    }' > watch.bots
+    tmp/main run watch.bots
+
+- **Right:** a second or so. Nothing happens from tick 2 to tick 989, and with `at 5` for `at 990`
+  the run takes 0.5 s.
+- **Seen:** the right trace, after 84 s. It's like the first review's bug 1, but has only three
+  tests, and no one tick is slow.
+
+### For the owner to decide
+I saw each of these. They follow the rules as written, but could hurt a user.
+
+1. **Small talk can hold up an alarm for 200 ticks.** Ada has README.md's `flee`, and a reaction
+   that tells all each count that she sees. She starts at a shelf of 100 items, and hears `alarm` at
+   tick 2. She chooses `flee` at tick 103, and first moves at 204, since priority gives no turns.
+2. **`on belief alarm from operator` misses the operator's alarm if a robot spoke first.** Bob tells
+   all `alarm` at tick 2, and the operator at 3. Ada never reacts, and the trace doesn't show that
+   she heard the operator at all.
+3. **A robot that can't reach the exit goes back to work during the alarm.** If Ada believes
+   `blocked(exit)`, README.md's `flee` fails, and her order resumes. She doesn't try again, even
+   when she sees that the exit is clear. Should the example have a failure handler?
+4. **Canceling an order's only work achieves the order.** With a plan that's just
+   `start fetch(N)`, `cancel ada fetch(1)` gives `achieves order(1)`, with nothing fetched.
+5. **`--why` prints 191 MB for two guards and the default 1,000 ticks.** Both have the plan
+   `on goal patrol if not alarm { go shelf; go dock; tell all not alarm; achieve patrol }`, on
+   `dock - aisle - shelf`. Each step lists every earlier round, and each round every earlier
+   speaker. The trace alone is 83 KB.
+6. **Three slips in the text pass silently.** `path dock - north-aisle - north` is read as four
+   stops, so the dock is next to `north`. `tell ada alrm` is accepted, though no plan mentions
+   `alrm`. A file whose lines end in a bare CR, and that begins with a comment, runs as empty.
