@@ -2,7 +2,7 @@
 // needs from the journal alone, and calls none of the code that it judges.
 import ./facts { Fact }
 import ./programs {
-  fleet, floor_plan, generate, generate_delegating, generate_errands, generate_urgent, paths,
+  fleet, floor_plan, generate, generate_delegating, generate_errands, generate_loose_errands, generate_urgent, paths,
   pulse_turns,
 }
 import ./scenario
@@ -400,6 +400,12 @@ test "a random program keeps the rules" (seed: u32) {
 
 test "a random program with priorities keeps the rules, and why is whole and true" (seed: u32) {
   run = simulated(each(generate_urgent(seed), generate_errands(seed)), audited_ticks)
+  audit(run)
+  audit_answers(run.journal)
+}
+
+test "jobs that call each other away keep the rules, and why is whole and true" (seed: u32) {
+  run = simulated(generate_loose_errands(seed), audited_ticks)
   audit(run)
   audit_answers(run.journal)
 }

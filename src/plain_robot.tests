@@ -41,7 +41,8 @@ fn World.mail_group(self, sent: Int) -> Int {
 
 // `untried` has the plans whose triggers fit, with the variables that those bound. `steps` has
 // what's left of the plan or its handler, and `began` is the entry that set it going. An errand
-// that's `interrupted` has the place to go back to, and the entry for the latest interruption.
+// that's `interrupted` has the place to go back to, and the entry for the latest interruption, if
+// there was one. A job's top goal has whether the job `has_acted`, and where it was `called_from`.
 data Goal {
   occasion: Occasion,
   intention: Int,
@@ -57,7 +58,9 @@ data Goal {
   began: Int = 0,
   reason: Int = 0,
   since: Int = 0,
-  interrupted: (Text, Int)? = none,
+  interrupted: (Text, Int?)? = none,
+  has_acted: Bool = false,
+  called_from: Text? = none,
 }
 
 // `queue` has every intention that there has been, starting with the one that has waited longest.
@@ -80,6 +83,10 @@ fn Mind.open_goals(self) -> List<Int> {
 
 fn Mind.is_within(self, id: Int, top: Int) -> Bool {
   id == top or (@goals[id].parent is some(parent) and @is_within(parent, top))
+}
+
+fn Mind.job(self, id: Int) -> Int {
+  if @goals[id].parent is some(parent) { @job(parent) } else { id }
 }
 
 fn Mind.subgoals(self, top: Int) -> List<Int> {
@@ -354,10 +361,14 @@ fn Mind.may_have_body(self, id: Int) -> Bool {
 fn Mind.interrupt(edit self, edit world: World, id: Int) {
   other = @in_the_way(id) else return
   entry = world.note(@deed(id, :interrupted(other)))
-  errand = @open_goals().first_where(goal => @goals[goal].intention == other and @holders.has(goal))
+  errand = @errand(other)
+  place = copy (@goals[@job(errand)].called_from else world.warehouse.bodies[@body].place)
+  @goals[errand].interrupted = (@goals[errand].interrupted?.0 else place, entry)
+}
+
+fn Mind.errand(self, intention: Int) -> Int {
+  @open_goals().first_where(goal => @goals[goal].intention == intention and @holders.has(goal))
     else panic("it has the body")
-  here = copy world.warehouse.bodies[@body].place
-  @goals[errand].interrupted = (@goals[errand].interrupted?.0 else here, entry)
 }
 
 fn Mind.take_body(edit self, edit world: World, id: Int) {
@@ -367,21 +378,26 @@ fn Mind.take_body(edit self, edit world: World, id: Int) {
 
 fn Mind.resume(edit self, edit world: World, id: Int, errand: Int) {
   (place, entry) = copy @goals[errand].interrupted else panic("it was interrupted")
+  setbacks = [entry].filter_map(number => number)
 
   // Nothing here forbids taking the body back early. The priorities alone have to rule it out.
   expect @holder() is some(holder) and @goals[holder].intention == @goals[id].intention
 
   is_going = @goals[id].plan is not none and @goals[id].steps.first()?.step is some(:go(_))
   if is_going or world.warehouse.bodies[@body].place == place {
-    world.note(Entry { ..@deed(errand, :resumed), setbacks: [entry] })
+    world.note(Entry { ..@deed(errand, :resumed), setbacks })
     @goals[errand].interrupted = none
+    @goals[@job(id)].called_from = none
     if @goals[id].plan is not none { @finish_if_done(edit world, id) }
     return
   }
 
   failures = @goals[errand].setbacks.size
-  _ = @go(edit world, errand, place, [entry])
-  if @goals[errand].setbacks.size > failures { @goals[errand].interrupted = none }
+  _ = @go(edit world, errand, place, setbacks)
+  if @goals[errand].setbacks.size > failures {
+    @goals[errand].interrupted = none
+    @goals[@job(id)].called_from = none
+  }
 }
 
 // Whether the intention's next step isn't waiting for anything, leaving the body aside.
@@ -464,7 +480,21 @@ fn fact_of(template: Template, bindings: [Value]) -> Fact {
 fn Mind.take_step(edit self, edit world: World, id: Int) {
   Goal { steps, bindings, intention, reason, .. } = copy @goals[id]
   Statement { step, line } = steps[0]
-  if step is :go(_) | :pick(_) | :put(_) { @take_body(edit world, id) }
+  if step is :go(_) | :pick(_) | :put(_) {
+    @take_body(edit world, id)
+    job = @job(id)
+    if step is not :go(_)
+        and @goals[job].called_from is some(place)
+        and place != world.warehouse.bodies[@body].place {
+      errand = @errand(intention)
+      @goals[errand].interrupted = (place, none)
+      return @resume(edit world, id, errand)
+    }
+
+    @goals[job].has_acted = true
+    @goals[job].called_from = none
+  }
+
   is_done = match step {
     :achieve(goal) | :start(goal) => {
       occasion = Occasion { trigger: :goal, fact: fact_of(goal, bindings), supplier: :name(@name) }
@@ -596,7 +626,16 @@ fn Mind.act(
   grounds: [Ground],
   setbacks: [Int] = [],
 ) -> Bool {
+  here = copy world.warehouse.bodies[@body].place
   refusal = world.warehouse.perform(@body, action)
+  if world.warehouse.bodies[@body].place != here {
+    urgency = @priority(@working_on(@goals[id].intention) else panic("it has just moved"))
+    for other in @open_goals().filter(other => @goals[other].has_acted and other != @job(id)) {
+      edit top = @goals[other]
+      if urgency > (top.plan?.priority else 0) { top.called_from = top.called_from else here }
+    }
+  }
+
   event: Event = if refusal is some(why) { :was_refused(action, why) } else { :acted(action) }
   number = world.note(Entry { ..@deed(id, event), grounds, setbacks })
   if refusal is :none_here and @goals[id].steps[0].step is :pick(item) {

@@ -300,3 +300,69 @@ test "an order that fails does so in the same place, though it may give up elsew
   expect log == order_log(chores, [])
   expect log.has(("abandons plan fill for order: a subgoal failed", "south"))
 }
+
+// Each leaves the robot with empty hands. Most let go of the body, or lend it.
+table Leg | steps: Str {
+  north   | "achieve walk(north)"
+  south   | "achieve walk(south)"
+  stride  | "go south"
+  lift    | "achieve lift; achieve lower"
+  juggle  | "pick bolts; put bolts"
+  carry   | "achieve lift; achieve walk(north); put bolts"
+  pause   | "wait 2"
+  stand   | "achieve stand"
+  lend    | "start stand; wait 4; drop stand"
+  retry   | "achieve fumble"
+  helper  | "achieve oversee"
+}
+
+type Legs = List<Leg> where it.size <= 8
+
+// What an order of the lowest priority picks and puts, and where.
+fn handling(legs: [Leg], calls: [(Gap, Level, Place)]) -> List<(Text, Text)> {
+  var program = """
+    path north - dock - south; path dock - exit
+    stock north bolts 9; stock dock bolts 9; stock south bolts 9
+    robot ada at dock \{
+      plan fill on goal order \{ achieve walk(dock); {legs.map(leg => "{leg.steps}").join("; ")} }
+      plan walk on goal walk(P) \{ go P }
+      plan lift on goal lift \{ pick bolts }
+      priority 2 plan lower on goal lower \{ put bolts }
+      exclusive plan stand on goal stand \{ wait 5 }
+      plan slip on goal fumble \{ achieve lift; fail } on failure \{ put bolts }
+      plan grip on goal fumble \{ pick bolts; put bolts }
+      plan oversee on goal oversee \{ achieve lift; start lower }
+      priority 1 plan one on goal call(1, P) \{ go P; wait 1 }
+      priority 2 exclusive plan two on goal call(2, P) \{ achieve call(1, P) }
+      plan three on goal call(3, P) \{ achieve call(1, P); achieve call(2, exit) }
+      priority 4 plan four on goal call(4, P) \{ go P; fail } on failure \{ go exit }
+    }
+    ask ada order
+
+    """
+
+  // The order has taken its first step by then.
+  var tick = 4
+  for (gap, level, place) in calls {
+    tick += gap
+    program.add("at {tick} ask ada call({level}, {place.name})\n")
+  }
+
+  run = simulated(program, 1000)
+  expect run.is_at_rest and run.robots[0].unfinished().is_empty()
+  var here = "dock", log = List<(Text, Text)>()
+  for number in 1..=run.journal.last_number() {
+    entry = run.journal.entry(number)
+    if entry.event is :acted(:move(place)) { here = place }
+    if entry.event is :acted(:pick(_) | :put(_)) { log.push((trace.deed(entry), here)) }
+  }
+
+  log
+}
+
+test "whatever urgent work comes between, an order picks and puts in the same places" (
+  legs: Legs,
+  calls: Calls,
+) {
+  expect handling(legs, calls) == handling(legs, [])
+}

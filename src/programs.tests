@@ -255,6 +255,26 @@ pub fn generate_errands(seed: Int) -> Text {
   lines.join("\n")
 }
 
+// The same errands, but picking and putting come apart, and most of the walking is done by a
+// subgoal. So a job often has let go of the body when another moves the robot.
+pub fn generate_loose_errands(seed: Int) -> Text {
+  var writer = Writer { rng: random.new(seed) }
+  generate_errands(seed)
+    .lines()
+    .map(line => {
+      if not line.contains("plan p") or line.contains("pulse") { return "{line}" }
+      var text = line.replace("pick bolts; put bolts", writer.one_of("pick bolts|put bolts"))
+      text = text.replace("tell all flag", "put bolts").replace("wait 0", "pick bolts")
+      for place in ["a", "b", "c"] {
+        text = text.replace("go {place}", "achieve walk({place}){writer.one_of("|; pick bolts")}")
+      }
+
+      text
+    })
+    .join("\n")
+    .replace("role worker \{", "role worker \{ plan walk on goal walk(P) \{ go P }")
+}
+
 // The same program, in which some blocks begin by delegating one of these goals, and some of the
 // plans delegate where they would have asked.
 fn with_delegation(program: Str, seed: Int, jobs: Str) -> Text {

@@ -1,7 +1,9 @@
 import ./alarms { Notices, Watchers, alarm_program }
 import ./patterns { Mistake }
 import ./plain_robot { plain_run }
-import ./programs { generate, generate_delegating, generate_errands, generate_urgent }
+import ./programs {
+  generate, generate_delegating, generate_errands, generate_loose_errands, generate_urgent,
+}
 import ./stories { simulated, story }
 
 const empty_shelf: [u8] = embed "../examples/empty-shelf.bots"
@@ -95,6 +97,10 @@ test "a random program with priorities runs as in the plain version" (seed: u32)
 
 test "errands that keep interrupting each other run as in the plain version" (seed: u32) {
   expect_plain_run(generate_errands(seed), 80)
+}
+
+test "jobs that keep calling each other away run as in the plain version" (seed: u32) {
+  expect_plain_run(generate_loose_errands(seed), 80)
 }
 
 test "a random program that delegates runs as in the plain version" (seed: u32) {
