@@ -1,9 +1,8 @@
 # Notes
 
 ## Open questions
-1. **Has an interrupted errand completed, if all that's left is to resume and be achieved?** For now
-   it hasn't, since it can still fail or be dropped. If it does, what it delegated is withdrawn, as
-   rule 14 asks.
+1. **What priority calls a job away while its top goal is between plans?** For now any above 0,
+   since it has no plan to compare with.
 
 ## Rules that must always hold
 1. A robot chooses plans only from what it has seen or been told.
@@ -20,11 +19,14 @@
     order in which robots are declared.
 11. No intention takes or uses the body while one of higher priority needs it and may have it.
 12. An interruption skips no step and repeats none. The intention goes on only from where it was
-    interrupted, unless its next step is a `go` or its errand has failed or been dropped.
+    interrupted, unless its next step is a `go` or its errand has failed or been dropped. If its job
+    was called away, it counts as interrupted at that place.
 13. A program with no priorities runs exactly as it did before there were any.
 14. Every goal delegated by a plan that fails or is dropped is over by the next tick.
 15. A program that doesn't delegate runs exactly as it did before `delegate`, except that an
-    interrupted intention never takes the body back early.
+    interrupted intention never takes the body back early, and a job that's called away walks back.
+16. A job that's called away picks or puts nothing until it's back or has resumed, unless it takes a
+    `go` or finds no way back.
 
 ## Other rules
 Goals and plans
@@ -61,6 +63,7 @@ Delegating
 - The delegator isn't told how a goal ended, so it also withdraws one that's over. Nothing comes of
   that. `delegate all` is withdrawn by one message to `all`.
 - A plan that's waiting for subgoals that it started hasn't completed, so it can still withdraw.
+  Nor has an interrupted errand that has yet to resume.
 
 Priorities and interruptions
 - A goal keeps its plan's priority during the handler. With no plan it has its parent's, or 0. If it
@@ -88,6 +91,17 @@ Priorities and interruptions
   stays open until it resumes, and is achieved in that turn.
 - The ending says that an interrupted intention `has yet to resume its plan`, and names the goal
   that it's working on.
+
+Being called away
+- A job can be called away once it has taken a `go`, `pick` or `put`, even one that failed or was
+  already there. The move that does it has the priority of its intention, even on a walk back.
+- The job keeps the first place that the robot was moved from. It forgets it when it takes a `go`,
+  `pick` or `put`, resumes, or finds no way back, whichever of its intentions does so.
+- At a `pick` or `put` elsewhere, that intention takes the body, counts as interrupted at the job's
+  place, and starts back in the same turn. There's no interruption for `why` to name.
+- If an intention of the job is really interrupted before then, it walks back to the job's place
+  too. One that's already interrupted keeps its own.
+- Being called away isn't traced, and holds up no other step.
 
 Beliefs and messages
 - A robot's message arrives in the next tick, and the operator's in the same one. `all` leaves out

@@ -125,6 +125,12 @@ need it and may have it. A higher priority *interrupts* the intention that has i
 keeps what it's holding. That intention never takes the body back early. Afterward it walks back to
 where it was, unless its next step is a `go`, and *resumes* from the same step.
 
+A *job* is a top-level goal or a reaction, with all its subgoals. Once it has taken a `go`, `pick` or
+`put`, it's *called away* if another job moves the robot at a higher priority than its top goal's
+plan, even while it doesn't have the body. Unless it takes a `go` first, it walks back and resumes
+before its next `pick` or `put`. A job of the same or a lower priority calls nothing away, so a plan
+that has to stay in place between its subgoals should be `exclusive`.
+
 examples/alarm.bots has an alarm, which interrupts any order, and a rush order, which waits for
 empty hands. Until then, the plan that it would get is `fill`, so it's no more urgent than the
 others. As soon as they're empty, it goes first, and would interrupt an ordinary order.
@@ -232,8 +238,8 @@ Several rules share these gaps, which are only tested:
   interrupted.
 - Only tested: what a goal inherits, who has the body and who is interrupted, and that a turn only
   takes the body if it needed it. Walking back and resuming, and that an interrupted intention
-  doesn't skip a step, repeat one or take one in the wrong place. That a program with no priorities
-  isn't affected.
+  doesn't skip a step, repeat one or take one in the wrong place. That a job that's called away goes
+  back before it picks or puts. That a program with no priorities isn't affected.
 
 **The warehouse**
 - Proved: an action is done just when it's possible. It makes or loses no item, touches no other

@@ -2,14 +2,18 @@
 // forever. So a plan takes the body at its first physical step, or from its start if it's
 // exclusive, and keeps it until it and its failure handler are over. Meanwhile only its subgoals
 // can borrow it, and only an intention of higher priority can take it away.
+//
+// A job is a top-level goal or a reaction, with all its subgoals. It may have let go of the body,
+// or lent it, when more urgent work moves the robot. It's then called away, and has to go back
+// before it picks or puts anything.
 part of robot
 
 // A goal whose plan has taken the body, and the tick in which it did. The latest of them has it.
 data Hold { goal: Int, since: Int }
 
 // `errand` is the goal of the intention's outermost plan that had the body. `place` is where it
-// first lost the body, and `entry` is for the last time that it did.
-data Interruption { errand: Int, place: Text, entry: Int }
+// has to go back to. `entry` is for the last time that it lost the body, if it ever did.
+data Interruption { errand: Int, place: Text, entry: Int? = none }
 
 // These say what the rules about the body mean in the claims. `id` is the goal that an intention is
 // working on.
@@ -136,8 +140,43 @@ fn Robot.interrupt_holder(edit self, id: Int, edit journal: Journal) {
   if @can_borrow(id) { return }
   intention = @intention(holder)
   entry = journal.record(@step_entry(id, :interrupted(intention)))
-  first = Interruption { errand: @holds[intention][0].goal, place: @place, entry }
+  @interrupt(holder, entry)
+}
+
+// The goal's intention has to go back to where its job left off, unless it has a place already.
+fn Robot.interrupt(edit self, id: Int, entry: Int?) {
+  intention = @intention(id)
+  first = Interruption { errand: @holds[intention][0].goal, place: @left_off(id) }
   @interruptions.get_or_insert(intention, first).entry = entry
+}
+
+// Where the goal's job was called away from, or else where the robot is.
+fn Robot.left_off(self, id: Int) -> Text {
+  if @called_from.get(@goals.root(id)) is some(some(place)) { place } else { @place }
+}
+
+// Whether the goal is about to pick or put somewhere other than where its job left off.
+fn Robot.must_go_back(self, id: Int) -> Bool {
+  @goals.goal(id).run is some(run)
+    and @next_statement(run)?.step is some(:pick(_) | :put(_))
+    and not @is_interrupted(id)
+    and @left_off(id) != @place
+}
+
+// The goal's job goes on from wherever the robot is.
+fn Robot.forget_call(edit self, id: Int) {
+  if edit @called_from.get(@goals.root(id)) is some(place) { place = none }
+}
+
+// The goal's intention has just moved the robot, which has yet to see where it is now.
+fn Robot.call_others_away(edit self, id: Int) {
+  priority = @priority(@active_goals[@intention(id)])
+  if priority == 0 { return }
+  own = @goals.root(id)
+  for job, edit place in @called_from {
+    least = if @goals.goal(job).run is some(run) { @plans[run.plan].priority } else { 0 }
+    if job != own and priority > least and place is none { place = @place }
+  }
 }
 
 // A plan's subgoals end before it does, so if it has a hold, that's its intention's last. An
@@ -161,13 +200,16 @@ fn Robot.resume(edit self, id: Int, edit journal: Journal, act: fn(Action) -> Re
   intention = @intention(id)
   Interruption { errand, place, entry } = copy @interruptions[intention]
   is_going = @goals.goal(id).run is some(run) and @next_statement(run)?.step is some(:go(_))
+  setbacks: List<Int> = if entry is some(number) { [number] } else { [] }
   if is_going or place == @place {
-    journal.record(Entry { ..@step_entry(errand, :resumed), setbacks: [entry] })
+    journal.record(Entry { ..@step_entry(errand, :resumed), setbacks })
     @interruptions.swap_remove(intention)
+    @forget_call(id)
     if @goals.goal(id).run is not none { @settle(id, edit journal) }
-  } else if @move_toward(errand, place, [entry], edit journal, act) is none {
+  } else if @move_toward(errand, place, setbacks, edit journal, act) is none {
     // The errand has failed. If it has a handler, that goes on from here.
     @interruptions.swap_remove(intention)
+    @forget_call(id)
   }
 }
 

@@ -2,8 +2,8 @@
 // needs from the journal alone, and calls none of the code that it judges.
 import ./facts { Fact }
 import ./programs {
-  fleet, floor_plan, generate, generate_delegating, generate_errands, generate_loose_errands, generate_urgent, paths,
-  pulse_turns,
+  fleet, floor_plan, generate, generate_delegating, generate_errands, generate_loose_errands,
+  generate_urgent, paths, pulse_turns,
 }
 import ./scenario
 import ./simulation { Simulation }
@@ -453,6 +453,14 @@ test "the random errands reach every way for an interruption to go" {
 
   expect seen.has_all(Set.of(["moves", "resumes", "abandons", "drops", "achieves"]))
   expect not seen.has("interrupts")
+}
+
+// Only a job that was called away resumes with no interruption to name.
+test "the loose errands reach jobs that are called away" {
+  runs = List.filled_by(10, seed => simulated(generate_loose_errands(seed), audited_ticks))
+  expect runs.count(run => {
+    run.journal.entries.any(((_, entry)) => entry.event is :resumed and entry.setbacks.is_empty())
+  }) >= 3
 }
 
 test "a robot that finds none of an item sees its count at the next look" (seed: u32) {

@@ -366,3 +366,81 @@ test "whatever urgent work comes between, an order picks and puts in the same pl
 ) {
   expect handling(legs, calls) == handling(legs, [])
 }
+
+const walk = "plan walk on goal walk(P) \{ go P }"
+
+test "a job is only called away once it has acted, and by a higher priority than its top plan's" {
+  (plans, is_called_away) = each(
+    ("plan p on goal order \{ achieve walk(shelf); wait 19; pick bolts }", true),
+    ("priority 4 plan p on goal order \{ achieve walk(shelf); wait 19; pick bolts }", true),
+    ("priority 5 plan p on goal order \{ achieve walk(shelf); wait 19; pick bolts }", false),
+    ("plan p on goal order \{ wait 22; pick bolts }", false),
+    ("plan p on goal order \{ achieve walk(shelf); wait 19; go exit; pick bolts }", false),
+    ("plan p on goal order \{ put nuts }; plan q on goal order \{ wait 19; pick bolts }", true),
+    (
+      "plan p on goal order \{ achieve walk(shelf); achieve late }\n"
+        + "priority 9 plan q on goal late \{ wait 19; pick bolts }",
+      true,
+    ),
+  )
+
+  expect around_an_alarm("{plans}; {walk}")
+    .contains(if is_called_away { "picks up bolts" } else { "can't pick up bolts" })
+}
+
+test "being called away holds up no other step" {
+  steps = "achieve walk(shelf); wait 10; tell operator soon; pick bolts"
+  expect around_an_alarm("plan p on goal order \{ {steps} }; {walk}") == `
+    14 ada/1 has waited 10 ticks
+    15 ada/1 tells operator soon
+    21 ada/1 moves to aisle
+    22 ada/1 moves to shelf
+    23 ada/1 resumes order
+    24 ada/1 picks up bolts
+    24 ada/1 achieves order
+    `
+}
+
+// The order is called away from the dock at tick 7, and has these plans for what it does at 12.
+fn after_a_call(plans: Str, script: Str) -> Text {
+  program = """
+    path dock - aisle - exit; stock dock bolts 1
+    robot ada at dock \{
+      {plans}
+      plan fill on goal order \{ achieve lift; wait 8; achieve unload }
+      plan lift on goal lift \{ pick bolts }
+      priority 1 plan call on goal call(P) \{ go P }
+    }
+    ask ada order; at 6 ask ada call(exit)
+    {script}
+    """
+
+  deeds_from(15, program).lines().filter(line => line.contains("ada/1")).join("\n")
+}
+
+test "a job that's called away and then really interrupted walks back to the first place" {
+  plans = "exclusive plan p on goal unload \{ wait 5; put bolts }"
+  expect after_a_call(plans, "at 15 ask ada call(aisle)") == `
+    16 ada/3 interrupts ada/1
+    17 ada/1 moves to dock
+    18 ada/1 resumes unload
+    19 ada/1 has waited 5 ticks
+    20 ada/1 puts down bolts
+    20 ada/1 achieves unload
+    20 ada/1 achieves order
+    `
+}
+
+test "a job that finds no way back forgets the place, so its handler goes on from where it is" {
+  plans = "plan p on goal unload \{ put bolts } on failure \{ put bolts }"
+  expect after_a_call(plans, "at 10 block aisle").starts_with(`
+    15 ada/1 abandons plan p for unload: it knows of no way to dock
+    16 ada/1 puts down bolts
+    `)
+}
+
+test "a job that's back by chance doesn't resume" {
+  expect after_a_call("plan p on goal unload \{ wait 3; put bolts }", "at 13 ask ada call(dock)")
+    .lines()
+    .all(line => not line.contains("resumes") and not line.contains("moves"))
+}

@@ -255,24 +255,59 @@ pub fn generate_errands(seed: Int) -> Text {
   lines.join("\n")
 }
 
-// The same errands, but picking and putting come apart, and most of the walking is done by a
-// subgoal. So a job often has let go of the body when another moves the robot.
-pub fn generate_loose_errands(seed: Int) -> Text {
-  var writer = Writer { rng: random.new(seed) }
-  generate_errands(seed)
-    .lines()
-    .map(line => {
-      if not line.contains("plan p") or line.contains("pulse") { return "{line}" }
-      var text = line.replace("pick bolts; put bolts", writer.one_of("pick bolts|put bolts"))
-      text = text.replace("tell all flag", "put bolts").replace("wait 0", "pick bolts")
-      for place in ["a", "b", "c"] {
-        text = text.replace("go {place}", "achieve walk({place}){writer.one_of("|; pick bolts")}")
-      }
+// A step of an order. Most let go of the body when they're done, or lend it.
+fn Writer.loose_step(edit self) -> Text {
+  match @rng.below(12) {
+    0..=2 => "achieve walk({@value(:place)})"
+    3..=5 => "{@one_of("achieve lift|pick bolts")}; {@one_of("achieve lower|put bolts")}"
+    6 | 7 => "wait {@rng.below(5)}"
+    8 => "achieve lift; wait 2; start lower"
+    9 => "start stand; wait 3; drop stand"
+    else => @one_of("achieve stand|start walk(b)|go c|fail")
+  }
+}
 
-      text
-    })
-    .join("\n")
-    .replace("role worker \{", "role worker \{ plan walk on goal walk(P) \{ go P }")
+// A program whose orders often don't have the body when a short call moves the robot.
+pub fn generate_loose_errands(seed: Int) -> Text {
+  var writer = Writer { rng: random.new(seed) }, lines: List<Text> = [floor_plan, "role worker \{"]
+  lines.push("plan pulse on goal pulse \{ {"check 1 = 1; ".repeat(pulse_turns - 1)} }")
+  for number in 0..4 {
+    steps = List.filled_by(6, _ => writer.loose_step()).join("; ")
+    start = "priority {writer.one_of("0|0|1|2")} plan p{number} on goal order({number % 2})"
+    lines.push("{start} \{ {steps} } on failure \{ {writer.loose_step()} }")
+  }
+
+  helpers = [
+    "walk on goal walk(P) \{ go P }",
+    "lift on goal lift \{ pick bolts }",
+    "lower on goal lower \{ put bolts }",
+    "stand on goal stand \{ wait 4 }",
+  ]
+
+  for helper in helpers {
+    lines.push("priority {writer.one_of("0|0|0|2")} {writer.one_of("||exclusive ")}plan {helper}")
+  }
+
+  for level in 1..=3 {
+    lines.push("priority {level} plan call{level} on goal call({level}, P) \{ go P }")
+  }
+
+  lines.push("}")
+  for (name, start) in fleet { lines.push("robot {name} at {start} is worker") }
+  for (place, _) in paths { lines.push("stock {place} bolts 2") }
+  lines.push("ask all pulse; ask all order(0); at 35 ask all order(1)")
+  for _ in 0..24 {
+    happening = match writer.rng.below(10) {
+      0 | 1 => "{writer.one_of("block|unblock")} {writer.value(:place)}"
+      2 => "cancel all {writer.one_of("lift|stand|order(1)")}"
+      3 => "ask cy order(1)"
+      else => "ask all call({writer.rng.between(1, 3)}, {writer.value(:place)})"
+    }
+
+    lines.push("at {writer.rng.between(10, 70)} {happening}")
+  }
+
+  lines.join("\n")
 }
 
 // The same program, in which some blocks begin by delegating one of these goals, and some of the

@@ -70,6 +70,10 @@ pub type Robot {
   // The intentions that have yet to resume.
   interruptions: Map<Int, Interruption> = Map(),
 
+  // The jobs that have taken a physical step, by their top goals. One that's called away has the
+  // place that the robot was first moved from.
+  called_from: Map<Int, Text?> = Map(),
+
   // The goals that were delegated to it, by the entry that sent each.
   assignments: Map<Int, Int> = Map(),
 
@@ -177,6 +181,11 @@ pub fn Robot.take_turn(edit self, edit journal: Journal, act: fn(Action) -> Refu
   intention = @rota.next(can_run) else return false
   id = @active_goals[intention]
   if not @goals.is_open(id) { panic("a goal that has ended never gets a turn") }
+
+  if @must_go_back(id) {
+    @take_body(id, edit journal)
+    @interrupt(id, none)
+  }
 
   if @is_interrupted(id) {
     @resume(id, edit journal, act)

@@ -8,7 +8,11 @@ fn Robot.take_step(edit self, id: Int, edit journal: Journal, act: fn(Action) ->
 
   (bindings, reason) = (copy @run(id).bindings, @run(id).reason)
   Statement { step, line } = copy (@next_statement(@run(id)) else panic("the plan has a step left"))
-  if step.is_physical() { @take_body(id, edit journal) }
+  if step.is_physical() {
+    @take_body(id, edit journal)
+    @called_from[@goals.root(id)] = none
+  }
+
   match step {
     :achieve(goal) => {
       @pursue(goal.fact(bindings), @name, id, @goals.goal(id).intention, reason, edit journal)
@@ -176,6 +180,7 @@ fn Robot.attempt(
   }
 
   journal.record(Entry { ..@step_entry(id, :acted(action)), grounds, setbacks })
+  if action is :move(_) { @call_others_away(id) }
   true
 }
 
