@@ -1438,3 +1438,55 @@ test "an order that's interrupted on its way back keeps the first place" with sc
     expect run_command("run -", input: program) == CommandResult { stdout }
   })
 }
+
+test "the operator's alarm is heard by a plan that listens for it, though a robot spoke first"
+    with scenarios {
+  program = `
+    path dock - exit
+    robot ada at dock {
+      priority 9 plan flee on belief alarm from operator { go exit }
+      plan report on belief alarm from W { tell operator heard(W) }
+    }
+    robot bob at dock { plan warn on goal shout { tell all alarm } }
+    robot cy at dock { plan report on belief alarm { tell operator heard } }
+    ask bob shout
+    at 6 tell all alarm
+    at 12 tell all alarm
+    `
+
+  stdout = `
+    #1   t1   operator  asks bob to shout
+    #2   t1   bob/1     takes on shout
+    #3   t1   bob/1     chooses plan warn (line 6) for shout
+    #4   t2   bob/1     tells all alarm
+    #5   t2   bob/1     achieves shout
+    #6   t3   ada       hears alarm from bob
+    #7   t3   ada/1     starts its reaction to alarm
+    #8   t3   cy        hears alarm from bob
+    #9   t3   cy/1      starts its reaction to alarm
+    #10  t3   ada/1     chooses plan report (line 4) for its reaction to alarm
+    #11  t3   cy/1      chooses plan report (line 7) for its reaction to alarm
+    #12  t4   ada/1     tells operator heard(bob)
+    #13  t4   ada/1     finishes its reaction to alarm
+    #14  t4   cy/1      tells operator heard
+    #15  t4   cy/1      finishes its reaction to alarm
+    #16  t6   operator  tells all alarm
+    #17  t6   ada       hears alarm from operator
+    #18  t6   ada/2     starts its reaction to alarm
+    #19  t6   bob       hears alarm from operator
+    #20  t6   ada/2     chooses plan flee (line 3) for its reaction to alarm
+    #21  t7   ada/2     moves to exit
+    #22  t7   ada/2     finishes its reaction to alarm
+    #23  t12  operator  tells all alarm
+
+    At rest at tick 12.
+    ada is at exit.
+    bob is at dock.
+    cy is at dock.
+
+    `
+
+  with_tool(() => {
+    expect run_command("run -", input: program) == CommandResult { stdout }
+  })
+}
