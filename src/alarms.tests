@@ -35,14 +35,29 @@ pub type Relayers = [(Relay, Relay, Audience); 3]
 pub data Notice { tick: Tick, to: Audience, zone: Zone, is_on: Bool }
 pub type Notices = List<Notice> where it.size <= 12
 
-pub fn alarm_program(robots: [(Habit, Habit, Audience)], notices: [Notice]) -> Text {
+pub type Speaker = ada | bob | cy | operator
+
+// Each of `ears` gives a robot one more plan, which passes on an alarm from just that speaker.
+pub type Ears = List<(Audience, Speaker)> where it.size <= 8
+
+pub fn alarm_program(
+  robots: [(Habit, Habit, Audience)],
+  notices: [Notice],
+  ears: [(Audience, Speaker)] = [],
+) -> Text {
   var program = "path dock\n"
   for number, (on_gain, on_loss, to) in robots {
     (raise, clear) = ("tell {to.word} alarm(Zone)", "tell {to.word} not alarm(Zone)")
     gain = on_gain.body.replace("REPEAT", raise).replace("WORD", "on")
     loss = on_loss.body.replace("REPEAT", clear).replace("WORD", "off")
+    var heeding = ""
+    for at, (listener, speaker) in ears {
+      if listener is not :everyone and listener != Audience.all[number] { continue }
+      heeding.add("plan heed{at} on belief alarm(Zone) from {speaker.name} {gain}; ")
+    }
+
     program.add("""
-      robot {Audience.all[number].name} at dock \{
+      robot {Audience.all[number].name} at dock \{ {heeding}
         plan gain on belief alarm(Zone) {gain}
         plan loss on lost alarm(Zone) {loss}
         plan raise on goal say(Zone, on) \{ {raise} }

@@ -1,4 +1,4 @@
-import ./alarms { Audience, Notices, Relayers, Zone, alarm_program }
+import ./alarms { Audience, Ears, Notices, Relayers, Speaker, Zone, alarm_program }
 import ./facts
 import ./stories { simulated, story }
 
@@ -185,8 +185,10 @@ test "of two things that the operator says in one tick, the later wins, even at 
 test "robots that only pass alarms on come to rest, and never undo the operator's last word" (
   robots: Relayers,
   notices: Notices,
+  ears: Ears,
 ) {
-  run = simulated(alarm_program(robots.map(robot => (robot.0, robot.1, robot.2)), notices), 1000)
+  program = alarm_program(robots.map(robot => (robot.0, robot.1, robot.2)), notices, ears)
+  run = simulated(program, 1000)
   expect run.is_at_rest
   for zone in Zone.all {
     last = notices.sorted_by(notice => notice.tick).last_where(notice => notice.zone == zone)
@@ -259,6 +261,38 @@ test "a newer report of the same thing changes the supplier" {
     at 5 ask ada trust
     """)
     .ends_with("5 ada/1 achieves trust")
+}
+
+type Turns = List<(Speaker, Bool)> where it.size <= 8
+
+// Each speaker in turn tells Di that there's an alarm, or that there's none.
+test "a plan reacts once to each run of alarms from its speaker, whoever spoke before" (
+  turns: Turns,
+  heeded: Speaker,
+) {
+  var program = """
+    path dock
+    role crier \{
+      plan raise on goal say(on) \{ tell di alarm }
+      plan clear on goal say(off) \{ tell di not alarm }
+    }
+    robot ada at dock is crier; robot bob at dock is crier; robot cy at dock is crier
+    robot di at dock \{ plan heed on belief alarm from {heeded.name} \{} }
+
+    """
+  var runs = 0
+  for number, (speaker, is_on) in turns {
+    line = if speaker is :operator {
+      "tell di {if is_on { "" } else { "not " }}alarm"
+    } else {
+      "ask {speaker.name} say({if is_on { "on" } else { "off" }})"
+    }
+
+    program.add("at {1 + 4 * number} {line}\n")
+    if speaker == heeded and is_on and turns.get(number - 1) != (heeded, true) { runs += 1 }
+  }
+
+  expect story(program).count("chooses plan heed") == runs
 }
 
 test "a robot can report finding none of whatever it reached for, until it forgets" {

@@ -130,8 +130,17 @@ fn Mind.pursue(
   world.note(@entry(@goals.size - 1, :took_on(parent), cause))
 }
 
-fn Mind.react(edit self, edit world: World, occasion: Occasion, cause: Int?, grounds: [Ground]) {
-  for (plan, bindings) in @fitting(occasion) {
+// Something to react to, and the plans that it triggers.
+data Change {
+  occasion: Occasion,
+  plans: List<(Plan, List<Value>)>,
+  cause: Int?,
+  grounds: List<Ground> = [],
+}
+
+fn Mind.react(edit self, edit world: World, change: Change) {
+  Change { occasion, plans, cause, grounds } = change
+  for (plan, bindings) in plans {
     if @memory.answer(plan.condition, bindings) is none { continue }
     (intention, taken_on) = (@new_intention(), world.entries.size + 1)
     @goals.push(Goal { occasion, intention, parent: none, untried: [(plan, bindings)], taken_on })
@@ -139,12 +148,26 @@ fn Mind.react(edit self, edit world: World, occasion: Occasion, cause: Int?, gro
   }
 }
 
-// Returns what there is to react to, with its cause and its grounds.
-fn Mind.learn(edit self, edit world: World, news: Belief) -> List<(Occasion, Int?, List<Ground>)> {
-  before = @memory.about(news.fact).map(held => (held.fact, held.is_true))
+// A newer report of what's believed triggers the plans that fit its speaker, and didn't fit before.
+fn Mind.hear_again(self, edit world: World, news: Belief, held: Belief) -> List<Change> {
+  :word(_, sent, _) = news.source else return []
+  occasion = Occasion { trigger: :belief, fact: news.fact, supplier: supplier(news) }
+  fitted = @fitting(Occasion { ..occasion, supplier: supplier(held) }).map(fit => fit.0)
+  plans = @fitting(occasion).filter(fit => not fitted.has(fit.0))
+  if plans.is_empty() { return [] }
+  cause = world.note(Entry { actor: @name, event: :learned(news), cause: sent })
+  [Change { occasion, plans, cause }]
+}
+
+fn Mind.learn(edit self, edit world: World, news: Belief) -> List<Change> {
+  earlier = @memory.about(news.fact)
+  before = earlier.map(held => (held.fact, held.is_true))
   is_old = @memory.is_old(news)
   if not is_old { @memory.keep(news) }
-  if (before == (news.fact, true)) == news.is_true { return [] }
+  if (before == (news.fact, true)) == news.is_true {
+    if is_old or not news.is_true { return [] }
+    return @hear_again(edit world, news, earlier else panic("it was believed"))
+  }
 
   message: Int? = if news.source is :word(_, sent, _) { sent } else { none }
   event: Event = if is_old { :ignored(news) } else { :learned(news) }
@@ -160,13 +183,14 @@ fn Mind.learn(edit self, edit world: World, news: Belief) -> List<(Occasion, Int
   var changes = List<(Trigger, Fact)>()
   if not is_old and before is some((fact, true)) { changes.push((:lost, fact)) }
   if not is_old and news.is_true { changes.push((:belief, news.fact)) }
-  changes.map(
-    ((trigger, fact)) => (Occasion { trigger, fact, supplier: supplier(news) }, cause, grounds)
-  )
+  changes.map(((trigger, fact)) => {
+    occasion = Occasion { trigger, fact, supplier: supplier(news) }
+    Change { occasion, plans: @fitting(occasion), cause, grounds }
+  })
 }
 
 fn Mind.perceive(edit self, edit world: World, mail: [Int]) {
-  var changes = List<(Occasion, Int?, List<Ground>)>()
+  var changes = List<Change>()
   for (fact, is_true) in @memory.look(world.warehouse.view(@body), world.tick) {
     changes.append(@learn(edit world, Belief { fact, is_true, as_of: world.tick, source: :sight }))
   }
@@ -206,7 +230,7 @@ fn Mind.perceive(edit self, edit world: World, mail: [Int]) {
     }
   }
 
-  for (occasion, cause, grounds) in changes { @react(edit world, occasion, cause, grounds) }
+  for change in changes { @react(edit world, change) }
 }
 
 // Reads back what the goal has delegated since its plan or handler began.
@@ -546,12 +570,8 @@ fn Mind.take_step(edit self, edit world: World, id: Int) {
       lost = @memory.known.filter(held => held.is_true and fits(filter, held.fact))
       @memory.known.retain(held => not lost.has(held))
       for held in lost {
-        @react(
-          edit world,
-          Occasion { trigger: :lost, fact: held.fact, supplier: :name(@name) },
-          cause,
-          [],
-        )
+        occasion = Occasion { trigger: :lost, fact: held.fact, supplier: :name(@name) }
+        @react(edit world, Change { occasion, plans: @fitting(occasion), cause })
       }
 
       true

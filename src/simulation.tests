@@ -1,4 +1,4 @@
-import ./alarms { Notices, Watchers, alarm_program }
+import ./alarms { Ears, Notices, Watchers, alarm_program }
 import ./patterns { Mistake }
 import ./plain_robot { plain_run }
 import ./programs {
@@ -128,8 +128,9 @@ test "the examples and some fixed programs run as in the plain version" {
 test "robots that react to alarms in any way run as in the plain version" (
   robots: Watchers,
   notices: Notices,
+  ears: Ears,
 ) {
-  expect_plain_run(alarm_program(robots, notices), 50)
+  expect_plain_run(alarm_program(robots, notices, ears), 50)
 }
 
 table Post     | words: Str {
