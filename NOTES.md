@@ -21,10 +21,12 @@
 12. An interruption skips no step and repeats none. The intention goes on only from where it was
     interrupted, unless its next step is a `go` or its errand has failed or been dropped. If its job
     was called away, it counts as interrupted at that place.
-13. A program with no priorities runs exactly as it did before there were any.
+13. A program with no priorities runs exactly as it did before there were any, except that a new
+    supplier can trigger a plan.
 14. Every goal delegated by a plan that fails or is dropped is over by the next tick.
 15. A program that doesn't delegate runs exactly as it did before `delegate`, except that an
-    interrupted intention never takes the body back early, and a job that's called away walks back.
+    interrupted intention never takes the body back early, a job that's called away walks back, and
+    as rule 13 allows.
 16. A job that's called away picks or puts nothing until it's back or has resumed, unless it takes a
     `go` or finds no way back.
 
@@ -122,7 +124,9 @@ Beliefs and messages
   tells is new word.
 - Seeing what's already believed, or hearing a newer report of it, changes its supplier. Hearing the
   same report again, by whatever route, or an older one, changes nothing. None of those is traced,
-  or triggers a plan.
+  or triggers a plan, but for the new suppliers that README.md describes.
+- A report from a new supplier is traced if a plan's trigger and `from` call for it, even if that
+  plan's condition doesn't hold. The former supplier may be the robot's own sight.
 - A robot that repeats an ordinary fact without passing it on makes a newer report, so it does
   become the supplier.
 - A robot that forgets a count or a blockage still knows when it last looked there itself, and

@@ -83,6 +83,17 @@ plan.
 trigger or a belief that isn't negated, `from` matches its supplier: `sight`, `operator`, a robot or
 a variable.
 
+**A new supplier.** When a newer report changes only who supplied a belief, it triggers each
+`on belief` plan whose `from` fits the new supplier but not the old. So
+`on belief alarm from operator` hears the operator even if a robot spoke first. The report is traced
+as `hears` only if there's such a plan. There are limits:
+- A plan with no `from`, or with a new variable there, fitted already, so it isn't triggered again.
+  That includes `from W if W = operator`.
+- The same speaker again triggers nothing, and nor does an echo or an older report.
+- Seeing what's already believed triggers nothing, even `from sight`.
+- `on lost` is triggered only by the news that ends a belief. So `on lost alarm from operator`
+  misses the operator's all clear if a robot gave one first.
+
 | Step | What it does |
 |-|-|
 | `go Place` | Moves one place a turn, around what the robot believes is blocked |
@@ -198,8 +209,8 @@ Several rules share these gaps, which are only tested:
   and whose condition holds. It gives up only if there's none. The chosen plan is marked as tried,
   and only a new instance starts with none marked.
 - Only tested: finding those plans, in order, and that no other step disturbs the marks. That a
-  changed belief starts its reactions, a failed plan runs its handler, and a failed subgoal fails
-  its parent's plan.
+  changed belief or supplier starts its reactions, a failed plan runs its handler, and a failed
+  subgoal fails its parent's plan.
 
 **Dropping**
 - Proved: a drop ends every goal that matches, and picks out no other. No subgoal outlives its goal.

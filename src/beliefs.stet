@@ -34,8 +34,11 @@ pub Belief is Shown {
   }
 }
 
-// `lost` is the fact that the news contradicted.
-pub type Revision = already_known | outdated | changed(lost: Fact?)
+pub type Revision =
+  | already_known
+  | outdated
+  | new_supplier(former: Value)  // a newer report of what's believed came from someone else
+  | changed(lost: Fact?)         // `lost` is the fact that the news contradicted
 
 pub type Beliefs {
   pub readonly by_topic: Map<Fact, Belief> = Map(),
@@ -113,8 +116,16 @@ pub fn Beliefs.revise(edit self, news: Belief) -> Revision {
 
   // The result says whether a belief changed, and which one was lost, since plans react to that.
   spec believed = (old self).answer_to(topic)
+  spec former = (old @by_topic).get(topic)?.source.supplier()
   claim if (believed == news.fact) == news.is_true {
-    result is :already_known
+    if news.is_true
+        and news.source is not :sight
+        and not is_old
+        and former != news.source.supplier() {
+      result is :new_supplier(named) and named == former
+    } else {
+      result is :already_known
+    }
   } else if is_old {
     result is :outdated
   } else {
@@ -147,8 +158,13 @@ pub fn Beliefs.revise(edit self, news: Belief) -> Revision {
   }
 
   replaced = @by_topic.put(news.fact.topic(), news)
-  if is_known { return :already_known }
-  :changed(if replaced is some(held) and held.is_true { held.fact } else { none })
+  if not is_known {
+    return :changed(if replaced is some(held) and held.is_true { held.fact } else { none })
+  }
+
+  if not news.is_true or news.source is :sight { return :already_known }
+  supplier = replaced?.source.supplier() else panic("it was believed")
+  if supplier == news.source.supplier() { :already_known } else { :new_supplier(supplier) }
 }
 
 pub spec fn Beliefs.last_look(self, percept: Text, place: Text) -> Int? {

@@ -295,6 +295,41 @@ test "a plan reacts once to each run of alarms from its speaker, whoever spoke b
   expect story(program).count("chooses plan heed") == runs
 }
 
+test "a new supplier is heard only by a plan whose from has come to fit" {
+  (trigger, hearings, reactions) = each(
+    ("belief alarm from operator", 2, 1),
+    ("belief alarm from operator if never", 2, 0),
+    ("belief alarm from bob", 1, 1),
+    ("belief alarm from W if W = operator", 1, 0),
+    ("belief alarm", 1, 1),
+    ("belief fire from operator", 1, 0),
+    ("lost alarm from operator", 1, 0),
+  )
+
+  told = story("""
+    path dock
+    robot ada at dock \{ plan heed on {trigger} \{} }
+    robot bob at dock \{ plan warn on goal warn \{ tell ada alarm } }
+    ask bob warn; at 5 tell ada alarm; at 7 tell ada alarm
+    """)
+
+  expect (told.count("hears alarm"), told.count("starts its reaction")) == (hearings, reactions)
+}
+
+test "a report can take over from a sighting, but a sighting of what was told triggers nothing" {
+  told = story(`
+    path dock - aisle - shelf; stock shelf bolts 1
+    robot ada at dock {
+      plan tour on goal tour { go shelf; go dock }
+      plan seen on belief stock(_, _, _) from sight {}
+      plan heard on belief stock(_, _, _) from operator {}
+    }
+    tell ada stock(shelf, bolts, 1); ask ada tour; at 20 tell ada stock(shelf, bolts, 1)
+    `)
+
+  expect told.count("chooses plan heard") == 2 and not told.contains("chooses plan seen")
+}
+
 test "a robot can report finding none of whatever it reached for, until it forgets" {
   item = each("bolts", "3", "-3")
   told = story("""

@@ -62,9 +62,14 @@ fn Robot.learn(edit self, news: Belief, edit journal: Journal) -> List<Prompt> {
     journal.record(Entry { actor: @name, event: :ignored(news), cause: message })
   }
 
-  :changed(lost) = revision else return []
+  if revision is :already_known | :outdated { return [] }
   var prompt = Prompt {
     occasion: Occasion { trigger: :belief, fact: news.fact, supplier: news.source.supplier() },
+  }
+
+  if revision is :new_supplier(former) {
+    prompt.former = former
+    if @triggered(prompt).is_empty() { return [] }
   }
 
   // The trace already shows where a robot goes and what it picks up.
@@ -75,7 +80,7 @@ fn Robot.learn(edit self, news: Belief, edit journal: Journal) -> List<Prompt> {
   }
 
   var prompts = List<Prompt>()
-  if lost is some(fact) {
+  if revision is :changed(some(fact)) {
     prompts.push(Prompt {
       ..prompt,
       occasion: Occasion { ..prompt.occasion, trigger: :lost, fact },
@@ -86,10 +91,18 @@ fn Robot.learn(edit self, news: Belief, edit journal: Journal) -> List<Prompt> {
   prompts
 }
 
+// The plans whose triggers fit. A new supplier only triggers those that didn't fit the former one.
+fn Robot.triggered(self, prompt: Prompt) -> List<Candidate> {
+  fitting = choice.candidates(@plans, @name, prompt.occasion)
+  supplier = prompt.former else return fitting
+  fitted = choice.candidates(@plans, @name, Occasion { ..prompt.occasion, supplier })
+  fitting.filter(candidate => fitted.all(other => other.plan != candidate.plan))
+}
+
 // Every plan that applies gets an intention of its own, so one role's reaction can't hide
 // another's.
 fn Robot.react(edit self, prompt: Prompt, edit journal: Journal) {
-  for candidate in choice.candidates(@plans, @name, prompt.occasion) {
+  for candidate in @triggered(prompt) {
     if solve(@plans[candidate.plan].condition, @beliefs, candidate.bindings) is not none {
       @take_on(prompt, [candidate], none, @new_intention(), edit journal)
     }
