@@ -1,5 +1,6 @@
 // Audits the journals of random programs against the rules in NOTES.md. Each audit rebuilds what it
 // needs from the journal alone, and calls none of the code that it judges.
+import ./alarms { Ears, Notices, Watchers, alarm_program }
 import ./facts { Fact }
 import ./programs {
   fleet, floor_plan, generate, generate_delegating, generate_errands, generate_loose_errands,
@@ -158,6 +159,9 @@ fn audit_account(
         and message.content == :tell(belief.fact, belief.is_true)
       listener = speaker
       basis = if sent.grounds is [:belief(passed_on)] { passed_on } else { none }
+
+      // The account ends at the message that this very report began with, and at no other.
+      expect (basis is none) == (number == belief.first_said)
     } else {
       expect clause == "{if held == belief { "seen" } else { "saw it" }} at t{held.as_of}"
       expect scenes[held.as_of].shows(listener, belief.fact, belief.is_true)
@@ -197,9 +201,26 @@ fn audit_answer(journal: Journal, scenes: Map<Int, Scene>, number: Int) {
   expect next is none
 }
 
+// A plan that fails for what the robot doesn't believe cites what it believes instead, or its lack.
+fn audit_disbelief(entry: Entry) {
+  :plan_failed(_, reason) | :handler_failed(_, reason) = entry.event else return
+  told = reason.strip_prefix("it doesn't believe ") else return
+  expect entry.grounds.size == 1
+  match entry.grounds[0] {
+    :no_belief(filter) => { expect "{filter}" == told.trim_prefix("not ") }
+    :belief(held) => {
+      expect "{held}" != told
+      expect told.trim_prefix("not ").starts_with("{held.fact.topic()}".trim_suffix(")"))
+    }
+  }
+}
+
 fn audit_answers(journal: Journal) {
   scenes = replay(journal)
-  for number in 1..=journal.last_number() { audit_answer(journal, scenes, number) }
+  for number in 1..=journal.last_number() {
+    audit_answer(journal, scenes, number)
+    audit_disbelief(journal.entry(number))
+  }
 }
 
 // A goal that the journal has shown to be taken on.
@@ -573,6 +594,18 @@ test "the random programs reach the events that the audits are about" {
 
 test "what why prints about a random program is whole and true" (seed: u32) {
   audit_answers(simulated(generate(seed), 40).journal)
+}
+
+test "why names just who supplied an alarm, whether robots pass it on or raise it anew" (
+  robots: Watchers,
+  notices: Notices,
+  ears: Ears,
+) {
+  journal = simulated(alarm_program(robots, notices, ears), 25).journal
+  for number in 1..=journal.last_number() {
+    audit_answer(journal, Map(), number)
+    audit_disbelief(journal.entry(number))
+  }
 }
 
 test "the random programs pass a sighting through three speakers" {

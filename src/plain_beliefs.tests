@@ -127,7 +127,7 @@ fn Solution.after(self, bindings: [Value], ground: Ground) -> Solution {
   Solution { bindings, grounds: @grounds + [ground] }
 }
 
-fn Memory.lack_of(self, filter: Filter) -> Ground {
+pub fn Memory.lack_of(self, filter: Filter) -> Ground {
   fact = Fact { name: filter.name, values: filter.values.filter_map(value => value) }
   if fact.values.size == filter.values.size and @about(fact) is some(contrary) {
     return :belief(contrary)

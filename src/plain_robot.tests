@@ -18,13 +18,11 @@ import ./senses { Action }
 import ./warehouse { Warehouse }
 
 // What the robots share. `entries` is the journal, in which a message is known by its number.
-// `passed_on` has the messages that keep the age of the sender's belief.
 data World {
   warehouse: Warehouse,
   fleet: List<Text>,
   tick: Int = 0,
   entries: List<(Int, Entry)> = [],
-  passed_on: List<Int> = [],
 }
 
 fn World.note(edit self, take entry: Entry) -> ignorable Int {
@@ -209,7 +207,7 @@ fn Mind.perceive(edit self, edit world: World, mail: [Int]) {
           first_said: sent,
         }
 
-        if world.passed_on.has(sent) and entry.grounds is [:belief(basis)] {
+        if entry.grounds is [:belief(basis)] {
           news = Belief { ..basis, source: :word(entry.actor, sent, goes_back_to_sight(basis)) }
         }
 
@@ -596,6 +594,7 @@ fn Mind.send(edit self, edit world: World, id: Int, draft: Draft) {
   }
 
   basis = @memory.known.filter(held => content == :tell(held.fact, held.is_true))
+  var grounds = List<Ground>()
   if content is :tell(fact, is_true) {
     is_percept = fact.name is "stock" | "blocked"
     trigger: Trigger = if is_true { :belief } else { :lost }
@@ -607,13 +606,13 @@ fn Mind.send(edit self, edit world: World, id: Int, draft: Draft) {
     believes_opposite = @memory.known.any(held => held.fact == fact and held.is_true != is_true)
     if (is_percept and basis.is_empty()) or (passes_on and believes_opposite) {
       denial = if is_true { "" } else { "not " }
-      return @abandon(edit world, id, "it doesn't believe {denial}{fact}")
+      lack = @memory.lack_of(Filter { name: fact.name, values: fact.values.map(value => some(value)) })
+      return @abandon(edit world, id, "it doesn't believe {denial}{fact}", [lack])
     }
 
-    if passes_on { world.passed_on.push(world.entries.size + 1) }
+    if passes_on { grounds = basis.map(held => Ground.belief(held)) }
   }
 
-  grounds = basis.map(held => Ground.belief(held))
   world.note(Entry { ..@deed(id, :sent(Message { to, content })), grounds })
   @step_on(edit world, id)
 }
