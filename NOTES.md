@@ -22,7 +22,7 @@
     interrupted, unless its next step is a `go` or its errand has failed or been dropped. If its job
     was called away, it counts as interrupted at that place.
 13. A program with no priorities runs exactly as it did before there were any, except that a new
-    supplier can trigger a plan.
+    supplier can trigger a plan, and for what `why` cites for a `tell`.
 14. Every goal delegated by a plan that fails or is dropped is over by the next tick.
 15. A program that doesn't delegate runs exactly as it did before `delegate`, except that an
     interrupted intention never takes the body back early, a job that's called away walks back, and
@@ -146,6 +146,9 @@ Explanations
   conditions considered or ran into. A choice cites its own plan's grounds, and then what ruled out
   the untried plans before it. An earlier failure is only named, by `after #N`, and `why` on that
   entry gives its beliefs.
+- A `tell` that's new word cites no belief, so a chain of suppliers ends with its speaker.
+- A plan that fails with `it doesn't believe` cites what the robot believes on that topic instead.
+  With no such belief it says `knowing of no` and the fact, even if it was denying the fact.
 
 The warehouse and the run
 - Robots don't collide, and one can leave a blocked place. Of two that reach for the last item in

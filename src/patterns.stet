@@ -93,6 +93,11 @@ pub fn Pattern.outline(self, bindings: [Value]) -> Filter {
 // matches anything.
 pub data Filter { name: Text, values: List<Value?> = [] }
 
+// The filter that matches just this fact.
+pub fn Filter.of(fact: Fact) -> Filter {
+  Filter { name: fact.name, values: fact.values.map(value => some(value)) }
+}
+
 pub Filter is Shown {
   fn text(self) -> Text {
     call_text(@name, @values.map(wanted => wanted.map(value => "{value}") else "_"))

@@ -606,7 +606,8 @@ fn Mind.send(edit self, edit world: World, id: Int, draft: Draft) {
     believes_opposite = @memory.known.any(held => held.fact == fact and held.is_true != is_true)
     if (is_percept and basis.is_empty()) or (passes_on and believes_opposite) {
       denial = if is_true { "" } else { "not " }
-      lack = @memory.lack_of(Filter { name: fact.name, values: fact.values.map(value => some(value)) })
+      lack =
+        @memory.lack_of(Filter { name: fact.name, values: fact.values.map(value => some(value)) })
       return @abandon(edit world, id, "it doesn't believe {denial}{fact}", [lack])
     }
 

@@ -80,6 +80,12 @@ fn Robot.is_passing_on(self, id: Int, fact: Fact, is_true: Bool) -> Bool {
 // A robot can only report a count or a blockage that it believes, so that each goes back to a
 // sighting or to the operator. Other facts are the plan's to state, as new word, unless it's
 // passing one on and still has a belief about it.
+fn Robot.keeps_age(self, id: Int, fact: Fact, is_true: Bool) -> Bool {
+  Percept.from_name(fact.name) is not none
+    or (@is_passing_on(id, fact, is_true) and @beliefs.about(fact) is not none)
+}
+
+// New word cites no belief, so that `why` follows it back no further than its speaker.
 fn Robot.send(edit self, id: Int, message: Message, edit journal: Journal) {
   claim every letter in @outbox {
     (old @outbox).has(letter) or (letter.from == @name and is_founded(letter, @beliefs))
@@ -95,20 +101,17 @@ fn Robot.send(edit self, id: Int, message: Message, edit journal: Journal) {
     return @fail_plan(id, "{message.to} isn't a robot", edit journal)
   }
 
-  var entry = @step_entry(id, :sent(message)), basis: Belief? = none
-  if message.content is :tell(fact, is_true) {
-    keeps_age = Percept.from_name(fact.name) is not none
-      or (@is_passing_on(id, fact, is_true) and @beliefs.about(fact) is not none)
-    if @beliefs.about(fact) is some(held) and held.fact == fact and held.is_true == is_true {
-      entry.grounds.push(:belief(held))
-      if keeps_age { basis = held }
-    } else if keeps_age {
+  var grounds = List<Ground>(), basis: Belief? = none
+  if message.content is :tell(fact, is_true) and @keeps_age(id, fact, is_true) {
+    basis = copy @beliefs.about(fact)
+    grounds.push(if basis is some(held) { :belief(held) } else { :no_belief(Filter.of(fact)) })
+    if basis?.fact != fact or basis?.is_true != is_true {
       denial = if is_true { "" } else { "not " }
-      return @fail_plan(id, "it doesn't believe {denial}{fact}", edit journal)
+      return @fail_plan(id, "it doesn't believe {denial}{fact}", edit journal, grounds)
     }
   }
 
-  sent = journal.record(entry)
+  sent = journal.record(Entry { ..@step_entry(id, :sent(message)), grounds })
   @outbox.push(Letter { from: @name, message, sent, tick: journal.tick, basis })
   if message.content is :delegate(goal) {
     @run(id).delegated.push(Delegation { to: message.to, goal, sent })
