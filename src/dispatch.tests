@@ -13,3 +13,55 @@ test "a repeated order isn't achieved by the first one's delivery, so it can be 
   expect told.contains("23 boss/2 drops order(bolts)") and told.count("achieves order") == 1
   expect simulated(program).warehouse.stock[("dock", "bolts")] == 1
 }
+
+// The shelf has five of each, but no screws.
+type Item = bolts | nuts | screws
+type Gap = Int where 0 <= it <= 12
+data Request { gap: Gap, item: Item, is_cancel: Bool }
+type Requests = List<Request> where it.size <= 5
+
+fn script_of(requests: [Request]) -> Text {
+  var script = "", tick = 1
+  for Request { gap, item, is_cancel } in requests {
+    tick += gap
+    script.add("at {tick} {if is_cancel { "cancel" } else { "ask" }} boss order({item.name})\n")
+  }
+
+  script
+}
+
+test "an order is achieved only after its own delivery, and isn't delivered once it's dropped" (
+  requests: Requests,
+) {
+  journal = simulated(with_script(script_of(requests))).journal
+
+  // Each of Ada's intentions serves one of the boss's.
+  var serves = Map<Int, Int>(), delivered = Set<Int>(), dropped_at = Map<Int, Int>()
+  for number in 1..=journal.last_number() {
+    (entry, tick) = (journal.entry(number), journal.tick_of(number))
+    intention = entry.subject?.intention else continue
+    match (entry.actor[..], entry.event) {
+      ("ada", :took_on(none)) => {
+        sent = journal.entry(entry.cause else panic("it was asked"))
+        serves[intention] = sent.subject?.intention else panic("the boss asked")
+      }
+      ("ada", :acted(:put(_))) => {
+        expect not (dropped_at.get(serves[intention]) is some(earlier) and earlier < tick)
+        delivered.add(serves[intention])
+      }
+      ("boss", :dropped) => dropped_at[intention] = tick
+      ("boss", :achieved) => { expect delivered.has(intention) }
+      else => {}
+    }
+  }
+}
+
+test "with no cancels, each order that's in stock is delivered and achieved" (requests: Requests) {
+  orders = requests.map(request => Request { ..request, is_cancel: false })
+  told = story(with_script(script_of(orders)))
+  for item in [Item.bolts, :nuts] {
+    count = orders.count(order => order.item == item)
+    expect told.count("puts down {item.name}") == count
+    expect told.count("achieves order({item.name})") == count
+  }
+}
