@@ -115,13 +115,20 @@ whoever got the goal drops it, unless it's over, and withdraws what they delegat
 plan or handler that completes withdraws nothing, then or later, so one that should stay in charge
 has to wait, as the dispatcher does in examples/dispatch.bots:
 
-    plan hand_on on goal order(I) { delegate ada deliver(I); wait until done(I) }
+    exclusive plan hand_on on goal order(I) {
+      forget outcome(_); delegate ada deliver(I); wait until outcome(What); check What = done
+    }
 
-    #6   t2   boss/1    asks ada to deliver(bolts)
-    #9   t4   operator  asks boss to drop order(bolts)
-    #10  t4   boss/1    drops order(bolts)
-    #11  t4   boss/1    asks ada to drop deliver(bolts)
+    #7   t3   boss/1    asks ada to deliver(bolts)
+    #8   t4   operator  asks boss to drop order(bolts)
+    #9   t4   boss/1    drops order(bolts)
+    #10  t4   boss/1    asks ada to drop deliver(bolts)
     #13  t5   ada/1     drops deliver(bolts)
+
+A belief outlasts the order that it answered. So this plan forgets the last answer, and is
+`exclusive` so that only one order waits for the next. Ada also answers if she fails, or that order
+would hold up the rest. `cancel boss order(bolts)` drops every such order, so the example also takes
+numbered ones, as in `order(bolts, 2)`, which can be canceled singly.
 
 **Turns.** In each tick the script plays, and every robot looks around and reads its mail. Then each
 gives one turn to one intention, in rotation, to choose a plan or take a step.
