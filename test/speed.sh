@@ -109,3 +109,17 @@ awk 'BEGIN {
   for (i = 1; i <= 100000; i++) print "delegate ada job(" i ")"
   print "wait until never }"
 }' | withdraw_all flat
+
+# Ada has been told of seven parts on each of ten shelves, and of no screws.
+awk 'BEGIN {
+  n = split("bolts nuts pins washers springs clips rivets screws", part)
+  for (s = 1; s <= 10; s++) {
+    print "path dock - s" s
+    for (i = 1; i < n; i++) print "tell ada stock(s" s ", " part[i] ", 5)"
+  }
+  printf "ask ada kit; robot ada at dock { plan kit on goal kit if at(dock)"
+  for (i = 1; i <= n; i++) printf " and stock(S%d, %s, N%d) and N%d > 0", i, part[i], i, i
+  print " { go S1 } }"
+}' > kit.bots
+run_briskly kit
+grep -qF '#143 t1   ada/1     gives up kit: no plan applies' out
