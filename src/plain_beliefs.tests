@@ -177,10 +177,12 @@ pub fn Memory.answer(self, condition: [Test], bindings: [Value]) -> Solution? {
   copy solutions.first()
 }
 
+// Whether its variables have values, and any arithmetic is on numbers.
 fn is_known(expression: Expression, bindings: [Value]) -> Bool {
-  ([expression.first] + expression.rest.map(term => term.1)).all(
-    operand => not (operand is :variable(position) and position >= bindings.size)
-  )
+  ([expression.first] + expression.rest.map(term => term.1)).all(operand => {
+    not (operand is :variable(position) and position >= bindings.size)
+      and (expression.rest.is_empty() or operand_value(operand, bindings) is :number(_))
+  })
 }
 
 // Lists what stood in the way of a condition that has no solution, perhaps with repeats.
