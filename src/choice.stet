@@ -47,7 +47,7 @@ pub fn Options.has_exclusive_left(self, plans: [Plan]) -> Bool {
 pub spec fn Options.allows(self, candidate: Candidate, plans: [Plan], beliefs: Beliefs) -> Bool {
   not @tried.has(candidate.plan)
     and plans.get(candidate.plan) is some(plan)
-    and can_hold(plan.condition, beliefs, candidate.bindings)
+    and can_hold(plan.condition.tests, beliefs, candidate.bindings)
 }
 
 // What "priority" means in the claims, for a goal that has yet to choose.
@@ -102,7 +102,7 @@ pub fn Options.choose(edit self, plans: [Plan], beliefs: Beliefs) -> Choice? {
   claim if succeeds and result is some(choice) and first is some(position) {
     Candidate { plan, bindings } = @candidates[position]
     Solution { grounds, bindings: found } = choice.solution
-    choice.plan == plan and justifies(plans[plan].condition, bindings, grounds, found)
+    choice.plan == plan and justifies(plans[plan].condition.tests, bindings, grounds, found)
   }
 
   for candidate in @candidates {

@@ -1,6 +1,8 @@
 // Answers a plan's conditions from one robot's beliefs, and says which beliefs the answer rests on.
+part parts, search
+
 import ./beliefs { Belief, Beliefs }
-import ./facts { Value }
+import ./facts { Percept, Value }
 import ./patterns { Argument, Expression, Filter, Pattern, Selector }
 
 pub table Comparison | symbol: Str {
@@ -12,9 +14,9 @@ pub table Comparison | symbol: Str {
   at_least           | ">="
 }
 
-// A condition is a list of tests that all have to pass. Answering it takes a level of the stack for
-// each, and the stack holds several times this many.
-pub type Condition = List<Test> where it.size <= max_tests
+// Answering a condition takes a level of the stack for each test, and the stack holds several times
+// this many.
+pub type Tests = List<Test> where it.size <= max_tests
 pub const max_tests = 10_000
 
 pub type Test =
@@ -102,20 +104,43 @@ spec fn matches_none(filter: Filter, beliefs: Beliefs) -> Bool {
 }
 
 // Returns the first way to pass every test, trying beliefs in the order that their topics came up.
-pub fn solve(tests: [Test], beliefs: Beliefs, bindings: [Value]) -> Solution? {
-  proved require tests.size <= max_tests
+pub fn solve(condition: Condition, beliefs: Beliefs, bindings: [Value]) -> Solution? {
   claim if succeeds and result is some(solution) { rests_on(solution.grounds, beliefs) }
-  claim if succeeds { (result is not none) == can_hold(tests, beliefs, bindings) }
+  claim if succeeds {
+    (result is not none) == can_hold(condition.tests, beliefs, bindings)
+  }
+
   claim if succeeds and result is some(solution) {
-    justifies(tests, bindings, solution.grounds, solution.bindings)
+    justifies(condition.tests, bindings, solution.grounds, solution.bindings)
+  }
+
+  if not condition.can_multiply { return solve_whole(condition.tests, beliefs, bindings, []) }
+  var search = Search { condition, beliefs }
+  skips = try search.run(bindings)
+  solve_whole(condition.tests, beliefs, bindings, skips) else panic("the parts share no variable")
+}
+
+// Tries every mix of beliefs in order. If there are `skips`, each test passes over that many first.
+fn solve_whole(tests: [Test], beliefs: Beliefs, bindings: [Value], skips: [Size]) -> Solution? {
+  proved require tests.size <= max_tests
+  claim if succeeds and result is some(solution) {
+    can_hold(tests, beliefs, bindings)
+      and rests_on(solution.grounds, beliefs)
+      and justifies(tests, bindings, solution.grounds, solution.bindings)
+  }
+
+  claim if succeeds and result is none and skips.is_empty() {
+    not can_hold(tests, beliefs, bindings)
   }
 
   [test, ..] = tests else return Solution { bindings: copy bindings }
+  later_skips = skips.last_items(tests.size - 1)
   match test {
     :believed(pattern, supplier) => {
-      for _, belief in beliefs.by_topic {
+      for position in (skips.first() else 0)..beliefs.by_topic.size {
+        belief = beliefs.by_topic.value_at(position)
         extended = bind_belief(pattern, supplier, belief, bindings) else continue
-        var solution = solve(tests[1..], beliefs, extended) else continue
+        var solution = solve_whole(tests[1..], beliefs, extended, later_skips) else continue
         solution.grounds.insert(0, :belief(belief))
         return solution
       }
@@ -124,57 +149,30 @@ pub fn solve(tests: [Test], beliefs: Beliefs, bindings: [Value]) -> Solution? {
     }
     :not_believed(selector) => {
       ground = try absence(selector.filter(bindings), beliefs)
-      var solution = try solve(tests[1..], beliefs, bindings)
+      var solution = try solve_whole(tests[1..], beliefs, bindings, later_skips)
       solution.grounds.insert(0, ground)
       solution
     }
     :compare(left, comparison, right) => {
       if not compare(left, comparison, right, bindings) { return none }
-      solve(tests[1..], beliefs, bindings)
+      solve_whole(tests[1..], beliefs, bindings, later_skips)
     }
   }
 }
 
 // Explains a condition that doesn't hold. It follows every attempt to pass the tests, and adds the
 // beliefs that the attempt considered or ran into, or else the one that it lacked.
-pub fn add_hindrances(edit cited: Set<Ground>, tests: [Test], beliefs: Beliefs, bindings: [Value]) {
-  proved require tests.size <= max_tests
+pub fn add_hindrances(
+  edit cited: Set<Ground>,
+  condition: Condition,
+  beliefs: Beliefs,
+  bindings: [Value],
+) {
   claim every ground in cited { (old cited).has(ground) or is_held(ground, beliefs) }
 
-  [test, ..] = tests else return
-  match test {
-    :believed(pattern, supplier) => {
-      wanted = pattern.outline(bindings)
-      var has_considered = false
-      for _, belief in beliefs.by_topic {
-        if not (belief.is_true and wanted.concerns(belief.fact)) { continue }
-        has_considered = true
-        cited.add(:belief(belief))
-        extended = bind_belief(pattern, supplier, belief, bindings) else continue
-        add_hindrances(edit cited, tests[1..], beliefs, extended)
-      }
-
-      if not has_considered {
-        cited.add(absence(wanted, beliefs) else panic("a filter concerns all that it matches"))
-      }
-    }
-    :not_believed(selector) => {
-      unwanted = selector.filter(bindings)
-      for _, belief in beliefs.by_topic {
-        if belief.is_true and unwanted.matches(belief.fact) {
-          cited.add(:belief(belief))
-          return
-        }
-      }
-
-      add_hindrances(edit cited, tests[1..], beliefs, bindings)
-    }
-    :compare(left, comparison, right) => {
-      if compare(left, comparison, right, bindings) {
-        add_hindrances(edit cited, tests[1..], beliefs, bindings)
-      }
-    }
-  }
+  var search = Search { condition, beliefs, cited: Set() }
+  _ = search.run(bindings)
+  cited.add_all(search.cited else panic("it was citing"))
 }
 
 // Returns `bindings` and the values of the new variables, or none if the belief doesn't match.

@@ -580,7 +580,7 @@ test "the random programs reach the events that the audits are about" {
       if entry.event is :chose(name, _)
           and plans.first_where(plan => plan.name == name) is some(plan) {
         most_grounds =
-          max(most_grounds, plan.condition.count(test => test is not :compare(_, _, _)))
+          max(most_grounds, plan.condition.tests.count(test => test is not :compare(_, _, _)))
       }
     }
   }

@@ -37,13 +37,15 @@ pub fn Expression.value(self, bindings: [Value]) -> Value {
 
 pub fn Expression.number(self, bindings: [Value]) -> Int { as_number(@value(bindings), @line) }
 
+// The variables that it uses.
+pub fn Expression.variables(self) -> List<Int> {
+  operands = [@first] + @rest.map(((_, operand)) => operand)
+  operands.filter_map(operand => if operand is :variable(position) { position } else { none })
+}
+
 // Returns none if a variable has no value yet, or if working it out would be a mistake.
 fn Expression.known_value(self, bindings: [Value]) -> Value? {
-  operands = [@first] + @rest.map(((_, operand)) => operand)
-  if operands.any(operand => operand is :variable(position) and position >= bindings.size) {
-    return none
-  }
-
+  if @variables().any(position => position >= bindings.size) { return none }
   @value(bindings) catch Mistake(_) { return none }
 }
 

@@ -1,5 +1,5 @@
 // Reads the phrases that statements are made of: expressions, patterns and conditions.
-import ./conditions { Comparison, Condition, Test, max_tests }
+import ./conditions { Comparison, Condition, Test, Tests, max_tests }
 import ./facts { Percept }
 import ./patterns { Argument, Expression, Operand, Pattern, Selector, Sign, Template }
 import ./tokens { Tokens }
@@ -142,12 +142,14 @@ fn Reader.single_test(edit self) -> Test {
 }
 
 pub fn Reader.condition(edit self) -> Condition {
+  given = @variables.size
   var tests: List<Test> = [@single_test()]
   while @tokens.eat_across_lines("and") {
     @tokens.skip_lines()
     tests.push(@single_test())
   }
 
-  Condition.of(tests)
+  allowed = Tests.of(tests)
     else fail @tokens.mistake("a condition can't have more than {max_tests.with_commas()} tests")
+  Condition(allowed, given)
 }

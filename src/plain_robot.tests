@@ -139,7 +139,7 @@ data Change {
 fn Mind.react(edit self, edit world: World, change: Change) {
   Change { occasion, plans, cause, grounds } = change
   for (plan, bindings) in plans {
-    if @memory.answer(plan.condition, bindings) is none { continue }
+    if @memory.answer(plan.condition.tests, bindings) is none { continue }
     (intention, taken_on) = (@new_intention(), world.entries.size + 1)
     @goals.push(Goal { occasion, intention, parent: none, untried: [(plan, bindings)], taken_on })
     world.note(Entry { ..@entry(@goals.size - 1, :took_on(none), cause), grounds })
@@ -345,8 +345,9 @@ fn Mind.priority(self, id: Int) -> Int {
   if goal.plan is some(plan) { return max(inherited, plan.priority) }
   if @interrupted_errand(id) is not none { return inherited }
   if goal.untried.all(((plan, _)) => not plan.is_exclusive) { return inherited }
-  first =
-    goal.untried.first_where(((plan, bound)) => @memory.answer(plan.condition, bound) is not none)
+  first = goal.untried.first_where(
+    ((plan, bound)) => @memory.answer(plan.condition.tests, bound) is not none
+  )
 
   if first is some((plan, _)) { max(inherited, plan.priority) } else { inherited }
 }
@@ -430,7 +431,7 @@ fn Mind.is_ready(self, id: Int, tick: Int) -> Bool {
     none => false
     some(:wait(ticks)) => tick >= goal.since + ticks
     some(:wait_until(condition, limit)) => {
-      @memory.answer(condition, goal.bindings) is not none
+      @memory.answer(condition.tests, goal.bindings) is not none
         or (limit is some(ticks) and tick >= goal.since + ticks)
     }
     some(_) => true
@@ -468,8 +469,8 @@ fn Mind.choose(edit self, edit world: World, id: Int) {
   goal = copy @goals[id]
   var hindrances = List<Ground>()
   for position, (plan, bound) in goal.untried {
-    Solution { bindings, grounds: reasons } = @memory.answer(plan.condition, bound) else {
-      hindrances = joined(hindrances, @memory.hindrances(plan.condition, bound))
+    Solution { bindings, grounds: reasons } = @memory.answer(plan.condition.tests, bound) else {
+      hindrances = joined(hindrances, @memory.hindrances(plan.condition.tests, bound))
       continue
     }
 
@@ -544,11 +545,11 @@ fn Mind.take_step(edit self, edit world: World, id: Int) {
         "the wait on line {line} ran out"
       }
 
-      solution = @memory.answer(condition, bindings) else return @abandon(
+      solution = @memory.answer(condition.tests, bindings) else return @abandon(
         edit world,
         id,
         why,
-        joined([], @memory.hindrances(condition, bindings)),
+        joined([], @memory.hindrances(condition.tests, bindings)),
       )
 
       @goals[id].reason =

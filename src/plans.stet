@@ -196,7 +196,12 @@ pub fn read_plan(edit reader: Reader) -> Plan {
   trigger = read_trigger(edit reader)
   pattern = reader.pattern()
   supplier = reader.supplier()
-  condition = if reader.tokens.eat_across_lines("if") { reader.condition() } else { [] }
+  condition = if reader.tokens.eat_across_lines("if") {
+    reader.condition()
+  } else {
+    Condition([], reader.variables.size)
+  }
+
   known = reader.variables.size
   steps = read_block(edit reader)
   var handler = List<Statement>()

@@ -224,7 +224,7 @@ spec fn Robot.is_runnable(self, id: Int, tick: Int) -> Bool {
     :go(_) | :pick(_) | :put(_) => may_move
     :wait(ticks) => tick >= run.since + ticks
     :wait_until(condition, limit) => {
-      can_hold(condition, @beliefs, run.bindings)
+      can_hold(condition.tests, @beliefs, run.bindings)
         or (limit is some(ticks) and tick >= run.since + ticks)
     }
     :achieve(_) | :start(_) | :drop(_) | :check(_) | :abandon | :send(_) | :forget(_) => true

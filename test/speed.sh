@@ -123,3 +123,24 @@ awk 'BEGIN {
 }' > kit.bots
 run_briskly kit
 grep -qF '#143 t1   ada/1     gives up kit: no plan applies' out
+
+# A kit of 200 parts finds them all, and then counts them, the last first. Only the last of the three
+# shelves has enough of each, and the label never comes.
+awk 'BEGIN {
+  for (i = 1; i <= 200; i++) for (s = 1; s <= 3; s++) print "tell ada has(" s ", " i ", " s ")"
+  printf "path dock; ask ada kit; robot ada at dock { plan kit on goal kit { wait until"
+  for (i = 1; i <= 200; i++) printf " has(S%d, %d, N%d) and", i, i, i
+  for (i = 200; i >= 1; i--) printf " N%d > 2 and", i
+  print " label within 5 } }"
+}' > nested.bots
+run_briskly nested
+grep -qF 'the wait on line 601 ran out' out
+
+# Two parts have 50,000 beliefs each.
+awk 'BEGIN {
+  for (i = 1; i <= 50000; i++) print "tell ada left(" i "); tell ada right(" i ")"
+  print "path dock; ask ada pair; robot ada at dock {"
+  print "plan pair on goal pair if left(L) and right(R) and R = 50000 and L = 0 {} }"
+}' > pair.bots
+run_briskly pair
+grep -qF 'gives up pair' out

@@ -1,0 +1,184 @@
+// Answers a condition one part at a time, so that its parts don't multiply each other's work.
+//
+// It has to end just as trying every mix of beliefs in order would: with the same solution, the
+// same citations in the same order, or the same mistake. So it takes the tests in order, and comes
+// to each belief when trying every mix would first come to it. It only leaves out the repeats.
+part of conditions
+
+// A part has passed its tests before `test` with these bindings, in which other parts' variables
+// are blank. `tried` counts the beliefs that have been tried for the test, or is 1 once a test
+// that needs none has been.
+data Attempt { test: Size, bindings: List<Value>, tried: Size = 0 }
+
+const blank = Value.number(0)
+
+// To pass the test `stuck_at`, its part had to go back and take another belief for the test `to`.
+data Retreat { stuck_at: Size, to: Size }
+
+// `cited` is none unless the search is to explain why the condition doesn't hold. `unswept` has,
+// for each test that has been swept, the first of its part that the sweep stopped short of.
+type Search {
+  condition: read Condition,
+  beliefs: read Beliefs,
+  cited: Set<Ground>? = none,
+  retreats: List<Retreat> = [],
+  unswept: Map<Size, Size> = Map(),
+}
+
+fn Condition.attempt(self, part: Int, from: Size, take bindings: List<Value>) -> Attempt {
+  test = @next_test(part, from)
+  if test < @tests.size { bindings.grow_to(@known[test], blank) }
+  Attempt { test, bindings }
+}
+
+// Returns how many beliefs each test passes over in the first solution, or none if there isn't one.
+fn Search.run(edit self, bindings: [Value]) -> List<Size>? {
+  // Each part's attempts at its tests so far, and on top the one at its next.
+  var stacks = List.filled(@condition.tests.size, List<Attempt>())
+  for test, part in @condition.parts {
+    if stacks[part].is_empty() { stacks[part].push(@condition.attempt(part, 0, bindings)) }
+    if not @get_past(test, edit stacks) { return none }
+  }
+
+  var skips = List<Size>.filled(stacks.size, 0)
+  for stack in stacks {
+    for attempt in stack {
+      if attempt.tried > 0 { skips[attempt.test] = attempt.tried - 1 }
+    }
+  }
+
+  skips
+}
+
+// Backtracks in the test's own part until the test passes. Returns false if it can't.
+fn Search.get_past(edit self, test: Size, edit stacks: List<List<Attempt>>) -> Bool {
+  part = @condition.parts[test]
+  var earliest = test
+  while stacks[part].pop() is some(top) {
+    var attempt = top
+    if attempt.test > test {
+      stacks[part].push(attempt)
+      if earliest < test { @retreats.push(Retreat { stuck_at: test, to: earliest }) }
+      return true
+    }
+
+    if attempt.test < earliest {
+      @sweep_between(attempt.test + 1, earliest, test, stacks)
+      earliest = attempt.test
+    }
+
+    next = @advance(edit attempt) else continue
+    _ = @sweep_retreats(attempt.test, next, 0, test)
+    stacks[part].push(attempt)
+    stacks[part].push(next)
+  }
+
+  @sweep_between(0, earliest, test, stacks)
+  false
+}
+
+// A part is backtracking over other parts' tests. No other belief for those could help it, but each
+// would have been tried, and might be cited or hold a mistake.
+fn Search.sweep_between(edit self, start: Size, end: Size, last: Size, stacks: [List<Attempt>]) {
+  for test in reverse start..end {
+    if @unswept.get(test) is some(unreached) and unreached > last { continue }
+    part = @condition.parts[test]
+    attempt = stacks[part].last_where(other => other.test == test) else panic("it has passed")
+    @sweep(attempt, 0, last)
+    @unswept[test] = @condition.next_test(part, last + 1)
+  }
+}
+
+// Follows all that's left of an attempt, as far as the test `last`. It has been followed through
+// the tests before `first` already.
+fn Search.sweep(edit self, take attempt: Attempt, first: Size, last: Size) {
+  while @advance(edit attempt) is some(next) {
+    if next.test <= last {
+      @sweep(next, @sweep_retreats(attempt.test, next, first, last), last)
+    }
+  }
+}
+
+// Another part may have a test between `previous` and the attempt's that it once retreated to.
+// Trying every mix would start that test over, and get stuck where it did before. So the attempt
+// would be followed just that far at first. Returns the first test that it has yet to reach.
+fn Search.sweep_retreats(
+  edit self,
+  previous: Size,
+  attempt: Attempt,
+  first: Size,
+  last: Size,
+) -> Size {
+  var unreached = max(first, attempt.test)
+  for at in 0..@retreats.size {
+    Retreat { stuck_at, to } = @retreats[at]
+    if previous < to < attempt.test and unreached <= stuck_at < last {
+      @sweep(attempt, unreached, stuck_at)
+      unreached = stuck_at + 1
+    }
+  }
+
+  unreached
+}
+
+// Finds the next way to pass the attempt's test, and returns an attempt at the part's next test.
+fn Search.advance(edit self, edit attempt: Attempt) -> Attempt? {
+  (test, start) = (@condition.tests[attempt.test], attempt.tried)
+  extended = attempt.pass(test, @beliefs)
+  if edit @cited is some(cited) { cite(edit cited, test, @beliefs, attempt, start) }
+  @condition.attempt(@condition.parts[attempt.test], attempt.test + 1, try extended)
+}
+
+fn Attempt.pass(edit self, test: Test, beliefs: Beliefs) -> List<Value>? {
+  match test {
+    :believed(pattern, supplier) => {
+      while @tried < beliefs.by_topic.size {
+        belief = beliefs.by_topic.value_at(@tried)
+        @tried += 1
+        if bind_belief(pattern, supplier, belief, @bindings) is some(extended) { return extended }
+      }
+
+      none
+    }
+    :not_believed(selector) => {
+      if replace(edit @tried, 1) > 0 { return none }
+      if absence(selector.filter(@bindings), beliefs) is none { none } else { @bindings }
+    }
+    :compare(left, comparison, right) => {
+      if replace(edit @tried, 1) > 0 { return none }
+      if compare(left, comparison, right, @bindings) { @bindings } else { none }
+    }
+  }
+}
+
+// Adds the beliefs that the attempt has considered or run into since it had tried `start`, or else
+// the one that it lacked.
+fn cite(edit cited: Set<Ground>, test: Test, beliefs: Beliefs, attempt: Attempt, start: Size) {
+  match test {
+    :believed(pattern, _) => {
+      wanted = pattern.outline(attempt.bindings)
+      var has_considered = start > 0
+      for position in start..attempt.tried {
+        belief = beliefs.by_topic.value_at(position)
+        if not (belief.is_true and wanted.concerns(belief.fact)) { continue }
+        has_considered = true
+        cited.add(:belief(belief))
+      }
+
+      if not has_considered {
+        cited.add(absence(wanted, beliefs) else panic("a filter concerns all that it matches"))
+      }
+    }
+    :not_believed(selector) => {
+      if start > 0 { return }
+      unwanted = selector.filter(attempt.bindings)
+      for _, belief in beliefs.by_topic {
+        if belief.is_true and unwanted.matches(belief.fact) {
+          cited.add(:belief(belief))
+          return
+        }
+      }
+    }
+    :compare(_, _, _) => {}
+  }
+}
