@@ -35,6 +35,8 @@ Goals and plans
 - A robot's own plans are tried before those of its roles. A role is declared before it's used.
 - A condition that can hold in several ways takes the first, in the order that the robot first
   saw or heard anything on each topic, even a denial. That isn't always the nearest shelf.
+- Parts of a condition that share no variable don't multiply its time. It still has the solution,
+  the citations and the mistake that trying every mix of beliefs in order would give.
 - A condition has at most 10,000 tests. A longer one is refused before the run.
 - After `on lost`, `from` matches whoever supplied the news that ended the belief, or the robot
   itself if it forgot.

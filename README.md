@@ -182,7 +182,7 @@ The proofs are about single jobs, such as choosing a plan or dropping a goal. Th
 that's stopped by a mistake in the program, and say nothing of how long a run takes.
 
 Several rules share these gaps, which are only tested:
-- Whether one pattern matches one belief or goal, including `from`, arithmetic and comparisons.
+- Outside a condition, whether one pattern matches one belief or goal, including `from`.
 - That all mail is delivered in time, and read in the order that it's handed over.
 - That a run goes on for as long as a robot has something to do.
 
@@ -208,8 +208,11 @@ Several rules share these gaps, which are only tested:
 **Conditions**
 - Proved: a robot finds that a condition holds just when its beliefs satisfy it. For each belief
   that the condition tests, the answer cites one that the robot really has, or lacks.
+- Checked on every call: that the answers to parts of a condition that share no variable fit
+  together.
 - Only tested: that `check` and `wait until` go on or fail as that answer says. That the first of
-  several solutions is taken.
+  several solutions is taken, and the first mistake reported. That such parts don't multiply a
+  condition's time.
 
 **Choosing**
 - Proved: of the plans that were found for a goal instance, it gets the first that it hasn't tried

@@ -1,9 +1,11 @@
 // Answers a plan's conditions from one robot's beliefs, and says which beliefs the answer rests on.
-part parts, search
+part parts, search, independence
 
 import ./beliefs { Belief, Beliefs }
-import ./facts { Percept, Value }
-import ./patterns { Argument, Expression, Filter, Pattern, Selector }
+import ./facts { Fact, Percept, Value }
+import ./patterns {
+  Argument, Expression, Filter, Pattern, Selector, accepts_at, gives_alike, picked,
+}
 
 pub table Comparison | symbol: Str {
   equal              | "="
@@ -47,18 +49,21 @@ pub spec fn can_hold(tests: [Test], beliefs: Beliefs, bindings: [Value]) -> Bool
   [test, ..] = tests else return true
   match test {
     :believed(pattern, supplier) => any _, held in beliefs.by_topic {
-      bind_belief(pattern, supplier, held, bindings) returns some(extended)
-        and can_hold(tests[1..], beliefs, extended)
+      binds(pattern, supplier, held, bindings)
+        and can_hold(tests[1..], beliefs, bindings + bound_by(pattern, supplier, held))
     }
-    :not_believed(selector) => {
-      selector.filter(bindings) returns filter
-        and matches_none(filter, beliefs)
-        and can_hold(tests[1..], beliefs, bindings)
+    else => is_passed(test, beliefs, bindings) and can_hold(tests[1..], beliefs, bindings)
+  }
+}
+
+// Whether a test that gives no variable a value passes.
+spec fn is_passed(test: Test, beliefs: Beliefs, bindings: [Value]) -> Bool {
+  match test {
+    :believed(_, _) => false
+    :not_believed(selector) => every _, held in beliefs.by_topic {
+      not (held.is_true and selector.selects(held.fact, bindings))
     }
-    :compare(left, comparison, right) => {
-      compare(left, comparison, right, bindings) returns true
-        and can_hold(tests[1..], beliefs, bindings)
-    }
+    :compare(left, comparison, right) => compares(left, comparison, right, bindings)
   }
 }
 
@@ -105,6 +110,7 @@ spec fn matches_none(filter: Filter, beliefs: Beliefs) -> Bool {
 
 // Returns the first way to pass every test, trying beliefs in the order that their topics came up.
 pub fn solve(condition: Condition, beliefs: Beliefs, bindings: [Value]) -> Solution? {
+  require bindings.size == condition.given()
   claim if succeeds and result is some(solution) { rests_on(solution.grounds, beliefs) }
   claim if succeeds {
     (result is not none) == can_hold(condition.tests, beliefs, bindings)
@@ -137,8 +143,21 @@ fn solve_whole(tests: [Test], beliefs: Beliefs, bindings: [Value], skips: [Size]
   later_skips = skips.last_items(tests.size - 1)
   match test {
     :believed(pattern, supplier) => {
-      for position in (skips.first() else 0)..beliefs.by_topic.size {
-        belief = beliefs.by_topic.value_at(position)
+      var to_skip = skips.first() else 0
+      for _, belief in beliefs.by_topic {
+        invariant if skips.is_empty() {
+          to_skip == 0 and every topic, held in beliefs.by_topic {
+            _rest.has(topic)
+              or not binds(pattern, supplier, held, bindings)
+              or not can_hold(tests[1..], beliefs, bindings + bound_by(pattern, supplier, held))
+          }
+        }
+
+        if to_skip > 0 {
+          to_skip -= 1
+          continue
+        }
+
         extended = bind_belief(pattern, supplier, belief, bindings) else continue
         var solution = solve_whole(tests[1..], beliefs, extended, later_skips) else continue
         solution.grounds.insert(0, :belief(belief))
@@ -175,6 +194,23 @@ pub fn add_hindrances(
   cited.add_all(search.cited else panic("it was citing"))
 }
 
+spec fn binds(pattern: Pattern, supplier: Argument, belief: Belief, bindings: [Value]) -> Bool {
+  belief.is_true
+    and pattern.fits(belief.fact, bindings)
+    and if supplier is :equal(expression) {
+      expression.gives(
+        belief.source.supplier(),
+        bindings + picked(pattern.arguments, belief.fact.values),
+      )
+    }
+}
+
+// The values that a belief gives to a test's new variables.
+spec fn bound_by(pattern: Pattern, supplier: Argument, belief: Belief) -> [Value] {
+  from: [Value] = if supplier is :bind { [belief.source.supplier()] } else { [] }
+  picked(pattern.arguments, belief.fact.values) + from
+}
+
 // Returns `bindings` and the values of the new variables, or none if the belief doesn't match.
 fn bind_belief(
   pattern: Pattern,
@@ -182,6 +218,14 @@ fn bind_belief(
   belief: Belief,
   bindings: [Value],
 ) -> List<Value>? {
+  claim if succeeds {
+    (result is not none) == binds(pattern, supplier, belief, bindings)
+  }
+
+  claim if succeeds and result is some(all) {
+    all == bindings + bound_by(pattern, supplier, belief)
+  }
+
   if not belief.is_true { return none }
   var extended = try pattern.bind(belief.fact, bindings)
   if supplier.accepts(belief.source.supplier(), edit extended) { extended } else { none }
@@ -195,7 +239,28 @@ fn absence(filter: Filter, beliefs: Beliefs) -> Ground? {
   :no_belief(filter)
 }
 
+spec fn compares(
+  left: Expression,
+  comparison: Comparison,
+  right: Expression,
+  bindings: [Value],
+) -> Bool {
+  any one: Value, other: Value {
+    left.gives(one, bindings) and right.gives(other, bindings) and match (comparison, one, other) {
+      (:equal, _, _) => one == other
+      (:unequal, _, _) => one != other
+      (:less, :number(first), :number(second)) => first < second
+      (:at_most, :number(first), :number(second)) => first <= second
+      (:greater, :number(first), :number(second)) => first > second
+      (:at_least, :number(first), :number(second)) => first >= second
+      else => false
+    }
+  }
+}
+
 fn compare(left: Expression, comparison: Comparison, right: Expression, bindings: [Value]) -> Bool {
+  claim if succeeds { result == compares(left, comparison, right, bindings) }
+
   match comparison {
     :equal => left.value(bindings) == right.value(bindings)
     :unequal => left.value(bindings) != right.value(bindings)

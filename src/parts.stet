@@ -18,25 +18,55 @@ pub type Condition {
   // Whether a test that can pass in several ways comes before one of another part.
   can_multiply: Bool,
 }
+  claim is_split(@tests, @parts, @owners, @known)
+
+// Whether each test's new variables belong to its part, and it uses no other part's.
+spec fn is_split(tests: [Test], parts: [Int], owners: [Int?], known: [Size]) -> Bool {
+  parts.size == tests.size and known.size == tests.size + 1 and every at, test in tests {
+    known[at + 1] == known[at] + test.adds()
+      and every variable in known[at]..known[at + 1] {
+        owners.get(variable) is some(some(owner)) and owner == parts[at]
+      }
+      and every variable: Int {
+        if test.uses(variable) { may_use(owners, parts[at], variable) }
+      }
+  }
+}
+
+spec fn may_use(owners: [Int?], part: Int, variable: Int) -> Bool {
+  0 <= variable < owners.size and (owners[variable] is none or owners[variable] == part)
+}
+
+// How many variables it gives values to.
+spec fn Test.adds(self) -> Int {
+  :believed(pattern, supplier) = self else return 0
+  pattern.arguments.count(argument => argument is :bind) + if supplier is :bind { 1 } else { 0 }
+}
+
+spec fn Test.uses(self, variable: Int) -> Bool {
+  match self {
+    :believed(pattern, supplier) => {
+      (supplier is :equal(expression) and expression.uses(variable))
+        or any argument in pattern.arguments { argument is :equal(other) and other.uses(variable) }
+    }
+    :not_believed(selector) => any argument in selector.arguments {
+      argument is some(expression) and expression.uses(variable)
+    }
+    :compare(left, _, right) => left.uses(variable) or right.uses(variable)
+  }
+}
 
 // `given` variables have values before it.
 pub fn Condition.new(take tests: Tests, given: Size) -> Condition {
   var parts = List<Int>(), owners = List<Int?>.filled(given, none), known: List<Size> = [given]
   for at, test in tests {
-    parts.push(at)
+    invariant is_split(tests[..at], parts, owners, known) and known[at] == owners.size
+
     owners.grow_by(test.new_variable_count(), at)
     known.push(owners.size)
-    for variable in test.variables() {
-      joined = copy owners[variable] else continue
-      if joined == at { continue }
-      for edit part in parts {
-        if part == joined { part = at }
-      }
-
-      for edit owner in owners {
-        if owner == joined { owner = at }
-      }
-    }
+    joined = Set.of(test.variables().filter_map(variable => owners[variable]))
+    parts = parts.map(part => if joined.has(part) { at } else { part }) + [at]
+    owners = owners.map(owner => owner.map(part => if joined.has(part) { at } else { part }))
   }
 
   first = tests.find_where(test => test.can_branch()) else tests.size
@@ -52,26 +82,53 @@ fn Test.can_branch(self) -> Bool {
 }
 
 fn Test.new_variable_count(self) -> Size {
-  :believed(pattern, supplier) = self else return 0
-  (pattern.arguments + [supplier]).count(argument => argument is :bind)
-}
+  claim result == @adds()
 
-fn Test.expressions(self) -> List<Expression> {
-  match self {
-    :believed(pattern, supplier) => (pattern.arguments + [supplier]).filter_map(argument => {
-      if argument is :equal(expression) { expression } else { none }
-    })
-    :not_believed(selector) => selector.arguments.filter_map(argument => argument)
-    :compare(left, _, right) => [left, right]
-  }
+  :believed(pattern, supplier) = self else return 0
+  pattern.arguments.count(argument => argument is :bind) + if supplier is :bind { 1 } else { 0 }
 }
 
 // The variables whose values it uses.
 fn Test.variables(self) -> List<Int> {
-  @expressions().flat_map(expression => expression.variables())
+  claim every variable: Int {
+    if @uses(variable) { result.has(variable) }
+  }
+
+  var found = List<Int>()
+  match self {
+    :believed(pattern, supplier) => {
+      for argument in pattern.arguments {
+        if argument is :equal(expression) { found.append(expression.variables()) }
+      }
+
+      if supplier is :equal(expression) { found.append(expression.variables()) }
+    }
+    :not_believed(selector) => for argument in selector.arguments {
+      if argument is some(expression) { found.append(expression.variables()) }
+    }
+    :compare(left, _, right) => found = left.variables() + right.variables()
+  }
+
+  found
+}
+
+pub fn Condition.given(self) -> Size { @known[0] }
+
+spec fn next_in(parts: [Int], part: Int, from: Int) -> Int {
+  decreases max(parts.size - from, 0)
+  claim if 0 <= from <= parts.size {
+    from <= result <= parts.size
+      and (result == parts.size or parts[result] == part)
+      and every other in from..result { parts[other] != part }
+  }
+
+  if not 0 <= from < parts.size { return parts.size }
+  if parts[from] == part { from } else { next_in(parts, part, from + 1) }
 }
 
 // The part's first test from this position on, or else the position after the condition's last.
 fn Condition.next_test(self, part: Int, from: Size) -> Size {
+  claim result == next_in(@parts, part, from)
+
   if @parts[from..].find(part) is some(gap) { from + gap } else { @tests.size }
 }

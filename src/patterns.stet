@@ -24,9 +24,13 @@ fn as_number(value: Value, line: Int) -> Int {
 }
 
 pub fn Expression.value(self, bindings: [Value]) -> Value {
+  claim if succeeds { @gives(result, bindings) }
+
   if @rest.is_empty() { return @first.value(bindings) }
   var total = as_number(@first.value(bindings), @line)
-  for (sign, operand) in @rest {
+  for at, (sign, operand) in @rest {
+    invariant total == sum_of(@first, @rest[..at], bindings)
+
     number = as_number(operand.value(bindings), @line)
     next = if sign is :plus { total.checked_add(number) } else { total.checked_sub(number) }
     total = next else fail Mistake { line: @line, message: "the result doesn't fit in 64 bits" }
@@ -39,6 +43,10 @@ pub fn Expression.number(self, bindings: [Value]) -> Int { as_number(@value(bind
 
 // The variables that it uses.
 pub fn Expression.variables(self) -> List<Int> {
+  claim every variable: Int {
+    if @uses(variable) { result.has(variable) }
+  }
+
   operands = [@first] + @rest.map(((_, operand)) => operand)
   operands.filter_map(operand => if operand is :variable(position) { position } else { none })
 }
@@ -73,9 +81,15 @@ pub data Pattern { name: Text, arguments: List<Argument> = [] }
 
 // Returns `bindings` and the values of the pattern's new variables, or none if it doesn't match.
 pub fn Pattern.bind(self, fact: Fact, bindings: [Value]) -> List<Value>? {
+  claim if succeeds { (result is not none) == @fits(fact, bindings) }
+  claim if succeeds and result is some(all) { all == bindings + picked(@arguments, fact.values) }
+
   if fact.name != @name or fact.values.size != @arguments.size { return none }
   var extended = copy bindings
   for at, argument in @arguments {
+    invariant extended == bindings + picked(@arguments[..at], fact.values)
+    invariant every done in 0..at { accepts_at(@arguments, done, fact.values, bindings) }
+
     if not argument.accepts(fact.values[at], edit extended) { return none }
   }
 
@@ -130,6 +144,94 @@ pub fn Filter.exact(self) -> Fact? {
 pub data Selector { name: Text, arguments: List<Expression?> = [] }
 
 pub fn Selector.filter(self, bindings: [Value]) -> Filter {
+  claim if succeeds {
+    every fact: Fact { result.matches(fact) == @selects(fact, bindings) }
+  }
+
   values = @arguments.map(argument => argument.map(expression => expression.value(bindings)))
   Filter { name: @name, values }
+}
+
+// The rest says what an expression and a pattern depend on, for the proofs about a condition's
+// parts.
+
+pub spec fn Expression.uses(self, variable: Int) -> Bool {
+  @first == :variable(variable) or any (_, operand) in @rest { operand == :variable(variable) }
+}
+
+spec fn Operand.lookup(self, bindings: [Value]) -> Value? {
+  match self {
+    :constant(value) => value
+    :variable(position) => bindings.get(position)
+  }
+}
+
+spec fn Operand.amount(self, bindings: [Value]) -> Int {
+  if @lookup(bindings) is some(:number(number)) { number } else { 0 }
+}
+
+spec fn sum_of(first: Operand, rest: [(Sign, Operand)], bindings: [Value]) -> Int {
+  (sign, operand) = rest.last() else return first.amount(bindings)
+  before = sum_of(first, rest[..rest.size - 1], bindings)
+  if sign is :plus { before + operand.amount(bindings) } else { before - operand.amount(bindings) }
+}
+
+// Whether that's the expression's value, unless working it out is a mistake.
+pub spec fn Expression.gives(self, value: Value, bindings: [Value]) -> Bool {
+  if @rest.is_empty() { return @first.lookup(bindings) == value }
+  value is :number(number) and number == sum_of(@first, @rest, bindings)
+}
+
+// The values that the arguments give to new variables.
+pub spec fn picked(arguments: [Argument], values: [Value]) -> [Value] {
+  claim if arguments.size <= values.size {
+    result.size == arguments.count(argument => argument is :bind)
+  }
+
+  last = arguments.last() else return []
+  before = picked(arguments[..arguments.size - 1], values)
+  if last is :bind and values.get(arguments.size - 1) is some(value) {
+    before + [value]
+  } else {
+    before
+  }
+}
+
+pub spec fn accepts_at(arguments: [Argument], at: Int, values: [Value], bindings: [Value]) -> Bool {
+  some(:equal(expression)) = arguments.get(at) else return true
+  values.get(at) is some(value)
+    and expression.gives(value, bindings + picked(arguments[..at], values))
+}
+
+pub spec fn Pattern.fits(self, fact: Fact, bindings: [Value]) -> Bool {
+  fact.name == @name
+    and fact.values.size == @arguments.size
+    and every at in 0..@arguments.size { accepts_at(@arguments, at, fact.values, bindings) }
+}
+
+pub spec fn Selector.selects(self, fact: Fact, bindings: [Value]) -> Bool {
+  fact.name == @name and fact.values.size == @arguments.size and every at, argument in @arguments {
+    if argument is some(expression) { expression.gives(fact.values[at], bindings) }
+  }
+}
+
+// An expression's value depends only on the variables that it uses.
+pub proof fn gives_alike(expression: Expression, one: [Value], other: [Value]) {
+  require every variable: Int {
+    if expression.uses(variable) { one.get(variable) == other.get(variable) }
+  }
+
+  claim every value: Value {
+    expression.gives(value, one) == expression.gives(value, other)
+  }
+
+  sums_alike(expression.first, expression.rest, one, other)
+}
+
+proof fn sums_alike(first: Operand, rest: [(Sign, Operand)], one: [Value], other: [Value]) {
+  require first.lookup(one) == first.lookup(other)
+  require every (_, operand) in rest { operand.lookup(one) == operand.lookup(other) }
+  claim sum_of(first, rest, one) == sum_of(first, rest, other)
+
+  if not rest.is_empty() { sums_alike(first, rest[..rest.size - 1], one, other) }
 }

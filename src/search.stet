@@ -24,8 +24,23 @@ type Search {
   retreats: List<Retreat> = [],
   unswept: Map<Size, Size> = Map(),
 }
+  claim if @cited is some(cited) {
+    every ground in cited { is_held(ground, @beliefs) }
+  }
+
+spec fn Attempt.is_viable(self, condition: Condition, beliefs: Beliefs) -> Bool {
+  condition.is_viable(@test, @tried, @bindings, beliefs)
+}
+
+// Whether one of a part's attempts might still succeed.
+spec fn has_hope(stack: [Attempt], condition: Condition, beliefs: Beliefs) -> Bool {
+  any attempt in stack { attempt.is_viable(condition, beliefs) }
+}
 
 fn Condition.attempt(self, part: Int, from: Size, take bindings: List<Value>) -> Attempt {
+  claim result.test == next_in(@parts, part, from) and result.tried == 0
+  claim result.bindings == @padded(old bindings, result.test)
+
   test = @next_test(part, from)
   if test < @tests.size { bindings.grow_to(@known[test], blank) }
   Attempt { test, bindings }
@@ -33,9 +48,21 @@ fn Condition.attempt(self, part: Int, from: Size, take bindings: List<Value>) ->
 
 // Returns how many beliefs each test passes over in the first solution, or none if there isn't one.
 fn Search.run(edit self, bindings: [Value]) -> List<Size>? {
+  spec is_possible = bindings.size == (old @condition).given()
+    and can_hold((old @condition).tests, old @beliefs, bindings)
+  claim if succeeds and result is none { not is_possible }
+
   // Each part's attempts at its tests so far, and on top the one at its next.
   var stacks = List.filled(@condition.tests.size, List<Attempt>())
   for test, part in @condition.parts {
+    invariant if is_possible {
+      every stack in stacks { stack.is_empty() or has_hope(stack, @condition, @beliefs) }
+    }
+
+    proof if is_possible {
+      part_is_viable(@condition, part, 0, bindings, bindings, @beliefs)
+    }
+
     if stacks[part].is_empty() { stacks[part].push(@condition.attempt(part, 0, bindings)) }
     if not @get_past(test, edit stacks) { return none }
   }
@@ -52,9 +79,20 @@ fn Search.run(edit self, bindings: [Value]) -> List<Size>? {
 
 // Backtracks in the test's own part until the test passes. Returns false if it can't.
 fn Search.get_past(edit self, test: Size, edit stacks: List<List<Attempt>>) -> Bool {
+  require test < @condition.tests.size and 0 <= @condition.parts[test] < stacks.size
+  spec own = (old @condition).parts[test]
+  spec had_hope = has_hope((old stacks)[own], old @condition, old @beliefs)
+  claim if succeeds and had_hope { result and has_hope(stacks[own], @condition, @beliefs) }
+  claim stacks.size == (old stacks).size
+    and every other, stack in old stacks { other == own or stacks[other] == stack }
+
   part = @condition.parts[test]
   var earliest = test
   while stacks[part].pop() is some(top) {
+    invariant if had_hope { has_hope(stacks[part], @condition, @beliefs) }
+    invariant stacks.size == (old stacks).size
+      and every other, stack in old stacks { other == part or stacks[other] == stack }
+
     var attempt = top
     if attempt.test > test {
       stacks[part].push(attempt)
@@ -123,6 +161,11 @@ fn Search.sweep_retreats(
 
 // Finds the next way to pass the attempt's test, and returns an attempt at the part's next test.
 fn Search.advance(edit self, edit attempt: Attempt) -> Attempt? {
+  claim if succeeds and (old attempt).is_viable(@condition, @beliefs) {
+    result is some(next)
+      and (next.is_viable(@condition, @beliefs) or attempt.is_viable(@condition, @beliefs))
+  }
+
   (test, start) = (@condition.tests[attempt.test], attempt.tried)
   extended = attempt.pass(test, @beliefs)
   if edit @cited is some(cited) { cite(edit cited, test, @beliefs, attempt, start) }
@@ -154,6 +197,8 @@ fn Attempt.pass(edit self, test: Test, beliefs: Beliefs) -> List<Value>? {
 // Adds the beliefs that the attempt has considered or run into since it had tried `start`, or else
 // the one that it lacked.
 fn cite(edit cited: Set<Ground>, test: Test, beliefs: Beliefs, attempt: Attempt, start: Size) {
+  claim every ground in cited { (old cited).has(ground) or is_held(ground, beliefs) }
+
   match test {
     :believed(pattern, _) => {
       wanted = pattern.outline(attempt.bindings)
