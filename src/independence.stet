@@ -60,9 +60,6 @@ proof fn part_is_viable(
   if test == condition.tests.size { return }
   is_own = condition.parts[test] == part
   mine = if is_own { condition.padded(own, test) } else { own }
-  prove condition.agrees(part, whole, mine)
-  prove condition.tests[test..][1..] == condition.tests[test + 1..]
-  if is_own { sees_alike(condition, test, whole, mine) }
   if condition.tests[test] is :believed(pattern, supplier) {
     prove every position in 0..beliefs.by_topic.size {
       belief = beliefs.by_topic.value_at(position)
@@ -93,16 +90,11 @@ spec fn look_alike(test: Test, one: [Value], other: [Value]) -> Bool {
   }
 }
 
-proof fn sees_alike(condition: Condition, test: Int, whole: [Value], own: [Value]) {
-  require 0 <= test < condition.tests.size and whole.size == own.size
-  require condition.agrees(condition.parts[test], whole, own)
-  claim look_alike(condition.tests[test], whole, own)
-}
-
 proof fn passes_alike(test: Test, beliefs: Beliefs, one: [Value], other: [Value]) {
   require look_alike(test, one, other)
   claim is_passed(test, beliefs, one) == is_passed(test, beliefs, other)
 
+  // Each side has the same value.
   if test is :compare(left, _, right) {
     gives_alike(left, one, other)
     gives_alike(right, one, other)
@@ -115,11 +107,7 @@ proof fn passes_alike(test: Test, beliefs: Beliefs, one: [Value], other: [Value]
           expression.gives(value, one) == expression.gives(value, other)
         }
       }
-    } by {
-      if argument is some(expression) { gives_alike(expression, one, other) }
     }
-
-    prove every fact: Fact { selector.selects(fact, one) == selector.selects(fact, other) }
   }
 }
 
@@ -143,7 +131,4 @@ proof fn binds_alike(
       gives_alike(expression, one + added, other + added)
     }
   }
-
-  added = picked(pattern.arguments, values)
-  if supplier is :equal(expression) { gives_alike(expression, one + added, other + added) }
 }

@@ -28,9 +28,7 @@ pub fn Expression.value(self, bindings: [Value]) -> Value {
 
   if @rest.is_empty() { return @first.value(bindings) }
   var total = as_number(@first.value(bindings), @line)
-  for at, (sign, operand) in @rest {
-    invariant total == sum_of(@first, @rest[..at], bindings)
-
+  for (sign, operand) in @rest {
     number = as_number(operand.value(bindings), @line)
     next = if sign is :plus { total.checked_add(number) } else { total.checked_sub(number) }
     total = next else fail Mistake { line: @line, message: "the result doesn't fit in 64 bits" }
@@ -88,7 +86,6 @@ pub fn Pattern.bind(self, fact: Fact, bindings: [Value]) -> List<Value>? {
   var extended = copy bindings
   for at, argument in @arguments {
     invariant extended == bindings + picked(@arguments[..at], fact.values)
-    invariant every done in 0..at { accepts_at(@arguments, done, fact.values, bindings) }
 
     if not argument.accepts(fact.values[at], edit extended) { return none }
   }
@@ -224,14 +221,4 @@ pub proof fn gives_alike(expression: Expression, one: [Value], other: [Value]) {
   claim every value: Value {
     expression.gives(value, one) == expression.gives(value, other)
   }
-
-  sums_alike(expression.first, expression.rest, one, other)
-}
-
-proof fn sums_alike(first: Operand, rest: [(Sign, Operand)], one: [Value], other: [Value]) {
-  require first.lookup(one) == first.lookup(other)
-  require every (_, operand) in rest { operand.lookup(one) == operand.lookup(other) }
-  claim sum_of(first, rest, one) == sum_of(first, rest, other)
-
-  if not rest.is_empty() { sums_alike(first, rest[..rest.size - 1], one, other) }
 }

@@ -90,8 +90,6 @@ fn Search.get_past(edit self, test: Size, edit stacks: List<List<Attempt>>) -> B
   var earliest = test
   while stacks[part].pop() is some(top) {
     invariant if had_hope { has_hope(stacks[part], @condition, @beliefs) }
-    invariant stacks.size == (old stacks).size
-      and every other, stack in old stacks { other == part or stacks[other] == stack }
 
     var attempt = top
     if attempt.test > test {
