@@ -24,9 +24,9 @@
 13. A program with no priorities runs exactly as it did before there were any, except that a new
     supplier can trigger a plan, and for what `why` cites for a `tell`.
 14. Every goal delegated by a plan that fails or is dropped is over by the next tick.
-15. A program that doesn't delegate runs exactly as it did before `delegate`, except that an
-    interrupted intention never takes the body back early, a job that's called away walks back, and
-    as rule 13 allows.
+15. A program that doesn't delegate runs exactly as it did before `delegate`, with the exceptions of
+    rule 13 and two more: an interrupted intention never takes the body back early, and a job that's
+    called away walks back.
 16. A job that's called away picks or puts nothing until it's back or has resumed, unless it takes a
     `go` or finds no way back.
 

@@ -81,7 +81,8 @@ plan.
 
 **Conditions** join beliefs, `not` beliefs and comparisons (`= != < <= > >=`) with `and`. After a
 trigger or a belief that isn't negated, `from` matches its supplier: `sight`, `operator`, a robot or
-a variable.
+a variable. Parts of a condition that share no variable of its own are answered separately, so they
+don't multiply its time. Tests that do share one are tried in every mix.
 
 **A new supplier.** When a newer report changes only who supplied a belief, it triggers each
 `on belief` plan whose `from` fits the new supplier but not the old. So
@@ -143,8 +144,8 @@ need it and may have it. A higher priority *interrupts* the intention that has i
 keeps what it's holding. That intention never takes the body back early. Afterward it walks back to
 where it was, unless its next step is a `go`, and *resumes* from the same step.
 
-A *job* is a top-level goal or a reaction, with all its subgoals. Once it has taken a `go`, `pick` or
-`put`, it's *called away* if another job moves the robot at a higher priority than its top goal's
+A *job* is a top-level goal or a reaction, with all its subgoals. Once it has taken a `go`, `pick`
+or `put`, it's *called away* if another job moves the robot at a higher priority than its top goal's
 plan, even while it doesn't have the body. Unless it takes a `go` first, it walks back and resumes
 before its next `pick` or `put`. A job of the same or a lower priority calls nothing away, so a plan
 that has to stay in place between its subgoals should be `exclusive`.
@@ -285,4 +286,6 @@ programs (src/programs.tests), and check their runs in three ways:
 - What `why` prints for each entry is checked against the trace and a replay of the warehouse.
 
 The random programs have four robots, last up to 80 ticks, and put a time limit on every wait. They
-are run with priorities and without, and with `delegate` and without.
+are run with priorities and without, and with `delegate` and without. Random conditions of several
+parts are compared with trying every mix (src/conditions.tests), and the dispatcher is run with
+random orders and cancels (src/dispatch.tests).

@@ -69,12 +69,8 @@ test "with no cancels, each order that's in stock is delivered and achieved" (re
 // Ada's answer about the first may be on its way when that's canceled.
 test "either of two numbered orders can be canceled, and the other waits for its own delivery" {
   (number, tick) = (each(1, 2), each(1..=30))
-  told = story(
-    with_script(
-      "ask boss order(bolts, 1); ask boss order(bolts, 2); at {tick} cancel boss order(bolts, {number})"
-    )
-  )
-
+  orders = "ask boss order(bolts, 1); ask boss order(bolts, 2)"
+  told = story(with_script("{orders}; at {tick} cancel boss order(bolts, {number})"))
   expect told.contains("achieves order(bolts, {3 - number})")
   before = told.cut_text("achieves order(bolts, 2)")
   if before.1 is not none {

@@ -23,7 +23,7 @@ pub type Condition {
 // Whether each test's new variables belong to its part, and it uses no other part's.
 spec fn is_split(tests: [Test], parts: [Int], owners: [Int?], known: [Size]) -> Bool {
   parts.size == tests.size and known.size == tests.size + 1 and every at, test in tests {
-    known[at + 1] == known[at] + test.adds()
+    known[at + 1] == known[at] + test.new_variable_count()
       and every variable in known[at]..known[at + 1] {
         owners.get(variable) is some(some(owner)) and owner == parts[at]
       }
@@ -35,12 +35,6 @@ spec fn is_split(tests: [Test], parts: [Int], owners: [Int?], known: [Size]) -> 
 
 spec fn may_use(owners: [Int?], part: Int, variable: Int) -> Bool {
   0 <= variable < owners.size and (owners[variable] is none or owners[variable] == part)
-}
-
-// How many variables it gives values to.
-spec fn Test.adds(self) -> Int {
-  :believed(pattern, supplier) = self else return 0
-  pattern.arguments.count(argument => argument is :bind) + if supplier is :bind { 1 } else { 0 }
 }
 
 spec fn Test.uses(self, variable: Int) -> Bool {
@@ -82,8 +76,6 @@ fn Test.can_branch(self) -> Bool {
 }
 
 fn Test.new_variable_count(self) -> Size {
-  claim result == @adds()
-
   :believed(pattern, supplier) = self else return 0
   pattern.arguments.count(argument => argument is :bind) + if supplier is :bind { 1 } else { 0 }
 }

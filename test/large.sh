@@ -62,3 +62,14 @@ grep -q 'achieves g' out
 long_condition '{ check' 10000 'alarm }'
 "$PROGRAM" why long.bots 4 > out
 grep -q 'knowing of no alarm' out
+
+# One part is as long as can be, and is followed to its end twice before another part fails.
+awk 'BEGIN {
+  printf "path dock; tell ada n(1); tell ada n(2); ask ada g"
+  printf "; robot ada at dock { plan p on goal g if n(N) and"
+  for (i = 2; i < 10000; i++) printf " N > 0 and"
+  print " alarm {} }"
+}' > long.bots
+"$PROGRAM" why long.bots 7 > out
+grep -qF 'believing n(2)' out
+grep -q 'knowing of no alarm' out

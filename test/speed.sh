@@ -124,7 +124,7 @@ awk 'BEGIN {
 run_briskly kit
 grep -qF '#143 t1   ada/1     gives up kit: no plan applies' out
 
-# A kit of 200 parts finds them all, and then counts them, the last first. Only the last of the three
+# A kit of 200 parts finds them all, and then counts them, the last first. Only the last of three
 # shelves has enough of each, and the label never comes.
 awk 'BEGIN {
   for (i = 1; i <= 200; i++) for (s = 1; s <= 3; s++) print "tell ada has(" s ", " i ", " s ")"
