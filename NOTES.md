@@ -1,9 +1,5 @@
 # Notes
 
-## Open questions
-1. **What priority calls a job away while its top goal is between plans?** For now any above 0,
-   since it has no plan to compare with.
-
 ## Rules that must always hold
 1. A robot chooses plans only from what it has seen or been told.
 2. Dropping a goal drops all of its subgoals, and no other goal.
@@ -14,29 +10,24 @@
 7. Robots never make or lose an item, and never enter a blocked place.
 8. Passing a belief on never makes it newer, so robots that only pass beliefs on, and forget none,
    come to rest.
-9. A belief's supplier isn't changed by an echo of the same report.
+9. Hearing the same report of a belief again, by whatever route, or an older one, changes nothing,
+   not even its supplier, and isn't traced.
 10. Whether a robot's cancel catches a goal that's asked in the same tick doesn't depend on the
     order in which robots are declared.
 11. No intention takes or uses the body while one of higher priority needs it and may have it.
 12. An interruption skips no step and repeats none. The intention goes on only from where it was
-    interrupted, unless its next step is a `go` or its errand has failed or been dropped. If its job
-    was called away, it counts as interrupted at that place.
-13. A program with no priorities runs exactly as it did before there were any, except that a new
-    supplier can trigger a plan, and for what `why` cites for a `tell`.
-14. Every goal delegated by a plan that fails or is dropped is over by the next tick.
-15. A program that doesn't delegate runs exactly as it did before `delegate`, with the exceptions of
-    rule 13 and two more: an interrupted intention never takes the body back early, and a job that's
-    called away walks back.
-16. A job that's called away picks or puts nothing until it's back or has resumed, unless it takes a
-    `go` or finds no way back.
+    interrupted, unless its next step is a `go` or its errand has failed or been dropped. For a job
+    that's called away, that's the place that it was called from, and the job picks or puts nothing
+    until it's back or has resumed, unless it takes a `go` or finds no way back.
+13. Every goal delegated by a plan that fails or is dropped is over by the next tick.
 
 ## Other rules
 Goals and plans
 - A robot's own plans are tried before those of its roles. A role is declared before it's used.
 - A condition that can hold in several ways takes the first, in the order that the robot first
   saw or heard anything on each topic, even a denial. That isn't always the nearest shelf.
-- Parts of a condition that share no variable don't multiply its time. It still has the solution,
-  the citations and the mistake that trying every mix of beliefs in order would give.
+- However a condition splits into parts, it has the solution, the citations and the mistake that
+  trying every mix of beliefs in order would give.
 - A condition has at most 10,000 tests. A longer one is refused before the run.
 - After `on lost`, `from` matches whoever supplied the news that ended the belief, or the robot
   itself if it forgot.
@@ -45,9 +36,8 @@ Goals and plans
   asked for it, unless it's canceled, or was delegated and is withdrawn.
 - A plan with other values is the same plan. One that failed at one shelf isn't tried at another for
   the same goal instance. To try again, a plan posts a new instance.
-- An intention that waits for the body isn't runnable. So a plan that moves and never ends, such as
-  a patrol that achieves itself, keeps the others from moving, unless their priority is higher. One
-  that ends with `ask Me patrol` lets in those of its own priority too.
+- A patrol that achieves itself never lets go of the body, so only a higher priority gets to move.
+  One that ends with `ask Me patrol` lets in those of its own priority too.
 - Every plan that applies to a changed belief gets its own intention. Its condition is tested again
   at its first turn. A new count triggers both `on lost` for the old one and `on belief`.
 - When a plan fails, its subgoals are dropped before its handler runs. The handler has only the
@@ -70,11 +60,10 @@ Delegating
   Nor has an interrupted errand that has yet to resume.
 
 Priorities and interruptions
-- A goal keeps its plan's priority during the handler. With no plan it has its parent's, or 0. If it
-  must have the body before choosing, it also counts the plan that it would get now, but not while
-  its intention is interrupted. So an interrupted intention never takes the body back early.
-- While a goal counts that plan, and has an untried one that would raise its priority, its
-  conditions are tested in every tick, and a mistake in one stops the run then.
+- A goal with no plan has its parent's priority, or 0. If it must have the body before choosing, it
+  also counts the plan that it would get now, but not while its intention is interrupted. While it
+  counts that plan, and has an untried one that would raise its priority, its conditions are tested
+  in every tick, and a mistake in one stops the run then.
 - An intention has the priority of the goal that it's working on, even if an outer plan has the
   body.
 - `interrupts ada/1` is traced before the step, or just after an exclusive plan is chosen, and has a
@@ -97,14 +86,15 @@ Priorities and interruptions
   that it's working on.
 
 Being called away
-- A job can be called away once it has taken a `go`, `pick` or `put`, even one that failed or was
-  already there. The move that does it has the priority of its intention, even on a walk back.
+- A `go`, `pick` or `put` lets a job be called away even if it failed or the robot was already
+  there.
+- The move that calls a job away has the priority of its intention, even on a walk back. While a
+  job's top goal is between plans, any priority above 0 calls it away.
 - The job keeps the first place that the robot was moved from. It forgets it when it takes a `go`,
   `pick` or `put`, resumes, or finds no way back, whichever of its intentions does so.
-- At a `pick` or `put` elsewhere, that intention takes the body, counts as interrupted at the job's
-  place, and starts back in the same turn. There's no interruption for `why` to name.
-- If an intention of the job is really interrupted before then, it walks back to the job's place
-  too. One that's already interrupted keeps its own.
+- An intention that has to go back for a `pick` or `put` takes the body, counts as interrupted, and
+  sets out in the same turn. There's no interruption for `why` to name.
+- An intention that was already interrupted when its job was called away keeps its own place.
 - Being called away isn't traced, and holds up no other step.
 
 Beliefs and messages
@@ -114,27 +104,22 @@ Beliefs and messages
   then the operator's mail, each group in the order sent, which is that of the trace. So a robot's
   cancel catches what any robot asks in the same tick, but not what the operator asks in the tick
   that it arrives.
-- The run doesn't rest while a message is on its way.
 - A count or a blockage is as old as the sighting or the operator's word that it began with. Newer
   news wins. Within one tick a sighting wins, or else what the operator said later.
 - Of two reports of an ordinary fact, the one that was first said later wins. One that loses, and
   contradicts the listener, is traced as `ignores old news`.
-- A robot that's passing on an ordinary fact, and now believes the opposite, fails its plan with
-  `it doesn't believe alarm` or `it doesn't believe not alarm`, even if it's telling the operator.
-  If it believes neither, having forgotten, the message is new word of its own.
+- A plan that can't pass a fact on fails with `it doesn't believe alarm` or
+  `it doesn't believe not alarm`, even if it's telling the operator.
 - A goal that a reaction gives its own robot by `ask Me` isn't part of the reaction, so what it
   tells is new word.
-- Seeing what's already believed, or hearing a newer report of it, changes its supplier. Hearing the
-  same report again, by whatever route, or an older one, changes nothing. None of those is traced,
-  or triggers a plan, but for the new suppliers that README.md describes.
+- Seeing what's already believed changes its supplier, and so does a newer report of it, such as a
+  robot's new word. Neither is traced or triggers a plan, but for the new suppliers that README.md
+  describes.
 - A report from a new supplier is traced if a plan's trigger and `from` call for it, even if that
   plan's condition doesn't hold. The former supplier may be the robot's own sight.
-- A robot that repeats an ordinary fact without passing it on makes a newer report, so it does
-  become the supplier.
-- A robot that forgets a count or a blockage still knows when it last looked there itself, and
-  ignores news that's no newer than that.
-- A report that was heard and forgotten is believed again, unless the robot has looked since. So it
-  can ask for what it forgot, but two robots that pass a report on and forget it can do so forever.
+- A report that was heard and forgotten is believed again, unless it's no newer than the robot's own
+  last look. So a robot can ask for what it forgot, but two that pass a report on and forget it can
+  do so forever.
 - A robot sees a count of 0 for an item that the shelf once had, or that it believed was there.
 - After a `pick` fails with `there are none here`, that robot's next look shows it the item's count,
   even 0. If the look wouldn't have shown it anyway, it comes after the other counts and before the

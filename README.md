@@ -237,8 +237,8 @@ Several rules share these gaps, which are only tested:
   record, and completing withdraws nothing. A robot that acts on a withdrawal ends the goal that it
   has on record for it, and not an equal one. The run doesn't rest while mail is on its way.
 - Only tested: that both robots keep the right records, and that each withdrawal is acted on. So
-  it's only tested that the goal is over by the next tick. Also that nothing else is withdrawn, the
-  order and causes of withdrawals, and that a program that doesn't delegate isn't affected.
+  it's only tested that the goal is over by the next tick. Also that nothing else is withdrawn, and
+  the order and causes of withdrawals.
 
 **Starvation**
 - Proved: an intention is runnable unless it's waiting for time to pass, a condition, its subgoals
@@ -261,7 +261,7 @@ Several rules share these gaps, which are only tested:
 - Only tested: what a goal inherits, who has the body and who is interrupted, and that a turn only
   takes the body if it needed it. Walking back and resuming, and that an interrupted intention
   doesn't skip a step, repeat one or take one in the wrong place. That a job that's called away goes
-  back before it picks or puts. That a program with no priorities isn't affected.
+  back before it picks or puts.
 
 **The warehouse**
 - Proved: an action is done just when it's possible. It makes or loses no item, touches no other
