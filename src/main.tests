@@ -13,6 +13,18 @@ fn with_tool(scene: fn()) {
   scenarios.run(main, autostart: false, files: [("errand.bots", errand)], scene)
 }
 
+// What the command prints, given the program as its standard input. It has to succeed.
+pub fn printed(command: Str, program: Str) -> Text {
+  var stdout = ""
+  with_tool(() => {
+    outcome = run_command(command, input: program)
+    expect (outcome.exit_code, outcome.stderr) == (0, "")
+    stdout = outcome.stdout
+  })
+
+  stdout
+}
+
 test "run prints the trace and the ending" with scenarios {
   expected = `
     #1   t1   warehouse has stock(shelf, bolts, 2)
@@ -106,6 +118,45 @@ test "the ending says what each intention awaits, and which blockages are only b
   })
 }
 
+test "a run that's cut short prints its trace so far, and then each intention" with scenarios {
+  program = `
+    path dock - aisle
+    robot ada at dock {
+      plan guard on goal guard { go dock; start listen }
+      plan listen on goal listen { wait until relieved }
+      plan walk on goal walk { go aisle }
+    }
+    ask ada guard; ask ada walk
+    at 8 ask ada listen; at 8 ask ada listen
+    `
+
+  expect printed("run - --ticks 8", program) == `
+    #1   t1   operator  asks ada to guard
+    #2   t1   operator  asks ada to walk
+    #3   t1   ada/1     takes on guard
+    #4   t1   ada/2     takes on walk
+    #5   t1   ada/1     chooses plan guard (line 3) for guard
+    #6   t2   ada/2     chooses plan walk (line 5) for walk
+    #7   t3   ada/1     is already at dock
+    #8   t4   ada/3     takes on the subgoal listen
+    #9   t5   ada/3     chooses plan listen (line 4) for listen
+    #10  t8   operator  asks ada to listen
+    #11  t8   operator  asks ada to listen
+    #12  t8   ada/4     takes on listen
+    #13  t8   ada/5     takes on listen
+    #14  t8   ada/4     chooses plan listen (line 4) for listen
+
+    Stopped after tick 8, before coming to rest. --ticks runs it for longer.
+    ada is at dock.
+      ada/1 awaits the subgoals that it started for guard.
+      ada/2 awaits the body for walk.
+      ada/3 is at line 4 for listen.
+      ada/4 is at line 4 for listen.
+      ada/5 has no plan yet for listen.
+
+    `
+}
+
 test "a mistake that shows at run time is reported after what led to it" with scenarios {
   program = `
     path dock
@@ -123,6 +174,32 @@ test "a mistake that shows at run time is reported after what led to it" with sc
 
     expect run_command("why - 2", input: program).exit_code == 0
     expect run_command("why - 3", input: program).exit_code == 1
+  })
+}
+
+test "a mistake in a step stops the run there, with no ending" with scenarios {
+  program = `
+    path dock
+    robot ada at dock { plan count on goal count(N) { tell operator next(N + 1) } }
+    ask ada count(2)
+    at 4 ask ada count(many)
+    `
+
+  stdout = `
+    #1   t1   operator  asks ada to count(2)
+    #2   t1   ada/1     takes on count(2)
+    #3   t1   ada/1     chooses plan count (line 2) for count(2)
+    #4   t2   ada/1     tells operator next(3)
+    #5   t2   ada/1     achieves count(2)
+    #6   t4   operator  asks ada to count(many)
+    #7   t4   ada/2     takes on count(many)
+    #8   t4   ada/2     chooses plan count (line 2) for count(many)
+
+    `
+
+  stderr = "robots: -:2: many isn't a number\n"
+  with_tool(() => {
+    expect run_command("run -", input: program) == CommandResult { exit_code: 1, stdout, stderr }
   })
 }
 

@@ -1,3 +1,5 @@
+import server/scenarios
+import ./main { printed }
 import ./alarms { Audience, Ears, Notices, Relayers, Speaker, Zone, alarm_program }
 import ./facts
 import ./stories { simulated, story }
@@ -401,4 +403,57 @@ test "a plan that completes delegates just as it would ask, and doesn't wait" {
     """
 
   expect story(program.replace("SEND", "delegate")) == story(program.replace("SEND", "ask"))
+}
+
+test "a sighting takes over a count in silence, so the operator is a new supplier again"
+    with scenarios {
+  program = `
+    path dock - shelf
+    stock shelf bolts 2
+    robot ada at dock {
+      plan tour on goal tour { go shelf; go dock }
+      plan seen on belief stock(_, _, _) from sight {}
+      plan heard on belief stock(_, _, _) from operator {}
+      plan gone on lost stock(_, _, N) { tell operator was(N) }
+    }
+    tell ada stock(shelf, bolts, 2)
+    at 2 ask ada tour
+    at 8 tell ada stock(shelf, bolts, 2)
+    at 10 tell ada stock(shelf, bolts, 7)
+    `
+
+  expect printed("run -", program) == `
+    #1   t1   warehouse has stock(shelf, bolts, 2)
+    #2   t1   operator  tells ada stock(shelf, bolts, 2)
+    #3   t1   ada       hears stock(shelf, bolts, 2) from operator
+    #4   t1   ada/1     starts its reaction to stock(shelf, bolts, 2)
+    #5   t1   ada/1     chooses plan heard (line 6) for its reaction to stock(shelf, bolts, 2)
+    #6   t1   ada/1     finishes its reaction to stock(shelf, bolts, 2)
+    #7   t2   operator  asks ada to tour
+    #8   t2   ada/2     takes on tour
+    #9   t2   ada/2     chooses plan tour (line 4) for tour
+    #10  t3   ada/2     moves to shelf
+    #11  t4   ada/2     moves to dock
+    #12  t4   ada/2     achieves tour
+    #13  t8   operator  tells ada stock(shelf, bolts, 2)
+    #14  t8   ada       hears stock(shelf, bolts, 2) from operator
+    #15  t8   ada/3     starts its reaction to stock(shelf, bolts, 2)
+    #16  t8   ada/3     chooses plan heard (line 6) for its reaction to stock(shelf, bolts, 2)
+    #17  t8   ada/3     finishes its reaction to stock(shelf, bolts, 2)
+    #18  t10  operator  tells ada stock(shelf, bolts, 7)
+    #19  t10  ada       hears stock(shelf, bolts, 7) from operator
+    #20  t10  ada/4     starts its reaction to losing stock(shelf, bolts, 2)
+    #21  t10  ada/5     starts its reaction to stock(shelf, bolts, 7)
+    #22  t10  ada/4     chooses plan gone (line 7) for its reaction to losing stock(shelf, bolts, 2)
+    #23  t11  ada/5     chooses plan heard (line 6) for its reaction to stock(shelf, bolts, 7)
+    #24  t11  ada/5     finishes its reaction to stock(shelf, bolts, 7)
+    #25  t12  ada/4     tells operator was(2)
+    #26  t12  ada/4     finishes its reaction to losing stock(shelf, bolts, 2)
+
+    At rest at tick 13.
+    The warehouse has stock(shelf, bolts, 2).
+    ada is at dock.
+      It wrongly believes stock(shelf, bolts, 7).
+
+    `
 }

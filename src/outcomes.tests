@@ -1,3 +1,5 @@
+import server/scenarios
+import ./main { printed }
 import ./stories { simulated, story }
 
 // By tick 10, `job` is waiting for `middle`, which is waiting for `deep`, and both have started a
@@ -132,4 +134,37 @@ test "a reaction isn't dropped with a goal of the same name" {
     .ends_with(
       "4 ada/1 drops alarm\n7 ada/2 has waited 5 ticks\n7 ada/2 finishes its reaction to alarm"
     )
+}
+
+test "a started subgoal that gives up drops the one that's awaited, before the handler runs"
+    with scenarios {
+  program = `
+    path dock
+    robot ada at dock {
+      plan fill on goal order(N) { start watch; achieve pack } on failure { tell operator sorry(N) }
+      plan watch on goal watch { wait until label within 3 }
+      plan pack on goal pack { wait until boxed }
+    }
+    ask ada order(1)
+    `
+
+  expect printed("run -", program) == `
+    #1   t1   operator  asks ada to order(1)
+    #2   t1   ada/1     takes on order(1)
+    #3   t1   ada/1     chooses plan fill (line 3) for order(1)
+    #4   t2   ada/2     takes on the subgoal watch
+    #5   t3   ada/1     takes on the subgoal pack
+    #6   t4   ada/2     chooses plan watch (line 4) for watch
+    #7   t5   ada/1     chooses plan pack (line 5) for pack
+    #8   t7   ada/2     abandons plan watch for watch: the wait on line 4 ran out
+    #9   t8   ada/2     gives up watch: no other plan applies
+    #10  t8   ada/1     abandons plan fill for order(1): a subgoal failed
+    #11  t8   ada/1     drops the subgoal pack too
+    #12  t9   ada/1     tells operator sorry(1)
+    #13  t10  ada/1     gives up order(1): no other plan applies
+
+    At rest at tick 11.
+    ada is at dock.
+
+    `
 }

@@ -1,3 +1,5 @@
+import server/scenarios
+import ./main { printed }
 import ./patterns { Mistake }
 import ./stories { simulated, story }
 import ./trace
@@ -443,4 +445,55 @@ test "a job that's back by chance doesn't resume" {
   expect after_a_call("plan p on goal unload \{ wait 3; put bolts }", "at 13 ask ada call(dock)")
     .lines()
     .all(line => not line.contains("resumes") and not line.contains("moves"))
+}
+
+test "while its top goal is between plans, any priority above 0 calls a job away" with scenarios {
+  program = `
+    path dock - exit
+    stock dock bolts 1
+    robot ada at dock {
+      priority 5 plan first on goal order { go dock; wait 3; fail }
+      priority 5 plan second on goal order { pick bolts }
+      priority 1 plan out on goal call { go exit }
+    }
+    ask ada order
+    at 3 ask ada call
+    `
+
+  expect printed("run - --why", program) == `
+    #1   t1   warehouse has stock(dock, bolts, 1)
+    #2   t1   operator  asks ada to order
+    #3   t1   ada       sees stock(dock, bolts, 1)
+    #4   t1   ada/1     takes on order
+    #5   t1   ada/1     chooses plan first (line 4) for order
+    #6   t2   ada/1     is already at dock
+    #7   t3   operator  asks ada to call
+    #8   t3   ada/2     takes on call
+    #9   t3   ada/2     chooses plan out (line 6) for call
+    #10  t5   ada/1     has waited 3 ticks
+    #11  t6   ada/1     abandons plan first for order: line 4 says to fail
+    #12  t7   ada/2     moves to exit
+         because #9   t3   ada/2     chooses plan out (line 6) for call
+         because #8   t3   ada/2     takes on call
+         because #7   t3   operator  asks ada to call
+    #13  t7   ada/2     achieves call
+    #14  t8   ada/1     chooses plan second (line 5) for order
+    #15  t9   ada/1     moves to dock
+         because #14  t8   ada/1     chooses plan second (line 5) for order
+                   after #11, where it abandons plan first for order: line 4 says to fail
+         because #4   t1   ada/1     takes on order
+         because #2   t1   operator  asks ada to order
+    #16  t10  ada/1     resumes order
+    #17  t11  ada/1     picks up bolts
+         because #14  t8   ada/1     chooses plan second (line 5) for order
+                   after #11, where it abandons plan first for order: line 4 says to fail
+         because #4   t1   ada/1     takes on order
+         because #2   t1   operator  asks ada to order
+    #18  t11  ada/1     achieves order
+    #19  t12  ada       sees stock(dock, bolts, 0)
+
+    At rest at tick 12.
+    ada is at dock, holding bolts.
+
+    `
 }

@@ -1,3 +1,5 @@
+import server/scenarios
+import ./main { printed }
 import ./journal { Event }
 import ./stories { simulated }
 
@@ -192,4 +194,90 @@ test "explaining a condition works out nothing that testing it didn't" {
     `
 
   expect why(program, "gives up").lines()[1].trim() == "knowing of no mark(_, _, _, 3)"
+}
+
+test "a detour cites the blockage that it avoids, and having no way cites them all" with scenarios {
+  program = `
+    path dock - hall - aisle - shelf
+    path dock - ramp - loft - stairs - shelf
+    robot ada at dock { plan walk on goal visit(P) { go P } on failure { tell operator stuck(P) } }
+    tell ada blocked(aisle)
+    block stairs
+    ask ada visit(shelf)
+    `
+
+  expect printed("run - --why", program) == `
+    #1   t1   operator  tells ada blocked(aisle)
+    #2   t1   warehouse blocks stairs
+    #3   t1   operator  asks ada to visit(shelf)
+    #4   t1   ada       hears blocked(aisle) from operator
+    #5   t1   ada/1     takes on visit(shelf)
+    #6   t1   ada/1     chooses plan walk (line 3) for visit(shelf)
+    #7   t2   ada/1     moves to ramp
+                   believing blocked(aisle), told by operator at t1 (#1)
+         because #6   t1   ada/1     chooses plan walk (line 3) for visit(shelf)
+         because #5   t1   ada/1     takes on visit(shelf)
+         because #3   t1   operator  asks ada to visit(shelf)
+    #8   t3   ada/1     moves to loft
+         because #6   t1   ada/1     chooses plan walk (line 3) for visit(shelf)
+         because #5   t1   ada/1     takes on visit(shelf)
+         because #3   t1   operator  asks ada to visit(shelf)
+    #9   t4   ada       sees blocked(stairs)
+    #10  t4   ada/1     abandons plan walk for visit(shelf): it knows of no way to shelf
+    #11  t5   ada/1     tells operator stuck(shelf)
+         because #10  t4   ada/1     abandons plan walk for visit(shelf): it knows of no way to shelf
+                   believing blocked(aisle), told by operator at t1 (#1)
+                   believing blocked(stairs), seen at t4
+         because #6   t1   ada/1     chooses plan walk (line 3) for visit(shelf)
+         because #5   t1   ada/1     takes on visit(shelf)
+         because #3   t1   operator  asks ada to visit(shelf)
+    #12  t6   ada/1     gives up visit(shelf): no other plan applies
+
+    At rest at tick 7.
+    ada is at loft.
+      It wrongly believes blocked(aisle).
+
+    `
+}
+
+test "a condition of two parts cites its beliefs in the order of trying every mix" with scenarios {
+  program = `
+    path dock - hall - north; path hall - south
+    robot ada at dock {
+      plan kit on goal kit if stock(A, bolts, N) and stock(B, nuts, M) and N > 1 and not blocked(B) and M > 1 { go A }
+    }
+    tell ada stock(north, bolts, 1); tell ada stock(south, bolts, 4)
+    tell ada stock(north, nuts, 3); tell ada stock(south, nuts, 1)
+    tell ada blocked(north)
+    ask ada kit
+    `
+
+  expect printed("why - 13", program) == `
+            #13  t1   ada/1     gives up kit: no plan applies
+              believing stock(north, bolts, 1), told by operator at t1 (#1)
+              believing stock(north, nuts, 3), told by operator at t1 (#3)
+              believing stock(south, nuts, 1), told by operator at t1 (#4)
+              believing stock(south, bolts, 4), told by operator at t1 (#2)
+              believing blocked(north), told by operator at t1 (#5)
+    because #12  t1   ada/1     takes on kit
+    because #6   t1   operator  asks ada to kit
+
+    `
+}
+
+test "a robot that can't deny a blockage says that it knows of none" with scenarios {
+  program = `
+    path dock - aisle - shelf
+    robot ada at dock { plan say on goal report { tell operator not blocked(shelf) } }
+    ask ada report
+    `
+
+  expect printed("why - 4", program) == `
+            #4   t2   ada/1     abandons plan say for report: it doesn't believe not blocked(shelf)
+              knowing of no blocked(shelf)
+    because #3   t1   ada/1     chooses plan say (line 2) for report
+    because #2   t1   ada/1     takes on report
+    because #1   t1   operator  asks ada to report
+
+    `
 }
