@@ -1,10 +1,10 @@
 // Answers a plan's conditions from one robot's beliefs, and says which beliefs the answer rests on.
-part parts, search, independence
+part parts, search, hindrances, independence
 
 import ./beliefs { Belief, Beliefs }
 import ./facts { Fact, Percept, Value }
 import ./patterns {
-  Argument, Expression, Filter, Pattern, Selector, accepts_at, gives_alike, picked,
+  Argument, Expression, Filter, Mistake, Pattern, Selector, accepts_at, gives_alike, picked,
 }
 
 pub table Comparison | symbol: Str {
@@ -121,7 +121,7 @@ pub fn solve(condition: Condition, beliefs: Beliefs, bindings: [Value]) -> Solut
   }
 
   if not condition.can_multiply { return solve_whole(condition.tests, beliefs, bindings, []) }
-  var search = Search { condition, beliefs }
+  var search = Search { condition, beliefs, witness: Nobody {} }
   skips = try search.run(bindings)
   solve_whole(condition.tests, beliefs, bindings, skips) else panic("the parts share no variable")
 }
@@ -177,21 +177,6 @@ fn solve_whole(tests: [Test], beliefs: Beliefs, bindings: [Value], skips: [Size]
       solve_whole(tests[1..], beliefs, bindings, later_skips)
     }
   }
-}
-
-// Explains a condition that doesn't hold. It follows every attempt to pass the tests, and adds the
-// beliefs that the attempt considered or ran into, or else the one that it lacked.
-pub fn add_hindrances(
-  edit cited: Set<Ground>,
-  condition: Condition,
-  beliefs: Beliefs,
-  bindings: [Value],
-) {
-  claim every ground in cited { (old cited).has(ground) or is_held(ground, beliefs) }
-
-  var search = Search { condition, beliefs, cited: Set() }
-  _ = search.run(bindings)
-  cited.add_all(search.cited else panic("it was citing"))
 }
 
 spec fn binds(pattern: Pattern, supplier: Argument, belief: Belief, bindings: [Value]) -> Bool {

@@ -15,18 +15,27 @@ const blank = Value.number(0)
 // To pass the test `stuck_at`, its part had to go back and take another belief for the test `to`.
 data Retreat { stuck_at: Size, to: Size }
 
-// `cited` is none unless the search is to explain why the condition doesn't hold. `unswept` has,
-// for each test that has been swept, the first of its part that the sweep stopped short of.
-type Search {
+// Follows a search, and has no say in it.
+trait Witness {
+  // The attempt has just gone on from having tried `start` of the test's options.
+  observe(edit self, test: Test, attempt: Attempt, start: Size) fails Mistake
+}
+
+type Nobody {}
+
+Nobody is Witness {
+  fn observe(edit self, _test: Test, _attempt: Attempt, _start: Size) {}
+}
+
+// `unswept` has, for each test that has been swept, the first of its part that the sweep stopped
+// short of.
+type Search<W: Witness> {
   condition: read Condition,
   beliefs: read Beliefs,
-  cited: Set<Ground>? = none,
+  witness: W,
   retreats: List<Retreat> = [],
   unswept: Map<Size, Size> = Map(),
 }
-  claim if @cited is some(cited) {
-    every ground in cited { is_held(ground, @beliefs) }
-  }
 
 spec fn Attempt.is_viable(self, condition: Condition, beliefs: Beliefs) -> Bool {
   condition.is_viable(@test, @tried, @bindings, beliefs)
@@ -166,7 +175,7 @@ fn Search.advance(edit self, edit attempt: Attempt) -> Attempt? {
 
   (test, start) = (@condition.tests[attempt.test], attempt.tried)
   extended = attempt.pass(test, @beliefs)
-  if edit @cited is some(cited) { cite(edit cited, test, @beliefs, attempt, start) }
+  @witness.observe(test, attempt, start)
   @condition.attempt(@condition.parts[attempt.test], attempt.test + 1, try extended)
 }
 
@@ -189,39 +198,5 @@ fn Attempt.pass(edit self, test: Test, beliefs: Beliefs) -> List<Value>? {
       if replace(edit @tried, 1) > 0 { return none }
       if compare(left, comparison, right, @bindings) { @bindings } else { none }
     }
-  }
-}
-
-// Adds the beliefs that the attempt has considered or run into since it had tried `start`, or else
-// the one that it lacked.
-fn cite(edit cited: Set<Ground>, test: Test, beliefs: Beliefs, attempt: Attempt, start: Size) {
-  claim every ground in cited { (old cited).has(ground) or is_held(ground, beliefs) }
-
-  match test {
-    :believed(pattern, _) => {
-      wanted = pattern.outline(attempt.bindings)
-      var has_considered = start > 0
-      for position in start..attempt.tried {
-        belief = beliefs.by_topic.value_at(position)
-        if not (belief.is_true and wanted.concerns(belief.fact)) { continue }
-        has_considered = true
-        cited.add(:belief(belief))
-      }
-
-      if not has_considered {
-        cited.add(absence(wanted, beliefs) else panic("a filter concerns all that it matches"))
-      }
-    }
-    :not_believed(selector) => {
-      if start > 0 { return }
-      unwanted = selector.filter(attempt.bindings)
-      for _, belief in beliefs.by_topic {
-        if belief.is_true and unwanted.matches(belief.fact) {
-          cited.add(:belief(belief))
-          return
-        }
-      }
-    }
-    :compare(_, _, _) => {}
   }
 }
