@@ -7,8 +7,8 @@ spec fn Condition.padded(self, bindings: [Value], test: Int) -> [Value] {
   bindings + range_list(0, max(@known[test] - bindings.size, 0)).map(_ => blank)
 }
 
-// Whether a part might pass all of its tests from `test` on, with none of the first `tried` beliefs
-// for that one.
+// Whether a part might pass all of its tests from `test` on, with none of the first `tried` options
+// of that one.
 spec fn Condition.is_viable(
   self,
   test: Int,

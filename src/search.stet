@@ -5,11 +5,13 @@
 // to each belief when trying every mix would first come to it. It only leaves out the repeats.
 part of conditions
 
-// A part has passed its tests before `test` with these bindings, in which other parts' variables
-// are blank. `tried` counts the beliefs that have been tried for the test, or is 1 once a test
-// that needs none has been.
+// A part has passed its tests before `test` with these bindings, and has tried the first `tried` of
+// that test's options. A pattern has an option for each belief, and any other test has just one.
 data Attempt { test: Size, bindings: List<Value>, tried: Size = 0 }
 
+// A variable is a position in the bindings, so an attempt needs a filler for other parts'
+// variables. Any value would do, since no test uses another part's variable. That's the claim on
+// Condition. Nor does a blank reach a solution, whose bindings `solve` works out afresh.
 const blank = Value.number(0)
 
 // To pass the test `stuck_at`, its part had to go back and take another belief for the test `to`.
@@ -55,7 +57,7 @@ fn Condition.attempt(self, part: Int, from: Size, take bindings: List<Value>) ->
   Attempt { test, bindings }
 }
 
-// Returns how many beliefs each test passes over in the first solution, or none if there isn't one.
+// Returns how many options each test passes over in the first solution, or none if there isn't one.
 fn Search.run(edit self, bindings: [Value]) -> List<Size>? {
   spec is_possible = bindings.size == (old @condition).given()
     and can_hold((old @condition).tests, old @beliefs, bindings)
@@ -179,10 +181,13 @@ fn Search.advance(edit self, edit attempt: Attempt) -> Attempt? {
   @condition.attempt(@condition.parts[attempt.test], attempt.test + 1, try extended)
 }
 
+// Tries the test's options until one passes, and returns the bindings that it gives.
 fn Attempt.pass(edit self, test: Test, beliefs: Beliefs) -> List<Value>? {
+  option_count = if test is :believed(_, _) { beliefs.by_topic.size } else { 1 }
+  if @tried >= option_count { return none }
   match test {
     :believed(pattern, supplier) => {
-      while @tried < beliefs.by_topic.size {
+      while @tried < option_count {
         belief = beliefs.by_topic.value_at(@tried)
         @tried += 1
         if bind_belief(pattern, supplier, belief, @bindings) is some(extended) { return extended }
@@ -191,11 +196,11 @@ fn Attempt.pass(edit self, test: Test, beliefs: Beliefs) -> List<Value>? {
       none
     }
     :not_believed(selector) => {
-      if replace(edit @tried, 1) > 0 { return none }
+      @tried += 1
       if absence(selector.filter(@bindings), beliefs) is none { none } else { @bindings }
     }
     :compare(left, comparison, right) => {
-      if replace(edit @tried, 1) > 0 { return none }
+      @tried += 1
       if compare(left, comparison, right, @bindings) { @bindings } else { none }
     }
   }
