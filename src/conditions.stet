@@ -120,9 +120,15 @@ pub fn solve(condition: Condition, beliefs: Beliefs, bindings: [Value]) -> Solut
     justifies(condition.tests, bindings, solution.grounds, solution.bindings)
   }
 
+  // Unless the parts can multiply, backtracking never goes through one part for another's sake. So
+  // a search would save nothing, and setting one up would slow down most conditions.
   if not condition.can_multiply { return solve_whole(condition.tests, beliefs, bindings, []) }
   var search = Search { condition, beliefs, witness: Nobody {} }
   skips = try search.run(bindings)
+
+  // The search is proved right only when it finds nothing. So the beliefs that it picked are
+  // replayed through the whole condition, which also gives the bindings and grounds. This is the
+  // check on every call that README.md promises, that the parts' answers fit together.
   solve_whole(condition.tests, beliefs, bindings, skips) else panic("the parts share no variable")
 }
 

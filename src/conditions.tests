@@ -97,6 +97,27 @@ test "conditions are answered as by listing every solution" (seed: u32) {
   }
 }
 
+test "the example in search.stet cites its beliefs in the order that it says" {
+  run = simulated(`
+    path dock
+    robot ada at dock {
+      plan p on goal g if shelf(S) and cart(C) and bin(S, B) and C > 1 and label(B) {}
+    }
+    tell ada shelf(1); tell ada shelf(2); tell ada cart(1); tell ada cart(2)
+    tell ada bin(1, a); tell ada bin(1, b); tell ada bin(2, c); tell ada bin(2, d)
+    ask ada g
+    `)
+
+  cited = run.journal.entry(run.journal.last_number()).grounds.map(ground => match ground {
+    :belief(belief) => "{belief}"
+    :no_belief(filter) => "no {filter}"
+  })
+
+  expect cited.join(", ")
+    == "shelf(1), cart(1), bin(1, a), bin(1, b), cart(2), "
+      + "no label(a), no label(b), shelf(2), bin(2, c), bin(2, d), no label(c), no label(d)"
+}
+
 fn term(edit rng: Rng, variables: [Text]) -> Text {
   if variables.is_empty() or rng.chance(0.1) { return "{rng.below(3)}" }
   copy variables[rng.below(variables.size)]

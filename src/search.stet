@@ -3,6 +3,22 @@
 // It has to end just as trying every mix of beliefs in order would: with the same solution, the
 // same citations in the same order, or the same mistake. So it takes the tests in order, and comes
 // to each belief when trying every mix would first come to it. It only leaves out the repeats.
+//
+// In this example, tests 0, 2 and 4 are one part, and 1 and 3 are another:
+//
+//     0            1           2             3         4
+//     shelf(S) and cart(C) and bin(S, B) and C > 1 and label(B)
+//
+// The robot believes in shelves 1 and 2, carts 1 and 2, bins a and b on shelf 1, and bins c and d
+// on shelf 2. It knows of no label.
+//
+// 1. The search takes shelf 1, cart 1 and bin a, and gets stuck at test 3. No other bin could help,
+//    but trying every mix would come to bin b before cart 2. So it *sweeps* test 2: a copy of that
+//    attempt tries the bins that are left, and follows each no further than test 3.
+// 2. Cart 2 passes. The search notes that *retreat*, from test 3 to test 1, and still has bin a.
+// 3. Neither bin a nor bin b has a label, so it takes shelf 2. It keeps cart 2, but trying every
+//    mix would start over with cart 1, and go through both bins while stuck at test 3. The retreat
+//    says so, and the search sweeps bins c and d before it looks for either's label.
 part of conditions
 
 // A part has passed its tests before `test` with these bindings, and has tried the first `tried` of
@@ -78,6 +94,8 @@ fn Search.run(edit self, bindings: [Value]) -> List<Size>? {
     if not @get_past(test, edit stacks) { return none }
   }
 
+  // The option that passed a test is the last that its attempt tried. The attempt on top of a stack
+  // is past the last test, and has tried none.
   var skips = List<Size>.filled(stacks.size, 0)
   for stack in stacks {
     for attempt in stack {
