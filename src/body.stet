@@ -2,18 +2,18 @@
 // forever. So a plan takes the body at its first physical step, or from its start if it's
 // exclusive, and keeps it until it and its failure handler are over. Meanwhile only its subgoals
 // can borrow it, and only an intention of higher priority can take it away.
-//
-// A job is a top-level goal or a reaction, with all its subgoals. It may have let go of the body,
-// or lent it, when more urgent work moves the robot. It's then called away, and has to go back
-// before it picks or puts anything.
 part of robot
 
 // A goal whose plan has taken the body, and the tick in which it did. The latest of them has it.
 data Hold { goal: Int, since: Int }
 
 // `errand` is the goal of the intention's outermost plan that had the body. `place` is where it
-// has to go back to. `entry` is for the last time that it lost the body, if it ever did.
-data Interruption { errand: Int, place: Text, entry: Int? = none }
+// has to go back to.
+data Interruption { errand: Int, place: Text, origin: Origin }
+
+type Origin =
+  | lost_body(entry: Int)  // `entry` is for the last time that another intention took the body
+  | called_away            // nobody took it, but the job has to go back (called_away.stet)
 
 // These say what the rules about the body mean in the claims. `id` is the goal that an intention is
 // working on.
@@ -139,44 +139,14 @@ fn Robot.interrupt_holder(edit self, id: Int, edit journal: Journal) {
   holder = @holder else return
   if @can_borrow(id) { return }
   intention = @intention(holder)
-  entry = journal.record(@step_entry(id, :interrupted(intention)))
-  @interrupt(holder, entry)
+  origin = Origin.lost_body(journal.record(@step_entry(id, :interrupted(intention))))
+
+  // One that's interrupted again keeps its first place.
+  @interruptions.get_or_insert(intention, @new_interruption(holder, origin)).origin = origin
 }
 
-// The goal's intention has to go back to where its job left off, unless it has a place already.
-fn Robot.interrupt(edit self, id: Int, entry: Int?) {
-  intention = @intention(id)
-  first = Interruption { errand: @holds[intention][0].goal, place: @left_off(id) }
-  @interruptions.get_or_insert(intention, first).entry = entry
-}
-
-// Where the goal's job was called away from, or else where the robot is.
-fn Robot.left_off(self, id: Int) -> Text {
-  if @called_from.get(@goals.root(id)) is some(some(place)) { place } else { @place }
-}
-
-// Whether the goal is about to pick or put somewhere other than where its job left off.
-fn Robot.must_go_back(self, id: Int) -> Bool {
-  @goals.goal(id).run is some(run)
-    and @next_statement(run)?.step is some(:pick(_) | :put(_))
-    and not @is_interrupted(id)
-    and @left_off(id) != @place
-}
-
-// The goal's job goes on from wherever the robot is.
-fn Robot.forget_call(edit self, id: Int) {
-  if edit @called_from.get(@goals.root(id)) is some(place) { place = none }
-}
-
-// The goal's intention has just moved the robot, which has yet to see where it is now.
-fn Robot.call_others_away(edit self, id: Int) {
-  priority = @priority(@active_goals[@intention(id)])
-  if priority == 0 { return }
-  own = @goals.root(id)
-  for job, edit place in @called_from {
-    least = if @goals.goal(job).run is some(run) { @plans[run.plan].priority } else { 0 }
-    if job != own and priority > least and place is none { place = @place }
-  }
+fn Robot.new_interruption(self, id: Int, origin: Origin) -> Interruption {
+  Interruption { errand: @holds[@intention(id)][0].goal, place: @left_off(id), origin }
 }
 
 // A plan's subgoals end before it does, so if it has a hold, that's its intention's last. An
@@ -198,19 +168,20 @@ fn Robot.release_body(edit self, id: Int) {
 // `id` is the goal that it's working on, but the steps are its errand's.
 fn Robot.resume(edit self, id: Int, edit journal: Journal, act: fn(Action) -> Refusal?) {
   intention = @intention(id)
-  Interruption { errand, place, entry } = copy @interruptions[intention]
+  Interruption { errand, place, origin } = copy @interruptions[intention]
+  setbacks: List<Int> = if origin is :lost_body(entry) { [entry] } else { [] }
   is_going = @goals.goal(id).run is some(run) and @next_statement(run)?.step is some(:go(_))
-  setbacks: List<Int> = if entry is some(number) { [number] } else { [] }
-  if is_going or place == @place {
+  can_resume = is_going or place == @place
+  if can_resume {
     journal.record(Entry { ..@step_entry(errand, :resumed), setbacks })
-    @interruptions.swap_remove(intention)
-    @forget_call(id)
-    if @goals.goal(id).run is not none { @settle(id, edit journal) }
-  } else if @move_toward(errand, place, setbacks, edit journal, act) is none {
-    // The errand has failed. If it has a handler, that goes on from here.
-    @interruptions.swap_remove(intention)
-    @forget_call(id)
+  } else if @move_toward(errand, place, setbacks, edit journal, act) is not none {
+    return
   }
+
+  // It has resumed, or else the errand has failed on the way, and any handler goes on from here.
+  @interruptions.swap_remove(intention)
+  @end_call(id)
+  if can_resume and @goals.goal(id).run is not none { @settle(id, edit journal) }
 }
 
 // Achieving an interrupted errand would end the interruption. So one that's complete has to resume

@@ -230,7 +230,7 @@ fn Robot.retire_subgoals(edit self, closed: [Int], cause: Int, edit journal: Jou
 // Hands a closed goal's intention back to the goal that was waiting for it, or else ends it.
 fn Robot.retire(edit self, id: Int) {
   @release_body(id)
-  @called_from.swap_remove(id)
+  @forget_standing(id)
   intention = @goals.goal(id).intention
   if @waiting_parent(id) is some(parent) {
     @active_goals[intention] = parent

@@ -1,6 +1,6 @@
 // One robot's mind and its reasoning cycle. It's never given the warehouse: it learns through
 // `perceive`, and acts through a function that only says whether an action worked.
-part news, steps, outcomes, body
+part news, steps, outcomes, body, called_away
 
 import ./beliefs { Belief, Beliefs }
 import ./choice { Candidate, Occasion, Options }
@@ -76,9 +76,8 @@ pub type Robot {
   // The intentions that have yet to resume.
   interruptions: Map<Int, Interruption> = Map(),
 
-  // The jobs that have taken a physical step, by their top goals. One that's called away has the
-  // place that the robot was first moved from.
-  called_from: Map<Int, Text?> = Map(),
+  // Whether each job is called away, by its top goal. This belongs to called_away.stet.
+  standings: Map<Int, Standing> = Map(),
 
   // The goals that were delegated to it, by the entry that sent each.
   assignments: Map<Int, Int> = Map(),
@@ -188,13 +187,10 @@ pub fn Robot.take_turn(edit self, edit journal: Journal, act: fn(Action) -> Refu
   id = @active_goals[intention]
   if not @goals.is_open(id) { panic("a goal that has ended never gets a turn") }
 
-  if @must_go_back(id) {
-    @take_body(id, edit journal)
-    @interrupt(id, none)
-  }
-
   if @is_interrupted(id) {
     @resume(id, edit journal, act)
+  } else if @must_go_back(id) {
+    @start_back(id, edit journal, act)
   } else if @goals.goal(id).run is none {
     @choose_plan(id, edit journal)
   } else {

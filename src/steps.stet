@@ -10,7 +10,7 @@ fn Robot.take_step(edit self, id: Int, edit journal: Journal, act: fn(Action) ->
   Statement { step, line } = copy (@next_statement(@run(id)) else panic("the plan has a step left"))
   if step.is_physical() {
     @take_body(id, edit journal)
-    @called_from[@goals.root(id)] = none
+    @note_physical_step(id)
   }
 
   match step {
