@@ -7,6 +7,10 @@ pub type Source = sight | word(speaker: Text, message: Int, was_seen: Bool)
 
 pub fn Source.began_as_sighting(self) -> Bool { self is :sight | :word(_, _, true) }
 
+pub fn Source.message(self) -> Int? {
+  if self is :word(_, sent, _) { sent } else { none }
+}
+
 pub const own_eyes = "sight"
 
 // What `from` matches in a plan.
@@ -34,10 +38,12 @@ pub Belief is Shown {
   }
 }
 
+// Old news changes nothing. Any other news takes the place of what was held on its topic.
 pub type Revision =
-  | already_known
-  | outdated
-  | new_supplier(former: Value)  // a newer report of what's believed came from someone else
+  | redundant                    // old news that agrees with what's believed
+  | outdated                     // old news that contradicts it
+  | renewed                      // it agrees, and the belief now has its age and its supplier
+  | new_supplier(former: Value)  // the same, when it's a report of a fact from someone else
   | changed(lost: Fact?)         // `lost` is the fact that the news contradicted
 
 pub type Beliefs {
@@ -103,7 +109,7 @@ spec fn Beliefs.answer_to(self, topic: Fact) -> Fact? {
 }
 
 pub fn Beliefs.revise(edit self, news: Belief) -> Revision {
-  // All news is believed but hearsay that's old, and only its own topic changes.
+  // A robot believes its eyes, and any hearsay that isn't old. Only the news's own topic changes.
   spec topic = news.fact.topic()
   spec is_old = news.source is not :sight
     and ((old self).has_looked_since(news) or (old self).knows_better(news))
@@ -118,13 +124,12 @@ pub fn Beliefs.revise(edit self, news: Belief) -> Revision {
   spec believed = (old self).answer_to(topic)
   spec former = (old @by_topic).get(topic)?.source.supplier()
   claim if (believed == news.fact) == news.is_true {
-    if news.is_true
-        and news.source is not :sight
-        and not is_old
-        and former != news.source.supplier() {
+    if is_old {
+      result is :redundant
+    } else if news.is_true and news.source is not :sight and former != news.source.supplier() {
       result is :new_supplier(named) and named == former
     } else {
-      result is :already_known
+      result is :renewed
     }
   } else if is_old {
     result is :outdated
@@ -137,11 +142,8 @@ pub fn Beliefs.revise(edit self, news: Belief) -> Revision {
 
   // An echo changes nothing, not even the supplier, and gives nothing to trace or react to.
   claim if (old @by_topic).get(topic) is some(held) and news.echoes(held) {
-    identical(self, old self) and result is :already_known
+    identical(self, old self) and result is :redundant
   }
-
-  // A robot believes its eyes.
-  claim if news.source is :sight { @by_topic.get(news.fact.topic()) == news }
 
   // Hearsay never replaces a sighting that's as recent, whoever made it.
   claim every key, seen in old @by_topic {
@@ -154,7 +156,7 @@ pub fn Beliefs.revise(edit self, news: Belief) -> Revision {
 
   is_known = @holds(news.fact) == news.is_true
   if @is_outdated(news) {
-    return if is_known { :already_known } else { :outdated }
+    return if is_known { :redundant } else { :outdated }
   }
 
   replaced = @by_topic.put(news.fact.topic(), news)
@@ -162,9 +164,9 @@ pub fn Beliefs.revise(edit self, news: Belief) -> Revision {
     return :changed(if replaced is some(held) and held.is_true { held.fact } else { none })
   }
 
-  if not news.is_true or news.source is :sight { return :already_known }
+  if not news.is_true or news.source is :sight { return :renewed }
   supplier = replaced?.source.supplier() else panic("it was believed")
-  if supplier == news.source.supplier() { :already_known } else { :new_supplier(supplier) }
+  if supplier == news.source.supplier() { :renewed } else { :new_supplier(supplier) }
 }
 
 pub spec fn Beliefs.last_look(self, percept: Text, place: Text) -> Int? {

@@ -18,8 +18,16 @@ test "a new count replaces the old one" {
 test "seeing what was heard changes only the source" {
   var beliefs = Beliefs()
   _ = beliefs.revise(heard(bolts(3), 1))
-  expect beliefs.revise(seen(bolts(3), 4)) == :already_known
+  expect beliefs.revise(seen(bolts(3), 4)) == :renewed
   expect beliefs.about(bolts(3)) == seen(bolts(3), 4)
+}
+
+test "a report of what's believed counts only if it's newer, and says if its speaker is new" {
+  var beliefs = Beliefs()
+  _ = beliefs.revise(seen(bolts(3), 4))
+  expect beliefs.revise(heard(bolts(3), 4)) == :redundant
+  expect beliefs.revise(heard(bolts(3), 5)) == :new_supplier(:name("sight"))
+  expect beliefs.revise(heard(bolts(3), 6)) == :renewed
 }
 
 test "news has to be newer than a sighting, and said later than other news" {
@@ -34,7 +42,7 @@ test "news has to be newer than a sighting, and said later than other news" {
 test "having seen a clear way refutes older news that it's blocked" {
   var beliefs = Beliefs()
   ramp = facts.blocked("ramp")
-  expect beliefs.revise(Belief { ..seen(ramp, 5), is_true: false }) == :already_known
+  expect beliefs.revise(Belief { ..seen(ramp, 5), is_true: false }) == :renewed
   expect beliefs.revise(heard(ramp, 4)) == :outdated
   expect beliefs.revise(heard(ramp, 6)) == :changed(none)
   expect beliefs.revise(Belief { ..heard(ramp, 7), is_true: false }) == :changed(ramp)

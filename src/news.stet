@@ -1,6 +1,11 @@
 // How a robot takes in what it sees and hears, and starts reacting to it.
 part of robot
 
+// Something that plans may react to.
+type Stimulus =
+  | change(Prompt)                                    // a belief was gained or lost
+  | new_supplier(Prompt, listeners: List<Candidate>)  // only who supplied it has changed
+
 // Whether the letter is to this robot, and tells it of the belief.
 spec fn conveys(letter: Letter, robot: Text, belief: Belief) -> Bool {
   (letter.message.to == robot or (letter.message.to == everyone and letter.from != robot))
@@ -28,10 +33,10 @@ pub fn Robot.perceive(edit self, view: View, mail: [Letter], edit journal: Journ
   // The journal has what the warehouse and the other robots did, so a robot only writes to it.
   claim never uses Journal.entry
 
-  var prompts = List<Prompt>()
+  var stimuli = List<Stimulus>()
   @place = view.place
   for sighting in senses.sightings(view, @beliefs, @missed.take(), journal.tick) {
-    prompts.append(@learn(sighting, edit journal))
+    stimuli.append(@learn(sighting, edit journal))
   }
 
   @beliefs.record_look("stock", view.place, journal.tick)
@@ -40,7 +45,7 @@ pub fn Robot.perceive(edit self, view: View, mail: [Letter], edit journal: Journ
   for letter in mail {
     if not letter.is_for(@name) { continue }
     match letter.message.content {
-      :tell(fact, is_true) => prompts.append(@learn(letter.news(fact, is_true), edit journal))
+      :tell(fact, is_true) => stimuli.append(@learn(letter.news(fact, is_true), edit journal))
       :ask(fact) => @pursue(fact, letter.from, none, @new_intention(), letter.sent, edit journal)
       :delegate(fact) => {
         id = @pursue(fact, letter.from, none, @new_intention(), letter.sent, edit journal)
@@ -51,58 +56,83 @@ pub fn Robot.perceive(edit self, view: View, mail: [Letter], edit journal: Journ
     }
   }
 
-  for prompt in prompts { @react(prompt, edit journal) }
+  for stimulus in stimuli { @react(stimulus, edit journal) }
 }
 
-// Returns the changes that plans may react to.
-fn Robot.learn(edit self, news: Belief, edit journal: Journal) -> List<Prompt> {
-  message: Int? = if news.source is :word(_, sent, _) { sent } else { none }
-  revision = @beliefs.revise(news)
-  if revision is :outdated {
-    journal.record(Entry { actor: @name, event: :ignored(news), cause: message })
+fn Robot.learn(edit self, news: Belief, edit journal: Journal) -> List<Stimulus> {
+  match @beliefs.revise(news) {
+    :redundant | :renewed => []
+    :outdated => {
+      journal.record(Entry { actor: @name, event: :ignored(news), cause: news.source.message() })
+      []
+    }
+    :new_supplier(former) => {
+      listeners = @new_listeners(news, former)
+      if listeners.is_empty() {
+        []
+      } else {
+        [:new_supplier(@notice(news, edit journal), listeners)]
+      }
+    }
+    :changed(lost) => changes(@notice(news, edit journal), lost, news.is_true)
   }
+}
 
-  if revision is :already_known | :outdated { return [] }
-  var prompt = Prompt {
-    occasion: Occasion { trigger: :belief, fact: news.fact, supplier: news.source.supplier() },
-  }
+fn occasion_of(news: Belief) -> Occasion {
+  Occasion { trigger: :belief, fact: news.fact, supplier: news.source.supplier() }
+}
 
-  if revision is :new_supplier(former) {
-    prompt.former = former
-    if @triggered(prompt).is_empty() { return [] }
-  }
+// Traces the news, and returns the prompt for a reaction to believing it.
+fn Robot.notice(self, news: Belief, edit journal: Journal) -> Prompt {
+  occasion = occasion_of(news)
 
   // The trace already shows where a robot goes and what it picks up.
   if Percept.from_name(news.fact.name) is some(:at | :holding) {
-    prompt.grounds.push(:belief(news))
-  } else {
-    prompt.cause = journal.record(Entry { actor: @name, event: :learned(news), cause: message })
+    return Prompt { occasion, grounds: [:belief(news)] }
   }
 
-  var prompts = List<Prompt>()
-  if revision is :changed(some(fact)) {
-    prompts.push(Prompt {
-      ..prompt,
-      occasion: Occasion { ..prompt.occasion, trigger: :lost, fact },
-    })
-  }
-
-  if news.is_true { prompts.push(prompt) }
-  prompts
+  entry = Entry { actor: @name, event: :learned(news), cause: news.source.message() }
+  Prompt { occasion, cause: journal.record(entry) }
 }
 
-// The plans whose triggers fit. A new supplier only triggers those that didn't fit the former one.
-fn Robot.triggered(self, prompt: Prompt) -> List<Candidate> {
-  fitting = choice.candidates(@plans, @name, prompt.occasion)
-  supplier = prompt.former else return fitting
-  fitted = choice.candidates(@plans, @name, Occasion { ..prompt.occasion, supplier })
+// A new count is both a loss and a gain, in that order. A denial gains nothing.
+fn changes(take gain: Prompt, lost: Fact?, is_true: Bool) -> List<Stimulus> {
+  var stimuli = List<Stimulus>()
+  if lost is some(fact) {
+    occasion = Occasion { ..gain.occasion, trigger: :lost, fact }
+    stimuli.push(:change(Prompt { ..gain, occasion }))
+  }
+
+  if is_true { stimuli.push(:change(gain)) }
+  stimuli
+}
+
+// The plans whose triggers fit the news, and didn't fit it from its former supplier.
+fn Robot.new_listeners(self, news: Belief, former: Value) -> List<Candidate> {
+  occasion = occasion_of(news)
+  fitting = choice.candidates(@plans, @name, occasion)
+  fitted = choice.candidates(@plans, @name, Occasion { ..occasion, supplier: former })
   fitting.filter(candidate => fitted.all(other => other.plan != candidate.plan))
+}
+
+fn Robot.react(edit self, stimulus: Stimulus, edit journal: Journal) {
+  match stimulus {
+    :change(prompt) => {
+      @start_reactions(prompt, choice.candidates(@plans, @name, prompt.occasion), edit journal)
+    }
+    :new_supplier(prompt, listeners) => @start_reactions(prompt, listeners, edit journal)
+  }
 }
 
 // Every plan that applies gets an intention of its own, so one role's reaction can't hide
 // another's.
-fn Robot.react(edit self, prompt: Prompt, edit journal: Journal) {
-  for candidate in @triggered(prompt) {
+fn Robot.start_reactions(
+  edit self,
+  prompt: Prompt,
+  candidates: [Candidate],
+  edit journal: Journal,
+) {
+  for candidate in candidates {
     if solve(@plans[candidate.plan].condition, @beliefs, candidate.bindings) is not none {
       @take_on(prompt, [candidate], none, @new_intention(), edit journal)
     }

@@ -17,14 +17,8 @@ import ./scenario { Design }
 import ./senses { Action, Refusal, View }
 import ./tree { Tree, is_below, root_of }
 
-// What gives rise to a goal, and how the journal should account for it. If only a belief's supplier
-// has changed, `former` is the one before.
-data Prompt {
-  occasion: Occasion,
-  cause: Int? = none,
-  grounds: List<Ground> = [],
-  former: Value? = none,
-}
+// What gives rise to a goal, and how the journal should account for it.
+data Prompt { occasion: Occasion, cause: Int? = none, grounds: List<Ground> = [] }
 
 // A goal that a plan has handed on. `sent` is the entry for that.
 data Delegation { to: Text, goal: Fact, sent: Int }
@@ -121,7 +115,7 @@ fn Robot.take_on(
   intention: Int,
   edit journal: Journal,
 ) -> ignorable Int {
-  Prompt { occasion, cause, grounds, .. } = prompt
+  Prompt { occasion, cause, grounds } = prompt
   taken_on = journal.last_number() + 1
   inherited = if parent is some(above) { @priority(above) } else { 0 }
   goal = Goal { occasion, intention, options: Options(candidates), taken_on, inherited }

@@ -126,7 +126,7 @@ fn Robot.forget(edit self, id: Int, filter: Filter, edit journal: Journal) {
   for belief in lost { @beliefs.forget(belief.fact) }
   for belief in lost {
     occasion = Occasion { trigger: :lost, fact: belief.fact, supplier: :name(@name) }
-    @react(Prompt { occasion, cause }, edit journal)
+    @react(:change(Prompt { occasion, cause }), edit journal)
   }
 
   @advance(id, edit journal)
