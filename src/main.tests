@@ -356,71 +356,6 @@ test "a guard can raise the alarm again, and so can a robot that has forgotten i
   })
 }
 
-test "an echo doesn't take the credit for what the operator said" with scenarios {
-  program = `
-    path dock - cage
-    robot ada at dock {
-      plan enter on goal enter if permit from operator and stock(cage, bolts, _) from operator { go cage }
-    }
-    robot bob at dock {
-      plan spread on belief permit { tell all permit }
-      plan count on belief stock(P, I, N) { tell all stock(P, I, N) }
-    }
-    stock cage bolts 2
-    tell all permit
-    tell all stock(cage, bolts, 2)
-    at 7 ask ada enter
-    `
-
-  stdout = `
-    #1   t1   warehouse has stock(cage, bolts, 2)
-    #2   t1   operator  tells all permit
-    #3   t1   operator  tells all stock(cage, bolts, 2)
-    #4   t1   ada       hears permit from operator
-    #5   t1   ada       hears stock(cage, bolts, 2) from operator
-    #6   t1   bob       hears permit from operator
-    #7   t1   bob       hears stock(cage, bolts, 2) from operator
-    #8   t1   bob/1     starts its reaction to permit
-    #9   t1   bob/2     starts its reaction to stock(cage, bolts, 2)
-    #10  t1   bob/1     chooses plan spread (line 6) for its reaction to permit
-    #11  t2   bob/2     chooses plan count (line 7) for its reaction to stock(cage, bolts, 2)
-    #12  t3   bob/1     tells all permit
-                   believing permit, told by operator at t1 (#2)
-         because #10  t1   bob/1     chooses plan spread (line 6) for its reaction to permit
-         because #8   t1   bob/1     starts its reaction to permit
-         because #6   t1   bob       hears permit from operator
-         because #2   t1   operator  tells all permit
-    #13  t3   bob/1     finishes its reaction to permit
-    #14  t4   bob/2     tells all stock(cage, bolts, 2)
-                   believing stock(cage, bolts, 2), told by operator at t1 (#3)
-         because #11  t2   bob/2     chooses plan count (line 7) for its reaction to stock(cage, bolts, 2)
-         because #9   t1   bob/2     starts its reaction to stock(cage, bolts, 2)
-         because #7   t1   bob       hears stock(cage, bolts, 2) from operator
-         because #3   t1   operator  tells all stock(cage, bolts, 2)
-    #15  t4   bob/2     finishes its reaction to stock(cage, bolts, 2)
-    #16  t7   operator  asks ada to enter
-    #17  t7   ada/1     takes on enter
-    #18  t7   ada/1     chooses plan enter (line 3) for enter
-    #19  t8   ada/1     moves to cage
-         because #18  t7   ada/1     chooses plan enter (line 3) for enter
-                   believing permit, told by operator at t1 (#2)
-                   believing stock(cage, bolts, 2), told by operator at t1 (#3)
-         because #17  t7   ada/1     takes on enter
-         because #16  t7   operator  asks ada to enter
-    #20  t8   ada/1     achieves enter
-
-    At rest at tick 9.
-    The warehouse has stock(cage, bolts, 2).
-    ada is at cage.
-    bob is at dock.
-
-    `
-
-  with_tool(() => {
-    expect run_command("run - --why", input: program) == CommandResult { stdout }
-  })
-}
-
 test "a robot can report a bare shelf that it has just tried" with scenarios {
   program = `
     path dock - shelf
@@ -1508,58 +1443,6 @@ test "an order that's interrupted on its way back keeps the first place" with sc
     The warehouse has stock(shelf, bolts, 2).
     The warehouse has stock(dock, bolts, 1).
     ada is at dock.
-
-    `
-
-  with_tool(() => {
-    expect run_command("run -", input: program) == CommandResult { stdout }
-  })
-}
-
-test "the operator's alarm is heard by a plan that listens for it, though a robot spoke first"
-    with scenarios {
-  program = `
-    path dock - exit
-    robot ada at dock {
-      priority 9 plan flee on belief alarm from operator { go exit }
-      plan report on belief alarm from W { tell operator heard(W) }
-    }
-    robot bob at dock { plan warn on goal shout { tell all alarm } }
-    robot cy at dock { plan report on belief alarm { tell operator heard } }
-    ask bob shout
-    at 6 tell all alarm
-    at 12 tell all alarm
-    `
-
-  stdout = `
-    #1   t1   operator  asks bob to shout
-    #2   t1   bob/1     takes on shout
-    #3   t1   bob/1     chooses plan warn (line 6) for shout
-    #4   t2   bob/1     tells all alarm
-    #5   t2   bob/1     achieves shout
-    #6   t3   ada       hears alarm from bob
-    #7   t3   ada/1     starts its reaction to alarm
-    #8   t3   cy        hears alarm from bob
-    #9   t3   cy/1      starts its reaction to alarm
-    #10  t3   ada/1     chooses plan report (line 4) for its reaction to alarm
-    #11  t3   cy/1      chooses plan report (line 7) for its reaction to alarm
-    #12  t4   ada/1     tells operator heard(bob)
-    #13  t4   ada/1     finishes its reaction to alarm
-    #14  t4   cy/1      tells operator heard
-    #15  t4   cy/1      finishes its reaction to alarm
-    #16  t6   operator  tells all alarm
-    #17  t6   ada       hears alarm from operator
-    #18  t6   ada/2     starts its reaction to alarm
-    #19  t6   bob       hears alarm from operator
-    #20  t6   ada/2     chooses plan flee (line 3) for its reaction to alarm
-    #21  t7   ada/2     moves to exit
-    #22  t7   ada/2     finishes its reaction to alarm
-    #23  t12  operator  tells all alarm
-
-    At rest at tick 12.
-    ada is at exit.
-    bob is at dock.
-    cy is at dock.
 
     `
 

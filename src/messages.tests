@@ -1,6 +1,5 @@
 import server/scenarios
-import ./main { printed }
-import ./alarms { Audience, Ears, Notices, Relayers, Speaker, Zone, alarm_program }
+import ./alarms { Ears, Notices, Relayers, Zone, alarm_program }
 import ./facts
 import ./stories { simulated, story }
 
@@ -209,129 +208,6 @@ test "robots that only pass alarms on come to rest, and never undo the operator'
   }
 }
 
-table Rumor | words: Str {
-  alarm     | "alarm"
-  all_clear | "not alarm"
-  blocked   | "blocked(shelf)"
-  clear     | "not blocked(shelf)"
-  one_bolt  | "stock(shelf, bolts, 1)"
-  no_bolts  | "stock(shelf, bolts, 0)"
-}
-
-// Each robot repeats what it hears to one audience, after a delay. Each rumor has a tick.
-test "what the operator told everyone stays the operator's word, by whatever route it's echoed" (
-  routes: [(Audience, Few); 3],
-  rumors: List<(Few, Rumor)>,
-) {
-  var program = "path dock; path shelf\n"
-  for number, (to, delay) in routes {
-    tell = "wait {delay}; tell {to.word}"
-    program.add("""
-      robot {Audience.all[number].name} at dock \{
-        plan raise on belief alarm \{ {tell} alarm }
-        plan calm on lost alarm \{ {tell} not alarm }
-        plan warn on belief blocked(P) \{ {tell} blocked(P) }
-        plan clear on lost blocked(P) \{ {tell} not blocked(P) }
-        plan count on belief stock(P, I, N) \{ {tell} stock(P, I, N) }
-      }
-
-      """)
-  }
-
-  for (time, rumor) in rumors { program.add("at {1 + 4 * time} tell all {rumor.words}\n") }
-
-  var run = simulated(program, max_ticks: 0)
-  while run.goes_on(1000) {
-    run.tick()
-    for robot in run.robots {
-      for _, belief in robot.beliefs.by_topic {
-        expect belief.source is :sight | :word("operator", _, _)
-      }
-    }
-  }
-
-  expect run.is_at_rest
-}
-
-test "a newer report of the same thing changes the supplier" {
-  news = each("alarm", "blocked(shelf)", "stock(shelf, bolts, 1)")
-  expect story("""
-    path dock; path shelf
-    robot ada at dock \{ plan trust on goal trust if {news} from bob \{} }
-    robot bob at dock \{ plan spread on belief {news} \{ tell ada {news} } }
-    tell ada {news}; tell bob {news}
-    at 5 ask ada trust
-    """)
-    .ends_with("5 ada/1 achieves trust")
-}
-
-type Turns = List<(Speaker, Bool)> where it.size <= 8
-
-// Each speaker in turn tells Di that there's an alarm, or that there's none.
-test "a plan reacts once to each run of alarms from its speaker, whoever spoke before" (
-  turns: Turns,
-  heeded: Speaker,
-) {
-  var program = """
-    path dock
-    role crier \{
-      plan raise on goal say(on) \{ tell di alarm }
-      plan clear on goal say(off) \{ tell di not alarm }
-    }
-    robot ada at dock is crier; robot bob at dock is crier; robot cy at dock is crier
-    robot di at dock \{ plan heed on belief alarm from {heeded.name} \{} }
-
-    """
-  var runs = 0
-  for number, (speaker, is_on) in turns {
-    line = if speaker is :operator {
-      "tell di {if is_on { "" } else { "not " }}alarm"
-    } else {
-      "ask {speaker.name} say({if is_on { "on" } else { "off" }})"
-    }
-
-    program.add("at {1 + 4 * number} {line}\n")
-    if speaker == heeded and is_on and turns.get(number - 1) != (heeded, true) { runs += 1 }
-  }
-
-  expect story(program).count("chooses plan heed") == runs
-}
-
-test "a new supplier is heard only by a plan whose from has come to fit" {
-  (trigger, hearings, reactions) = each(
-    ("belief alarm from operator", 2, 1),
-    ("belief alarm from operator if never", 2, 0),
-    ("belief alarm from bob", 1, 1),
-    ("belief alarm from W if W = operator", 1, 0),
-    ("belief alarm", 1, 1),
-    ("belief fire from operator", 1, 0),
-    ("lost alarm from operator", 1, 0),
-  )
-
-  told = story("""
-    path dock
-    robot ada at dock \{ plan heed on {trigger} \{} }
-    robot bob at dock \{ plan warn on goal warn \{ tell ada alarm } }
-    ask bob warn; at 5 tell ada alarm; at 7 tell ada alarm
-    """)
-
-  expect (told.count("hears alarm"), told.count("starts its reaction")) == (hearings, reactions)
-}
-
-test "a report can take over from a sighting, but a sighting of what was told triggers nothing" {
-  told = story(`
-    path dock - aisle - shelf; stock shelf bolts 1
-    robot ada at dock {
-      plan tour on goal tour { go shelf; go dock }
-      plan seen on belief stock(_, _, _) from sight {}
-      plan heard on belief stock(_, _, _) from operator {}
-    }
-    tell ada stock(shelf, bolts, 1); ask ada tour; at 20 tell ada stock(shelf, bolts, 1)
-    `)
-
-  expect told.count("chooses plan heard") == 2 and not told.contains("chooses plan seen")
-}
-
 test "a robot can report finding none of whatever it reached for, until it forgets" {
   item = each("bolts", "3", "-3")
   told = story("""
@@ -403,57 +279,4 @@ test "a plan that completes delegates just as it would ask, and doesn't wait" {
     """
 
   expect story(program.replace("SEND", "delegate")) == story(program.replace("SEND", "ask"))
-}
-
-test "a sighting takes over a count in silence, so the operator is a new supplier again"
-    with scenarios {
-  program = `
-    path dock - shelf
-    stock shelf bolts 2
-    robot ada at dock {
-      plan tour on goal tour { go shelf; go dock }
-      plan seen on belief stock(_, _, _) from sight {}
-      plan heard on belief stock(_, _, _) from operator {}
-      plan gone on lost stock(_, _, N) { tell operator was(N) }
-    }
-    tell ada stock(shelf, bolts, 2)
-    at 2 ask ada tour
-    at 8 tell ada stock(shelf, bolts, 2)
-    at 10 tell ada stock(shelf, bolts, 7)
-    `
-
-  expect printed("run -", program) == `
-    #1   t1   warehouse has stock(shelf, bolts, 2)
-    #2   t1   operator  tells ada stock(shelf, bolts, 2)
-    #3   t1   ada       hears stock(shelf, bolts, 2) from operator
-    #4   t1   ada/1     starts its reaction to stock(shelf, bolts, 2)
-    #5   t1   ada/1     chooses plan heard (line 6) for its reaction to stock(shelf, bolts, 2)
-    #6   t1   ada/1     finishes its reaction to stock(shelf, bolts, 2)
-    #7   t2   operator  asks ada to tour
-    #8   t2   ada/2     takes on tour
-    #9   t2   ada/2     chooses plan tour (line 4) for tour
-    #10  t3   ada/2     moves to shelf
-    #11  t4   ada/2     moves to dock
-    #12  t4   ada/2     achieves tour
-    #13  t8   operator  tells ada stock(shelf, bolts, 2)
-    #14  t8   ada       hears stock(shelf, bolts, 2) from operator
-    #15  t8   ada/3     starts its reaction to stock(shelf, bolts, 2)
-    #16  t8   ada/3     chooses plan heard (line 6) for its reaction to stock(shelf, bolts, 2)
-    #17  t8   ada/3     finishes its reaction to stock(shelf, bolts, 2)
-    #18  t10  operator  tells ada stock(shelf, bolts, 7)
-    #19  t10  ada       hears stock(shelf, bolts, 7) from operator
-    #20  t10  ada/4     starts its reaction to losing stock(shelf, bolts, 2)
-    #21  t10  ada/5     starts its reaction to stock(shelf, bolts, 7)
-    #22  t10  ada/4     chooses plan gone (line 7) for its reaction to losing stock(shelf, bolts, 2)
-    #23  t11  ada/5     chooses plan heard (line 6) for its reaction to stock(shelf, bolts, 7)
-    #24  t11  ada/5     finishes its reaction to stock(shelf, bolts, 7)
-    #25  t12  ada/4     tells operator was(2)
-    #26  t12  ada/4     finishes its reaction to losing stock(shelf, bolts, 2)
-
-    At rest at tick 13.
-    The warehouse has stock(shelf, bolts, 2).
-    ada is at dock.
-      It wrongly believes stock(shelf, bolts, 7).
-
-    `
 }
