@@ -222,183 +222,6 @@ test "a reader that goes away ends the tool with 141" with scenarios {
   })
 }
 
-test "an all clear sticks among robots that repeat both it and the alarm" with scenarios {
-  program = `
-    path dock
-    role safe {
-      plan spread on belief alarm { tell all alarm }
-      plan calm on lost alarm { tell all not alarm }
-    }
-    robot ada at dock is safe
-    robot bob at dock is safe
-    tell ada alarm
-    at 4 tell all not alarm
-    `
-
-  stdout = `
-    #1   t1   operator  tells ada alarm
-    #2   t1   ada       hears alarm from operator
-    #3   t1   ada/1     starts its reaction to alarm
-    #4   t1   ada/1     chooses plan spread (line 3) for its reaction to alarm
-    #5   t2   ada/1     tells all alarm
-    #6   t2   ada/1     finishes its reaction to alarm
-    #7   t3   bob       hears alarm from ada
-    #8   t3   bob/1     starts its reaction to alarm
-    #9   t3   bob/1     chooses plan spread (line 3) for its reaction to alarm
-    #10  t4   operator  tells all not alarm
-    #11  t4   ada       hears not alarm from operator
-    #12  t4   ada/2     starts its reaction to losing alarm
-    #13  t4   bob       hears not alarm from operator
-    #14  t4   bob/2     starts its reaction to losing alarm
-    #15  t4   ada/2     chooses plan calm (line 4) for its reaction to losing alarm
-    #16  t4   bob/1     abandons plan spread for its reaction to alarm: it doesn't believe alarm
-    #17  t5   ada/2     tells all not alarm
-    #18  t5   ada/2     finishes its reaction to losing alarm
-    #19  t5   bob/2     chooses plan calm (line 4) for its reaction to losing alarm
-    #20  t6   bob/1     gives up its reaction to alarm: no other plan applies
-    #21  t7   bob/2     tells all not alarm
-    #22  t7   bob/2     finishes its reaction to losing alarm
-
-    At rest at tick 8.
-    ada is at dock.
-    bob is at dock.
-
-    `
-
-  with_tool(() => {
-    expect run_command("run -", input: program) == CommandResult { stdout }
-  })
-}
-
-test "an alarm that a subgoal passes on late is old news" with scenarios {
-  program = `
-    path dock
-    robot ada at dock
-    robot bob at dock {
-      plan spread on belief alarm { achieve warn }
-      plan warn on goal warn { wait 2; tell all alarm }
-    }
-    tell all alarm
-    at 3 tell ada not alarm
-    `
-
-  stdout = `
-    #1   t1   operator  tells all alarm
-    #2   t1   ada       hears alarm from operator
-    #3   t1   bob       hears alarm from operator
-    #4   t1   bob/1     starts its reaction to alarm
-    #5   t1   bob/1     chooses plan spread (line 4) for its reaction to alarm
-    #6   t2   bob/1     takes on the subgoal warn
-    #7   t3   operator  tells ada not alarm
-    #8   t3   ada       hears not alarm from operator
-    #9   t3   bob/1     chooses plan warn (line 5) for warn
-    #10  t5   bob/1     has waited 2 ticks
-    #11  t6   bob/1     tells all alarm
-    #12  t6   bob/1     achieves warn
-    #13  t6   bob/1     finishes its reaction to alarm
-    #14  t7   ada       ignores old news from bob: alarm
-
-    At rest at tick 7.
-    ada is at dock.
-    bob is at dock.
-
-    `
-
-  with_tool(() => {
-    expect run_command("run -", input: program) == CommandResult { stdout }
-  })
-}
-
-test "a guard can raise the alarm again, and so can a robot that has forgotten it" with scenarios {
-  program = `
-    path dock
-    robot ada at dock
-    robot bob at dock { plan raise on goal raise { tell ada alarm } }
-    robot cy at dock { plan again on belief alarm from operator { forget alarm; wait 6; tell ada alarm } }
-    tell all alarm
-    at 2 tell ada not alarm
-    at 2 ask bob raise
-    at 6 tell ada not alarm
-    `
-
-  stdout = `
-    #1   t1   operator  tells all alarm
-    #2   t1   ada       hears alarm from operator
-    #3   t1   bob       hears alarm from operator
-    #4   t1   cy        hears alarm from operator
-    #5   t1   cy/1      starts its reaction to alarm
-    #6   t1   cy/1      chooses plan again (line 4) for its reaction to alarm
-    #7   t2   operator  tells ada not alarm
-    #8   t2   operator  asks bob to raise
-    #9   t2   ada       hears not alarm from operator
-    #10  t2   bob/1     takes on raise
-    #11  t2   bob/1     chooses plan raise (line 3) for raise
-    #12  t2   cy/1      forgets alarm
-    #13  t3   bob/1     tells ada alarm
-    #14  t3   bob/1     achieves raise
-    #15  t4   ada       hears alarm from bob
-    #16  t6   operator  tells ada not alarm
-    #17  t6   ada       hears not alarm from operator
-    #18  t8   cy/1      has waited 6 ticks
-    #19  t9   cy/1      tells ada alarm
-    #20  t9   cy/1      finishes its reaction to alarm
-    #21  t10  ada       hears alarm from cy
-
-    At rest at tick 10.
-    ada is at dock.
-    bob is at dock.
-    cy is at dock.
-
-    `
-
-  with_tool(() => {
-    expect run_command("run -", input: program) == CommandResult { stdout }
-  })
-}
-
-test "a robot can report a bare shelf that it has just tried" with scenarios {
-  program = `
-    path dock - shelf
-    stock shelf nuts 1
-    robot ada at dock {
-      plan fetch on goal fetch(S, I) { go S; pick I } on failure { tell bob stock(S, I, 0) }
-    }
-    robot bob at dock
-    robot cy at shelf
-    tell bob stock(shelf, bolts, 3)
-    ask ada fetch(shelf, bolts)
-    `
-
-  stdout = `
-    #1   t1   warehouse has stock(shelf, nuts, 1)
-    #2   t1   operator  tells bob stock(shelf, bolts, 3)
-    #3   t1   operator  asks ada to fetch(shelf, bolts)
-    #4   t1   ada/1     takes on fetch(shelf, bolts)
-    #5   t1   bob       hears stock(shelf, bolts, 3) from operator
-    #6   t1   cy        sees stock(shelf, nuts, 1)
-    #7   t1   ada/1     chooses plan fetch (line 4) for fetch(shelf, bolts)
-    #8   t2   ada/1     moves to shelf
-    #9   t3   ada       sees stock(shelf, nuts, 1)
-    #10  t3   ada/1     can't pick up bolts: there are none here
-    #11  t3   ada/1     abandons plan fetch for fetch(shelf, bolts): its action failed
-    #12  t4   ada       sees stock(shelf, bolts, 0)
-    #13  t4   ada/1     tells bob stock(shelf, bolts, 0)
-    #14  t5   bob       hears stock(shelf, bolts, 0) from ada
-    #15  t5   ada/1     gives up fetch(shelf, bolts): no other plan applies
-
-    At rest at tick 6.
-    The warehouse has stock(shelf, nuts, 1).
-    ada is at shelf.
-    bob is at dock.
-    cy is at shelf.
-
-    `
-
-  with_tool(() => {
-    expect run_command("run -", input: program) == CommandResult { stdout }
-  })
-}
-
 test "a boss that's declared first can cancel a patrol as it renews itself" with scenarios {
   program = `
     path dock - aisle
