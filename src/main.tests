@@ -13,16 +13,24 @@ fn with_tool(scene: fn()) {
   scenarios.run(main, autostart: false, files: [("errand.bots", errand)], scene)
 }
 
+fn outcome_of(command: Str, program: Str) -> CommandResult {
+  var outcome = CommandResult {}
+  with_tool(() => { outcome = run_command(command, input: program) })
+  outcome
+}
+
 // What the command prints, given the program as its standard input. It has to succeed.
 pub fn printed(command: Str, program: Str) -> Text {
-  var stdout = ""
-  with_tool(() => {
-    outcome = run_command(command, input: program)
-    expect (outcome.exit_code, outcome.stderr) == (0, "")
-    stdout = outcome.stdout
-  })
+  outcome = outcome_of(command, program)
+  expect (outcome.exit_code, outcome.stderr) == (0, "")
+  outcome.stdout
+}
 
-  stdout
+// What the command says of a program that it has to refuse before the run.
+pub fn refusal(program: Str) -> Text {
+  outcome = outcome_of("run -", program)
+  expect (outcome.exit_code, outcome.stdout) == (1, "")
+  outcome.stderr
 }
 
 test "run prints the trace and the ending" with scenarios {
@@ -219,85 +227,6 @@ test "a reader that goes away ends the tool with 141" with scenarios {
     process = start_command("run errand.bots")
     process.close_output()
     expect process.wait_for_exit(1m) == 141
-  })
-}
-
-test "a boss that's declared first can cancel a patrol as it renews itself" with scenarios {
-  program = `
-    path dock - aisle
-    robot boss at dock { plan stop on goal stop { cancel ada patrol } }
-    robot ada at dock { plan round on goal patrol { go aisle; go dock; ask Me patrol } }
-    ask ada patrol
-    at 3 ask boss stop
-    `
-
-  stdout = `
-    #1   t1   operator  asks ada to patrol
-    #2   t1   ada/1     takes on patrol
-    #3   t1   ada/1     chooses plan round (line 3) for patrol
-    #4   t2   ada/1     moves to aisle
-    #5   t3   operator  asks boss to stop
-    #6   t3   boss/1    takes on stop
-    #7   t3   boss/1    chooses plan stop (line 2) for stop
-    #8   t3   ada/1     moves to dock
-    #9   t4   boss/1    asks ada to drop patrol
-    #10  t4   boss/1    achieves stop
-    #11  t4   ada/1     asks ada to patrol
-    #12  t4   ada/1     achieves patrol
-    #13  t5   ada/2     takes on patrol
-    #14  t5   ada/2     drops patrol
-
-    At rest at tick 5.
-    boss is at dock.
-    ada is at dock.
-
-    `
-
-  with_tool(() => {
-    expect run_command("run - --ticks 40", input: program) == CommandResult { stdout }
-  })
-}
-
-test "a robot reads the robots' other mail, then their cancels, and then the operator's"
-    with scenarios {
-  program = `
-    path dock
-    robot boss at dock { plan stop on goal stop { cancel ada job(_) } }
-    robot bob at dock { plan hand on goal hand { ask ada job(1) } }
-    robot ada at dock { plan work on goal job(N) { wait 2 } }
-    ask boss stop
-    ask bob hand
-    at 3 ask ada job(2)
-    `
-
-  stdout = `
-    #1   t1   operator  asks boss to stop
-    #2   t1   operator  asks bob to hand
-    #3   t1   boss/1    takes on stop
-    #4   t1   bob/1     takes on hand
-    #5   t1   boss/1    chooses plan stop (line 2) for stop
-    #6   t1   bob/1     chooses plan hand (line 3) for hand
-    #7   t2   boss/1    asks ada to drop job(_)
-    #8   t2   boss/1    achieves stop
-    #9   t2   bob/1     asks ada to job(1)
-    #10  t2   bob/1     achieves hand
-    #11  t3   operator  asks ada to job(2)
-    #12  t3   ada/1     takes on job(1)
-    #13  t3   ada/1     drops job(1)
-    #14  t3   ada/2     takes on job(2)
-    #15  t3   ada/2     chooses plan work (line 4) for job(2)
-    #16  t5   ada/2     has waited 2 ticks
-    #17  t5   ada/2     achieves job(2)
-
-    At rest at tick 6.
-    boss is at dock.
-    bob is at dock.
-    ada is at dock.
-
-    `
-
-  with_tool(() => {
-    expect run_command("run -", input: program) == CommandResult { stdout }
   })
 }
 
@@ -745,18 +674,6 @@ test "an interrupted intention's subgoals keep running, and its waits let the ru
   })
 }
 
-test "a priority above 9 is refused" with scenarios {
-  program = `
-    path dock
-    robot ada at dock { priority 10 plan flee on belief alarm { go dock } }
-    `
-
-  stderr = "robots: -:2: expected a priority from 0 to 9, but found '10'\n"
-  with_tool(() => {
-    expect run_command("run -", input: program) == CommandResult { exit_code: 1, stderr }
-  })
-}
-
 test "walking past where its next plan is urgent doesn't pull an errand back" with scenarios {
   program = `
     path dock - aisle - exit - yard
@@ -799,18 +716,6 @@ test "walking past where its next plan is urgent doesn't pull an errand back" wi
 
   with_tool(() => {
     expect run_command("run -", input: program) == CommandResult { stdout }
-  })
-}
-
-test "a delegated goal has to have a plan" with scenarios {
-  program = `
-    path dock
-    robot ada at dock { plan audit on goal stocktake { delegate ada tally(1) } }
-    `
-
-  stderr = "robots: -:2: no plan is for a goal tally with 1 value\n"
-  with_tool(() => {
-    expect run_command("run -", input: program) == CommandResult { exit_code: 1, stderr }
   })
 }
 
@@ -1271,78 +1176,5 @@ test "an order that's interrupted on its way back keeps the first place" with sc
 
   with_tool(() => {
     expect run_command("run -", input: program) == CommandResult { stdout }
-  })
-}
-
-test "the chain of suppliers ends with a robot that spoke its own new word" with scenarios {
-  program = `
-    path dock
-    role hand { plan say on goal report { tell all done(bolts) } }
-    robot cy at dock is hand
-    robot ada at dock is hand
-    robot boss at dock { plan look on goal review if done(bolts) { tell operator ok } }
-    ask cy report
-    at 5 ask ada report
-    at 10 ask boss review
-    `
-
-  stdout = `
-            #16  t10  boss/1    chooses plan look (line 5) for review
-              believing done(bolts), told by ada at t6 (#11)
-    because #15  t10  boss/1    takes on review
-    because #14  t10  operator  asks boss to review
-
-    `
-
-  with_tool(() => {
-    expect run_command("why - 16", input: program) == CommandResult { stdout }
-  })
-}
-
-test "why says who told a robot the opposite of what it was passing on" with scenarios {
-  program = `
-    path dock
-    robot ada at dock { plan spread on belief alarm { wait 3; tell all alarm } }
-    robot bob at dock
-    tell ada alarm
-    at 3 tell ada not alarm
-    `
-
-  stdout = `
-            #8   t5   ada/1     abandons plan spread for its reaction to alarm: it doesn't believe alarm
-              believing not alarm, told by operator at t3 (#5)
-    because #4   t1   ada/1     chooses plan spread (line 2) for its reaction to alarm
-    because #3   t1   ada/1     starts its reaction to alarm
-    because #2   t1   ada       hears alarm from operator
-    because #1   t1   operator  tells ada alarm
-
-    `
-
-  with_tool(() => {
-    expect run_command("why - 8", input: program) == CommandResult { stdout }
-  })
-}
-
-test "why says who gave a robot another count than the one that it was telling" with scenarios {
-  program = `
-    path dock - shelf
-    robot ada at dock { plan spread on belief stock(S, I, 5) { wait 3; tell all stock(S, I, 5) } }
-    robot bob at dock
-    tell ada stock(shelf, bolts, 5)
-    at 3 tell ada stock(shelf, bolts, 2)
-    `
-
-  stdout = `
-            #8   t5   ada/1     abandons plan spread for its reaction to stock(shelf, bolts, 5): it doesn't believe stock(shelf, bolts, 5)
-              believing stock(shelf, bolts, 2), told by operator at t3 (#5)
-    because #4   t1   ada/1     chooses plan spread (line 2) for its reaction to stock(shelf, bolts, 5)
-    because #3   t1   ada/1     starts its reaction to stock(shelf, bolts, 5)
-    because #2   t1   ada       hears stock(shelf, bolts, 5) from operator
-    because #1   t1   operator  tells ada stock(shelf, bolts, 5)
-
-    `
-
-  with_tool(() => {
-    expect run_command("why - 8", input: program) == CommandResult { stdout }
   })
 }

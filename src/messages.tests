@@ -1,4 +1,6 @@
+// Tests what robots can send each other, and the order in which they read it.
 import server/scenarios
+import ./main { printed }
 import ./stories { simulated, story }
 
 test "robots ask and answer, and a plan can depend on who said what" {
@@ -63,6 +65,77 @@ test "a robot can leave itself a note, and take it back" {
     ask ada g
     `)
     .ends_with("4 ada/1 achieves g\n5 ada hears not busy from ada")
+}
+
+test "a robot reads the robots' other mail, then their cancels, and then the operator's"
+    with scenarios {
+  program = `
+    path dock
+    robot boss at dock { plan stop on goal stop { cancel ada job(_) } }
+    robot bob at dock { plan hand on goal hand { ask ada job(1) } }
+    robot ada at dock { plan work on goal job(N) { wait 2 } }
+    ask boss stop
+    ask bob hand
+    at 3 ask ada job(2)
+    `
+
+  expect printed("run -", program) == `
+    #1   t1   operator  asks boss to stop
+    #2   t1   operator  asks bob to hand
+    #3   t1   boss/1    takes on stop
+    #4   t1   bob/1     takes on hand
+    #5   t1   boss/1    chooses plan stop (line 2) for stop
+    #6   t1   bob/1     chooses plan hand (line 3) for hand
+    #7   t2   boss/1    asks ada to drop job(_)
+    #8   t2   boss/1    achieves stop
+    #9   t2   bob/1     asks ada to job(1)
+    #10  t2   bob/1     achieves hand
+    #11  t3   operator  asks ada to job(2)
+    #12  t3   ada/1     takes on job(1)
+    #13  t3   ada/1     drops job(1)
+    #14  t3   ada/2     takes on job(2)
+    #15  t3   ada/2     chooses plan work (line 4) for job(2)
+    #16  t5   ada/2     has waited 2 ticks
+    #17  t5   ada/2     achieves job(2)
+
+    At rest at tick 6.
+    boss is at dock.
+    bob is at dock.
+    ada is at dock.
+
+    `
+}
+
+test "a boss that's declared first can cancel a patrol as it renews itself" with scenarios {
+  program = `
+    path dock - aisle
+    robot boss at dock { plan stop on goal stop { cancel ada patrol } }
+    robot ada at dock { plan round on goal patrol { go aisle; go dock; ask Me patrol } }
+    ask ada patrol
+    at 3 ask boss stop
+    `
+
+  expect printed("run - --ticks 40", program) == `
+    #1   t1   operator  asks ada to patrol
+    #2   t1   ada/1     takes on patrol
+    #3   t1   ada/1     chooses plan round (line 3) for patrol
+    #4   t2   ada/1     moves to aisle
+    #5   t3   operator  asks boss to stop
+    #6   t3   boss/1    takes on stop
+    #7   t3   boss/1    chooses plan stop (line 2) for stop
+    #8   t3   ada/1     moves to dock
+    #9   t4   boss/1    asks ada to drop patrol
+    #10  t4   boss/1    achieves stop
+    #11  t4   ada/1     asks ada to patrol
+    #12  t4   ada/1     achieves patrol
+    #13  t5   ada/2     takes on patrol
+    #14  t5   ada/2     drops patrol
+
+    At rest at tick 5.
+    boss is at dock.
+    ada is at dock.
+
+    `
 }
 
 type Few = Int where 0 <= it <= 2

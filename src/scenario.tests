@@ -1,4 +1,6 @@
+import server/scenarios
 import ./facts { Fact }
+import ./main { refusal }
 
 test "a robot has its own plans first, and the script is in the order of its ticks" {
   scenario = parse(`
@@ -65,6 +67,15 @@ test "only a plan can delegate, and it's checked as an ask is" {
   }
 }
 
+test "a delegated goal has to have a plan" with scenarios {
+  program = `
+    path dock
+    robot ada at dock { plan audit on goal stocktake { delegate ada tally(1) } }
+    `
+
+  expect refusal(program) == "robots: -:2: no plan is for a goal tally with 1 value\n"
+}
+
 test "only what another robot could use can be told" {
   expect mistake_in("tell all at(dock)")
     == "3: at(Place) is about the robot itself, so it can't be told"
@@ -123,4 +134,13 @@ test "any other priority is refused, by that name" {
   )
 
   expect mistake_in("robot ada at dock \{ {start} plan q on goal g \{} }") == "3: {message}"
+}
+
+test "a priority above 9 is refused" with scenarios {
+  program = `
+    path dock
+    robot ada at dock { priority 10 plan flee on belief alarm { go dock } }
+    `
+
+  expect refusal(program) == "robots: -:2: expected a priority from 0 to 9, but found '10'\n"
 }

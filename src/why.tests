@@ -1,6 +1,6 @@
 import server/scenarios
-import ./main { printed }
 import ./journal { Event }
+import ./main { printed }
 import ./stories { simulated }
 
 // Explains the first entry whose line has these words.
@@ -278,6 +278,67 @@ test "a robot that can't deny a blockage says that it knows of none" with scenar
     because #3   t1   ada/1     chooses plan say (line 2) for report
     because #2   t1   ada/1     takes on report
     because #1   t1   operator  asks ada to report
+
+    `
+}
+
+test "the chain of suppliers ends with a robot that spoke its own new word" with scenarios {
+  program = `
+    path dock
+    role hand { plan say on goal report { tell all done(bolts) } }
+    robot cy at dock is hand
+    robot ada at dock is hand
+    robot boss at dock { plan look on goal review if done(bolts) { tell operator ok } }
+    ask cy report
+    at 5 ask ada report
+    at 10 ask boss review
+    `
+
+  expect printed("why - 16", program) == `
+            #16  t10  boss/1    chooses plan look (line 5) for review
+              believing done(bolts), told by ada at t6 (#11)
+    because #15  t10  boss/1    takes on review
+    because #14  t10  operator  asks boss to review
+
+    `
+}
+
+test "why says who told a robot the opposite of what it was passing on" with scenarios {
+  program = `
+    path dock
+    robot ada at dock { plan spread on belief alarm { wait 3; tell all alarm } }
+    robot bob at dock
+    tell ada alarm
+    at 3 tell ada not alarm
+    `
+
+  expect printed("why - 8", program) == `
+            #8   t5   ada/1     abandons plan spread for its reaction to alarm: it doesn't believe alarm
+              believing not alarm, told by operator at t3 (#5)
+    because #4   t1   ada/1     chooses plan spread (line 2) for its reaction to alarm
+    because #3   t1   ada/1     starts its reaction to alarm
+    because #2   t1   ada       hears alarm from operator
+    because #1   t1   operator  tells ada alarm
+
+    `
+}
+
+test "why says who gave a robot another count than the one that it was telling" with scenarios {
+  program = `
+    path dock - shelf
+    robot ada at dock { plan spread on belief stock(S, I, 5) { wait 3; tell all stock(S, I, 5) } }
+    robot bob at dock
+    tell ada stock(shelf, bolts, 5)
+    at 3 tell ada stock(shelf, bolts, 2)
+    `
+
+  expect printed("why - 8", program) == `
+            #8   t5   ada/1     abandons plan spread for its reaction to stock(shelf, bolts, 5): it doesn't believe stock(shelf, bolts, 5)
+              believing stock(shelf, bolts, 2), told by operator at t3 (#5)
+    because #4   t1   ada/1     chooses plan spread (line 2) for its reaction to stock(shelf, bolts, 5)
+    because #3   t1   ada/1     starts its reaction to stock(shelf, bolts, 5)
+    because #2   t1   ada       hears stock(shelf, bolts, 5) from operator
+    because #1   t1   operator  tells ada stock(shelf, bolts, 5)
 
     `
 }
