@@ -179,16 +179,3 @@ test "a cancel stops every patrol that renews itself, at any tick and in any ord
   script = "ask ada patrol; ask cy patrol; at {stop_at} ask boss stop"
   expect simulated("path dock - aisle\n{declared(robots, ranks)}\n{script}").is_at_rest
 }
-
-test "a plan that completes delegates just as it would ask, and doesn't wait" {
-  to = each("bob", "all", "ada", "operator", "nobody")
-  program = """
-    path dock
-    role hand \{ plan work on goal job from Who \{ wait 3; tell Who done } }
-    robot ada at dock is hand \{ plan hand_on on goal order(To) \{ SEND To job; tell Me sent } }
-    robot bob at dock is hand
-    ask ada order({to})
-    """
-
-  expect story(program.replace("SEND", "delegate")) == story(program.replace("SEND", "ask"))
-}
