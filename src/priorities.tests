@@ -1,8 +1,10 @@
+// Tests what priority a goal has, and so who gets the body.
 import server/scenarios
 import ./main { printed }
 import ./patterns { Mistake }
 import ./stories { simulated, story }
 import ./trace
+import ./urgent { Calls, Gap, Level, Place, around_an_alarm, deeds_from, on_the_floor }
 
 // `hog` has the body until tick 30. By then `rival` is waiting for it with priority 2, and so is
 // the goal `g`, which came later and has these plans. Returns where the robot then goes first.
@@ -51,6 +53,98 @@ test "a goal that must have the body before choosing counts the plan that it wou
   expect first_move("{plod}; {hurry}", rush) == "west"
 }
 
+test "a rush order goes ahead of the queue as soon as the robot's hands are empty" with scenarios {
+  program = on_the_floor(`
+    stock shelf bolts 5
+    stock aisle pins 2
+    robot ada at dock {
+      priority 1 exclusive plan hurry on goal order(N) if rush(N) and not holding(_) {
+        go aisle; pick pins; go dock; put pins
+      }
+      exclusive plan fill on goal order(N) { go shelf; pick bolts; go dock; put bolts }
+    }
+    ask ada order(1); ask ada order(2); ask ada order(3); ask ada order(4)
+    at 3 tell ada rush(3)
+    at 4 tell ada rush(4)
+    `)
+
+  expect printed("run -", program) == `
+    #1   t1   warehouse has stock(shelf, bolts, 5)
+    #2   t1   warehouse has stock(aisle, pins, 2)
+    #3   t1   operator  asks ada to order(1)
+    #4   t1   operator  asks ada to order(2)
+    #5   t1   operator  asks ada to order(3)
+    #6   t1   operator  asks ada to order(4)
+    #7   t1   ada/1     takes on order(1)
+    #8   t1   ada/2     takes on order(2)
+    #9   t1   ada/3     takes on order(3)
+    #10  t1   ada/4     takes on order(4)
+    #11  t1   ada/1     chooses plan fill (line 9) for order(1)
+    #12  t2   ada/1     moves to aisle
+    #13  t3   operator  tells ada rush(3)
+    #14  t3   ada       sees stock(aisle, pins, 2)
+    #15  t3   ada       hears rush(3) from operator
+    #16  t3   ada/3     chooses plan hurry (line 6) for order(3)
+    #17  t3   ada/3     interrupts ada/1
+    #18  t4   operator  tells ada rush(4)
+    #19  t4   ada       hears rush(4) from operator
+    #20  t4   ada/3     is already at aisle
+    #21  t5   ada/3     picks up pins
+    #22  t6   ada       sees stock(aisle, pins, 1)
+    #23  t6   ada/3     moves to dock
+    #24  t7   ada/3     puts down pins
+    #25  t7   ada/3     achieves order(3)
+    #26  t8   ada       sees stock(dock, pins, 1)
+    #27  t8   ada/4     chooses plan hurry (line 6) for order(4)
+    #28  t8   ada/4     interrupts ada/1
+    #29  t9   ada/4     moves to aisle
+    #30  t10  ada/4     picks up pins
+    #31  t11  ada       sees stock(aisle, pins, 0)
+    #32  t11  ada/4     moves to dock
+    #33  t12  ada/4     puts down pins
+    #34  t12  ada/4     achieves order(4)
+    #35  t13  ada       sees stock(dock, pins, 2)
+    #36  t13  ada/1     resumes order(1)
+    #37  t14  ada/1     moves to aisle
+    #38  t15  ada/1     moves to shelf
+    #39  t16  ada       sees stock(shelf, bolts, 5)
+    #40  t16  ada/1     picks up bolts
+    #41  t17  ada       sees stock(shelf, bolts, 4)
+    #42  t17  ada/1     moves to aisle
+    #43  t18  ada/1     moves to dock
+    #44  t19  ada/1     puts down bolts
+    #45  t19  ada/1     achieves order(1)
+    #46  t20  ada       sees stock(dock, bolts, 1)
+    #47  t20  ada/2     chooses plan fill (line 9) for order(2)
+    #48  t21  ada/2     moves to aisle
+    #49  t22  ada/2     moves to shelf
+    #50  t23  ada/2     picks up bolts
+    #51  t24  ada       sees stock(shelf, bolts, 3)
+    #52  t24  ada/2     moves to aisle
+    #53  t25  ada/2     moves to dock
+    #54  t26  ada/2     puts down bolts
+    #55  t26  ada/2     achieves order(2)
+    #56  t27  ada       sees stock(dock, bolts, 2)
+
+    At rest at tick 27.
+    The warehouse has stock(shelf, bolts, 3).
+    The warehouse has stock(dock, pins, 2).
+    The warehouse has stock(dock, bolts, 2).
+    ada is at dock.
+
+    `
+}
+
+test "the intention that has the body has the priority of the goal that it's working on" {
+  expect around_an_alarm(`
+    exclusive plan fill on goal order { achieve steady; go shelf }
+    priority 5 plan steady on goal steady { wait 11 }
+    `)
+    .starts_with(
+      "14 ada/1 has waited 11 ticks\n14 ada/1 achieves steady\n15 ada/2 interrupts ada/1"
+    )
+}
+
 // The job's condition can't be tested while the level is a name, from tick 3 to tick 6.
 fn muddle(priority: Str) -> Text {
   """
@@ -72,235 +166,6 @@ test "a waiting goal's conditions are only tested if they could raise its priori
 test "a run that's cut short just before a mistake still has an ending" {
   run = simulated(muddle("priority 1"), max_ticks: 3)
   expect run.robots[0].unfinished().map(((_, progress)) => progress) == [:at_line(3), :awaits_body]
-}
-
-// What the robot does from this tick on, leaving out what it sees and hears.
-fn deeds_from(tick: Int, program: Str) -> Text {
-  story(program)
-    .lines()
-    .filter(line => line.contains(" ada/") and line.cut(' ').0.to_int() is some(at) and at >= tick)
-    .join("\n")
-}
-
-test "an interrupted intention doesn't take the body back, however urgent its next plan has become" {
-  program = `
-    path shelf - exit
-    stock shelf bolts 1
-    robot ada at shelf {
-      exclusive plan fill on goal order { achieve label; pick bolts }
-      priority 2 exclusive plan hurry on goal label if rush {}
-      priority 1 exclusive plan rest on goal rest { go exit; wait until rested }
-    }
-    ask ada order; at 2 ask ada rest
-    at 10 tell ada rush; at 20 tell ada rested
-    `
-
-  expect deeds_from(3, program) == `
-    3 ada/2 chooses plan rest (line 6) for rest
-    3 ada/2 interrupts ada/1
-    4 ada/2 moves to exit
-    20 ada/2 finds that the condition on line 6 holds
-    20 ada/2 achieves rest
-    21 ada/1 moves to shelf
-    22 ada/1 resumes order
-    23 ada/1 chooses plan hurry (line 5) for label
-    23 ada/1 achieves label
-    24 ada/1 picks up bolts
-    24 ada/1 achieves order
-    `
-}
-
-test "until it resumes, a goal that has yet to choose has only its parent's priority" {
-  // The order walks back from tick 21, and resumes at tick 23 unless the stroll has that turn.
-  (tick, deed) = each((22, "24 ada/3 interrupts ada/1"), (23, "25 ada/1 chooses plan hurry"))
-  program = """
-    path shelf - aisle - exit
-    robot ada at shelf \{
-      exclusive plan fill on goal order \{ achieve label }
-      priority 2 exclusive plan hurry on goal label if rush \{}
-      priority 1 exclusive plan rest on goal rest \{ go exit; wait until rested }
-      priority 1 plan stroll on goal stroll \{ go exit }
-    }
-    ask ada order; at 2 ask ada rest
-    at 10 tell ada rush; at 20 tell ada rested; at {tick} ask ada stroll
-    """
-
-  expect deeds_from(21, program).contains(deed)
-}
-
-// An alarm from tick 10 to tick 20 takes the robot from the shelf to the exit. Returns what it does
-// from tick 12 on, apart from its reaction.
-fn around_an_alarm(plans: Str) -> Text {
-  program = """
-    path shelf - aisle - exit; stock shelf bolts 1
-    robot ada at shelf \{
-      priority 5 plan flee on belief alarm \{ go exit; wait until not alarm }
-      {plans}
-    }
-    ask ada order; at 10 tell ada alarm; at 20 tell ada not alarm
-    """
-
-  deeds_from(12, program)
-    .lines()
-    .filter(
-      line => not (line.contains("exit") or line.contains("alarm") or line.contains("line 3"))
-    )
-    .join("\n")
-}
-
-test "a failure handler waits for the intention to resume" {
-  expect around_an_alarm(`
-    exclusive plan fill on goal order { start watch; wait 50 } on failure { tell operator sorry }
-    plan watch on goal watch { wait 11; fail }
-    `)
-    == `
-      14 ada/2 has waited 11 ticks
-      15 ada/2 abandons plan watch for watch: line 5 says to fail
-      16 ada/2 gives up watch: no other plan applies
-      16 ada/1 abandons plan fill for order: a subgoal failed
-      21 ada/1 moves to aisle
-      22 ada/1 moves to shelf
-      23 ada/1 resumes order
-      24 ada/1 tells operator sorry
-      25 ada/1 gives up order: no other plan applies
-      `
-}
-
-test "a started subgoal can't borrow the body until the errand resumes" {
-  expect around_an_alarm(`
-    exclusive plan fill on goal order { start fetch }
-    plan fetch on goal fetch { wait 11; pick bolts }
-    `)
-    == `
-      14 ada/2 has waited 11 ticks
-      21 ada/1 moves to aisle
-      22 ada/1 moves to shelf
-      23 ada/1 resumes order
-      24 ada/2 picks up bolts
-      24 ada/2 achieves fetch
-      24 ada/1 achieves order
-      `
-}
-
-test "of a lender and a borrower, only the borrower is interrupted, whatever its priority" {
-  expect around_an_alarm(`
-    exclusive plan fill on goal order { start fetch; wait 14; tell operator soon }
-    priority 1 plan fetch on goal fetch { pick bolts; wait 9; put bolts }
-    `)
-    == `
-      16 ada/1 has waited 14 ticks
-      17 ada/1 tells operator soon
-      21 ada/2 moves to aisle
-      22 ada/2 moves to shelf
-      23 ada/2 resumes fetch
-      24 ada/2 has waited 9 ticks
-      25 ada/2 puts down bolts
-      25 ada/2 achieves fetch
-      25 ada/1 achieves order
-      `
-}
-
-test "the intention that has the body has the priority of the goal that it's working on" {
-  expect around_an_alarm(`
-    exclusive plan fill on goal order { achieve steady; go shelf }
-    priority 5 plan steady on goal steady { wait 11 }
-    `)
-    .starts_with(
-      "14 ada/1 has waited 11 ticks\n14 ada/1 achieves steady\n15 ada/2 interrupts ada/1"
-    )
-}
-
-test "an interrupted errand that's only waiting for what it started is achieved with no walk back" {
-  (steps, after) = each(
-    ("achieve reach", "16 ada/1 achieves order"),
-    ("achieve reach; go aisle", "21 ada/1 moves to aisle\n21 ada/1 achieves order"),
-  )
-
-  expect around_an_alarm("plan fill on goal order \{ {steps} }; {reach}")
-    == "16 ada/2 has waited 11 ticks\n16 ada/2 achieves idle\n16 ada/1 achieves reach\n{after}"
-}
-
-const reach =
-  "exclusive plan reach on goal reach \{ start idle }; plan idle on goal idle \{ wait 11 }"
-
-test "such an errand resumes first if its intention would go on from the wrong place" {
-  expect around_an_alarm("plan fill on goal order \{ achieve reach; pick bolts }; {reach}") == `
-    16 ada/2 has waited 11 ticks
-    16 ada/2 achieves idle
-    21 ada/1 moves to aisle
-    22 ada/1 moves to shelf
-    23 ada/1 resumes reach
-    23 ada/1 achieves reach
-    24 ada/1 picks up bolts
-    24 ada/1 achieves order
-    `
-}
-
-table Chore | steps: Str {
-  north     | "go north"
-  south     | "go south"
-  lift      | "pick bolts; put bolts"
-  pause     | "wait 2"
-  report    | "check at(_); tell operator fine"
-  delegate  | "achieve trip"
-}
-
-type Chores = List<Chore> where it.size <= 8
-type Place = north | dock | south | exit
-type Level = Int where 1 <= it <= 4
-type Gap = Int where 0 <= it <= 8
-type Calls = List<(Gap, Level, Place)> where it.size <= 8
-
-// All that the order does besides getting around, each with the place where it does so. It gives
-// up only after its errand has failed and let go of the body, so that may happen anywhere.
-fn order_log(chores: [Chore], calls: [(Gap, Level, Place)]) -> List<(Text, Text)> {
-  var program = """
-    path north - dock - south; path dock - exit
-    stock north bolts 1; stock dock bolts 1; stock south bolts 1
-    robot ada at dock \{
-      exclusive plan fill on goal order \{ {chores.map(chore => "{chore.steps}").join("; ")} }
-      plan trip on goal trip \{ pick bolts; go south; wait 1; go dock; put bolts }
-      priority 1 plan one on goal call(1, P) \{ go P; wait 1 }
-      priority 2 exclusive plan two on goal call(2, P) \{ achieve call(1, P) }
-      priority 3 plan three on goal call(3, P) \{ achieve call(1, P); achieve call(1, exit) }
-      priority 4 plan four on goal call(4, P) \{ go P; fail } on failure \{ go exit }
-    }
-    ask ada order
-
-    """
-  var tick = 2
-  for (gap, level, place) in calls {
-    tick += gap
-    program.add("at {tick} ask ada call({level}, {place.name})\n")
-  }
-
-  run = simulated(program, 1000)
-  expect run.is_at_rest and run.robots[0].unfinished().is_empty()
-  var here = "dock", log = List<(Text, Text)>()
-  for number in 1..=run.journal.last_number() {
-    entry = run.journal.entry(number)
-    if entry.event is :acted(:move(place)) { here = place }
-    if entry.event is :acted(:move(_)) | :was_there(_) | :resumed { continue }
-    if entry.subject?.intention != 1 { continue }
-    is_over = entry.event is :gave_up and entry.subject?.id == 0
-    log.push((trace.deed(entry), if is_over { "anywhere" } else { here }))
-  }
-
-  log
-}
-
-test "however it's interrupted, an order takes the same steps in the same places" (
-  chores: Chores,
-  calls: Calls,
-) {
-  expect order_log(chores, calls) == order_log(chores, [])
-}
-
-test "an order that fails does so in the same place, though it may give up elsewhere" {
-  chores: List<Chore> = [:south, :delegate, :south, :delegate]
-  log = order_log(chores, [(7, 1, :dock), (8, 1, :dock)])
-  expect log == order_log(chores, [])
-  expect log.has(("abandons plan fill for order: a subgoal failed", "south"))
 }
 
 // Each leaves the robot with empty hands. Most let go of the body, or lend it.
