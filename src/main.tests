@@ -1,4 +1,5 @@
-// These tests run the real main on a simulated machine.
+// Tests the command itself, by running the real main on a simulated machine. A case about a rule of
+// the language goes with that rule's other tests, and calls `printed` or `refusal`.
 import server/scenarios { CommandResult, run_command, start_command }
 
 const errand = `
@@ -227,197 +228,5 @@ test "a reader that goes away ends the tool with 141" with scenarios {
     process = start_command("run errand.bots")
     process.close_output()
     expect process.wait_for_exit(1m) == 141
-  })
-}
-
-test "an order that's called away between its steps walks back to put its goods down"
-    with scenarios {
-  program = `
-    path shelf - aisle - dock
-    path aisle - exit
-    stock shelf bolts 3
-    robot ada at dock {
-      priority 9 plan flee on belief alarm { go exit; wait until not alarm }
-      plan fill on goal order { achieve fetch; put bolts }
-      plan get on goal fetch { go shelf; pick bolts; go dock }
-    }
-    ask ada order
-    at 8 tell ada alarm
-    at 20 tell ada not alarm
-    `
-
-  stdout = `
-    #1   t1   warehouse has stock(shelf, bolts, 3)
-    #2   t1   operator  asks ada to order
-    #3   t1   ada/1     takes on order
-    #4   t1   ada/1     chooses plan fill (line 6) for order
-    #5   t2   ada/1     takes on the subgoal fetch
-    #6   t3   ada/1     chooses plan get (line 7) for fetch
-    #7   t4   ada/1     moves to aisle
-    #8   t5   ada/1     moves to shelf
-    #9   t6   ada       sees stock(shelf, bolts, 3)
-    #10  t6   ada/1     picks up bolts
-    #11  t7   ada       sees stock(shelf, bolts, 2)
-    #12  t7   ada/1     moves to aisle
-    #13  t8   operator  tells ada alarm
-    #14  t8   ada       hears alarm from operator
-    #15  t8   ada/2     starts its reaction to alarm
-    #16  t8   ada/1     moves to dock
-    #17  t8   ada/1     achieves fetch
-    #18  t9   ada/2     chooses plan flee (line 5) for its reaction to alarm
-    #19  t10  ada/2     moves to aisle
-    #20  t11  ada/2     moves to exit
-    #21  t20  operator  tells ada not alarm
-    #22  t20  ada       hears not alarm from operator
-    #23  t20  ada/2     finds that the condition on line 5 holds
-    #24  t20  ada/2     finishes its reaction to alarm
-    #25  t21  ada/1     moves to aisle
-    #26  t22  ada/1     moves to dock
-    #27  t23  ada/1     resumes order
-    #28  t24  ada/1     puts down bolts
-    #29  t24  ada/1     achieves order
-    #30  t25  ada       sees stock(dock, bolts, 1)
-
-    At rest at tick 25.
-    The warehouse has stock(shelf, bolts, 2).
-    The warehouse has stock(dock, bolts, 1).
-    ada is at dock.
-
-    `
-
-  with_tool(() => {
-    expect run_command("run -", input: program) == CommandResult { stdout }
-  })
-}
-
-test "an order that has lent the body is called away too" with scenarios {
-  program = `
-    path shelf - aisle - dock
-    path aisle - exit
-    stock dock bolts 3
-    robot ada at dock {
-      priority 9 plan flee on belief alarm { go exit; wait until not alarm }
-      plan fill on goal order { pick bolts; start scan; wait until scanned; drop scan; put bolts }
-      exclusive plan hold on goal scan { wait until never }
-    }
-    ask ada order
-    at 8 tell ada alarm
-    at 14 tell ada scanned
-    at 20 tell ada not alarm
-    `
-
-  stdout = `
-    #1   t1   warehouse has stock(dock, bolts, 3)
-    #2   t1   operator  asks ada to order
-    #3   t1   ada       sees stock(dock, bolts, 3)
-    #4   t1   ada/1     takes on order
-    #5   t1   ada/1     chooses plan fill (line 6) for order
-    #6   t2   ada/1     picks up bolts
-    #7   t3   ada       sees stock(dock, bolts, 2)
-    #8   t3   ada/2     takes on the subgoal scan
-    #9   t4   ada/2     chooses plan hold (line 7) for scan
-    #10  t8   operator  tells ada alarm
-    #11  t8   ada       hears alarm from operator
-    #12  t8   ada/3     starts its reaction to alarm
-    #13  t8   ada/3     chooses plan flee (line 5) for its reaction to alarm
-    #14  t9   ada/3     interrupts ada/2
-    #15  t9   ada/3     moves to aisle
-    #16  t10  ada/3     moves to exit
-    #17  t14  operator  tells ada scanned
-    #18  t14  ada       hears scanned from operator
-    #19  t14  ada/1     finds that the condition on line 6 holds
-    #20  t15  ada/1     decides to drop scan
-    #21  t15  ada/2     drops scan
-    #22  t20  operator  tells ada not alarm
-    #23  t20  ada       hears not alarm from operator
-    #24  t20  ada/3     finds that the condition on line 5 holds
-    #25  t20  ada/3     finishes its reaction to alarm
-    #26  t21  ada/1     moves to aisle
-    #27  t22  ada/1     moves to dock
-    #28  t23  ada/1     resumes order
-    #29  t24  ada/1     puts down bolts
-    #30  t24  ada/1     achieves order
-    #31  t25  ada       sees stock(dock, bolts, 3)
-
-    At rest at tick 25.
-    The warehouse has stock(dock, bolts, 3).
-    ada is at dock.
-
-    `
-
-  with_tool(() => {
-    expect run_command("run -", input: program) == CommandResult { stdout }
-  })
-}
-
-test "an order that's interrupted on its way back keeps the first place" with scenarios {
-  program = `
-    path shelf - aisle - dock
-    path aisle - exit
-    stock shelf bolts 3
-    robot ada at dock {
-      priority 9 plan flee on belief alarm { go exit; wait until not alarm }
-      plan fill on goal order { achieve fetch; put bolts }
-      plan get on goal fetch { go shelf; pick bolts; go dock }
-    }
-    ask ada order
-    at 8 tell ada alarm
-    at 20 tell ada not alarm
-    at 21 tell ada alarm
-    at 30 tell ada not alarm
-    `
-
-  stdout = `
-    #1   t1   warehouse has stock(shelf, bolts, 3)
-    #2   t1   operator  asks ada to order
-    #3   t1   ada/1     takes on order
-    #4   t1   ada/1     chooses plan fill (line 6) for order
-    #5   t2   ada/1     takes on the subgoal fetch
-    #6   t3   ada/1     chooses plan get (line 7) for fetch
-    #7   t4   ada/1     moves to aisle
-    #8   t5   ada/1     moves to shelf
-    #9   t6   ada       sees stock(shelf, bolts, 3)
-    #10  t6   ada/1     picks up bolts
-    #11  t7   ada       sees stock(shelf, bolts, 2)
-    #12  t7   ada/1     moves to aisle
-    #13  t8   operator  tells ada alarm
-    #14  t8   ada       hears alarm from operator
-    #15  t8   ada/2     starts its reaction to alarm
-    #16  t8   ada/1     moves to dock
-    #17  t8   ada/1     achieves fetch
-    #18  t9   ada/2     chooses plan flee (line 5) for its reaction to alarm
-    #19  t10  ada/2     moves to aisle
-    #20  t11  ada/2     moves to exit
-    #21  t20  operator  tells ada not alarm
-    #22  t20  ada       hears not alarm from operator
-    #23  t20  ada/2     finds that the condition on line 5 holds
-    #24  t20  ada/2     finishes its reaction to alarm
-    #25  t21  operator  tells ada alarm
-    #26  t21  ada       hears alarm from operator
-    #27  t21  ada/3     starts its reaction to alarm
-    #28  t21  ada/1     moves to aisle
-    #29  t22  ada/3     chooses plan flee (line 5) for its reaction to alarm
-    #30  t23  ada/3     interrupts ada/1
-    #31  t23  ada/3     moves to exit
-    #32  t30  operator  tells ada not alarm
-    #33  t30  ada       hears not alarm from operator
-    #34  t30  ada/3     finds that the condition on line 5 holds
-    #35  t30  ada/3     finishes its reaction to alarm
-    #36  t31  ada/1     moves to aisle
-    #37  t32  ada/1     moves to dock
-    #38  t33  ada/1     resumes order
-    #39  t34  ada/1     puts down bolts
-    #40  t34  ada/1     achieves order
-    #41  t35  ada       sees stock(dock, bolts, 1)
-
-    At rest at tick 35.
-    The warehouse has stock(shelf, bolts, 2).
-    The warehouse has stock(dock, bolts, 1).
-    ada is at dock.
-
-    `
-
-  with_tool(() => {
-    expect run_command("run -", input: program) == CommandResult { stdout }
   })
 }
