@@ -1,6 +1,6 @@
 import server/scenarios
 import ./main { printed }
-import ./stories { simulated, story }
+import ./stories { simulated, story, story_from }
 
 // By tick 10, `job` is waiting for `middle`, which is waiting for `deep`, and both have started a
 // `side`. `other` has nothing to do with them.
@@ -17,12 +17,7 @@ const family = `
   `
 
 // What the robot does from tick 20 on, given these lines of script.
-fn ending(script: Str) -> Text {
-  story("{family}\n{script}")
-    .lines()
-    .filter(line => line.find(' ') == 2 and line >= "20")
-    .join("\n")
-}
+fn ending(script: Str) -> Text { story_from(20, "{family}\n{script}", _ => true) }
 
 test "dropping a goal drops its subgoals in every intention, and runs no handler" {
   expect ending("at 20 cancel ada job\nat 21 tell all go_on(1)\nat 21 tell all go_on(other)") == `

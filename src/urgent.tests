@@ -1,19 +1,16 @@
 // Helpers for tests in which urgent work moves a robot.
-import ./stories { story }
+import ./stories { story_from }
 
 // Puts a program on the usual floor, which takes its first two lines.
 pub fn on_the_floor(rest: Str) -> Text { "path dock - aisle - shelf\npath aisle - exit\n{rest}" }
 
 // What the robot does from this tick on, leaving out what it sees and hears.
 pub fn deeds_from(tick: Int, program: Str) -> Text {
-  story(program)
-    .lines()
-    .filter(line => line.contains(" ada/") and line.cut(' ').0.to_int() is some(at) and at >= tick)
-    .join("\n")
+  story_from(tick, program, entry => entry.subject is not none)
 }
 
 // An alarm from tick 10 to tick 20 takes the robot from the shelf to the exit. Returns what it does
-// from tick 12 on, apart from its reaction.
+// from tick 12 on. Of its reaction to the alarm, that only shows whom it interrupts.
 pub fn around_an_alarm(plans: Str) -> Text {
   program = """
     path shelf - aisle - exit; stock shelf bolts 1
@@ -24,12 +21,9 @@ pub fn around_an_alarm(plans: Str) -> Text {
     ask ada order; at 10 tell ada alarm; at 20 tell ada not alarm
     """
 
-  deeds_from(12, program)
-    .lines()
-    .filter(
-      line => not (line.contains("exit") or line.contains("alarm") or line.contains("line 3"))
-    )
-    .join("\n")
+  story_from(12, program, entry => {
+    entry.subject?.occasion.trigger is some(:goal) or entry.event is :interrupted(_)
+  })
 }
 
 pub type Place = north | dock | south | exit
