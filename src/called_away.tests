@@ -1,9 +1,8 @@
 // Tests the jobs that urgent work moves while they don't have the body.
 import server/scenarios
 import ./main { printed }
-import ./stories { simulated }
 import ./trace
-import ./urgent { Calls, Gap, Level, Place, around_an_alarm, deeds_from, on_the_floor }
+import ./urgent { Calls, around_an_alarm, deeds_from, on_the_floor, placed_entries }
 
 // The alarm comes just as `fetch` ends and lets go of the body.
 const fetch_and_put = `
@@ -314,8 +313,8 @@ table Leg | steps: Str {
 type Legs = List<Leg> where it.size <= 8
 
 // What an order of the lowest priority picks and puts, and where.
-fn handling(legs: [Leg], calls: [(Gap, Level, Place)]) -> List<(Text, Text)> {
-  var program = """
+fn handling(legs: [Leg], calls: Calls) -> List<(Text, Text)> {
+  program = """
     path north - dock - south; path dock - exit
     stock north bolts 9; stock dock bolts 9; stock south bolts 9
     robot ada at dock \{
@@ -333,26 +332,12 @@ fn handling(legs: [Leg], calls: [(Gap, Level, Place)]) -> List<(Text, Text)> {
       priority 4 plan four on goal call(4, P) \{ go P; fail } on failure \{ go exit }
     }
     ask ada order
-
     """
 
-  // The order has taken its first step by then.
-  var tick = 4
-  for (gap, level, place) in calls {
-    tick += gap
-    program.add("at {tick} ask ada call({level}, {place.name})\n")
-  }
-
-  run = simulated(program, 1000)
-  expect run.is_at_rest and run.robots[0].unfinished().is_empty()
-  var here = "dock", log = List<(Text, Text)>()
-  for number in 1..=run.journal.last_number() {
-    entry = run.journal.entry(number)
-    if entry.event is :acted(:move(place)) { here = place }
-    if entry.event is :acted(:pick(_) | :put(_)) { log.push((trace.deed(entry), here)) }
-  }
-
-  log
+  // The order has taken its first step by tick 4.
+  placed_entries(program, 4, calls)
+    .filter(((entry, _)) => entry.event is :acted(:pick(_) | :put(_)))
+    .map(((entry, here)) => (trace.deed(entry), here))
 }
 
 test "whatever urgent work comes between, an order picks and puts in the same places" (

@@ -1,9 +1,8 @@
 // Tests what happens when an intention loses the body: walking back, resuming, and what waits.
 import server/scenarios
 import ./main { printed }
-import ./stories { simulated }
 import ./trace
-import ./urgent { Calls, Gap, Level, Place, around_an_alarm, deeds_from, on_the_floor }
+import ./urgent { Calls, around_an_alarm, deeds_from, on_the_floor, placed_entries }
 
 test "an alarm interrupts an order, which resumes at its next go" with scenarios {
   program = on_the_floor(`
@@ -503,8 +502,8 @@ type Chores = List<Chore> where it.size <= 8
 
 // All that the order does besides getting around, each with the place where it does so. It gives
 // up only after its errand has failed and let go of the body, so that may happen anywhere.
-fn order_log(chores: [Chore], calls: [(Gap, Level, Place)]) -> List<(Text, Text)> {
-  var program = """
+fn order_log(chores: [Chore], calls: Calls) -> List<(Text, Text)> {
+  program = """
     path north - dock - south; path dock - exit
     stock north bolts 1; stock dock bolts 1; stock south bolts 1
     robot ada at dock \{
@@ -516,20 +515,10 @@ fn order_log(chores: [Chore], calls: [(Gap, Level, Place)]) -> List<(Text, Text)
       priority 4 plan four on goal call(4, P) \{ go P; fail } on failure \{ go exit }
     }
     ask ada order
-
     """
-  var tick = 2
-  for (gap, level, place) in calls {
-    tick += gap
-    program.add("at {tick} ask ada call({level}, {place.name})\n")
-  }
 
-  run = simulated(program, 1000)
-  expect run.is_at_rest and run.robots[0].unfinished().is_empty()
-  var here = "dock", log = List<(Text, Text)>()
-  for number in 1..=run.journal.last_number() {
-    entry = run.journal.entry(number)
-    if entry.event is :acted(:move(place)) { here = place }
+  var log = List<(Text, Text)>()
+  for (entry, here) in placed_entries(program, 2, calls) {
     if entry.event is :acted(:move(_)) | :was_there(_) | :resumed { continue }
     if entry.subject?.intention != 1 { continue }
     is_over = entry.event is :gave_up and entry.subject?.id == 0

@@ -1,6 +1,6 @@
 // Tests what a robot makes of what it sees and hears: reactions, old news and passing news on.
 import server/scenarios
-import ./alarms { Ears, Notices, Relayers, Zone, alarm_program }
+import ./alarms { Audience, Ears, Notices, Relayers, Zone, alarm_program }
 import ./facts
 import ./main { printed }
 import ./stories { simulated, story }
@@ -147,11 +147,10 @@ test "robots that repeat all that they hear settle on the sighting" {
   expect run.robots.all(robot => robot.beliefs.holds(facts.stock("shelf", "bolts", 1)))
 }
 
-type Listener = ada | bob | cy | all
 type Few = Int where 0 <= it <= 2
 
 // Each of `reports` is a tick after the first, who is told, and a count.
-test "gossip dies down, whatever the operator tells whom" (reports: List<(Few, Listener, Few)>) {
+test "gossip dies down, whatever the operator tells whom" (reports: List<(Few, Audience, Few)>) {
   var program = `
     path dock; path shelf
     role gossip { plan repeat on belief stock(Shelf, Item, N) { tell all stock(Shelf, Item, N) } }
@@ -159,7 +158,7 @@ test "gossip dies down, whatever the operator tells whom" (reports: List<(Few, L
     `
     + "\n"
   for (delay, listener, count) in reports {
-    program.add("at {1 + delay} tell {listener.name} stock(shelf, bolts, {count})\n")
+    program.add("at {1 + delay} tell {listener.word} stock(shelf, bolts, {count})\n")
   }
 
   expect simulated(program, max_ticks: 1000).is_at_rest

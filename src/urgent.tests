@@ -1,5 +1,6 @@
 // Helpers for tests in which urgent work moves a robot.
-import ./stories { story_from }
+import ./journal { Entry }
+import ./stories { simulated, story_from }
 
 // Puts a program on the usual floor, which takes its first two lines.
 pub fn on_the_floor(rest: Str) -> Text { "path dock - aisle - shelf\npath aisle - exit\n{rest}" }
@@ -27,6 +28,29 @@ pub fn around_an_alarm(plans: Str) -> Text {
 }
 
 pub type Place = north | dock | south | exit
-pub type Level = Int where 1 <= it <= 4
-pub type Gap = Int where 0 <= it <= 8
+type Level = Int where 1 <= it <= 4
+type Gap = Int where 0 <= it <= 8
+
+// Each call is the ticks since the last one, and the values of a goal `call(Level, Place)`.
 pub type Calls = List<(Gap, Level, Place)> where it.size <= 8
+
+// Ada starts at the dock, and is asked for each call, counting from the tick `start`. She has to
+// finish everything. Returns each entry, with where she was after it.
+pub fn placed_entries(program: Str, start: Int, calls: Calls) -> List<(Entry, Text)> {
+  var script = "", tick = start
+  for (gap, level, place) in calls {
+    tick += gap
+    script.add("at {tick} ask ada call({level}, {place.name})\n")
+  }
+
+  run = simulated("{program}\n{script}", 1000)
+  expect run.is_at_rest and run.robots[0].unfinished().is_empty()
+  var here = "dock", entries = List<(Entry, Text)>()
+  for number in 1..=run.journal.last_number() {
+    entry = run.journal.entry(number)
+    if entry.event is :acted(:move(place)) { here = place }
+    entries.push((entry, here))
+  }
+
+  entries
+}
