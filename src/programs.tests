@@ -165,32 +165,51 @@ fn gossip(to: Str) -> Text {
     """
 }
 
+// A whole program. Each robot has the role's `plans`, and any that `own_plans` has at its position
+// in the fleet. The script begins by stocking the `shelves`, and asking everyone for the pulse.
+fn framed(plans: [Text], shelves: Str, script: [Text], own_plans: [Text] = []) -> Text {
+  robots = List.filled_by(fleet.size, number => {
+    (name, start) = fleet[number]
+    "robot {name} at {start} is worker \{ {own_plans.get(number) else ""} }"
+  })
+
+  """
+    {floor_plan}
+    role worker \{
+    plan pulse on goal pulse \{ {"check 1 = 1; ".repeat(pulse_turns - 1)} }
+    {plans.join("\n")}
+    }
+    {robots.join("\n")}
+    {shelves}; ask all pulse
+    {script.join("\n")}
+    """
+}
+
+const scarce_bolts = "stock a bolts 2; stock c bolts 1"
+
 pub fn generate(seed: Int) -> Text {
-  var writer = Writer { rng: random.new(seed) }, lines: List<Text> = [floor_plan, "role worker \{"]
-  lines.push("plan pulse on goal pulse \{ {"check 1 = 1; ".repeat(pulse_turns - 1)} }")
+  var writer = Writer { rng: random.new(seed) }, plans = List<Text>(), script = List<Text>()
   for number in 0..10 {
-    lines.push(writer.plan("p{number}", "goal", goals[number % goals.size]))
+    plans.push(writer.plan("p{number}", "goal", goals[number % goals.size]))
   }
 
   for number in 0..writer.rng.below(3) {
-    lines.push(writer.plan("r{number}", writer.one_of("belief|belief|lost"), writer.belief()))
+    plans.push(writer.plan("r{number}", writer.one_of("belief|belief|lost"), writer.belief()))
   }
-
-  lines.push("}")
 
   // Robots keep their news to themselves, tell everyone, or pass it around a ring.
   manner = writer.rng.below(3)
-  for number, (name, start) in fleet {
-    to: Text = if manner == 1 { "all" } else { fleet[(number + 1) % fleet.size].0 }
-    lines.push("robot {name} at {start} is worker \{ {if manner == 0 { "" } else { gossip(to) }} }")
-  }
+  own_plans = List.filled_by(fleet.size, number => match manner {
+    0 => ""
+    1 => gossip("all")
+    else => gossip(fleet[(number + 1) % fleet.size].0)
+  })
 
-  lines.push("stock a bolts 2; stock c bolts 1; ask all pulse")
   for _ in 0..22 {
-    lines.push("at {writer.rng.between(1, 40)} {writer.happening()}")
+    script.push("at {writer.rng.between(1, 40)} {writer.happening()}")
   }
 
-  lines.join("\n")
+  framed(plans, scarce_bolts, script, own_plans)
 }
 
 // The same program, in which some of the plans have priorities.
@@ -224,8 +243,7 @@ fn Writer.errand_step(edit self, level: Int) -> Text {
 
 // A program whose robots do little but compete with themselves for their bodies.
 pub fn generate_errands(seed: Int) -> Text {
-  var writer = Writer { rng: random.new(seed) }, lines: List<Text> = [floor_plan, "role worker \{"]
-  lines.push("plan pulse on goal pulse \{ {"check 1 = 1; ".repeat(pulse_turns - 1)} }")
+  var writer = Writer { rng: random.new(seed) }, plans = List<Text>(), script = List<Text>()
   for number in 0..10 {
     level = number % 4
     start = "priority {writer.one_of("0|1|2|3|4|5")} {writer.one_of("|exclusive ")}plan p{number}"
@@ -234,12 +252,9 @@ pub fn generate_errands(seed: Int) -> Text {
       List.filled_by(writer.rng.below(most + 1), _ => writer.errand_step(level + 1)).join("; ")
     }) else panic("there are two blocks")
 
-    lines.push("{start} on goal job{level}{condition} \{ {steps} } on failure \{ {handler} }")
+    plans.push("{start} on goal job{level}{condition} \{ {steps} } on failure \{ {handler} }")
   }
 
-  lines.push("}")
-  for (name, start) in fleet { lines.push("robot {name} at {start} is worker") }
-  lines.push("stock a bolts 2; stock c bolts 1; ask all pulse")
   for _ in 0..30 {
     (robot, job) = (writer.one_of("ada|cy|all"), "job{writer.rng.below(4)}")
     happening = match writer.rng.below(10) {
@@ -249,10 +264,10 @@ pub fn generate_errands(seed: Int) -> Text {
       else => "ask {robot} {job}"
     }
 
-    lines.push("at {writer.rng.between(1, 60)} {happening}")
+    script.push("at {writer.rng.between(1, 60)} {happening}")
   }
 
-  lines.join("\n")
+  framed(plans, scarce_bolts, script)
 }
 
 // A step of an order. Most let go of the body when they're done, or lend it.
@@ -269,12 +284,11 @@ fn Writer.loose_step(edit self) -> Text {
 
 // A program whose orders often don't have the body when a short call moves the robot.
 pub fn generate_loose_errands(seed: Int) -> Text {
-  var writer = Writer { rng: random.new(seed) }, lines: List<Text> = [floor_plan, "role worker \{"]
-  lines.push("plan pulse on goal pulse \{ {"check 1 = 1; ".repeat(pulse_turns - 1)} }")
+  var writer = Writer { rng: random.new(seed) }, plans = List<Text>(), script = List<Text>()
   for number in 0..4 {
     steps = List.filled_by(6, _ => writer.loose_step()).join("; ")
     start = "priority {writer.one_of("0|0|1|2")} plan p{number} on goal order({number % 2})"
-    lines.push("{start} \{ {steps} } on failure \{ {writer.loose_step()} }")
+    plans.push("{start} \{ {steps} } on failure \{ {writer.loose_step()} }")
   }
 
   helpers = [
@@ -285,17 +299,14 @@ pub fn generate_loose_errands(seed: Int) -> Text {
   ]
 
   for helper in helpers {
-    lines.push("priority {writer.one_of("0|0|0|2")} {writer.one_of("||exclusive ")}plan {helper}")
+    plans.push("priority {writer.one_of("0|0|0|2")} {writer.one_of("||exclusive ")}plan {helper}")
   }
 
   for level in 1..=3 {
-    lines.push("priority {level} plan call{level} on goal call({level}, P) \{ go P }")
+    plans.push("priority {level} plan call{level} on goal call({level}, P) \{ go P }")
   }
 
-  lines.push("}")
-  for (name, start) in fleet { lines.push("robot {name} at {start} is worker") }
-  for (place, _) in paths { lines.push("stock {place} bolts 2") }
-  lines.push("ask all pulse; ask all order(0); at 35 ask all order(1)")
+  script.push("ask all order(0); at 35 ask all order(1)")
   for _ in 0..24 {
     happening = match writer.rng.below(10) {
       0 | 1 => "{writer.one_of("block|unblock")} {writer.value(:place)}"
@@ -304,10 +315,10 @@ pub fn generate_loose_errands(seed: Int) -> Text {
       else => "ask all call({writer.rng.between(1, 3)}, {writer.value(:place)})"
     }
 
-    lines.push("at {writer.rng.between(10, 70)} {happening}")
+    script.push("at {writer.rng.between(10, 70)} {happening}")
   }
 
-  lines.join("\n")
+  framed(plans, paths.map(((place, _)) => "stock {place} bolts 2").join("; "), script)
 }
 
 // The same program, in which some blocks begin by delegating one of these goals, and some of the
