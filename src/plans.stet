@@ -8,13 +8,13 @@ import ./phrases { Reader }
 // A new goal, a new belief, or a belief that was lost. These are also the words that follow `on`.
 pub type Trigger = goal | belief | lost
 
-// A message whose values are still to be worked out.
 pub type Wording =
   | tell(Template, is_true: Bool)
   | ask(Template)
   | delegate(Template)
   | cancel(Selector)
 
+// A message whose values are still to be worked out.
 pub data Draft { to: Expression, wording: Wording }
 
 pub fn Draft.message(self, bindings: [Value]) -> Message {

@@ -6,7 +6,7 @@ import ./patterns { Mistake }
 import ./phrases { Mention, Reader }
 import ./plans { Plan }
 import ./tokens { Tokens }
-import ./warehouse { Change }
+import ./warehouse { Change, warehouse_name }
 
 pub data Design { name: Text, start: Text, plans: List<Plan> }
 pub type Happening = change(Change) | message(Message)
@@ -18,7 +18,7 @@ pub data Scenario { floor: Floor, robots: List<Design> = [], script: List<Cue> =
 type Parser { reader: Reader, scenario: Scenario, roles: Map<Text, List<Plan>> = Map() }
 
 // In a plan or the trace, these stand where a robot's name can, and mean something else.
-const reserved_names: List<Text> = [everyone, operator, own_eyes, "warehouse"]
+const reserved_names: List<Text> = [everyone, operator, own_eyes, warehouse_name]
 
 pub fn parse(text: Str) -> Scenario {
   var parser = Parser {

@@ -3,7 +3,7 @@ import ./journal { Entry, Journal }
 import ./messages { Letter, operator }
 import ./robot { Robot }
 import ./scenario { Cue, Scenario }
-import ./warehouse { Warehouse }
+import ./warehouse { Warehouse, warehouse_name }
 
 pub type Simulation {
   pub readonly warehouse: Warehouse,
@@ -83,7 +83,7 @@ fn Simulation.play_script(edit self) {
     match cue.happening {
       :change(change) => {
         @warehouse.apply(change)
-        @journal.record(Entry { actor: "warehouse", event: :changed(change) })
+        @journal.record(Entry { actor: warehouse_name, event: :changed(change) })
       }
       :message(message) => {
         sent = @journal.record(Entry { actor: operator, event: :sent(message) })

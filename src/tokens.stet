@@ -51,8 +51,9 @@ fn read_token(edit input: scan.Scanner, line: Int) -> Token? {
   fail Mistake { line, message: "unexpected character '{first}'" }
 }
 
-// A priority such as 1.5 never reaches the parser, so its message has to name it here.
-fn located(mistake: Mistake, before: [Token]) -> Mistake {
+// A priority such as 1.5 never reaches the parser, so its message has to name it here. Any other
+// mistake is left as it is.
+fn blame_priority(mistake: Mistake, before: [Token]) -> Mistake {
   word = before.last_where(token => token.kind is :word | :line_end)
   if word?.text != "priority" { return mistake }
   Mistake { ..mistake, message: "{mistake.message} after 'priority'" }
@@ -63,7 +64,7 @@ pub type Tokens { all: List<Token>, position: Size = 0 }
 
 pub fn Tokens.new(text: Str) -> Tokens {
   var input = scan.new(text.trim_prefix("\u{feff}")), all = List<Token>(), line = 1
-  while (read_token(edit input, line) catch e { fail located(e, all) }) is some(token) {
+  while (read_token(edit input, line) catch e { fail blame_priority(e, all) }) is some(token) {
     if token.kind is :line_end { line += 1 }
     all.push(token)
   }

@@ -2,6 +2,9 @@
 import ./floor { Floor }
 import ./senses { Action, Refusal, View }
 
+// What the trace calls the warehouse, when the script changes it.
+pub const warehouse_name = "warehouse"
+
 pub type Count = Int where it >= 0
 pub data Body { place: Text, load: Text? = none }
 
