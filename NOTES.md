@@ -10,8 +10,8 @@
 7. Robots never make or lose an item, and never enter a blocked place.
 8. Passing a belief on never makes it newer, so robots that only pass beliefs on, and forget none,
    come to rest.
-9. Hearing the same report of a belief again, by whatever route, or an older one, changes nothing,
-   not even its supplier, and isn't traced.
+9. Hearing what's already believed, by an echo of the same report or by an older one, changes
+   nothing, not even the supplier, and isn't traced.
 10. Whether a robot's cancel catches a goal that's asked in the same tick doesn't depend on the
     order in which robots are declared.
 11. No intention takes or uses the body while one of higher priority needs it and may have it.
@@ -36,8 +36,8 @@ Goals and plans
   asked for it, unless it's canceled, or was delegated and is withdrawn.
 - A plan with other values is the same plan. One that failed at one shelf isn't tried at another for
   the same goal instance. To try again, a plan posts a new instance.
-- A patrol that achieves itself never lets go of the body, so only a higher priority gets to move.
-  One that ends with `ask Me patrol` lets in those of its own priority too.
+- A plan that moves and never ends, such as a patrol that achieves itself, lets only a higher
+  priority move. One that ends with `ask Me patrol` lets in those of its own priority too.
 - Every plan that applies to a changed belief gets its own intention. Its condition is tested again
   at its first turn. A new count triggers both `on lost` for the old one and `on belief`.
 - When a plan fails, its subgoals are dropped before its handler runs. The handler has only the
@@ -50,8 +50,7 @@ Goals and plans
 - `wait until` goes on only if its condition holds at that intention's turn.
 
 Delegating
-- A withdrawal drops just the instance that was delegated. An equal goal stays, whoever asked for
-  it. `cancel` and `drop` treat a delegated goal like any other.
+- `cancel` and `drop` treat a delegated goal like any other.
 - A plan's withdrawals are traced directly after the entry that abandons or drops it, which is their
   cause, and so before its subgoals are dropped. They're in the order delegated, and take no turn.
 - The delegator isn't told how a goal ended, so it also withdraws one that's over. Nothing comes of
@@ -100,10 +99,8 @@ Being called away
 Beliefs and messages
 - A robot's message arrives in the next tick, and the operator's in the same one. `all` leaves out
   the sender. A robot keeps a note by `tell Me`.
-- In each tick a robot reads the robots' other mail first, then their cancels and withdrawals, and
-  then the operator's mail, each group in the order sent, which is that of the trace. So a robot's
-  cancel catches what any robot asks in the same tick, but not what the operator asks in the tick
-  that it arrives.
+- The order in which mail is sent is that of the trace. A robot's cancel catches what any robot asks
+  in the same tick, but not what the operator asks in the tick that it arrives.
 - A count or a blockage is as old as the sighting or the operator's word that it began with. Newer
   news wins. Within one tick a sighting wins, or else what the operator said later.
 - Of two reports of an ordinary fact, the one that was first said later wins. One that loses, and
@@ -125,8 +122,7 @@ Beliefs and messages
   even 0. If the look wouldn't have shown it anyway, it comes after the other counts and before the
   blockages. It's an ordinary sighting, and no other robot sees anything new. A plan may reach for a
   number, and its count is then 0, since no shelf has one.
-- Telling a count or a blockage fails unless the robot believes it at that moment. The operator may
-  be wrong. Nobody can tell `at` or `holding`, or deny a count.
+- The operator may be wrong. Nobody can tell `at` or `holding`, or deny a count.
 
 Explanations
 - A failed check, a wait that ran out and a goal that's given up cite the beliefs that their

@@ -1,43 +1,105 @@
 # Robots With Intentions
 
-A small agent language for warehouse robots, and a command that runs it. Each robot has beliefs,
-goals and plans. It pursues several intentions at once, trades news with the others, and recovers
-when a belief proves wrong. Every entry in the trace can be asked why it happened.
+This is a small language for programming warehouse robots, and a command that runs its programs in
+a scripted warehouse. A robot acts on what it believes, and that can be wrong: it may think that a
+shelf is full long after another robot emptied it. You write the plans by which robots pursue their
+goals, trade news and recover. The command prints a trace of what they did, and can tell you why any
+of it happened, and who supplied each belief behind it.
+
+## A first program
+This program is examples/first.bots. It has a floor of three places, a robot with two plans for
+delivering an item, and a script in which the operator gives her some news and a goal.
+
+    path north - dock - south
+    stock south bolts 4
+
+    robot ada at dock {
+      plan fetch on goal deliver(Item) if stock(Shelf, Item, N) and N > 0 {
+        go Shelf; pick Item; go dock; put Item
+      }
+
+      plan search on goal deliver(Item) { go south; pick Item; go dock; put Item }
+    }
+
+    tell ada stock(north, bolts, 1)    # The operator is wrong about this.
+    ask ada deliver(bolts)
+
+Build the command, and run the program:
 
     stet build -o tmp/robots
-    tmp/robots run examples/empty-shelf.bots       # the trace, and how things ended
-    tmp/robots why examples/empty-shelf.bots 41    # why entry #41 happened
-    tmp/robots run examples/spill.bots --why       # the trace, with each action explained
-    tmp/robots run examples/alarm.bots             # urgent work interrupts an errand
-    tmp/robots run examples/dispatch.bots          # a canceled order is withdrawn from a robot
+    tmp/robots run examples/first.bots
 
-In the first, Ada has been told of bolts that Bob has since taken. `ada/1` is her first intention.
+Each entry of the trace has a number, a tick, who acted and what they did. `ada/1` is Ada's first
+*intention*, which is one line of work. A robot can have several at once, and they take turns.
 
-    #20  t6   ada       sees stock(north, bolts, 0)
-    #21  t6   ada/1     can't pick up bolts: there are none here
-    #22  t6   ada/1     abandons plan fetch for deliver(bolts): its action failed
-    #26  t7   ada/1     tells all stock(north, bolts, 0)
+    #1   t1   warehouse has stock(south, bolts, 4)
+    #2   t1   operator  tells ada stock(north, bolts, 1)
+    #3   t1   operator  asks ada to deliver(bolts)
+    #4   t1   ada       hears stock(north, bolts, 1) from operator
+    #5   t1   ada/1     takes on deliver(bolts)
+    #6   t1   ada/1     chooses plan fetch (line 5) for deliver(bolts)
+    #7   t2   ada/1     moves to north
+    #8   t3   ada       sees stock(north, bolts, 0)
+    #9   t3   ada/1     can't pick up bolts: there are none here
+    #10  t3   ada/1     abandons plan fetch for deliver(bolts): its action failed
+    #11  t4   ada/1     chooses plan search (line 9) for deliver(bolts)
+    #12  t5   ada/1     moves to dock
+    #13  t6   ada/1     moves to south
+    #14  t7   ada       sees stock(south, bolts, 4)
+    #15  t7   ada/1     picks up bolts
+    #16  t8   ada       sees stock(south, bolts, 3)
+    #17  t8   ada/1     moves to dock
+    #18  t9   ada/1     puts down bolts
+    #19  t9   ada/1     achieves deliver(bolts)
+    #20  t10  ada       sees stock(dock, bolts, 1)
 
-The second asks why she then went south:
+    At rest at tick 10.
+    The warehouse has stock(south, bolts, 3).
+    The warehouse has stock(dock, bolts, 1).
+    ada is at dock.
 
-            #41  t16  ada/1     moves to south
-    because #39  t14  ada/1     chooses plan fetch (line 11) for deliver(bolts)
-              believing stock(south, bolts, 4), told by cy at t11 (#34), who saw it at t11
-    because #38  t13  ada/1     takes on the subgoal deliver(bolts)
-    because #37  t12  ada/1     finds that the condition on line 23 holds
-              believing stock(south, bolts, 4), told by cy at t11 (#34), who saw it at t11
-    because #28  t8   ada/1     chooses plan ask_around (line 21) for deliver(bolts)
-              after #22, where it abandons plan fetch for deliver(bolts): its action failed
-                after #21, where it can't pick up bolts: there are none here
-    because #12  t3   ada/1     takes on deliver(bolts)
-    because #11  t3   operator  asks ada to deliver(bolts)
+To find out why she went north, ask about entry 7:
 
-A run ends when nothing is left to happen, or after `--ticks N`, which is 1000 by default. The file
-`-` is standard input. The exit code is 1 for a mistake in the program, 2 for a wrong command line
-or a file that can't be read, and 3 if output was lost.
+    tmp/robots why examples/first.bots 7
 
-## The language
-A program has a floor, robots and a script. A statement ends at a new line or a `;`.
+            #7   t2   ada/1     moves to north
+    because #6   t1   ada/1     chooses plan fetch (line 5) for deliver(bolts)
+              believing stock(north, bolts, 1), told by operator at t1 (#2)
+    because #5   t1   ada/1     takes on deliver(bolts)
+    because #3   t1   operator  asks ada to deliver(bolts)
+
+Entry 13 has a different reason, since her first plan had failed by then:
+
+    tmp/robots why examples/first.bots 13
+
+            #13  t6   ada/1     moves to south
+    because #11  t4   ada/1     chooses plan search (line 9) for deliver(bolts)
+              after #10, where it abandons plan fetch for deliver(bolts): its action failed
+                after #9, where it can't pick up bolts: there are none here
+    because #5   t1   ada/1     takes on deliver(bolts)
+    because #3   t1   operator  asks ada to deliver(bolts)
+
+The other examples go further.
+
+| Example | What it shows |
+|-|-|
+| examples/empty-shelf.bots | A robot finds a shelf bare, tells the others, and asks where to look |
+| examples/spill.bots | A robot is warned of a blocked way, and one of its orders is canceled |
+| examples/alarm.bots | Urgent work interrupts an order |
+| examples/dispatch.bots | A dispatcher hands orders to a robot, and withdraws one |
+
+## The command
+`robots run FILE` prints the trace, and then how things ended. With `--why`, it also explains each
+action and each message of a robot. `robots why FILE N` explains just entry N. If FILE is `-`, the
+program is read from standard input.
+
+A run ends when nothing is left to happen, or after `--ticks N`, which is 1000 by default. The exit
+code is 1 for a mistake in the program, 2 for a wrong command line or a file that can't be read, and
+3 if output was lost.
+
+## Writing a program
+A program has a floor, robots and a script. A statement ends at a new line or a `;`, and `#` begins
+a comment.
 
     path dock - aisle - north          # places, and the ways between them
 
@@ -60,40 +122,25 @@ A program has a floor, robots and a script. A statement ends at a new line or a 
 The script can `stock` a place, `block` or `unblock` it, and `tell`, `ask` or `cancel` as
 `operator`.
 
-**Values** are lower-case names and whole numbers, with `+` and `-`. A variable is capitalized, `_`
+Values are lower-case names and whole numbers, with `+` and `-`. A variable is capitalized, `_`
 matches anything, and `Me` is the robot's own name.
 
-**Beliefs.** A robot knows the floor plan. Each tick it sees `at(Place)`, `holding(Item)`,
-`stock(Place, Item, Count)` where it stands, and `blocked(Place)` there and next door. All else has
-to be told. It goes on believing what's out of sight until newer news arrives.
+### Beliefs
+A robot knows the floor plan. In each tick it sees `at(Place)`, `holding(Item)`,
+`stock(Place, Item, Count)` where it stands, and `blocked(Place)` there and next door. It has to be
+told anything else, including any *ordinary fact* that you make up, such as `alarm`. It goes on
+believing what's out of sight until newer news arrives. Each belief has a *supplier*, which is
+`sight`, `operator` or a robot.
 
-**Passing news on.** A count or a blockage keeps its age, whoever repeats it. An ordinary fact, such
-as `alarm`, keeps its age only when a robot *passes it on*: it tells the fact in an `on belief`
-reaction to that same fact, or denies it in an `on lost` reaction to it. The reaction's handler and
-subgoals count too. The plan fails if the robot has come to believe the opposite. Any other `tell`
-is new word, and so is one by a robot that has forgotten the fact. So a guard can raise an alarm
-again, but a robot that repeats one from some other plan can also undo an all clear.
+### Plans
+A plan is triggered `on goal`, `on belief` or `on lost`, which is for a belief that no longer holds.
+A plan that's triggered by a belief or its loss is a *reaction*.
 
-**Plans** are triggered `on goal`, `on belief` or `on lost` (a belief that no longer holds). A goal
-gets the first plan whose condition holds. If that fails, its failure handler runs, and the goal
-gets the first plan that applies and that it hasn't tried. With none left, it fails its parent's
-plan.
+A goal gets the first plan whose condition holds. If that plan fails, its failure handler runs, and
+the goal gets the first plan that applies and that it hasn't tried. With none left, the goal fails,
+and so does the plan that it's a subgoal of.
 
-**Conditions** join beliefs, `not` beliefs and comparisons (`= != < <= > >=`) with `and`. After a
-trigger or a belief that isn't negated, `from` matches its supplier: `sight`, `operator`, a robot or
-a variable. Parts of a condition that share no variable of its own are answered separately, so they
-don't multiply its time. Tests that do share one are tried in every mix.
-
-**A new supplier.** When a newer report changes only who supplied a belief, it triggers each
-`on belief` plan whose `from` fits the new supplier but not the old. So
-`on belief alarm from operator` hears the operator even if a robot spoke first. The report is traced
-as `hears` only if there's such a plan. There are limits:
-- A plan with no `from`, or with a new variable there, fitted already, so it isn't triggered again.
-  That includes `from W if W = operator`.
-- The same speaker again triggers nothing, and nor does an echo or an older report.
-- Seeing what's already believed triggers nothing, even `from sight`.
-- `on lost` is triggered only by the news that ends a belief. So `on lost alarm from operator`
-  misses the operator's all clear if a robot gave one first.
+A plan's steps are these:
 
 | Step | What it does |
 |-|-|
@@ -110,11 +157,79 @@ as `hears` only if there's such a plan. There are limits:
 | `forget fact` | Drops each matching belief |
 | `fail` | Fails the plan |
 
-**Delegating.** Only a plan or its handler can `delegate`, and it doesn't wait. If it then fails, or
-its goal is dropped, even as a subgoal, the robot withdraws what it delegated. In the next tick,
-whoever got the goal drops it, unless it's over, and withdraws what they delegated for it in turn. A
-plan or handler that completes withdraws nothing, then or later, so one that should stay in charge
-has to wait, as the dispatcher does in examples/dispatch.bots:
+### Conditions
+A condition joins beliefs, `not` beliefs and comparisons (`= != < <= > >=`) with `and`. After a
+trigger or a belief that isn't negated, `from` matches the supplier, by name or with a variable.
+
+Parts of a condition that share no variable of its own are answered separately, so they don't
+multiply its time. Tests that do share one are tried in every mix.
+
+### Turns
+In each tick the script plays, and every robot looks around and reads its mail. It reads the robots'
+cancels and withdrawals after their other mail, and the operator's mail last. Then each robot gives
+one turn to one intention, in rotation, to choose a plan or take a step.
+
+## Sharing the body
+A robot has many intentions, but only one body. From its first `go`, `pick` or `put` until it ends,
+a plan has the body, and only its subgoals can borrow it. Other intentions keep running until they
+need it too. An `exclusive plan` waits for the body before it's chosen, and has it from the start.
+
+### Priorities
+A plan may begin with `priority N`, from 0, the default, to 9. Its handler and its subgoals have at
+least that priority. A priority only settles who gets the body, which goes to the highest of those
+that need it and may have it.
+
+A higher priority *interrupts* the intention that has the body, and the robot keeps what it's
+holding. The interrupted intention never takes the body back early. Afterward it walks back to where
+it was, unless its next step is a `go`, and *resumes* from the same step.
+
+examples/alarm.bots has an alarm, which interrupts any order, and a rush order, which waits for
+empty hands. Until then, the plan that it would get is `fill`, so it's no more urgent than the
+others. As soon as they're empty, it goes first, and would interrupt an ordinary order.
+
+    priority 9 plan flee on belief alarm { go exit; wait until not alarm }
+
+    priority 1 exclusive plan hurry on goal order(N) if rush(N) and not holding(_) {
+      go shelf; pick bolts; go dock; put bolts
+    }
+
+    exclusive plan fill on goal order(N) { go shelf; pick bolts; go dock; put bolts }
+
+Ada hears `rush(3)` at tick 5, with the first order in her hands. The alarm is from tick 10 to 16.
+These are some lines of the trace:
+
+    #18  t7   ada/1     puts down bolts
+    #19  t7   ada/1     achieves order(1)
+    #21  t8   ada/3     chooses plan hurry (line 11) for order(3)
+    #28  t12  ada/4     interrupts ada/3
+    #29  t12  ada/4     moves to aisle
+    #30  t13  ada/4     moves to exit
+    #34  t16  ada/4     finishes its reaction to alarm
+    #35  t17  ada/3     moves to aisle
+    #36  t18  ada/3     moves to shelf
+    #37  t19  ada/3     resumes order(3)
+    #38  t20  ada/3     picks up bolts
+
+### Being called away
+A *job* is a top-level goal or a reaction, with all its subgoals. Once a job has taken a `go`,
+`pick` or `put`, it's *called away* if another job moves the robot at a higher priority than its top
+goal's plan, even while it doesn't have the body. Unless it takes a `go` first, it walks back and
+resumes before its next `pick` or `put`.
+
+A job of the same or a lower priority calls nothing away, so a plan that has to stay in place
+between its subgoals should be `exclusive`.
+
+## Working together
+
+### Delegating
+Only a plan or its handler can `delegate`, and it doesn't wait. If it then fails, or its goal is
+dropped, even as a subgoal, the robot withdraws what it delegated. In the next tick, whoever got the
+goal drops it, unless it's over, and withdraws what they delegated for it in turn. An equal goal
+stays, whoever asked for it.
+
+A plan or handler that completes withdraws nothing, then or later. So one that should stay in charge
+has to wait, as the dispatcher does in examples/dispatch.bots. Here is its plan, and what happens
+when its order is canceled:
 
     exclusive plan hand_on on goal order(I) {
       forget outcome(_); delegate ada deliver(I); wait until outcome(What); check What = done
@@ -131,52 +246,31 @@ A belief outlasts the order that it answered. So this plan forgets the last answ
 would hold up the rest. `cancel boss order(bolts)` drops every such order, so the example also takes
 numbered ones, as in `order(bolts, 2)`, which can be canceled singly.
 
-**Turns.** In each tick the script plays, and every robot looks around and reads its mail. Then each
-gives one turn to one intention, in rotation, to choose a plan or take a step.
+### Passing news on
+A robot can only tell a count or a blockage that it believes, and otherwise its plan fails. Such
+news keeps its age, whoever repeats it.
 
-**The body.** From its first `go`, `pick` or `put` until it ends, a plan has the robot's body, and
-only its subgoals can borrow it. Other intentions keep running until they need it too. An
-`exclusive plan` waits for the body before it's chosen, and has it from the start.
+An ordinary fact keeps its age only when a robot *passes it on*. A robot does that when it tells the
+fact in an `on belief` reaction to that same fact, or denies it in an `on lost` reaction to it. The
+reaction's handler and subgoals count too. The plan fails if the robot has come to believe the
+opposite.
 
-**Priorities.** A plan may begin with `priority N`, from 0, the default, to 9. Its handler and its
-subgoals have at least that priority. This only settles who gets the body: the highest of those that
-need it and may have it. A higher priority *interrupts* the intention that has it, and the robot
-keeps what it's holding. That intention never takes the body back early. Afterward it walks back to
-where it was, unless its next step is a `go`, and *resumes* from the same step.
+Any other `tell` is new word, and so is one by a robot that has forgotten the fact. So a guard can
+raise an alarm again, but a robot that repeats one from some other plan can also undo an all clear.
 
-A *job* is a top-level goal or a reaction, with all its subgoals. Once it has taken a `go`, `pick`
-or `put`, it's *called away* if another job moves the robot at a higher priority than its top goal's
-plan, even while it doesn't have the body. Unless it takes a `go` first, it walks back and resumes
-before its next `pick` or `put`. A job of the same or a lower priority calls nothing away, so a plan
-that has to stay in place between its subgoals should be `exclusive`.
+### A new supplier
+When a newer report changes only who supplied a belief, it triggers each `on belief` plan whose
+`from` fits the new supplier but not the old. So `on belief alarm from operator` hears the operator
+even if a robot spoke first. The report is traced as `hears` only if there's such a plan. There are
+some limits:
+- A plan with no `from`, or with a new variable there, fitted already, so it isn't triggered again.
+  That includes `from W if W = operator`.
+- The same speaker again triggers nothing, and nor does an echo or an older report.
+- Seeing what's already believed triggers nothing, even `from sight`.
+- `on lost` is triggered only by the news that ends a belief. So `on lost alarm from operator`
+  misses the operator's all clear if a robot gave one first.
 
-examples/alarm.bots has an alarm, which interrupts any order, and a rush order, which waits for
-empty hands. Until then, the plan that it would get is `fill`, so it's no more urgent than the
-others. As soon as they're empty, it goes first, and would interrupt an ordinary order.
-
-    priority 9 plan flee on belief alarm { go exit; wait until not alarm }
-
-    priority 1 exclusive plan hurry on goal order(N) if rush(N) and not holding(_) {
-      go shelf; pick bolts; go dock; put bolts
-    }
-
-    exclusive plan fill on goal order(N) { go shelf; pick bolts; go dock; put bolts }
-
-Ada hears `rush(3)` at tick 5, with the first order in her hands. The alarm is from tick 10 to 16.
-
-    #18  t7   ada/1     puts down bolts
-    #19  t7   ada/1     achieves order(1)
-    #21  t8   ada/3     chooses plan hurry (line 11) for order(3)
-    #28  t12  ada/4     interrupts ada/3
-    #29  t12  ada/4     moves to aisle
-    #30  t13  ada/4     moves to exit
-    #34  t16  ada/4     finishes its reaction to alarm
-    #35  t17  ada/3     moves to aisle
-    #36  t18  ada/3     moves to shelf
-    #37  t19  ada/3     resumes order(3)
-    #38  t20  ada/3     picks up bolts
-
-NOTES.md has the finer points.
+NOTES.md has the finer points of all these rules.
 
 ## What's proved and what's tested
 The proofs are about single jobs, such as choosing a plan or dropping a goal. They don't cover a job
