@@ -273,106 +273,144 @@ some limits:
 NOTES.md has the finer points of all these rules.
 
 ## What's proved and what's tested
-The proofs are about single jobs, such as choosing a plan or dropping a goal. They don't cover a job
-that's stopped by a mistake in the program, and say nothing of how long a run takes.
+Each proof is about a single operation, such as choosing a plan or dropping a goal. The proofs don't
+cover an operation that's stopped by a mistake in the program, and say nothing of how long a run
+takes.
 
-Several rules share these gaps, which are only tested:
-- Outside a condition, whether one pattern matches one belief or goal, including `from`.
-- That all mail is delivered in time, and read in the order that it's handed over.
-- That a run goes on for as long as a robot has something to do.
+Several of the proved rules lean on these three, which are only tested:
+- Outside a condition, a pattern matches the right beliefs and goals, and so does its `from`.
+- All mail is delivered in time, and is read in the order that it's handed over.
+- A run goes on for as long as a robot has something to do.
 
-**Seen or told**
-- Proved: a robot's view is true, and has just its own place, the stock there, its load and the ways
-  next door. It comes to believe only what that shows or a message to it says. Taking a turn adds no
-  belief. It never reads the trace, and chooses plans from its own beliefs.
-- Only tested: that each robot is handed its own view, and notices all that's in it. That it sees
-  the count of an item that it has just found none of.
+Parsing and the command line are only tested too.
 
-**Old news**
-- Proved, of hearing: a robot remembers when it last looked at each shelf and way. It believes what
-  it's told, unless it has newer news (NOTES.md settles ties) or has looked since. A look counts
-  even if the shelf was bare, or it has forgotten what it saw. What it's told never replaces a
-  sighting that's as recent. Hearing the same report again changes no belief and no supplier.
-- Proved, of telling: a robot tells only counts and blockages that it believes, and they keep their
-  age. So does an ordinary fact that it passes on and still believes. It never passes on the
-  opposite of what it believes. Any other `tell` of an ordinary fact is new word.
-- Only tested: that a robot looks before it reads its mail. Which facts are about the same thing,
-  and what's traced of old or repeated news. That a `tell` is sent whenever it's allowed, and fails
-  its plan otherwise. That robots that only pass beliefs on, and forget none, come to rest.
+### Seen or told
+**Proved:** A robot's view is true, and has just its own place, the stock there, its load and the
+ways next door. It comes to believe only what that view shows or a message to it says. Taking a turn
+adds no belief. A robot never reads the trace, and chooses plans from its own beliefs.
 
-**Conditions**
-- Proved: a robot finds that a condition holds just when its beliefs satisfy it. For each belief
-  that the condition tests, the answer cites one that the robot really has, or lacks.
-- Checked on every call: that the answers to parts of a condition that share no variable fit
-  together.
-- Only tested: that `check` and `wait until` go on or fail as that answer says. That the first of
-  several solutions is taken, and the first mistake reported. That such parts don't multiply a
-  condition's time.
+**Only tested:** Each robot is handed its own view, and notices all that's in it. It sees the count
+of an item that it has just found none of.
 
-**Choosing**
-- Proved: of the plans that were found for a goal instance, it gets the first that it hasn't tried
-  and whose condition holds. It gives up only if there's none. The chosen plan is marked as tried,
-  and only a new instance starts with none marked.
-- Only tested: finding those plans, in order, and that no other step disturbs the marks. That a
-  changed belief or supplier starts its reactions, a failed plan runs its handler, and a failed
-  subgoal fails its parent's plan.
+### Old news
+**Proved, of hearing:** A robot remembers when it last looked at each shelf and way. It believes
+what it's told, unless it has newer news (NOTES.md settles ties) or has looked since. A look counts
+even if the shelf was bare, or the robot has forgotten what it saw. What it's told never replaces a
+sighting that's as recent. Hearing the same report again changes no belief and no supplier.
 
-**Dropping**
-- Proved: a drop ends every goal that matches, and picks out no other. No subgoal outlives its goal.
-  Dropping a top-level goal ends just it and its subgoals. In a tick's mail, the robots' cancels and
-  withdrawals come after their other mail, and the operator's mail comes last.
-- Only tested: that mail is otherwise in the order sent. That `drop` and `cancel` ask for the right
-  goals, that each subgoal is put under the right goal, what dropping one does to its parent's plan,
-  and that the intentions end too.
+**Proved, of telling:** A robot tells only counts and blockages that it believes, and they keep
+their age. So does an ordinary fact that it passes on and still believes. It never passes on the
+opposite of what it believes. Any other `tell` of an ordinary fact is new word.
 
-**Delegating**
-- Proved: when a plan or handler fails, or a goal is dropped, the robot withdraws each delegation
-  that it has on record for that and for its unfinished subgoals. A handler starts with none on
-  record, and completing withdraws nothing. A robot that acts on a withdrawal ends the goal that it
-  has on record for it, and not an equal one. The run doesn't rest while mail is on its way.
-- Only tested: that both robots keep the right records, and that each withdrawal is acted on. So
-  it's only tested that the goal is over by the next tick. Also that nothing else is withdrawn, and
-  the order and causes of withdrawals.
+**Only tested:** A robot looks before it reads its mail. It knows which facts are about the same
+thing, and traces old or repeated news as it should. A `tell` is sent whenever it's allowed, and
+fails its plan otherwise. Robots that only pass beliefs on, and forget none, come to rest.
 
-**Starvation**
-- Proved: an intention is runnable unless it's waiting for time to pass, a condition, its subgoals
-  or the body. If any is runnable, one gets the turn. While it's runnable, an intention is passed
-  over at most once for each that was ahead of it in line. Each tick offers as many turns as there
-  are robots.
-- Proved: an intention waits for the body only to `go`, `pick` or `put`, to resume, or while its
-  goal has an untried exclusive plan. That wait has no limit, so an endless patrol can keep an order
-  from ever moving.
-- Only tested: that each robot gets one of the tick's turns. That every intention joins the line and
-  keeps its place, when a wait began, and who has the body.
+### Conditions
+**Proved:** A robot finds that a condition holds just when its beliefs satisfy it. For each belief
+that the condition tests, the answer cites one that the robot really has, or lacks.
 
-**Priorities**
-- Proved: an intention may have the body if it's free or already its own, if it can borrow it, or if
-  its priority is higher than the holder's. An interrupted one may not while another has it. Of
-  those that need the body and may have it, just the ones of the highest priority are runnable.
-- Proved: the priority that counts there is the higher of what a goal inherited and its plan's. A
-  goal that must have the body before choosing counts the plan that it would get now, unless it's
-  interrupted.
-- Only tested: what a goal inherits, who has the body and who is interrupted, and that a turn only
-  takes the body if it needed it. Walking back and resuming, and that an interrupted intention
-  doesn't skip a step, repeat one or take one in the wrong place. That a job that's called away goes
-  back before it picks or puts.
+**Checked on every call:** When parts of a condition that share no variable are answered separately,
+their answers fit together.
 
-**The warehouse**
-- Proved: an action is done just when it's possible. It makes or loses no item, touches no other
-  robot or shelf, and moves a robot only along a path to an unblocked place. Only the script changes
-  anything else.
-- Only tested: that each robot acts with its own body. Routes, and playing the script.
+**Only tested:** `check` and `wait until` go on or fail as the answer says. The first of several
+solutions is taken, and the first mistake is reported. Parts that share no variable don't multiply a
+condition's time.
 
-**Explanations**
-- Proved: when a condition doesn't hold, each belief that's cited for that is one that the robot
-  really has, or lacks.
-- Only tested: that no such belief is left out. The chain of goals, who supplied each belief, and
-  all that `why` prints.
+### Choosing
+**Proved:** Of the plans that were found for a goal instance, it gets the first that it hasn't tried
+and whose condition holds. It gives up only if there's none. The chosen plan is marked as tried, and
+only a new instance starts with none marked.
 
-Checked on every turn: a goal that has ended never gets one.
+**Only tested:** The right plans are found, in order, and no other step disturbs the marks. A
+changed belief or supplier starts its reactions. A failed plan runs its handler, and a failed
+subgoal fails its parent's plan.
 
-Parsing and the command line are only tested. Besides worked examples, the tests make random
-programs (src/programs.tests), and check their runs in three ways:
+### Dropping
+**Proved:** A drop ends every goal that matches, and picks out no other. No subgoal outlives its
+goal. Dropping a top-level goal ends just it and its subgoals. In a tick's mail, the robots' cancels
+and withdrawals come after their other mail, and the operator's mail comes last.
+
+**Checked on every turn:** A goal that has ended never gets a turn.
+
+**Only tested:** Mail is otherwise in the order sent. `drop` and `cancel` ask for the right goals,
+and each subgoal is put under the right goal. Dropping a subgoal has the right effect on its
+parent's plan, and the intentions of dropped goals end too.
+
+### Delegating
+**Proved:** When a plan or handler fails, or a goal is dropped, the robot withdraws each delegation
+that it has on record for that and for its unfinished subgoals. A handler starts with none on
+record, and completing withdraws nothing. A robot that acts on a withdrawal ends the goal that it
+has on record for it, and not an equal one. The run doesn't rest while mail is on its way.
+
+**Only tested:** Both robots keep the right records, and each withdrawal is acted on, so that the
+goal is over by the next tick. Nothing else is withdrawn, and withdrawals have the right order and
+causes.
+
+### Starvation
+**Proved:** An intention is runnable unless it's waiting for time to pass, a condition, its subgoals
+or the body. If any is runnable, one gets the turn. While it's runnable, an intention is passed over
+at most once for each that was ahead of it in line. Each tick offers as many turns as there are
+robots.
+
+**Proved, of the body:** An intention waits for the body only to `go`, `pick` or `put`, to resume,
+or while its goal has an untried exclusive plan. There's no limit to that wait, so an endless patrol
+can keep an order from ever moving.
+
+**Only tested:** Each robot gets one of the tick's turns. Every intention joins the line and keeps
+its place. A robot keeps track of when each wait began, and of who has the body.
+
+### Priorities
+**Proved, of who gets the body:** An intention may have the body if it's free or already its own, if
+it can borrow it, or if its priority is higher than the holder's. An interrupted one may not while
+another has it. Of those that need the body and may have it, just the ones of the highest priority
+are runnable.
+
+**Proved, of which priority counts:** A goal's priority is the higher of what it inherited and its
+plan's. A goal that must have the body before choosing counts the plan that it would get now, unless
+it's interrupted.
+
+**Only tested:** A goal inherits the right priority. A robot keeps track of who has the body and who
+is interrupted, and a turn only takes the body if it needed it. An interrupted intention walks back
+and resumes, and doesn't skip a step, repeat one or take one in the wrong place. A job that's called
+away goes back before it picks or puts.
+
+### The warehouse
+**Proved:** An action is done just when it's possible. It makes or loses no item, touches no other
+robot or shelf, and moves a robot only along a path to an unblocked place. Only the script changes
+anything else.
+
+**Only tested:** Each robot acts with its own body, and finds the right routes. The script plays as
+it's written.
+
+### Explanations
+**Proved:** When a condition doesn't hold, each belief that's cited for that is one that the robot
+really has, or lacks.
+
+**Only tested:** No such belief is left out. The chain of goals, the supplier of each belief and all
+else that `why` prints are right.
+
+## Working on the program
+A change has to pass `stet prove --thorough`, and then `stet test --thorough --scripts`. A rule's
+tests are together in one file of src/, which is where a new one goes.
+
+| Rules | Tests |
+|-|-|
+| The command, its ending and its exit codes | main.tests |
+| What's refused before the run | scenario.tests |
+| Steps, handlers, waits, turns and having the body | robot.tests |
+| Dropping, and how a subgoal's end affects its parent | outcomes.tests |
+| Conditions | conditions.tests |
+| Asking, telling, canceling and the order of mail | messages.tests |
+| Reactions, old news and passing news on | news.tests |
+| Suppliers | suppliers.tests |
+| Delegating | delegation.tests |
+| Priorities | priorities.tests |
+| Interruptions | interruptions.tests |
+| Being called away | called_away.tests |
+| Explanations | why.tests |
+
+The tests also make random programs (src/programs.tests), and check their runs in three ways:
 - Every entry of the trace has to match a slow, plain version of the reasoning cycle
   (src/plain_robot.tests), which shares the parser, the routes and the warehouse. When a rule
   changes, change that too.
@@ -382,4 +420,5 @@ programs (src/programs.tests), and check their runs in three ways:
 The random programs have four robots, last up to 80 ticks, and put a time limit on every wait. They
 are run with priorities and without, and with `delegate` and without. Random conditions of several
 parts are compared with trying every mix (src/conditions.tests), and the dispatcher is run with
-random orders and cancels (src/dispatch.tests).
+random orders and cancels (src/dispatch.tests). The scripts in test/ run the built command on large
+and slow inputs.
