@@ -167,6 +167,9 @@ fn Robot.release_body(edit self, id: Int) {
 // An interrupted intention's turn. It resumes if it can go on from here, and otherwise walks back.
 // `id` is the goal that it's working on, but the steps are its errand's.
 fn Robot.resume(edit self, id: Int, edit journal: Journal, act: fn(Action) -> Refusal?) {
+  // It sends nothing, unless the errand fails and withdraws what it delegated.
+  claim only_adds_withdrawals(old @outbox, @outbox, @name)
+
   intention = @intention(id)
   Interruption { errand, place, origin } = copy @interruptions[intention]
   setbacks: List<Int> = if origin is :lost_body(entry) { [entry] } else { [] }
